@@ -1,0 +1,49 @@
+// The boundary rules, which say what lies beyond each outer edge of a grid.
+
+// A width, a height or a count of cells. A list can't hold more than this.
+internal const max_cells = 1 << 48
+
+internal type Extent = Int where 1 <= it <= max_cells
+
+// What lies beyond one edge. The comments show a row `a b c`, and the cells to its left.
+pub type Edge<T> =
+  | wrap         // a b c | a b c
+  | mirror       // c b a | a b c
+  | repeat       // a a a | a b c
+  | constant(T)  // k k k | a b c
+
+// Each edge has its own rule, and needn't agree with the one opposite.
+pub data Edges<T> { left: Edge<T>, right: Edge<T>, top: Edge<T>, bottom: Edge<T> }
+
+// Gives all four edges the same rule.
+pub fn Edges.all<T: Plain>(edge: Edge<T>) -> Edges<T> {
+  Edges { left: edge, right: edge, top: edge, bottom: edge }
+}
+
+// An Edge without its value, which is all that the geometry depends on.
+internal type Rule = wrap | mirror | repeat | constant
+
+internal fn Edge.rule(self) -> Rule {
+  match self {
+    :wrap => :wrap
+    :mirror => :mirror
+    :repeat => :repeat
+    :constant(_) => :constant
+  }
+}
+
+// Returns the position, in a line of `size` cells, whose value appears at `position`. Returns none
+// if a constant appears there.
+internal fn Rule.source(self, position: Int, size: Extent) -> Int? {
+  if 0 <= position < size { return position }
+  match self {
+    :wrap => position.floor_mod(size)
+    :mirror => {
+      // The line and its reflection alternate.
+      offset = position.floor_mod(2 * size)
+      if offset < size { offset } else { 2 * size - 1 - offset }
+    }
+    :repeat => if position < 0 { 0 } else { size - 1 }
+    :constant => none
+  }
+}
