@@ -1,0 +1,70 @@
+// The geometry of one direction of a grid. The two directions are independent, so each piece of a
+// halo is a run across, crossed with a run down.
+
+import ./edges { Extent, Rule, max_cells }
+
+internal type HaloWidth = Int where 0 <= it <= max_cells
+
+// A line of cells, cut into bands. A band is a column of tiles, or a row of them.
+internal data Axis { size: Extent, tile_size: Extent, halo: HaloWidth, before: Rule, after: Rule }
+
+// Consecutive positions that all get their values from one band, or all hold a constant.
+internal data Run { start: Int, size: Int, source: Source? }
+
+// A run's first position shows the cell at `first`, and each later one shows the cell `step` on.
+internal data Source { band: Int, first: Int, step: Step }
+
+internal type Step = Int where -1 <= it <= 1
+
+internal fn Axis.band_count(self) -> Int { @size.ceil_div(@tile_size) }
+
+internal fn Axis.band_at(self, position: Int) -> Int { position / @tile_size }
+
+internal fn Axis.band_start(self, band: Int) -> Int { band * @tile_size }
+
+// The last band is narrower if the tile size doesn't divide the line.
+internal fn Axis.band_end(self, band: Int) -> Int { min((band + 1) * @tile_size, @size) }
+
+fn Axis.rule_at(self, position: Int) -> Rule {
+  if position < 0 { @before } else { @after }
+}
+
+// Returns the cell whose value appears at a position, or none if a constant does.
+internal fn Axis.source(self, position: Int) -> Int? { @rule_at(position).source(position, @size) }
+
+// Cuts a band and its halo into runs, in order. The band's own cells are one of them.
+internal fn Axis.runs(self, band: Int) -> List<Run> {
+  end = @band_end(band) + @halo
+  var runs = List<Run>(), position = @band_start(band) - @halo
+  while position < end {
+    run = @run_from(position, if position < 0 { 0 } else { end })
+    runs.push(run)
+    position += run.size
+  }
+
+  runs
+}
+
+// Returns the longest run that begins at `start` and goes no further than `limit`.
+fn Axis.run_from(self, start: Int, limit: Int) -> Run {
+  first = @source(start) else return Run { start, size: limit - start, source: none }
+  band = @band_at(first)
+  step = @step_at(start)
+  available = match step {
+    1 => @band_end(band) - first
+    -1 => first - @band_start(band) + 1
+    else => limit - start
+  }
+
+  Run { start, size: min(available, limit - start), source: Source { band, first, step } }
+}
+
+// Returns which way the source moves as the position goes up.
+fn Axis.step_at(self, position: Int) -> Step {
+  if 0 <= position < @size { return 1 }
+  match @rule_at(position) {
+    :wrap => 1
+    :mirror => if position.floor_mod(2 * @size) < @size { 1 } else { -1 }
+    :repeat | :constant => 0
+  }
+}

@@ -1,0 +1,58 @@
+fn copied(start: Int, size: Int, band: Int, first: Int, step: Step) -> Run {
+  Run { start, size, source: Source { band, first, step } }
+}
+
+test "a halo is cut where its source moves to another band" {
+  axis = Axis { size: 7, tile_size: 3, halo: 2, before: :wrap, after: :mirror }
+  expect axis.band_count() == 3
+
+  // The last band has one cell, so a halo of two reaches past it.
+  expect axis.runs(0) == [
+    copied(-2, 1, 1, 5, 1),
+    copied(-1, 1, 2, 6, 1),
+    copied(0, 3, 0, 0, 1),
+    copied(3, 2, 1, 3, 1),
+  ]
+  expect axis.runs(2) == [
+    copied(4, 2, 1, 4, 1),
+    copied(6, 1, 2, 6, 1),
+    copied(7, 1, 2, 6, -1),
+    copied(8, 1, 1, 5, -1),
+  ]
+}
+
+test "a repeated or constant edge is one run" {
+  axis = Axis { size: 2, tile_size: 9, halo: 5, before: :repeat, after: :constant }
+  expect axis.runs(0)
+    == [copied(-5, 5, 0, 0, 0), copied(0, 2, 0, 0, 1), Run { start: 2, size: 5, source: none }]
+}
+
+test "in every small line, the runs cover a band and its halo, and follow the rules" (
+  before: Rule,
+  after: Rule,
+) {
+  for size in 1..7 {
+    for tile_size in 1..8 {
+      for halo in 0..15 {
+        axis = Axis { size, tile_size, halo, before, after }
+        for band in 0..axis.band_count() { expect_runs_follow_rules(axis, band) }
+      }
+    }
+  }
+}
+
+fn expect_runs_follow_rules(axis: Axis, band: Int) {
+  var position = axis.band_start(band) - axis.halo
+  for run in axis.runs(band) {
+    expect run.start == position and run.size > 0
+    for offset in 0..run.size {
+      cell = axis.source(position + offset)
+      expect cell == run.source.map(source => source.first + offset * source.step)
+      expect cell.map(at => axis.band_at(at)) == run.source?.band
+    }
+
+    position += run.size
+  }
+
+  expect position == axis.band_end(band) + axis.halo
+}
