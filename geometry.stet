@@ -1,0 +1,26 @@
+// Sizes and places. A position is always in the whole grid's coordinates, with (0, 0) at the top
+// left, so a halo beyond the left or top edge has negative ones.
+
+// The size of a grid, of its tiles and of their halos, in cells. The last column and row of tiles
+// are smaller if the tile size doesn't divide the grid's.
+pub data Shape { width: Int, height: Int, tile_width: Int, tile_height: Int, halo: Int = 1 }
+
+// A tile's place among the tiles, counted from the top left.
+pub data TileId { column: Int, row: Int }
+
+TileId is Shown {
+  fn text(self) -> Text { "tile ({@column}, {@row})" }
+}
+
+// A rectangle of cells. `right` and `bottom` are just outside it, as the end of a range is.
+pub data Area { left: Int, top: Int, right: Int, bottom: Int }
+
+pub fn Area.width(self) -> Int { @right - @left }
+
+pub fn Area.height(self) -> Int { @bottom - @top }
+
+pub fn Area.has(self, x: Int, y: Int) -> Bool { @left <= x < @right and @top <= y < @bottom }
+
+internal fn Area.grown(self, by: Int) -> Area {
+  Area { left: @left - by, top: @top - by, right: @right + by, bottom: @bottom + by }
+}

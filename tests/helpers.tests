@@ -1,0 +1,12 @@
+import halogrid { Edges, Grid, Shape, TileId }
+
+pub fn id(column: Int, row: Int) -> TileId { TileId { column, row } }
+
+pub fn square(size: Int, tile_size: Int, halo: Int = 1) -> Shape {
+  Shape { width: size, height: size, tile_width: tile_size, tile_height: tile_size, halo }
+}
+
+// A cell's digits are its row and its column, counted from 1, so the top left holds 11.
+pub fn numbered(shape: Shape, edges: Edges<Int> = Edges.all(:wrap)) -> Grid<Int> {
+  Grid.new(shape, edges, (x, y) => 10 * (y + 1) + x + 1)
+}
