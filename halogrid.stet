@@ -7,6 +7,7 @@ import ./geometry
 import ./layout { Layout }
 import ./patch { Patch }
 import ./problem
+import ./tile as tiles
 
 pub type Edge<T> = boundary.Edge<T>
 pub type Edges<T> = boundary.Edges<T>
@@ -14,8 +15,14 @@ pub type Shape = geometry.Shape
 pub type Area = geometry.Area
 pub type TileId = geometry.TileId
 pub type Problem = problem.Problem
+pub type Tile<T: Plain> = tiles.Tile<T>
 
-pub type Grid<T: Plain> { pub readonly shape: Shape, layout: Layout, patches: List<Patch<T>> }
+pub type Grid<T: Plain> {
+  pub readonly shape: Shape,
+  layout: Layout,
+  patches: List<Frozen<Patch<T>>>,  // By tile number. A tile that is out is still here, as it was.
+  out: Set<TileId> = Set(),
+}
 
 // Makes a grid whose cell at (x, y) is `fill(x, y)`, with its halos already filled. `fill` is only
 // asked about cells inside the grid, but may be asked about one several times.
@@ -23,7 +30,8 @@ pub fn Grid.new(shape: Shape, edges: Edges<T>, fill: pure fn(Int, Int) -> T) -> 
     fails Problem {
   layout = Layout.new(shape, edges)
   patches = layout.tile_ids().map(id => {
-    Patch.new(layout.area(id).grown(shape.halo), (x, y) => first_value(layout, edges, x, y, fill))
+    padded = layout.area(id).grown(shape.halo)
+    Frozen.of(Patch.new(padded, (x, y) => first_value(layout, edges, x, y, fill)))
   })
 
   Grid { shape, layout, patches }
@@ -72,4 +80,18 @@ pub fn Grid.cells(self) -> List<T> {
   }
 
   cells
+}
+
+// Lends a tile, with its halo, until it's handed back.
+pub fn Grid.take_out(edit self, id: TileId) -> Tile<T> fails Problem {
+  if not @layout.has(id) { fail :no_such_tile(id) }
+  if @out.has(id) { fail :tile_is_out(id) }
+  @out.add(id)
+  Tile.new(id, @layout.area(id), @patches[@layout.number(id)])
+}
+
+// Ends a tile's loan.
+pub fn Grid.hand_back(edit self, take tile: Tile<T>) fails Problem {
+  if not @out.has(tile.id) { fail :not_on_loan(tile.id) }
+  _ = @out.swap_remove(tile.id)
 }

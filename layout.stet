@@ -49,6 +49,10 @@ internal fn Layout.tile_ids(self) -> List<TileId> {
   })
 }
 
+internal fn Layout.has(self, id: TileId) -> Bool {
+  0 <= id.column < @across.band_count() and 0 <= id.row < @down.band_count()
+}
+
 internal fn Layout.number(self, id: TileId) -> Int { id.row * @across.band_count() + id.column }
 
 internal fn Layout.tile_at(self, x: Int, y: Int) -> TileId? {

@@ -1,12 +1,24 @@
 // The reasons that a call is refused. A refused call changes nothing in the grid.
 
-pub type Problem = bad_shape | too_large
+import ./geometry { TileId }
+
+pub type Problem =
+  | bad_shape
+  | too_large
+  | no_such_tile(TileId)
+  | tile_is_out(TileId)
+  | not_on_loan(TileId)
+  | beyond_halo(Int, Int)
 
 Problem is Shown {
   fn text(self) -> Text {
     match self {
       :bad_shape => "a grid and its tiles need sizes of 1 or more, and a halo of 0 or more"
       :too_large => "the tiles and their halos would have more than 2^48 cells"
+      :no_such_tile(id) => "the grid has no {id}"
+      :tile_is_out(id) => "{id} is out, and has to be handed back first"
+      :not_on_loan(id) => "{id} isn't on loan from this grid"
+      :beyond_halo(x, y) => "({x}, {y}) is outside the tile and its halo"
     }
   }
 }

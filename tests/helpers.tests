@@ -1,4 +1,4 @@
-import halogrid { Edges, Grid, Shape, TileId }
+import halogrid { Edges, Grid, Shape, Tile, TileId }
 
 pub fn id(column: Int, row: Int) -> TileId { TileId { column, row } }
 
@@ -9,4 +9,13 @@ pub fn square(size: Int, tile_size: Int, halo: Int = 1) -> Shape {
 // A cell's digits are its row and its column, counted from 1, so the top left holds 11.
 pub fn numbered(shape: Shape, edges: Edges<Int> = Edges.all(:wrap)) -> Grid<Int> {
   Grid.new(shape, edges, (x, y) => 10 * (y + 1) + x + 1)
+}
+
+// Returns the rows of a tile and its halo.
+pub fn padded_rows(tile: Tile<Int>, halo: Int = 1) -> List<List<Int>> {
+  List.filled_by(tile.area.height() + 2 * halo, row => {
+    List.filled_by(tile.area.width() + 2 * halo, column => {
+      tile.get(tile.area.left - halo + column, tile.area.top - halo + row)
+    })
+  })
 }
