@@ -2,6 +2,7 @@
 
 pub module
 
+import ./cell
 import ./edges as boundary
 import ./geometry
 import ./layout { Layout }
@@ -9,15 +10,16 @@ import ./patch { Patch }
 import ./problem
 import ./tile as tiles
 
+pub trait Cell = cell.Cell
 pub type Edge<T> = boundary.Edge<T>
 pub type Edges<T> = boundary.Edges<T>
 pub type Shape = geometry.Shape
 pub type Area = geometry.Area
 pub type TileId = geometry.TileId
 pub type Problem = problem.Problem
-pub type Tile<T: Plain> = tiles.Tile<T>
+pub type Tile<T: Cell> = tiles.Tile<T>
 
-pub type Grid<T: Plain> {
+pub type Grid<T: Cell> {
   pub readonly shape: Shape,
   layout: Layout,
   patches: List<Frozen<Patch<T>>>,  // By tile number. A tile that is out is still here, as it was.
@@ -38,7 +40,7 @@ pub fn Grid.new(shape: Shape, edges: Edges<T>, fill: pure fn(Int, Int) -> T) -> 
 }
 
 // Returns what a new grid shows at a position, which may be beyond its edges.
-fn first_value<T: Plain>(
+fn first_value<T: Cell>(
   layout: Layout,
   edges: Edges<T>,
   x: Int,
@@ -52,7 +54,7 @@ fn first_value<T: Plain>(
   fill(column, row)
 }
 
-fn constant_of<T: Plain>(edge: Edge<T>) -> T {
+fn constant_of<T: Cell>(edge: Edge<T>) -> T {
   :constant(value) = edge else panic("only a constant edge has no source")
   value
 }

@@ -1,10 +1,11 @@
 // The storage of a tile. Its cells and its halo are in one list, so that a stencil reads both
 // alike.
 
+import ./cell { Cell }
 import ./geometry { Area }
 
 // The values in an area, row by row.
-internal data Patch<T: Plain> { area: Area, cells: List<T> }
+internal data Patch<T: Cell> { area: Area, cells: List<T> }
 
 internal fn Patch.new(area: Area, value_at: fn(Int, Int) -> T) -> Patch<T> {
   var cells = List<T>()

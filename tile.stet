@@ -1,12 +1,13 @@
 // A tile that has been taken out of its grid.
 
+import ./cell { Cell }
 import ./geometry { Area, TileId }
 import ./patch { Patch }
 import ./problem { Problem }
 
 // It's unique, so it can't be handed back twice. It shares its cells with the grid, so taking it
 // out copies none of them.
-pub unique type Tile<T: Plain> {
+pub unique type Tile<T: Cell> {
   pub readonly id: TileId,
   pub readonly area: Area,  // The cells that the tile owns, without its halo.
   internal patch: Frozen<Patch<T>>,

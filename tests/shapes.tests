@@ -1,4 +1,4 @@
-import halogrid { Shape }
+import halogrid { Cell, Edges, Grid, Shape }
 import ./helpers { id, numbered, square }
 
 test "a grid holds its cells, whatever the size of its tiles" {
@@ -36,4 +36,20 @@ test "a shape that no memory could hold is refused, and doesn't overflow" {
   expect numbered(square(huge, each(1, huge))) fails :too_large
   expect numbered(square(1, 1, halo: huge)) fails :too_large
   expect numbered(square(huge, 1, halo: huge)) fails :too_large
+}
+
+data Soil { water: F64, plant: Plant? }
+type Plant = grass | tree(u8)
+
+type Peak { height: Int }
+
+Peak is Cell {
+  fn is_same(self, other: Peak) -> Bool { @height == other.height }
+}
+
+test "a cell can be a type of the user's" {
+  soil = Soil { water: 0.5, plant: :tree(3) }
+  expect Grid<Soil>.new(square(2, 1), Edges.all(:wrap), (_, _) => soil).get(1, 1) == soil
+  peak = Peak { height: 9 }
+  expect Grid<Peak>.new(square(2, 1), Edges.all(:wrap), (_, _) => peak).get(1, 1) == peak
 }

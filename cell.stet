@@ -1,0 +1,114 @@
+// What a grid needs of its cells, which is a way to tell that one has changed.
+//
+// `==` won't do for floats. It says that 0.0 is -0.0, so that change would never reach a halo. It
+// also says that a NaN isn't itself, so a halo that held one would never be fresh.
+
+import type_parts { Array }
+
+// Numbers, Bools and Chars are cells, and so are the arrays, tuples, optionals, variants and `data`
+// records that are made of cells. A type with private fields needs a line of its own.
+pub trait Cell: Plain reads {
+  // Whether the two are interchangeable. It must be true of a value and its copy.
+  is_same(self, other: Self) -> Bool uses nothing
+}
+
+F64 is Cell {
+  fn is_same(self, other: F64) -> Bool { @bits() == other.bits() }
+}
+
+F32 is Cell {
+  fn is_same(self, other: F32) -> Bool { @bits() == other.bits() }
+}
+
+Int is Cell {
+  fn is_same(self, other: Int) -> Bool { self == other }
+}
+
+i8 is Cell {
+  fn is_same(self, other: i8) -> Bool { self == other }
+}
+
+i16 is Cell {
+  fn is_same(self, other: i16) -> Bool { self == other }
+}
+
+i32 is Cell {
+  fn is_same(self, other: i32) -> Bool { self == other }
+}
+
+i128 is Cell {
+  fn is_same(self, other: i128) -> Bool { self == other }
+}
+
+u8 is Cell {
+  fn is_same(self, other: u8) -> Bool { self == other }
+}
+
+u16 is Cell {
+  fn is_same(self, other: u16) -> Bool { self == other }
+}
+
+u32 is Cell {
+  fn is_same(self, other: u32) -> Bool { self == other }
+}
+
+u64 is Cell {
+  fn is_same(self, other: u64) -> Bool { self == other }
+}
+
+Bool is Cell {
+  fn is_same(self, other: Bool) -> Bool { self == other }
+}
+
+Char is Cell {
+  fn is_same(self, other: Char) -> Bool { self == other }
+}
+
+Array<T: Cell, n> is Cell {
+  fn is_same(self, other: Self) -> Bool { are_same(self, other) }
+}
+
+every record of Cell is Cell {
+  fn is_same(self, other: Self) -> Bool {
+    for part in Self {
+      if not self[part].is_same(other[part]) { return false }
+    }
+
+    true
+  }
+}
+
+every wrapper of Cell is Cell {
+  fn is_same(self, other: Self) -> Bool {
+    for part in Self {
+      if not self[part].is_same(other[part]) { return false }
+    }
+
+    true
+  }
+}
+
+every variant of Cell is Cell {
+  fn is_same(self, other: Self) -> Bool {
+    match self {
+      for case(values) => {
+        case(others) = other else return false
+        for part in case {
+          if not values[part].is_same(others[part]) { return false }
+        }
+
+        true
+      }
+    }
+  }
+}
+
+internal fn are_same<T: Cell>(a: [T], b: [T]) -> Bool {
+  require a.size == b.size
+
+  for at in 0..a.size {
+    if not a[at].is_same(b[at]) { return false }
+  }
+
+  true
+}
