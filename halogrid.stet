@@ -7,6 +7,7 @@ import ./edges as boundary
 import ./geometry
 import ./layout { Layout }
 import ./patch { Patch }
+import ./pieces { Piece, Plan }
 import ./problem
 import ./tile as tiles
 
@@ -22,21 +23,28 @@ pub type Tile<T: Cell> = tiles.Tile<T>
 pub type Grid<T: Cell> {
   pub readonly shape: Shape,
   layout: Layout,
-  patches: List<Frozen<Patch<T>>>,  // By tile number. A tile that is out is still here, as it was.
+  plan: Plan,
+  slots: List<Slot<T>>,  // By tile number.
   out: Set<TileId> = Set(),
 }
+
+// What the grid keeps for a tile. While the tile is out, `patch` stays as it was when it was taken.
+// `stale` has a flag for each piece of the halo, by its number.
+type Slot<T: Cell> { patch: Frozen<Patch<T>>, stale: List<Bool> }
 
 // Makes a grid whose cell at (x, y) is `fill(x, y)`, with its halos already filled. `fill` is only
 // asked about cells inside the grid, but may be asked about one several times.
 pub fn Grid.new(shape: Shape, edges: Edges<T>, fill: pure fn(Int, Int) -> T) -> Grid<T>
     fails Problem {
   layout = Layout.new(shape, edges)
-  patches = layout.tile_ids().map(id => {
+  plan = Plan.new(layout)
+  slots = layout.tile_ids().map(id => {
     padded = layout.area(id).grown(shape.halo)
-    Frozen.of(Patch.new(padded, (x, y) => first_value(layout, edges, x, y, fill)))
+    patch = Patch.new(padded, (x, y) => first_value(layout, edges, x, y, fill))
+    Slot { patch: Frozen.of(patch), stale: List.filled(plan.number_limit(id), false) }
   })
 
-  Grid { shape, layout, patches }
+  Grid { shape, layout, plan, slots }
 }
 
 // Returns what a new grid shows at a position, which may be beyond its edges.
@@ -65,35 +73,59 @@ pub fn Grid.tile_ids(self) -> List<TileId> { @layout.tile_ids() }
 // Returns the tile that owns a cell, or none if the position is outside the grid.
 pub fn Grid.tile_at(self, x: Int, y: Int) -> TileId? { @layout.tile_at(x, y) }
 
-// Returns a cell's value, or none if the position is outside the grid.
-pub fn Grid.get(self, x: Int, y: Int) -> T? {
-  @patches[@layout.number(try @tile_at(x, y))].at(x, y)
-}
+// Returns a cell's value as it was last handed back, or none if the position is outside the grid.
+pub fn Grid.get(self, x: Int, y: Int) -> T? { @slot(try @tile_at(x, y)).patch.at(x, y) }
 
-// Returns the undivided grid, row by row.
+// Returns the undivided grid, row by row, as its tiles were last handed back.
 pub fn Grid.cells(self) -> List<T> {
   var cells = List<T>()
   cells.reserve_exact(@shape.width * @shape.height)
   for y in 0..@shape.height {
     for column in 0..@layout.across.band_count() {
       id = TileId { column, row: @layout.down.band_at(y) }
-      cells.extend(@patches[@layout.number(id)].row(@layout.area(id), y))
+      cells.extend(@slot(id).patch.row(@layout.area(id), y))
     }
   }
 
   cells
 }
 
-// Lends a tile, with its halo, until it's handed back.
+// Lends a tile, with its halo, until it's handed back. Its halo shows the other tiles as they are
+// now, whatever is handed back in the meantime.
 pub fn Grid.take_out(edit self, id: TileId) -> Tile<T> fails Problem {
   if not @layout.has(id) { fail :no_such_tile(id) }
   if @out.has(id) { fail :tile_is_out(id) }
   @out.add(id)
-  Tile.new(id, @layout.area(id), @patches[@layout.number(id)])
+  slot = @slot(id)
+  var stale = List<Area>(), own_pieces = List<Piece>()
+  @plan.each_piece_of(id, piece => {
+    if slot.stale[piece.number] { stale.push(piece.target) }
+    if piece.from() == id { own_pieces.push(piece) }
+  })
+
+  Tile.new(id, @layout.area(id), slot.patch, stale, own_pieces)
 }
 
-// Ends a tile's loan.
+// Stores a tile's cells, and ends its loan. Each halo piece that no longer matches them is stale
+// until the next exchange.
 pub fn Grid.hand_back(edit self, take tile: Tile<T>) fails Problem {
-  if not @out.has(tile.id) { fail :not_on_loan(tile.id) }
+  if not @has_lent(tile) { fail :not_on_loan(tile.id) }
   _ = @out.swap_remove(tile.id)
+  @slot(tile.id).patch = tile.patch
+  @plan.each_piece_from(tile.id, piece => {
+    edit reader = @slots[@layout.number(piece.to)]
+    reader.stale[piece.number] = not reader.patch.is_fresh(piece, tile.patch)
+  })
 }
+
+// Grids have no identity, so a tile is known by its place and by its halo, which its holder can't
+// change. Accepting another grid's halo would leave wrong values that nothing marks as stale.
+fn Grid.has_lent(self, tile: Tile<T>) -> Bool {
+  if not @out.has(tile.id) { return false }
+  kept = @slot(tile.id).patch
+  tile.area == @layout.area(tile.id)
+    and tile.patch.area == kept.area
+    and tile.patch.has_same_halo(kept, tile.area)
+}
+
+fn Grid.slot(self, id: TileId) -> edit Slot<T> { @slots[@layout.number(id)] }

@@ -9,6 +9,8 @@ pub type Problem =
   | tile_is_out(TileId)
   | not_on_loan(TileId)
   | beyond_halo(Int, Int)
+  | not_own_cell(Int, Int)
+  | stale_halo(TileId)
 
 Problem is Shown {
   fn text(self) -> Text {
@@ -19,6 +21,9 @@ Problem is Shown {
       :tile_is_out(id) => "{id} is out, and has to be handed back first"
       :not_on_loan(id) => "{id} isn't on loan from this grid"
       :beyond_halo(x, y) => "({x}, {y}) is outside the tile and its halo"
+      :not_own_cell(x, y) => "({x}, {y}) isn't one of the tile's own cells, so it can't be set"
+      :stale_halo(id) =>
+        "the halo of {id} is stale, since its source changed after the last exchange"
     }
   }
 }

@@ -3,22 +3,49 @@
 import ./cell { Cell }
 import ./geometry { Area, TileId }
 import ./patch { Patch }
+import ./pieces { Piece }
 import ./problem { Problem }
 
-// It's unique, so it can't be handed back twice. It shares its cells with the grid, so taking it
-// out copies none of them.
+// It's unique, so it can't be handed back twice. It shares its cells with the grid until it first
+// changes one, so taking it out copies none of them.
 pub unique type Tile<T: Cell> {
   pub readonly id: TileId,
   pub readonly area: Area,  // The cells that the tile owns, without its halo.
   internal patch: Frozen<Patch<T>>,
+  stale: List<Area>,        // The pieces that were stale when it was taken out.
+  own_pieces: List<Piece>,  // The pieces that copy its own cells, as at a mirror.
 }
 
-internal fn Tile.new(id: TileId, area: Area, take patch: Frozen<Patch<T>>) -> Tile<T> {
-  Tile { id, area, patch }
+internal fn Tile.new(
+  id: TileId,
+  area: Area,
+  take patch: Frozen<Patch<T>>,
+  take stale: List<Area>,
+  take own_pieces: List<Piece>,
+) -> Tile<T> {
+  Tile { id, area, patch, stale, own_pieces }
 }
 
-// Reads a cell of the tile or of its halo, by its position in the whole grid.
+// Reads a cell of the tile or of its halo, by its position in the whole grid. It fails for a halo
+// cell whose piece was stale when the tile was taken out, or that copies one of the tile's own
+// cells that has changed since.
 pub fn Tile.get(self, x: Int, y: Int) -> T fails Problem {
-  if not @patch.area.has(x, y) { fail :beyond_halo(x, y) }
+  if not @area.has(x, y) {
+    if not @patch.area.has(x, y) { fail :beyond_halo(x, y) }
+    if @is_stale_at(x, y) { fail :stale_halo(@id) }
+  }
+
   @patch.at(x, y)
+}
+
+fn Tile.is_stale_at(self, x: Int, y: Int) -> Bool {
+  if @stale.any(piece => piece.has(x, y)) { return true }
+  piece = @own_pieces.first_where(piece => piece.target.has(x, y)) else return false
+  not @patch.at(x, y).is_same(@patch.at(piece.source_x(x), piece.source_y(y)))
+}
+
+// Changes one of the tile's own cells.
+pub fn Tile.set(edit self, x: Int, y: Int, value: T) fails Problem {
+  if not @area.has(x, y) { fail :not_own_cell(x, y) }
+  @patch.edit_value(patch => { patch.at(x, y) = value })
 }

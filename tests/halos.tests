@@ -42,3 +42,12 @@ test "nothing can be read beyond the halo" {
   expect tile.get(beyond, 2) fails :beyond_halo(beyond, 2)
   expect tile.get(2, beyond) fails :beyond_halo(2, beyond)
 }
+
+test "a halo is read-only" {
+  var grid = numbered(square(6, 2))
+  var tile = grid.take_out(id(1, 1))
+  outside = each(1, 4, 0, Int.min_value())
+  expect tile.set(outside, 2, 0) fails :not_own_cell(outside, 2)
+  expect tile.set(2, outside, 0) fails :not_own_cell(2, outside)
+  expect tile.get(1, 2) == 32 and tile.get(2, 4) == 53
+}

@@ -1,4 +1,4 @@
-import halogrid { Edges, Grid, Shape, Tile, TileId }
+import halogrid { Cell, Edges, Grid, Shape, Tile, TileId }
 
 pub fn id(column: Int, row: Int) -> TileId { TileId { column, row } }
 
@@ -18,4 +18,11 @@ pub fn padded_rows(tile: Tile<Int>, halo: Int = 1) -> List<List<Int>> {
       tile.get(tile.area.left - halo + column, tile.area.top - halo + row)
     })
   })
+}
+
+// Changes one cell, by taking its tile out and handing it back.
+pub fn change<T: Cell>(edit grid: Grid<T>, x: Int, y: Int, value: T) {
+  var tile = grid.take_out(grid.tile_at(x, y) else panic("the cell is outside the grid"))
+  tile.set(x, y, value)
+  grid.hand_back(tile)
 }

@@ -1,3 +1,4 @@
+import halogrid { Edges, Grid }
 import ./helpers { id, numbered, square }
 
 test "a tile is out to one holder at a time" {
@@ -17,4 +18,39 @@ test "only a tile that the grid has can be taken out" {
 test "a grid refuses a tile that it didn't lend" {
   var grid = numbered(square(4, 2)), other = numbered(square(4, 2))
   expect grid.hand_back(other.take_out(id(0, 0))) fails :not_on_loan(id(0, 0))
+}
+
+test "a grid refuses another's tile in place of the one that it lent" {
+  var grid = numbered(square(4, 2))
+  own = grid.take_out(id(0, 0))
+  var other = match each(0..6) {
+    0 => numbered(square(4, 3))
+    1 => numbered(square(4, 2, halo: 2))
+    2 => numbered(square(4, 2), Edges { ..Edges.all<Int>(:wrap), left: :mirror })
+    3 => numbered(square(4, 2), Edges { ..Edges.all<Int>(:wrap), top: :mirror })
+    4 => changed_at(2, 1)
+    else => changed_at(1, 2)
+  }
+
+  var foreign = other.take_out(id(0, 0))
+  foreign.set(0, 0, 99)
+  expect grid.hand_back(foreign) fails :not_on_loan(id(0, 0))
+  expect grid.get(0, 0) == 11
+  grid.hand_back(own)
+}
+
+// Returns a numbered grid in which one cell is different.
+fn changed_at(x: Int, y: Int) -> Grid<Int> {
+  Grid<Int>.new(square(4, 2), Edges.all(:wrap), (column, row) => {
+    if column == x and row == y { 0 } else { 10 * (row + 1) + column + 1 }
+  })
+}
+
+test "a change reaches the grid only when its tile is handed back" {
+  var grid = numbered(square(2, 1))
+  var tile = grid.take_out(id(1, 0))
+  tile.set(1, 0, 99)
+  expect tile.get(1, 0) == 99 and grid.cells() == [11, 12, 21, 22]
+  grid.hand_back(tile)
+  expect grid.cells() == [11, 99, 21, 22]
 }
