@@ -20,17 +20,24 @@ pub type TileId = geometry.TileId
 pub type Problem = problem.Problem
 pub type Tile<T: Cell> = tiles.Tile<T>
 
+// One copy that an exchange made, from the cells `source` of tile `from` to the piece `target` of
+// the halo of tile `to`. Beyond an edge, the copy is reflected or repeated as that edge's rule
+// says.
+pub data HaloCopy { from: TileId, source: Area, to: TileId, target: Area }
+
 pub type Grid<T: Cell> {
   pub readonly shape: Shape,
   layout: Layout,
   plan: Plan,
   slots: List<Slot<T>>,  // By tile number.
   out: Set<TileId> = Set(),
+  to_refresh: List<TileId> = [],  // Includes each tile that has a stale piece, once.
 }
 
 // What the grid keeps for a tile. While the tile is out, `patch` stays as it was when it was taken.
-// `stale` has a flag for each piece of the halo, by its number.
-type Slot<T: Cell> { patch: Frozen<Patch<T>>, stale: List<Bool> }
+// `stale` has a flag for each piece of the halo, by its number. `is_listed` says whether the tile
+// is in `to_refresh`.
+type Slot<T: Cell> { patch: Frozen<Patch<T>>, stale: List<Bool>, is_listed: Bool = false }
 
 // Makes a grid whose cell at (x, y) is `fill(x, y)`, with its halos already filled. `fill` is only
 // asked about cells inside the grid, but may be asked about one several times.
@@ -115,6 +122,10 @@ pub fn Grid.hand_back(edit self, take tile: Tile<T>) fails Problem {
   @plan.each_piece_from(tile.id, piece => {
     edit reader = @slots[@layout.number(piece.to)]
     reader.stale[piece.number] = not reader.patch.is_fresh(piece, tile.patch)
+    if reader.stale[piece.number] and not reader.is_listed {
+      reader.is_listed = true
+      @to_refresh.push(piece.to)
+    }
   })
 }
 
@@ -126,6 +137,37 @@ fn Grid.has_lent(self, tile: Tile<T>) -> Bool {
   tile.area == @layout.area(tile.id)
     and tile.patch.area == kept.area
     and tile.patch.has_same_halo(kept, tile.area)
+}
+
+// Refreshes every stale piece, and no other. It lists the copies by the tile that received them,
+// row by row. It fails if a tile is out, since that tile's halo couldn't be refreshed.
+pub fn Grid.exchange(edit self) -> ignorable List<HaloCopy> fails Problem {
+  @check_all_in()
+  var ids = @to_refresh.take(), copies = List<HaloCopy>(), values = List<T>()
+  ids.sort_by_int(id => @layout.number(id))
+  for id in ids {
+    number = @layout.number(id)
+    @slots[number].is_listed = false
+    @plan.each_piece_of(id, piece => {
+      if not replace(edit @slots[number].stale[piece.number], false) { return }
+
+      // The values go through a buffer, because the source may be this same tile.
+      @slots[@layout.number(piece.from())].patch.pack(piece, edit values)
+      @slots[number].patch.edit_value(patch => patch.unpack(piece.target, values))
+      copies.push(HaloCopy {
+        from: piece.from(),
+        source: piece.source(),
+        to: id,
+        target: piece.target,
+      })
+    })
+  }
+
+  copies
+}
+
+fn Grid.check_all_in(self) fails Problem {
+  for id in @out { fail :tile_is_out(id) }
 }
 
 fn Grid.slot(self, id: TileId) -> edit Slot<T> { @slots[@layout.number(id)] }

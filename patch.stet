@@ -42,6 +42,23 @@ internal fn Patch.is_fresh(self, piece: Piece, source: Patch<T>) -> Bool {
   true
 }
 
+// Replaces `values` with what a piece that copies from this patch should hold, row by row.
+internal fn Patch.pack(self, piece: Piece, edit values: List<T>) {
+  values.clear()
+  for y in piece.target.top..piece.target.bottom {
+    first = @index(piece.across.first, piece.source_y(y))
+    for offset in 0..piece.target.width() {
+      values.push(@cells[first + offset * piece.across.step])
+    }
+  }
+}
+
+internal fn Patch.unpack(edit self, target: Area, values: [T]) {
+  for row in 0..target.height() {
+    @row(target, target.top + row).copy_from(values.chunk(row, target.width()))
+  }
+}
+
 // Whether two patches of one area agree everywhere outside `own`.
 internal fn Patch.has_same_halo(self, other: Patch<T>, own: Area) -> Bool {
   require other.area == @area
