@@ -1,0 +1,200 @@
+// Runs the same actions on a tiled grid and on an undivided one.
+
+import halogrid { Edge, Edges, Grid, HaloCopy, Shape, Tile, TileId }
+import random
+import ./undivided { Undivided }
+
+// There are few values, so that a write often changes nothing, or undoes an earlier one.
+type Value = Int where 0 <= it <= 2
+
+// A u8 picks a tile, or a cell of one.
+type Action = take_out(u8) | set(u8, u8, Value) | hand_back(u8) | exchange | finish_round
+
+// `seen` is the grid as it was when the tile was taken out, with the tile's own changes.
+type Held { tile: Tile<Int>, seen: Undivided, refused_at_first: List<(Int, Int)> }
+
+// `exchanged` is the grid as it was at the last exchange.
+type World { grid: Grid<Int>, now: Undivided, exchanged: Undivided, held: List<Held> = [] }
+
+fn World.new(shape: Shape, edges: Edges<Int>) -> World {
+  now = Undivided.new(shape, edges, first_value)
+  World { grid: Grid.new(shape, edges, first_value), now, exchanged: now }
+}
+
+fn first_value(x: Int, y: Int) -> Int { (x * x + 2 * y) % 3 }
+
+fn World.act(edit self, action: Action) {
+  match action {
+    :take_out(pick) => @take_out(picked(@grid.tile_ids(), pick))
+    :set(pick, cell, value) => if not @held.is_empty() {
+      edit held = @held[pick % @held.size]
+      (x, y) = picked(held.seen.positions(held.tile.id, 0), cell)
+      held.tile.set(x, y, value)
+      held.seen.rows[y][x] = value
+    }
+    :hand_back(pick) => if not @held.is_empty() { @hand_back(pick % @held.size) }
+    :exchange => @exchange()
+    :finish_round => {
+      while not @held.is_empty() { @hand_back(0) }
+      @exchange()
+    }
+  }
+
+  expect @grid.cells() == @now.rows.flatten()
+  for held in @held { expect_honest_reads(held) }
+}
+
+fn picked<T: Copy>(items: [T], pick: u8) -> T { items[pick % items.size] }
+
+fn World.take_out(edit self, id: TileId) {
+  if @held.any(held => held.tile.id == id) {
+    expect @grid.take_out(id) fails :tile_is_out(id)
+    return
+  }
+
+  tile = @grid.take_out(id)
+  refused_at_first = refused_reads(tile, @now)
+  @held.push(Held { tile, seen: @now, refused_at_first })
+}
+
+fn World.hand_back(edit self, at: Int) {
+  Held { tile, seen, .. } = @held.remove(at)
+  for (x, y) in seen.positions(tile.id, 0) { @now.rows[y][x] = seen.rows[y][x] }
+  @grid.hand_back(tile)
+}
+
+fn World.exchange(edit self) {
+  if not @held.is_empty() {
+    expect @grid.exchange() fails :tile_is_out(_)
+    return
+  }
+
+  var before = copy @grid
+  copies = @grid.exchange()
+  for made in copies { @expect_needed_and_well_described(made) }
+  var after = copy @grid
+  for id in @grid.tile_ids() {
+    // The cells that were copied are exactly those that couldn't be read, each of them once.
+    copied = copies.filter(made => made.to == id).flat_map(target_cells)
+    expect copied.sorted() == refused_reads(before.take_out(id), @now).sorted()
+    tile = after.take_out(id)
+    for (x, y) in @now.positions(id, @now.shape.halo) { expect tile.get(x, y) == @now.at(x, y) }
+  }
+
+  @exchanged = @now
+}
+
+fn World.expect_needed_and_well_described(self, made: HaloCopy) {
+  targets = target_cells(made)
+  expect targets.any(((x, y)) => @now.at(x, y) != @exchanged.at(x, y))
+  var sources = Set<(Int, Int)>()
+  for (x, y) in targets {
+    :cell(column, row) = @now.origin(x, y) else panic("a constant was copied")
+    expect @now.owner(column, row) == made.from and made.source.has(column, row)
+    sources.add((column, row))
+  }
+
+  expect sources.size == made.source.width() * made.source.height()
+}
+
+fn target_cells(made: HaloCopy) -> List<(Int, Int)> {
+  var cells = List<(Int, Int)>()
+  for y in made.target.top..made.target.bottom {
+    for x in made.target.left..made.target.right { cells.push((x, y)) }
+  }
+
+  cells
+}
+
+// Reads a tile and its halo, expects each answer to be right, and returns where it gave none.
+fn refused_reads(tile: Tile<Int>, model: Undivided) -> List<(Int, Int)> {
+  var refused = List<(Int, Int)>()
+  for (x, y) in model.positions(tile.id, model.shape.halo) {
+    value = tile.get(x, y) catch e {
+      expect e == :stale_halo(tile.id)
+      refused.push((x, y))
+      continue
+    }
+
+    expect value == model.at(x, y)
+  }
+
+  refused
+}
+
+// While a tile is out, only its own changes can make more of its halo stale.
+fn expect_honest_reads(held: Held) {
+  halo = held.seen.halo(held.tile.id)
+  for (x, y) in refused_reads(held.tile, held.seen) {
+    is_own =
+      held.seen.origin(x, y) is :cell(column, row) and held.seen.owner(column, row) == held.tile.id
+    expect halo.has((x, y)) and (is_own or held.refused_at_first.has((x, y)))
+  }
+}
+
+type Side = Int where 1 <= it <= 6
+type HaloWidth = Int where 0 <= it <= 3
+
+test "it behaves like the undivided grid" (
+  size: (Side, Side),
+  tile_size: (Side, Side),
+  halo: HaloWidth,
+  edges: Edges<Int>,
+  actions: List<Action>,
+) {
+  shape = Shape {
+    width: size.0,
+    height: size.1,
+    tile_width: tile_size.0,
+    tile_height: tile_size.1,
+    halo,
+  }
+
+  var world = World.new(shape, edges)
+  for action in actions { world.act(action) }
+  world.act(:finish_round)
+}
+
+// Generated lists are short, so this makes a long run for each combination of edges.
+test "it does so in long runs, with every combination of edges" {
+  seed = each(0..256)
+  edges = Edges {
+    left: edge_of(seed % 4, 5),
+    right: edge_of(seed / 4 % 4, 6),
+    top: edge_of(seed / 16 % 4, 7),
+    bottom: edge_of(seed / 64, 8),
+  }
+
+  var rng = random.new(seed)
+  shape = Shape {
+    width: 1 + rng.below(7),
+    height: 1 + rng.below(7),
+    tile_width: 1 + rng.below(4),
+    tile_height: 1 + rng.below(4),
+    halo: 1 + rng.below(4),
+  }
+
+  var world = World.new(shape, edges)
+  for _ in 0..40 { world.act(random_action(edit rng)) }
+  world.act(:finish_round)
+}
+
+fn edge_of(kind: Int, constant: Int) -> Edge<Int> {
+  match kind {
+    0 => :wrap
+    1 => :mirror
+    2 => :repeat
+    else => :constant(constant)
+  }
+}
+
+fn random_action(edit rng: random.Rng) -> Action {
+  pick = u8(rng.below(256))
+  match rng.below(14) {
+    0..=3 => :take_out(pick)
+    4..=9 => :set(pick, u8(rng.below(256)), rng.below(3))
+    10 | 11 => :hand_back(pick)
+    12 => :exchange
+    else => :finish_round
+  }
+}
