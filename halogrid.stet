@@ -9,6 +9,7 @@ import ./layout { Layout }
 import ./patch { Patch }
 import ./pieces { Piece, Plan }
 import ./problem
+import ./stencil as stencils
 import ./tile as tiles
 
 pub trait Cell = cell.Cell
@@ -19,6 +20,7 @@ pub type Area = geometry.Area
 pub type TileId = geometry.TileId
 pub type Problem = problem.Problem
 pub type Tile<T: Cell> = tiles.Tile<T>
+pub type Window<T: Cell> = stencils.Window<T>
 
 // One copy that an exchange made, from the cells `source` of tile `from` to the piece `target` of
 // the halo of tile `to`. Beyond an edge, the copy is reflected or repeated as that edge's rule
@@ -29,8 +31,9 @@ pub type Grid<T: Cell> {
   pub readonly shape: Shape,
   layout: Layout,
   plan: Plan,
-  slots: List<Slot<T>>,  // By tile number.
-  out: Set<TileId> = Set(),
+  slots: List<Slot<T>>,           // By tile number.
+  out: Map<TileId, Int> = Map(),  // The number of each tile's loan.
+  loans_made: Int = 0,
   to_refresh: List<TileId> = [],  // Includes each tile that has a stale piece, once.
 }
 
@@ -102,7 +105,8 @@ pub fn Grid.cells(self) -> List<T> {
 pub fn Grid.take_out(edit self, id: TileId) -> Tile<T> fails Problem {
   if not @layout.has(id) { fail :no_such_tile(id) }
   if @out.has(id) { fail :tile_is_out(id) }
-  @out.add(id)
+  @loans_made += 1
+  @out[id] = @loans_made
   slot = @slot(id)
   var stale = List<Area>(), own_pieces = List<Piece>()
   @plan.each_piece_of(id, piece => {
@@ -110,7 +114,14 @@ pub fn Grid.take_out(edit self, id: TileId) -> Tile<T> fails Problem {
     if piece.from() == id { own_pieces.push(piece) }
   })
 
-  Tile.new(id, @layout.area(id), slot.patch, stale, own_pieces)
+  Tile.new(id, @layout.area(id), @loans_made, slot.patch, stale, own_pieces)
+}
+
+// Lends every tile, row by row. Each then sees the others as they are now, so they can be updated
+// and handed back in any order.
+pub fn Grid.take_all(edit self) -> List<Tile<T>> fails Problem {
+  @check_all_in()
+  @tile_ids().map(id => @take_out(id))
 }
 
 // Stores a tile's cells, and ends its loan. Each halo piece that no longer matches them is stale
@@ -129,10 +140,19 @@ pub fn Grid.hand_back(edit self, take tile: Tile<T>) fails Problem {
   })
 }
 
-// Grids have no identity, so a tile is known by its place and by its halo, which its holder can't
-// change. Accepting another grid's halo would leave wrong values that nothing marks as stale.
+// Ends a tile's loan without it, as when it was dropped after a failure. The grid keeps the cells
+// that it had, and refuses that tile if it turns up.
+pub fn Grid.recall(edit self, id: TileId) fails Problem {
+  if @out.swap_remove(id) is none { fail :not_on_loan(id) }
+}
+
+// Lists the tiles that are out, row by row.
+pub fn Grid.tiles_out(self) -> List<TileId> { @out.keys().sorted_by(id => @layout.number(id)) }
+
+// Grids have no identity, so a tile is known by its loan, its place and its halo, which its holder
+// can't change. Accepting another grid's halo would leave wrong values that nothing marks as stale.
 fn Grid.has_lent(self, tile: Tile<T>) -> Bool {
-  if not @out.has(tile.id) { return false }
+  if @out.get(tile.id) != tile.loan { return false }
   kept = @slot(tile.id).patch
   tile.area == @layout.area(tile.id)
     and tile.patch.area == kept.area
@@ -166,8 +186,25 @@ pub fn Grid.exchange(edit self) -> ignorable List<HaloCopy> fails Problem {
   copies
 }
 
+// Updates every tile with a stencil, and then exchanges. It fails, before it changes anything, if a
+// tile is out or a halo is stale.
+pub fn Grid.step(edit self, stencil: fn(Window<T>) -> T) -> ignorable List<HaloCopy> fails Problem {
+  @check_all_in()
+  if @to_refresh.first_where(id => @slot(id).stale.has(true)) is some(id) { fail :stale_halo(id) }
+
+  // Handing each tile back straight away frees its old cells, so the next tile can reuse the
+  // memory.
+  for taken in take @take_all() {
+    var tile = taken
+    tile.update(stencil)
+    @hand_back(tile)
+  }
+
+  @exchange()
+}
+
 fn Grid.check_all_in(self) fails Problem {
-  for id in @out { fail :tile_is_out(id) }
+  for id, _ in @out { fail :tile_is_out(id) }
 }
 
 fn Grid.slot(self, id: TileId) -> edit Slot<T> { @slots[@layout.number(id)] }

@@ -5,12 +5,14 @@ import ./geometry { Area, TileId }
 import ./patch { Patch }
 import ./pieces { Piece }
 import ./problem { Problem }
+import ./stencil { Window, apply }
 
 // It's unique, so it can't be handed back twice. It shares its cells with the grid until it first
 // changes one, so taking it out copies none of them.
 pub unique type Tile<T: Cell> {
   pub readonly id: TileId,
   pub readonly area: Area,  // The cells that the tile owns, without its halo.
+  internal loan: Int,
   internal patch: Frozen<Patch<T>>,
   stale: List<Area>,        // The pieces that were stale when it was taken out.
   own_pieces: List<Piece>,  // The pieces that copy its own cells, as at a mirror.
@@ -19,11 +21,12 @@ pub unique type Tile<T: Cell> {
 internal fn Tile.new(
   id: TileId,
   area: Area,
+  loan: Int,
   take patch: Frozen<Patch<T>>,
   take stale: List<Area>,
   take own_pieces: List<Piece>,
 ) -> Tile<T> {
-  Tile { id, area, patch, stale, own_pieces }
+  Tile { id, area, loan, patch, stale, own_pieces }
 }
 
 // Reads a cell of the tile or of its halo, by its position in the whole grid. It fails for a halo
@@ -48,4 +51,17 @@ fn Tile.is_stale_at(self, x: Int, y: Int) -> Bool {
 pub fn Tile.set(edit self, x: Int, y: Int, value: T) fails Problem {
   if not @area.has(x, y) { fail :not_own_cell(x, y) }
   @patch.edit_value(patch => { patch.at(x, y) = value })
+}
+
+// Whether every cell of the halo can be read.
+pub fn Tile.is_fresh(self) -> Bool {
+  @stale.is_empty() and @own_pieces.all(piece => @patch.is_fresh(piece, @patch))
+}
+
+// Replaces each of the tile's own cells with the stencil's answer for it. The stencil sees only the
+// values from before the call. It may read any of the halo, so all of that has to be fresh. If the
+// stencil fails, the tile is left as it was.
+pub fn Tile.update<T: Cell, E>(edit self, stencil: fn(Window<T>) -> T fails E) fails Problem | E {
+  if not @is_fresh() { fail Problem.stale_halo(@id) }
+  @patch = Frozen.of(apply(@patch, @area, stencil))
 }

@@ -54,3 +54,24 @@ test "a change reaches the grid only when its tile is handed back" {
   grid.hand_back(tile)
   expect grid.cells() == [11, 99, 21, 22]
 }
+
+test "a lost tile can be recalled, and then it can't overwrite a later update" {
+  var grid = numbered(square(2, 1))
+  var lost = grid.take_out(id(1, 0))
+  lost.set(1, 0, 99)
+  expect grid.tiles_out() == [id(1, 0)]
+  grid.recall(id(1, 0))
+  expect grid.tiles_out().is_empty() and grid.exchange().is_empty()
+
+  var tile = grid.take_out(id(1, 0))
+  expect grid.hand_back(lost) fails :not_on_loan(id(1, 0))
+  tile.set(1, 0, tile.get(1, 0) + 1)
+  grid.hand_back(tile)
+  expect grid.cells() == [11, 13, 21, 22]
+}
+
+test "only a tile that is out can be recalled" {
+  var grid = numbered(square(2, 1))
+  other = each(id(0, 0), id(7, 7))
+  expect grid.recall(other) fails :not_on_loan(other)
+}

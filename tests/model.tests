@@ -1,6 +1,6 @@
 // Runs the same actions on a tiled grid and on an undivided one.
 
-import halogrid { Edge, Edges, Grid, HaloCopy, Shape, Tile, TileId }
+import halogrid { Edge, Edges, Grid, HaloCopy, Problem, Shape, Tile, TileId, Window }
 import random
 import ./undivided { Undivided }
 
@@ -8,7 +8,15 @@ import ./undivided { Undivided }
 type Value = Int where 0 <= it <= 2
 
 // A u8 picks a tile, or a cell of one.
-type Action = take_out(u8) | set(u8, u8, Value) | hand_back(u8) | exchange | finish_round
+type Action =
+  | take_out(u8)
+  | set(u8, u8, Value)
+  | hand_back(u8)
+  | update(u8)
+  | recall(u8)
+  | exchange
+  | finish_round
+  | step
 
 // `seen` is the grid as it was when the tile was taken out, with the tile's own changes.
 type Held { tile: Tile<Int>, seen: Undivided, refused_at_first: List<(Int, Int)> }
@@ -33,7 +41,10 @@ fn World.act(edit self, action: Action) {
       held.seen.rows[y][x] = value
     }
     :hand_back(pick) => if not @held.is_empty() { @hand_back(pick % @held.size) }
+    :update(pick) => if not @held.is_empty() { update(edit @held[pick % @held.size]) }
+    :recall(pick) => if not @held.is_empty() { @recall(pick % @held.size) }
     :exchange => @exchange()
+    :step => @step()
     :finish_round => {
       while not @held.is_empty() { @hand_back(0) }
       @exchange()
@@ -41,6 +52,7 @@ fn World.act(edit self, action: Action) {
   }
 
   expect @grid.cells() == @now.rows.flatten()
+  expect @grid.tiles_out() == @grid.tile_ids().filter(id => @held.any(held => held.tile.id == id))
   for held in @held { expect_honest_reads(held) }
 }
 
@@ -63,6 +75,61 @@ fn World.hand_back(edit self, at: Int) {
   @grid.hand_back(tile)
 }
 
+fn World.recall(edit self, at: Int) {
+  Held { tile, .. } = @held.remove(at)
+  @grid.recall(tile.id)
+  expect @grid.hand_back(tile) fails :not_on_loan(_)
+}
+
+// Every cell in reach counts, and the weights aren't symmetrical.
+fn mix(x: Int, y: Int, reach: Int, at: fn(Int, Int) -> Int) -> Int {
+  var total = x + 2 * y
+  for dy in -reach..=reach {
+    for dx in -reach..=reach { total = (total * 31 + at(dx, dy).floor_mod(1009)) % 1009 }
+  }
+
+  total % 3
+}
+
+fn mixed(model: Undivided, positions: [(Int, Int)]) -> Undivided {
+  var next = copy model
+  for (x, y) in positions {
+    next.rows[y][x] = mix(x, y, model.shape.halo, (dx, dy) => model.at(x + dx, y + dy))
+  }
+
+  next
+}
+
+fn mix_window(cell: Window<Int>, reach: Int) -> Int {
+  mix(cell.x, cell.y, reach, (dx, dy) => cell.at(dx, dy))
+}
+
+fn update(edit held: Held) {
+  reach = held.seen.shape.halo
+  expect held.tile.is_fresh() == refused_reads(held.tile, held.seen).is_empty()
+  if held.tile.is_fresh() {
+    held.tile.update(cell => mix_window(cell, reach))
+    held.seen = mixed(held.seen, held.seen.positions(held.tile.id, 0))
+  } else {
+    expect held.tile.update(cell => mix_window(cell, reach)) fails Problem.stale_halo(_)
+  }
+}
+
+fn World.step(edit self) {
+  reach = @now.shape.halo
+  ids = @grid.tile_ids()
+  if not @held.is_empty() {
+    expect @grid.step(cell => mix_window(cell, reach)) fails :tile_is_out(_)
+  } else if ids.any(id => @now.halo(id).any(((x, y)) => @now.at(x, y) != @exchanged.at(x, y))) {
+    expect @grid.step(cell => mix_window(cell, reach)) fails :stale_halo(_)
+  } else {
+    copies = @grid.step(cell => mix_window(cell, reach))
+    @exchanged = @now
+    @now = mixed(@now, ids.flat_map(id => @now.positions(id, 0)))
+    @expect_exchanged(copies)
+  }
+}
+
 fn World.exchange(edit self) {
   if not @held.is_empty() {
     expect @grid.exchange() fails :tile_is_out(_)
@@ -71,17 +138,30 @@ fn World.exchange(edit self) {
 
   var before = copy @grid
   copies = @grid.exchange()
-  for made in copies { @expect_needed_and_well_described(made) }
-  var after = copy @grid
   for id in @grid.tile_ids() {
     // The cells that were copied are exactly those that couldn't be read, each of them once.
-    copied = copies.filter(made => made.to == id).flat_map(target_cells)
-    expect copied.sorted() == refused_reads(before.take_out(id), @now).sorted()
-    tile = after.take_out(id)
-    for (x, y) in @now.positions(id, @now.shape.halo) { expect tile.get(x, y) == @now.at(x, y) }
+    expect cells_copied_to(id, copies).sorted() == refused_reads(before.take_out(id), @now).sorted()
+  }
+
+  @expect_exchanged(copies)
+}
+
+fn World.expect_exchanged(edit self, copies: [HaloCopy]) {
+  for made in copies { @expect_needed_and_well_described(made) }
+  var after = copy @grid
+  for tile in after.take_all() {
+    copied = cells_copied_to(tile.id, copies)
+    for (x, y) in @now.halo(tile.id) {
+      expect tile.get(x, y) == @now.at(x, y)
+      expect copied.has((x, y)) or @now.at(x, y) == @exchanged.at(x, y)
+    }
   }
 
   @exchanged = @now
+}
+
+fn cells_copied_to(id: TileId, copies: [HaloCopy]) -> List<(Int, Int)> {
+  copies.filter(made => made.to == id).flat_map(target_cells)
 }
 
 fn World.expect_needed_and_well_described(self, made: HaloCopy) {
@@ -190,11 +270,14 @@ fn edge_of(kind: Int, constant: Int) -> Edge<Int> {
 
 fn random_action(edit rng: random.Rng) -> Action {
   pick = u8(rng.below(256))
-  match rng.below(14) {
+  match rng.below(18) {
     0..=3 => :take_out(pick)
     4..=9 => :set(pick, u8(rng.below(256)), rng.below(3))
     10 | 11 => :hand_back(pick)
     12 => :exchange
+    13 => :update(pick)
+    14 | 15 => :step
+    16 => :recall(pick)
     else => :finish_round
   }
 }
