@@ -34,9 +34,18 @@ internal fn Axis.source(self, position: Int) -> Int? { @rule_at(position).source
 
 // Cuts a band and its halo into runs, in order. The band's own cells are one of them.
 internal fn Axis.runs(self, band: Int) -> List<Run> {
+  require 0 <= band < @band_count()
+
+  claim are_laid_end_to_end(result, @band_start(band) - @halo, @band_end(band) + @halo)
+  claim every run in result { @follows_rules(run) }
+
   end = @band_end(band) + @halo
   var runs = List<Run>(), position = @band_start(band) - @halo
   while position < end {
+    invariant are_laid_end_to_end(runs, @band_start(band) - @halo, position) and position <= end
+    invariant every run in runs { @follows_rules(run) }
+    decreases end - position
+
     run = @run_from(position, if position < 0 { 0 } else { end })
     runs.push(run)
     position += run.size
@@ -47,6 +56,11 @@ internal fn Axis.runs(self, band: Int) -> List<Run> {
 
 // Returns the longest run that begins at `start` and goes no further than `limit`.
 fn Axis.run_from(self, start: Int, limit: Int) -> Run {
+  require start < limit, start >= 0 or limit <= 0
+
+  claim result.start == start and 0 < result.size <= limit - start
+  claim @follows_rules(result)
+
   first = @source(start) else return Run { start, size: limit - start, source: none }
   band = @band_at(first)
   step = @step_at(start)
@@ -67,4 +81,27 @@ fn Axis.step_at(self, position: Int) -> Step {
     :mirror => if position.floor_mod(2 * @size) < @size { 1 } else { -1 }
     :repeat | :constant => 0
   }
+}
+
+// The runs cover each position from `start` up to `end` exactly once.
+spec fn are_laid_end_to_end(runs: [Run], start: Int, end: Int) -> Bool {
+  last = runs.last() else return start == end
+  runs[0].start == start
+    and last.start + last.size == end
+    and (every run in runs { run.size > 0 })
+    and every i in 1..runs.size { runs[i].start == runs[i - 1].start + runs[i - 1].size }
+}
+
+// Each position of the run shows what the boundary rules put there, from the band that owns it.
+spec fn Axis.follows_rules(self, run: Run) -> Bool {
+  every position in run.start..run.start + run.size { @is_right_at(run, position) }
+}
+
+spec fn Axis.is_right_at(self, run: Run, position: Int) -> Bool {
+  rule = if position < 0 { @before } else { @after }
+  source = run.source else return rule is :constant and not 0 <= position < @size
+  cell = source.first + (position - run.start) * source.step
+  0 <= cell < @size
+    and rule.allows(position, cell, @size)
+    and source.band * @tile_size <= cell < (source.band + 1) * @tile_size
 }

@@ -35,6 +35,9 @@ internal fn Edge.rule(self) -> Rule {
 // Returns the position, in a line of `size` cells, whose value appears at `position`. Returns none
 // if a constant appears there.
 internal fn Rule.source(self, position: Int, size: Extent) -> Int? {
+  claim (result is none) == (self is :constant and not 0 <= position < size)
+  claim if result is some(cell) { 0 <= cell < size and @allows(position, cell, size) }
+
   if 0 <= position < size { return position }
   match self {
     :wrap => position.floor_mod(size)
@@ -45,5 +48,17 @@ internal fn Rule.source(self, position: Int, size: Extent) -> Int? {
     }
     :repeat => if position < 0 { 0 } else { size - 1 }
     :constant => none
+  }
+}
+
+// What each rule means. Only one cell of the line is allowed for each position.
+internal spec fn Rule.allows(self, position: Int, cell: Int, size: Int) -> Bool {
+  if size < 1 or 0 <= position < size { return cell == position }
+  match self {
+    :wrap => (position - cell) % size == 0
+    // The reflection of `cell` in the first edge is at `-1 - cell`, and both recur every two lines.
+    :mirror => (position - cell) % (2 * size) == 0 or (position - (-1 - cell)) % (2 * size) == 0
+    :repeat => every other in 0..size { (position - cell).abs() <= (position - other).abs() }
+    :constant => false
   }
 }
