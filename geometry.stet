@@ -21,6 +21,10 @@ pub fn Area.height(self) -> Int { @bottom - @top }
 
 pub fn Area.has(self, x: Int, y: Int) -> Bool { @left <= x < @right and @top <= y < @bottom }
 
+internal fn Area.covers(self, inner: Area) -> Bool {
+  @left <= inner.left and inner.right <= @right and @top <= inner.top and inner.bottom <= @bottom
+}
+
 internal fn Area.grown(self, by: Int) -> Area {
   Area { left: @left - by, top: @top - by, right: @right + by, bottom: @bottom + by }
 }

@@ -103,6 +103,12 @@ pub fn Grid.cells(self) -> List<T> {
 // Lends a tile, with its halo, until it's handed back. Its halo shows the other tiles as they are
 // now, whatever is handed back in the meantime.
 pub fn Grid.take_out(edit self, id: TileId) -> Tile<T> fails Problem {
+  claim fails == (not @layout.has(id) or (old @out).has(id))
+  claim if succeeds { result.id == id and @out.get(id) == result.loan }
+  claim every other: TileId { other == id or @out.get(other) == (old @out).get(other) }
+  claim identical(@slots, old @slots)
+  claim if fails { identical(self, old self) }
+
   if not @layout.has(id) { fail :no_such_tile(id) }
   if @out.has(id) { fail :tile_is_out(id) }
   @loans_made += 1
@@ -127,6 +133,12 @@ pub fn Grid.take_all(edit self) -> List<Tile<T>> fails Problem {
 // Stores a tile's cells, and ends its loan. Each halo piece that no longer matches them is stale
 // until the next exchange.
 pub fn Grid.hand_back(edit self, take tile: Tile<T>) fails Problem {
+  spec id = old tile.id
+
+  claim if succeeds { (old @out).get(id) == old tile.loan and not @out.has(id) }
+  claim every other: TileId { other == id or @out.get(other) == (old @out).get(other) }
+  claim if fails { identical(self, old self) }
+
   if not @has_lent(tile) { fail :not_on_loan(tile.id) }
   _ = @out.swap_remove(tile.id)
   @slot(tile.id).patch = tile.patch
@@ -143,6 +155,11 @@ pub fn Grid.hand_back(edit self, take tile: Tile<T>) fails Problem {
 // Ends a tile's loan without it, as when it was dropped after a failure. The grid keeps the cells
 // that it had, and refuses that tile if it turns up.
 pub fn Grid.recall(edit self, id: TileId) fails Problem {
+  claim succeeds == (old @out).has(id) and not @out.has(id)
+  claim every other: TileId { other == id or @out.get(other) == (old @out).get(other) }
+  claim identical(@slots, old @slots)
+  claim if fails { identical(self, old self) }
+
   if @out.swap_remove(id) is none { fail :not_on_loan(id) }
 }
 
@@ -162,6 +179,9 @@ fn Grid.has_lent(self, tile: Tile<T>) -> Bool {
 // Refreshes every stale piece, and no other. It lists the copies by the tile that received them,
 // row by row. It fails if a tile is out, since that tile's halo couldn't be refreshed.
 pub fn Grid.exchange(edit self) -> ignorable List<HaloCopy> fails Problem {
+  claim succeeds == (old @out).is_empty()
+  claim if fails { identical(self, old self) }
+
   @check_all_in()
   var ids = @to_refresh.take(), copies = List<HaloCopy>(), values = List<T>()
   ids.sort_by_int(id => @layout.number(id))

@@ -7,6 +7,7 @@ import ./pieces { Piece }
 
 // The values in an area, row by row.
 internal data Patch<T: Cell> { area: Area, cells: List<T> }
+  where cells.size == area.width() * area.height()
 
 internal fn Patch.new(area: Area, value_at: fn(Int, Int) -> T) -> Patch<T> {
   var cells = List<T>()

@@ -16,7 +16,7 @@ pub unique type Tile<T: Cell> {
   internal patch: Frozen<Patch<T>>,
   stale: List<Area>,        // The pieces that were stale when it was taken out.
   own_pieces: List<Piece>,  // The pieces that copy its own cells, as at a mirror.
-}
+} where patch.area.covers(area)
 
 internal fn Tile.new(
   id: TileId,
@@ -33,6 +33,9 @@ internal fn Tile.new(
 // cell whose piece was stale when the tile was taken out, or that copies one of the tile's own
 // cells that has changed since.
 pub fn Tile.get(self, x: Int, y: Int) -> T fails Problem {
+  claim if @area.has(x, y) { succeeds }
+  claim if not @area.has(x, y) and @stale.any(piece => piece.has(x, y)) { fails }
+
   if not @area.has(x, y) {
     if not @patch.area.has(x, y) { fail :beyond_halo(x, y) }
     if @is_stale_at(x, y) { fail :stale_halo(@id) }
@@ -49,6 +52,17 @@ fn Tile.is_stale_at(self, x: Int, y: Int) -> Bool {
 
 // Changes one of the tile's own cells.
 pub fn Tile.set(edit self, x: Int, y: Int, value: T) fails Problem {
+  claim succeeds == @area.has(x, y)
+  claim if succeeds { identical(@patch.at(x, y), value) }
+
+  // No other cell changes, so nobody writes to the halo.
+  claim every column in @patch.area.left..@patch.area.right {
+    every row in @patch.area.top..@patch.area.bottom {
+      (succeeds and column == x and row == y)
+        or identical(@patch.at(column, row), (old self).patch.at(column, row))
+    }
+  }
+
   if not @area.has(x, y) { fail :not_own_cell(x, y) }
   @patch.edit_value(patch => { patch.at(x, y) = value })
 }
