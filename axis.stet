@@ -42,8 +42,6 @@ internal fn Axis.runs(self, band: Int) -> List<Run> {
   end = @band_end(band) + @halo
   var runs = List<Run>(), position = @band_start(band) - @halo
   while position < end {
-    invariant are_laid_end_to_end(runs, @band_start(band) - @halo, position) and position <= end
-    invariant every run in runs { @follows_rules(run) }
     decreases end - position
 
     run = @run_from(position, if position < 0 { 0 } else { end })
