@@ -57,3 +57,11 @@ test "a copy of a grid is independent of it" {
   expect not grid.exchange().is_empty() and saved.exchange().is_empty()
   expect saved.take_out(id(1, 0)).get(1, 0) == 12
 }
+
+test "copies are listed by the receiving tile, whatever order the changes came in" {
+  var grid = numbered(square(9, 3))
+  change(edit grid, 4, 5, 0)
+  change(edit grid, 4, 3, 0)
+  change(edit grid, 5, 4, 0)
+  expect grid.exchange().map(made => made.to) == [id(1, 0), id(2, 1), id(1, 2)]
+}

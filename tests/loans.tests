@@ -75,3 +75,10 @@ test "only a tile that is out can be recalled" {
   other = each(id(0, 0), id(7, 7))
   expect grid.recall(other) fails :not_on_loan(other)
 }
+
+test "a tile that owns other cells is refused, even if it covers the same ones with its halo" {
+  var grid = Grid<Int>.new(square(6, 3, halo: 1), Edges.all(:wrap), (_, _) => 0)
+  var other = Grid<Int>.new(square(5, 4, halo: 2), Edges.all(:wrap), (_, _) => 0)
+  _ = grid.take_out(id(1, 1))
+  expect grid.hand_back(other.take_out(id(1, 1))) fails :not_on_loan(id(1, 1))
+}
