@@ -7,6 +7,9 @@
   *after* its neighbor came back changed does have a stale halo.
 - **Does a mirror show the edge cell twice?** We say yes, since the mirror is the edge itself:
   `c b a | a b c`. So with a halo of 1, a mirror and a repeat give the same cells.
+- **May the package ask for `Random`?** We say yes. Two grids with the same cells are the same value,
+  so nothing else can tell their tiles apart, as rule 5 needs. The price is that a program which calls
+  `take_out` or `take_all` has to grant it.
 - **How many dimensions?** Two.
 
 ## Rules that must always hold
@@ -15,7 +18,8 @@
 2. I never get an old value from a halo without being told: reading a stale one is an error.
 3. An exchange copies only the pieces whose sources changed, and lists exactly the copies it made.
 4. My cells change only when I hand their tile back. Nobody can write to a halo.
-5. No update is silently lost: a tile is out to one holder at a time.
+5. No update is silently lost: a tile is out to one holder at a time, and goes back only to the grid
+   that lent it.
 6. A call that is refused leaves the grid as it was.
 
 ## Other rules
@@ -32,7 +36,9 @@
 - When a tile that is out changes a cell that its own halo copies, as at a mirror, that halo cell is
   stale at once.
 - An exchange lists its copies by the receiving tile, row by row, and in the same order within a halo.
-- A tile from another grid is refused, and the refused tile is lost, so its own grid has to recall
-  it. If its place, loan number and halo all match the tile that was lent, it can't be told apart,
-  and counts as an update of that tile.
+- A tile from another grid is refused, even if the grids are alike or one is a copy of the other. The
+  refused tile is lost, so its own grid has to recall it. Loans are told apart by a random tag, which
+  two share once in 2^63. Even then, a tile whose place or halo differs is refused.
+- A copy of a grid has the loans that were open when it was made. Either grid accepts such a tile,
+  and the other has to recall it.
 - A grid needs at least one cell, and with its halos can have at most 2^48, which is a list's limit.

@@ -4,7 +4,9 @@ is padded with a *halo*, a read-only copy of the cells around it. You take tiles
 hand them back and ask for an exchange, which refreshes only the halo pieces whose sources changed.
 Reading a stale halo is an error.
 
-Add it to your project with `stet add PATH/TO/THIS/FOLDER local/halogrid`.
+Add it to your project with `stet add PATH/TO/THIS/FOLDER local/halogrid`. To take tiles out,
+also write `may use Random`, indented, below its entry in your package.stet. Each loan gets a random
+tag, so that a grid can tell its own tiles from another's.
 
 ```stet
 import local/halogrid { Edges, Grid, Shape }

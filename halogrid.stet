@@ -10,7 +10,7 @@ import ./patch { Patch }
 import ./pieces { Piece, Plan }
 import ./problem
 import ./stencil as stencils
-import ./tile as tiles
+import ./tile as tiles { Loan }
 
 pub trait Cell = cell.Cell
 pub type Edge<T> = boundary.Edge<T>
@@ -31,8 +31,8 @@ pub type Grid<T: Cell> {
   pub readonly shape: Shape,
   layout: Layout,
   plan: Plan,
-  slots: List<Slot<T>>,           // By tile number.
-  out: Map<TileId, Int> = Map(),  // The number of each tile's loan.
+  slots: List<Slot<T>>,  // By tile number.
+  out: Map<TileId, Loan> = Map(),
   loans_made: Int = 0,
   to_refresh: List<TileId> = [],  // Includes each tile that has a stale piece, once.
 }
@@ -102,7 +102,7 @@ pub fn Grid.cells(self) -> List<T> {
 
 // Lends a tile, with its halo, until it's handed back. Its halo shows the other tiles as they are
 // now, whatever is handed back in the meantime.
-pub fn Grid.take_out(edit self, id: TileId) -> Tile<T> fails Problem {
+pub fn Grid.take_out(edit self, id: TileId) -> Tile<T> fails Problem uses Random {
   claim fails == (not @layout.has(id) or (old @out).has(id))
   claim if succeeds { result.id == id and @out.get(id) == result.loan }
   claim every other: TileId { other == id or @out.get(other) == (old @out).get(other) }
@@ -112,7 +112,8 @@ pub fn Grid.take_out(edit self, id: TileId) -> Tile<T> fails Problem {
   if not @layout.has(id) { fail :no_such_tile(id) }
   if @out.has(id) { fail :tile_is_out(id) }
   @loans_made += 1
-  @out[id] = @loans_made
+  loan = Loan.new(@loans_made)
+  @out[id] = loan
   slot = @slot(id)
   var stale = List<Area>(), own_pieces = List<Piece>()
   @plan.each_piece_of(id, piece => {
@@ -120,12 +121,12 @@ pub fn Grid.take_out(edit self, id: TileId) -> Tile<T> fails Problem {
     if piece.from() == id { own_pieces.push(piece) }
   })
 
-  Tile.new(id, @layout.area(id), @loans_made, slot.patch, stale, own_pieces)
+  Tile.new(id, @layout.area(id), loan, slot.patch, stale, own_pieces)
 }
 
 // Lends every tile, row by row. Each then sees the others as they are now, so they can be updated
 // and handed back in any order.
-pub fn Grid.take_all(edit self) -> List<Tile<T>> fails Problem {
+pub fn Grid.take_all(edit self) -> List<Tile<T>> fails Problem uses Random {
   @check_all_in()
   @tile_ids().map(id => @take_out(id))
 }
@@ -141,10 +142,14 @@ pub fn Grid.hand_back(edit self, take tile: Tile<T>) fails Problem {
 
   if not @has_lent(tile) { fail :not_on_loan(tile.id) }
   _ = @out.swap_remove(tile.id)
-  @slot(tile.id).patch = tile.patch
-  @plan.each_piece_from(tile.id, piece => {
+  @put(tile.id, tile.patch)
+}
+
+fn Grid.put(edit self, id: TileId, patch: Frozen<Patch<T>>) {
+  @slot(id).patch = patch
+  @plan.each_piece_from(id, piece => {
     edit reader = @slots[@layout.number(piece.to)]
-    reader.stale[piece.number] = not reader.patch.is_fresh(piece, tile.patch)
+    reader.stale[piece.number] = not reader.patch.is_fresh(piece, patch)
     if reader.stale[piece.number] and not reader.is_listed {
       reader.is_listed = true
       @to_refresh.push(piece.to)
@@ -166,8 +171,8 @@ pub fn Grid.recall(edit self, id: TileId) fails Problem {
 // Lists the tiles that are out, row by row.
 pub fn Grid.tiles_out(self) -> List<TileId> { @out.keys().sorted_by(id => @layout.number(id)) }
 
-// Grids have no identity, so a tile is known by its loan, its place and its halo, which its holder
-// can't change. Accepting another grid's halo would leave wrong values that nothing marks as stale.
+// A tile is known by its loan. Two grids could draw the same tag, so its place and its halo are
+// compared too: accepting another grid's halo would leave wrong values that nothing marks as stale.
 fn Grid.has_lent(self, tile: Tile<T>) -> Bool {
   if @out.get(tile.id) != tile.loan { return false }
   kept = @slot(tile.id).patch
@@ -212,12 +217,10 @@ pub fn Grid.step(edit self, stencil: fn(Window<T>) -> T) -> ignorable List<HaloC
   @check_all_in()
   if @to_refresh.first_where(id => @slot(id).stale.has(true)) is some(id) { fail :stale_halo(id) }
 
-  // Handing each tile back straight away frees its old cells, so the next tile can reuse the
-  // memory.
-  for taken in take @take_all() {
-    var tile = taken
-    tile.update(stencil)
-    @hand_back(tile)
+  // No tile leaves the grid, so none needs a loan. Each reads the others from its halo, which stays
+  // as it is until the exchange.
+  for id in @tile_ids() {
+    @put(id, Frozen.of(stencils.apply(@slot(id).patch, @layout.area(id), stencil)))
   }
 
   @exchange()

@@ -7,12 +7,18 @@ import ./pieces { Piece }
 import ./problem { Problem }
 import ./stencil { Window, apply }
 
+// One lending of one tile. `number` tells it from its grid's other loans, and the random `tag` from
+// those of other grids. A tag for each grid wouldn't do, since a grid's copy would share it.
+internal data Loan { number: Int, tag: Int }
+
+internal fn Loan.new(number: Int) -> Loan { Loan { number, tag: Random.below(Int.max_value()) } }
+
 // It's unique, so it can't be handed back twice. It shares its cells with the grid until it first
 // changes one, so taking it out copies none of them.
 pub unique type Tile<T: Cell> {
   pub readonly id: TileId,
   pub readonly area: Area,  // The cells that the tile owns, without its halo.
-  internal loan: Int,
+  internal loan: Loan,
   internal patch: Frozen<Patch<T>>,
   stale: List<Area>,        // The pieces that were stale when it was taken out.
   own_pieces: List<Piece>,  // The pieces that copy its own cells, as at a mirror.
@@ -21,7 +27,7 @@ pub unique type Tile<T: Cell> {
 internal fn Tile.new(
   id: TileId,
   area: Area,
-  loan: Int,
+  loan: Loan,
   take patch: Frozen<Patch<T>>,
   take stale: List<Area>,
   take own_pieces: List<Piece>,

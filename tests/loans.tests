@@ -20,7 +20,13 @@ test "a grid refuses a tile that it didn't lend" {
   expect grid.hand_back(other.take_out(id(0, 0))) fails :not_on_loan(id(0, 0))
 }
 
+// Has the next two loans draw the same tag, so that something else has to tell them apart.
+fn draw_one_tag_twice() {
+  for _ in 0..2 { Random.below.answer_next(1) }
+}
+
 test "a grid refuses another's tile in place of the one that it lent" {
+  draw_one_tag_twice()
   var grid = numbered(square(4, 2))
   own = grid.take_out(id(0, 0))
   var other = match each(0..6) {
@@ -39,6 +45,23 @@ test "a grid refuses another's tile in place of the one that it lent" {
   grid.hand_back(own)
 }
 
+test "two fields that look alike don't take each other's tiles" {
+  var u = zeros()
+  var v = if each(false, true) { copy u } else { zeros() }
+  var from_u = u.take_out(id(0, 0)), from_v = v.take_out(id(0, 0))
+  from_u.set(1, 1, 5)
+  from_v.set(1, 1, 7)
+  expect u.hand_back(from_v) fails :not_on_loan(id(0, 0))
+  expect u.get(1, 1) == 0
+  u.hand_back(from_u)
+  expect u.get(1, 1) == 5
+
+  // The tile that went astray is missed.
+  expect v.exchange() fails :tile_is_out(id(0, 0))
+}
+
+fn zeros() -> Grid<Int> { Grid<Int>.new(square(8, 4), Edges.all(:wrap), (_, _) => 0) }
+
 // Returns a numbered grid in which one cell is different.
 fn changed_at(x: Int, y: Int) -> Grid<Int> {
   Grid<Int>.new(square(4, 2), Edges.all(:wrap), (column, row) => {
@@ -56,6 +79,7 @@ test "a change reaches the grid only when its tile is handed back" {
 }
 
 test "a lost tile can be recalled, and then it can't overwrite a later update" {
+  draw_one_tag_twice()
   var grid = numbered(square(2, 1))
   var lost = grid.take_out(id(1, 0))
   lost.set(1, 0, 99)
@@ -77,6 +101,7 @@ test "only a tile that is out can be recalled" {
 }
 
 test "a tile that owns other cells is refused, even if it covers the same ones with its halo" {
+  draw_one_tag_twice()
   var grid = Grid<Int>.new(square(6, 3, halo: 1), Edges.all(:wrap), (_, _) => 0)
   var other = Grid<Int>.new(square(5, 4, halo: 2), Edges.all(:wrap), (_, _) => 0)
   _ = grid.take_out(id(1, 1))
