@@ -8,8 +8,9 @@ import type_parts { Array }
 // Numbers, Bools and Chars are cells, and so are the arrays, tuples, optionals, variants and `data`
 // records that are made of cells. A type with private fields needs a line of its own.
 pub trait Cell: Plain reads {
-  // Whether the two are interchangeable. It must be true of a value and its copy.
+  // Whether the two are alike in every part. Anything looser would let a change go unnoticed.
   is_same(self, other: Self) -> Bool uses nothing
+    claim result == identical(self, other)
 }
 
 F64 is Cell {
@@ -105,6 +106,8 @@ every variant of Cell is Cell {
 
 internal fn are_same<T: Cell>(a: [T], b: [T]) -> Bool {
   require a.size == b.size
+
+  claim result == every at in 0..a.size { identical(a[at], b[at]) }
 
   for at in 0..a.size {
     if not a[at].is_same(b[at]) { return false }
