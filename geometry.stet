@@ -19,7 +19,17 @@ pub fn Area.width(self) -> Int { @right - @left }
 
 pub fn Area.height(self) -> Int { @bottom - @top }
 
-pub fn Area.has(self, x: Int, y: Int) -> Bool { @left <= x < @right and @top <= y < @bottom }
+pub fn Area.has(self, x: Int, y: Int) -> Bool {
+  claim result == @contains(x, y)
+
+  @left <= x < @right and @top <= y < @bottom
+}
+
+internal spec fn Area.contains(self, x: Int, y: Int) -> Bool {
+  @left <= x < @right and @top <= y < @bottom
+}
+
+internal spec fn Area.has_cells(self) -> Bool { @left < @right and @top < @bottom }
 
 internal fn Area.covers(self, inner: Area) -> Bool {
   @left <= inner.left and inner.right <= @right and @top <= inner.top and inner.bottom <= @bottom

@@ -9,11 +9,88 @@ import ./pieces { Piece }
 internal data Patch<T: Cell> { area: Area, cells: List<T> }
   where cells.size == area.width() * area.height()
 
+// The value at a position. Claims read a patch only through this, and not by its indexes.
+internal spec fn Patch.value(self, x: Int, y: Int) -> T? { value_in(@area, @cells, x, y) }
+
+internal spec fn value_in<T: Cell>(area: Area, cells: [T], x: Int, y: Int) -> T? {
+  if area.contains(x, y) { cells.get(index_in(area, x, y)) } else { none }
+}
+
+internal spec fn index_in(area: Area, x: Int, y: Int) -> Int {
+  (y - area.top) * (area.right - area.left) + (x - area.left)
+}
+
+// The two have the same area, and the same values everywhere but in `part`.
+internal spec fn Patch.agrees_outside(self, other: Patch<T>, part: Area) -> Bool {
+  @area == other.area and every y in @area.top..@area.bottom {
+    every x in @area.left..@area.right {
+      part.contains(x, y) or identical(@value(x, y), other.value(x, y))
+    }
+  }
+}
+
+// Each cell of a piece of this patch's halo is what its source holds.
+internal spec fn Patch.matches(self, piece: Piece, source: Patch<T>) -> Bool {
+  every y in piece.target.top..piece.target.bottom {
+    every x in piece.target.left..piece.target.right {
+      identical(@value(x, y), source.value(piece.column_for(x), piece.row_for(y)))
+    }
+  }
+}
+
+// The same of one position, in `cells` that are laid out as `area` is.
+spec fn Patch.is_copied(self, piece: Piece, area: Area, cells: [T], x: Int, y: Int) -> Bool {
+  identical(value_in(area, cells, x, y), @value(piece.column_for(x), piece.row_for(y)))
+}
+
+spec fn Patch.is_copied_above(self, piece: Piece, area: Area, cells: [T], end: Int) -> Bool {
+  every y in piece.target.top..end {
+    every x in piece.target.left..piece.target.right { @is_copied(piece, area, cells, x, y) }
+  }
+}
+
+// A row's indexes come after those of the rows above it, and before those of the rows below.
+proof fn rows_are_in_order(area: Area, y: Int) {
+  claim every row in area.top..area.bottom {
+    every x in area.left..area.right {
+      0 <= index_in(area, x, row)
+        and (row >= y or index_in(area, x, row) < index_in(area, area.left, y))
+        and (row <= y or index_in(area, x, row) >= index_in(area, area.right, y))
+    }
+  }
+}
+
 internal fn Patch.new(area: Area, value_at: fn(Int, Int) -> T) -> Patch<T> {
+  proved require area.has_cells()
+  claim result.area == area
+  claim every y in area.top..area.bottom {
+    every x in area.left..area.right { identical(result.value(x, y), some(value_at(x, y))) }
+  }
+
   var cells = List<T>()
   cells.reserve_exact(area.width() * area.height())
   for y in area.top..area.bottom {
-    for x in area.left..area.right { cells.push(value_at(x, y)) }
+    invariant cells.size == index_in(area, area.left, y)
+    invariant every row in area.top..y {
+      every x in area.left..area.right {
+        identical(value_in(area, cells, x, row), some(value_at(x, row)))
+      }
+    }
+
+    for x in area.left..area.right {
+      invariant cells.size == index_in(area, x, y)
+      invariant every row in area.top..y {
+        every column in area.left..area.right {
+          identical(value_in(area, cells, column, row), some(value_at(column, row)))
+        }
+      }
+
+      invariant every column in area.left..x {
+        identical(value_in(area, cells, column, y), some(value_at(column, y)))
+      }
+
+      cells.push(value_at(x, y))
+    }
   }
 
   Patch { area, cells }
@@ -33,10 +110,24 @@ internal fn Patch.row(self, part: Area, y: Int) -> edit [T] {
 
 // Whether a piece of this patch's halo holds what its source does now.
 internal fn Patch.is_fresh(self, piece: Piece, source: Patch<T>) -> Bool {
+  proved require @area.covers(piece.target), piece.copies_from(source.area)
+  claim result == @matches(piece, source)
+
   for y in piece.target.top..piece.target.bottom {
+    invariant source.is_copied_above(piece, @area, @cells, y)
+
     first = source.index(piece.across.first, piece.source_y(y))
     for offset, value in @row(piece.target, y) {
-      if not value.is_same(source.cells[first + offset * piece.across.step]) { return false }
+      spec x = piece.target.left + offset
+
+      invariant every done in piece.target.left..x {
+        source.is_copied(piece, @area, @cells, done, y)
+      }
+
+      at = first + offset * piece.across.step
+      prove identical(@value(x, y), some(value))
+      prove identical(source.value(piece.column_for(x), piece.row_for(y)), source.cells.get(at))
+      if not value.is_same(source.cells[at]) { return false }
     }
   }
 
@@ -45,17 +136,48 @@ internal fn Patch.is_fresh(self, piece: Piece, source: Patch<T>) -> Bool {
 
 // Replaces `values` with what a piece that copies from this patch should hold, row by row.
 internal fn Patch.pack(self, piece: Piece, edit values: List<T>) {
+  spec target = piece.target
+
+  proved require target.has_cells(), piece.copies_from(@area)
+  claim @is_copied_above(piece, target, values, target.bottom)
+
   values.clear()
   for y in piece.target.top..piece.target.bottom {
+    invariant values.size == index_in(target, target.left, y)
+    invariant @is_copied_above(piece, target, values, y)
+
+    proof rows_are_in_order(target, y)
     first = @index(piece.across.first, piece.source_y(y))
     for offset in 0..piece.target.width() {
-      values.push(@cells[first + offset * piece.across.step])
+      spec x = target.left + offset
+
+      invariant values.size == index_in(target, x, y)
+      invariant @is_copied_above(piece, target, values, y)
+      invariant every done in target.left..x { @is_copied(piece, target, values, done, y) }
+
+      at = first + offset * piece.across.step
+      prove identical(@value(piece.column_for(x), piece.row_for(y)), @cells.get(at))
+      values.push(@cells[at])
     }
   }
 }
 
 internal fn Patch.unpack(edit self, target: Area, values: [T]) {
+  proved require target.has_cells(), @area.covers(target)
+  claim @agrees_outside(old self, target)
+  claim every y in target.top..target.bottom {
+    every x in target.left..target.right { identical(@value(x, y), value_in(target, values, x, y)) }
+  }
+
   for row in 0..target.height() {
+    invariant @agrees_outside(old self, target)
+    invariant every y in target.top..target.top + row {
+      every x in target.left..target.right {
+        identical(@value(x, y), value_in(target, values, x, y))
+      }
+    }
+
+    proof rows_are_in_order(@area, target.top + row)
     @row(target, target.top + row).copy_from(values.chunk(row, target.width()))
   }
 }
@@ -63,14 +185,52 @@ internal fn Patch.unpack(edit self, target: Area, values: [T]) {
 // Whether two patches of one area agree everywhere outside `own`.
 internal fn Patch.has_same_halo(self, other: Patch<T>, own: Area) -> Bool {
   require other.area == @area
+  proved require own.has_cells(), @area.covers(own)
+  claim result == @agrees_outside(other, own)
 
   // The halo is whatever lies before, between and after the rows of `own`.
   var start = 0
   for y in own.top..own.bottom {
+    invariant start == if y == own.top { 0 } else { index_in(@area, own.right, y - 1) }
+    invariant every row in @area.top..@area.bottom {
+      every x in @area.left..@area.right {
+        own.contains(x, row)
+          or index_in(@area, x, row) >= start
+          or identical(@value(x, row), other.value(x, row))
+      }
+    }
+
     end = @index(own.left, y)
+    proof gap_is_halo(self, other, own, y, start, end)
     if not are_same(@cells[start..end], other.cells[start..end]) { return false }
     start = end + own.width()
   }
 
+  proof gap_is_halo(self, other, own, own.bottom, start, @cells.size)
   are_same(@cells[start..], other.cells[start..])
+}
+
+// The indexes that lie between row y of `own` and the row above are all in the halo.
+proof fn gap_is_halo<T: Cell>(a: Patch<T>, b: Patch<T>, own: Area, y: Int, start: Int, end: Int) {
+  spec area = a.area
+  spec width = area.right - area.left
+
+  require own.has_cells(), area.covers(own), own.top <= y <= own.bottom
+  require start == if y == own.top { 0 } else { index_in(area, own.right, y - 1) }
+  require end == if y == own.bottom { a.cells.size } else { index_in(area, own.left, y) }
+
+  claim if a.agrees_outside(b, own) {
+    every at in start..end { identical(a.cells.get(at), b.cells.get(at)) }
+  }
+
+  if a.agrees_outside(b, own) {
+    prove every at in start..end { identical(a.cells.get(at), b.cells.get(at)) } by {
+      column = area.left + at % width
+      row = area.top + at / width
+      prove index_in(area, column, row) == at
+      prove area.contains(column, row)
+      prove not own.contains(column, row)
+      prove identical(a.value(column, row), b.value(column, row))
+    }
+  }
 }

@@ -16,6 +16,19 @@ internal fn Piece.source_x(self, x: Int) -> Int {
 
 internal fn Piece.source_y(self, y: Int) -> Int { @down.first + (y - @target.top) * @down.step }
 
+// The column and the row of the cell that the piece shows at a position.
+internal spec fn Piece.column_for(self, x: Int) -> Int {
+  @across.first + (x - @target.left) * @across.step
+}
+
+internal spec fn Piece.row_for(self, y: Int) -> Int { @down.first + (y - @target.top) * @down.step }
+
+// Every cell that the piece shows is in this area.
+internal spec fn Piece.copies_from(self, area: Area) -> Bool {
+  (every x in @target.left..@target.right { area.left <= @column_for(x) < area.right })
+    and every y in @target.top..@target.bottom { area.top <= @row_for(y) < area.bottom }
+}
+
 // Returns the cells that the piece copies. At a repeating edge, they're fewer than it has.
 internal fn Piece.source(self) -> Area {
   last_x = @source_x(@target.right - 1)
