@@ -1,7 +1,7 @@
 // The geometry of one direction of a grid. The two directions are independent, so each piece of a
 // halo is a run across, crossed with a run down.
 
-import ./edges { Extent, Rule, max_cells }
+import ./edges { Extent, Rule, max_cells, one_cell_is_allowed }
 
 internal type HaloWidth = Int where 0 <= it <= max_cells
 
@@ -16,7 +16,12 @@ internal data Source { band: Int, first: Int, step: Step }
 
 internal type Step = Int where -1 <= it <= 1
 
-internal fn Axis.band_count(self) -> Int { @size.ceil_div(@tile_size) }
+internal fn Axis.band_count(self) -> Int {
+  claim 1 <= result <= @size
+  claim every band: Int { (0 <= band < result) == @has_band(band) }
+
+  @size.ceil_div(@tile_size)
+}
 
 internal fn Axis.band_at(self, position: Int) -> Int { position / @tile_size }
 
@@ -25,23 +30,45 @@ internal fn Axis.band_start(self, band: Int) -> Int { band * @tile_size }
 // The last band is narrower if the tile size doesn't divide the line.
 internal fn Axis.band_end(self, band: Int) -> Int { min((band + 1) * @tile_size, @size) }
 
+// The same for claims, which mustn't share a slip with the code. A band exists if it starts inside
+// the line.
+internal spec fn Axis.has_band(self, band: Int) -> Bool { 0 <= band and @start_of(band) < @size }
+
+internal spec fn Axis.start_of(self, band: Int) -> Int { band * @tile_size }
+
+internal spec fn Axis.end_of(self, band: Int) -> Int { min(@start_of(band) + @tile_size, @size) }
+
 fn Axis.rule_at(self, position: Int) -> Rule {
   if position < 0 { @before } else { @after }
 }
 
 // Returns the cell whose value appears at a position, or none if a constant does.
-internal fn Axis.source(self, position: Int) -> Int? { @rule_at(position).source(position, @size) }
+internal fn Axis.source(self, position: Int) -> Int? {
+  spec rule = if position < 0 { @before } else { @after }
+
+  claim (result is none) == (rule is :constant and not 0 <= position < @size)
+  claim if result is some(cell) { 0 <= cell < @size and rule.allows(position, cell, @size) }
+
+  @rule_at(position).source(position, @size)
+}
 
 // Cuts a band and its halo into runs, in order. The band's own cells are one of them.
 internal fn Axis.runs(self, band: Int) -> List<Run> {
   require 0 <= band < @band_count()
 
-  claim are_laid_end_to_end(result, @band_start(band) - @halo, @band_end(band) + @halo)
+  claim are_laid_end_to_end(result, @start_of(band) - @halo, @end_of(band) + @halo)
   claim every run in result { @follows_rules(run) }
+  claim any run in result {
+    run.start == @start_of(band) and run.start + run.size == @end_of(band)
+  }
 
   end = @band_end(band) + @halo
   var runs = List<Run>(), position = @band_start(band) - @halo
   while position < end {
+    invariant position <= @start_of(band) or any run in runs {
+      run.start == @start_of(band) and run.start + run.size == @end_of(band)
+    }
+
     decreases end - position
 
     run = @run_from(position, if position < 0 { 0 } else { end })
@@ -58,6 +85,9 @@ fn Axis.run_from(self, start: Int, limit: Int) -> Run {
 
   claim result.start == start and 0 < result.size <= limit - start
   claim @follows_rules(result)
+  claim if 0 <= start < @size {
+    start + result.size == min(limit, @end_of(start / @tile_size))
+  }
 
   first = @source(start) else return Run { start, size: limit - start, source: none }
   band = @band_at(first)
@@ -82,7 +112,7 @@ fn Axis.step_at(self, position: Int) -> Step {
 }
 
 // The runs cover each position from `start` up to `end` exactly once.
-spec fn are_laid_end_to_end(runs: [Run], start: Int, end: Int) -> Bool {
+internal spec fn are_laid_end_to_end(runs: [Run], start: Int, end: Int) -> Bool {
   last = runs.last() else return start == end
   runs[0].start == start
     and last.start + last.size == end
@@ -91,7 +121,7 @@ spec fn are_laid_end_to_end(runs: [Run], start: Int, end: Int) -> Bool {
 }
 
 // Each position of the run shows what the boundary rules put there, from the band that owns it.
-spec fn Axis.follows_rules(self, run: Run) -> Bool {
+internal spec fn Axis.follows_rules(self, run: Run) -> Bool {
   every position in run.start..run.start + run.size { @is_right_at(run, position) }
 }
 
@@ -102,4 +132,48 @@ spec fn Axis.is_right_at(self, run: Run, position: Int) -> Bool {
   0 <= cell < @size
     and rule.allows(position, cell, @size)
     and source.band * @tile_size <= cell < (source.band + 1) * @tile_size
+}
+
+// What a run shows is what `source` says, and is among its band's own cells.
+internal proof fn run_shows_source(axis: Axis, run: Run, position: Int) {
+  require axis.follows_rules(run), run.start <= position < run.start + run.size
+  claim (axis.source(position) is none) == (run.source is none)
+  claim if run.source is some(source) {
+    cell = source.first + (position - run.start) * source.step
+    axis.source(position) == cell
+      and axis.has_band(source.band)
+      and axis.start_of(source.band) <= cell < axis.end_of(source.band)
+  }
+
+  prove axis.is_right_at(run, position)
+
+  if run.source is some(source) and axis.source(position) is some(cell) {
+    rule = if position < 0 { axis.before } else { axis.after }
+    one_cell_is_allowed(
+      rule,
+      position,
+      cell,
+      source.first + (position - run.start) * source.step,
+      axis.size,
+    )
+  }
+}
+
+internal proof fn runs_are_in_order(runs: [Run], start: Int, end: Int, i: Int, j: Int) {
+  require are_laid_end_to_end(runs, start, end), 0 <= i <= j < runs.size
+  claim i == j or runs[i].start + runs[i].size <= runs[j].start
+
+  if i < j { runs_are_in_order(runs, start, end, i, j - 1) }
+}
+
+// The run that has a position, if they're laid end to end.
+internal spec fn run_at(runs: [Run], position: Int) -> Int {
+  claim if runs.size > 0 and runs[0].start <= position {
+    0 <= result < runs.size
+      and runs[result].start <= position
+      and (result == runs.size - 1 or position < runs[result + 1].start)
+  }
+
+  if runs.size <= 1 or runs[runs.size - 1].start <= position { return runs.size - 1 }
+  run_at(runs[..runs.size - 1], position)
 }

@@ -24,12 +24,20 @@ pub fn Edges.all<T: Plain>(edge: Edge<T>) -> Edges<T> {
 internal type Rule = wrap | mirror | repeat | constant
 
 internal fn Edge.rule(self) -> Rule {
+  claim @follows(result)
+
   match self {
     :wrap => :wrap
     :mirror => :mirror
     :repeat => :repeat
     :constant(_) => :constant
   }
+}
+
+internal spec fn Edge.follows(self, rule: Rule) -> Bool {
+  (self is :wrap) == (rule is :wrap)
+    and (self is :mirror) == (rule is :mirror)
+    and (self is :repeat) == (rule is :repeat)
 }
 
 // Returns the position, in a line of `size` cells, whose value appears at `position`. Returns none
@@ -61,4 +69,10 @@ internal spec fn Rule.allows(self, position: Int, cell: Int, size: Int) -> Bool 
     :repeat => every other in 0..size { (position - cell).abs() <= (position - other).abs() }
     :constant => false
   }
+}
+
+internal proof fn one_cell_is_allowed(rule: Rule, position: Int, a: Int, b: Int, size: Int) {
+  require 0 <= a < size, 0 <= b < size
+  require rule.allows(position, a, size), rule.allows(position, b, size)
+  claim a == b
 }

@@ -8,10 +8,29 @@ import ./problem { Problem }
 internal data Layout { across: Axis, down: Axis }
 
 internal fn Layout.new<T: Plain>(shape: Shape, edges: Edges<T>) -> Layout fails Problem {
+  claim if succeeds { result.has_shape(shape) and result.has_edges(edges) }
+
   across = checked_axis(shape.width, shape.tile_width, shape.halo, edges.left, edges.right)
   down = checked_axis(shape.height, shape.tile_height, shape.halo, edges.top, edges.bottom)
   if padded_size(across) * padded_size(down) > max_cells { fail :too_large }
   Layout { across, down }
+}
+
+// A tile size that's larger than the grid's makes one tile, as the grid's own size does.
+internal spec fn Layout.has_shape(self, shape: Shape) -> Bool {
+  @across.size == shape.width
+    and @down.size == shape.height
+    and @across.tile_size == min(shape.tile_width, shape.width)
+    and @down.tile_size == min(shape.tile_height, shape.height)
+    and @across.halo == shape.halo
+    and @down.halo == shape.halo
+}
+
+internal spec fn Layout.has_edges<T: Plain>(self, edges: Edges<T>) -> Bool {
+  edges.left.follows(@across.before)
+    and edges.right.follows(@across.after)
+    and edges.top.follows(@down.before)
+    and edges.bottom.follows(@down.after)
 }
 
 fn checked_axis<T: Plain>(
@@ -42,6 +61,9 @@ fn padded_size(axis: Axis) -> i128 {
 
 // Lists the tiles row by row. A tile's number is its place in this list.
 internal fn Layout.tile_ids(self) -> List<TileId> {
+  claim result.size == @tile_count()
+  claim every number, id in result { @has(id) and @number_of(id) == number }
+
   columns = @across.band_count()
   List.filled_by(columns * @down.band_count(), number => TileId {
     column: number % columns,
@@ -50,22 +72,87 @@ internal fn Layout.tile_ids(self) -> List<TileId> {
 }
 
 internal fn Layout.has(self, id: TileId) -> Bool {
+  claim result == (@across.has_band(id.column) and @down.has_band(id.row))
+
   0 <= id.column < @across.band_count() and 0 <= id.row < @down.band_count()
 }
 
-internal fn Layout.number(self, id: TileId) -> Int { id.row * @across.band_count() + id.column }
+internal fn Layout.number(self, id: TileId) -> Int {
+  claim result == @number_of(id)
+
+  id.row * @across.band_count() + id.column
+}
 
 internal fn Layout.tile_at(self, x: Int, y: Int) -> TileId? {
+  claim (result is not none) == (0 <= x < @across.size and 0 <= y < @down.size)
+  claim if result is some(id) { @has(id) and @own_area(id).contains(x, y) }
+
   if not (0 <= x < @across.size and 0 <= y < @down.size) { return none }
   TileId { column: @across.band_at(x), row: @down.band_at(y) }
 }
 
 // Returns the cells that a tile owns.
 internal fn Layout.area(self, id: TileId) -> Area {
+  claim if @has(id) { result == @own_area(id) }
+
   Area {
     left: @across.band_start(id.column),
     top: @down.band_start(id.row),
     right: @across.band_end(id.column),
     bottom: @down.band_end(id.row),
   }
+}
+
+internal spec fn Layout.tile_count(self) -> Int {
+  opaque
+  @across.band_count() * @down.band_count()
+}
+
+internal spec fn Layout.number_of(self, id: TileId) -> Int {
+  opaque
+
+  claim if @has(id) { 0 <= result < @tile_count() }
+
+  id.row * @across.band_count() + id.column
+}
+
+// The cells that a tile owns. A tile that the grid doesn't have owns none.
+internal spec fn Layout.own_area(self, id: TileId) -> Area {
+  opaque
+
+  claim result.has_cells() == @has(id)
+  claim 0 <= result.left <= result.right <= @across.size,
+    0 <= result.top <= result.bottom <= @down.size
+
+  if not @has(id) { return Area { left: 0, top: 0, right: 0, bottom: 0 } }
+  Area {
+    left: @across.start_of(id.column),
+    top: @down.start_of(id.row),
+    right: @across.end_of(id.column),
+    bottom: @down.end_of(id.row),
+  }
+}
+
+// Those cells, and the tile's halo.
+internal spec fn Layout.padded_area(self, id: TileId) -> Area {
+  own = @own_area(id)
+  Area {
+    left: own.left - @across.halo,
+    top: own.top - @down.halo,
+    right: own.right + @across.halo,
+    bottom: own.bottom + @down.halo,
+  }
+}
+
+internal spec fn Layout.is_in_halo(self, id: TileId, x: Int, y: Int) -> Bool {
+  @has(id) and @padded_area(id).contains(x, y) and not @own_area(id).contains(x, y)
+}
+
+internal proof fn numbers_differ(layout: Layout, a: TileId, b: TileId) {
+  about layout.number_of(a), layout.number_of(b)
+  claim if layout.has(a) and layout.has(b) and a != b { layout.number_of(a) != layout.number_of(b) }
+}
+
+internal proof fn a_cell_has_one_owner(layout: Layout, id: TileId, x: Int, y: Int) {
+  claim if layout.own_area(id).contains(x, y) { layout.tile_at(x, y) == id }
 }
