@@ -116,10 +116,10 @@ pub fn Grid.take_out(edit self, id: TileId) -> Tile<T> fails Problem uses Random
   @out[id] = loan
   slot = @slot(id)
   var stale = List<Area>(), own_pieces = List<Piece>()
-  @plan.each_piece_of(id, piece => {
+  for piece in @plan.pieces_of(id) {
     if slot.stale[piece.number] { stale.push(piece.target) }
     if piece.from() == id { own_pieces.push(piece) }
-  })
+  }
 
   Tile.new(id, @layout.area(id), loan, slot.patch, stale, own_pieces)
 }
@@ -147,14 +147,14 @@ pub fn Grid.hand_back(edit self, take tile: Tile<T>) fails Problem {
 
 fn Grid.put(edit self, id: TileId, patch: Frozen<Patch<T>>) {
   @slot(id).patch = patch
-  @plan.each_piece_from(id, piece => {
+  for piece in @plan.pieces_from(id) {
     edit reader = @slots[@layout.number(piece.to)]
     reader.stale[piece.number] = not reader.patch.is_fresh(piece, patch)
     if reader.stale[piece.number] and not reader.is_listed {
       reader.is_listed = true
       @to_refresh.push(piece.to)
     }
-  })
+  }
 }
 
 // Ends a tile's loan without it, as when it was dropped after a failure. The grid keeps the cells
@@ -193,8 +193,8 @@ pub fn Grid.exchange(edit self) -> ignorable List<HaloCopy> fails Problem {
   for id in ids {
     number = @layout.number(id)
     @slots[number].is_listed = false
-    @plan.each_piece_of(id, piece => {
-      if not replace(edit @slots[number].stale[piece.number], false) { return }
+    for piece in @plan.pieces_of(id) {
+      if not replace(edit @slots[number].stale[piece.number], false) { continue }
 
       // The values go through a buffer, because the source may be this same tile.
       @slots[@layout.number(piece.from())].patch.pack(piece, edit values)
@@ -205,7 +205,7 @@ pub fn Grid.exchange(edit self) -> ignorable List<HaloCopy> fails Problem {
         to: id,
         target: piece.target,
       })
-    })
+    }
   }
 
   copies

@@ -1,7 +1,11 @@
 // The pieces that halos are made of. A piece is a rectangle that copies from a single tile, and it
 // goes stale and is refreshed as a whole.
 
-import ./axis { Axis, Run, Source }
+part proofs/pieces
+
+import ./axis {
+  Axis, Run, Source, are_laid_end_to_end, run_at, run_shows_source, runs_are_in_order,
+}
 import ./geometry { Area, TileId }
 import ./layout { Layout }
 
@@ -29,8 +33,21 @@ internal spec fn Piece.copies_from(self, area: Area) -> Bool {
     and every y in @target.top..@target.bottom { area.top <= @row_for(y) < area.bottom }
 }
 
+// And no smaller area has them all.
+internal spec fn Piece.copies_just(self, area: Area) -> Bool {
+  (first_x, last_x) = (@column_for(@target.left), @column_for(@target.right - 1))
+  (first_y, last_y) = (@row_for(@target.top), @row_for(@target.bottom - 1))
+  @copies_from(area)
+    and area.left == min(first_x, last_x)
+    and area.right - 1 == max(first_x, last_x)
+    and area.top == min(first_y, last_y)
+    and area.bottom - 1 == max(first_y, last_y)
+}
+
 // Returns the cells that the piece copies. At a repeating edge, they're fewer than it has.
 internal fn Piece.source(self) -> Area {
+  claim if @target.has_cells() { @copies_just(result) }
+
   last_x = @source_x(@target.right - 1)
   last_y = @source_y(@target.bottom - 1)
   Area {
@@ -43,25 +60,35 @@ internal fn Piece.source(self) -> Area {
 
 // Says who copies from whom. It's kept for each column and row of tiles, and not for each tile, so
 // it stays small.
-internal type Plan { columns: List<Band>, rows: List<Band> }
+internal type Plan {
+  internal readonly layout: ProofOnly<Layout>,
+  columns: List<Band>,
+  rows: List<Band>,
+}
+  claim are_bands_of(@columns, @layout.across), are_bands_of(@rows, @layout.down)
 
 // `own` is the run that holds the band's own cells, and `readers` are all the runs that show them.
 type Band { runs: List<Run>, own: Int, readers: List<Reader> = [] }
 type Reader { band: Int, run: Int }
 
 internal fn Plan.new(layout: Layout) -> Plan {
-  Plan { columns: bands_of(layout.across), rows: bands_of(layout.down) }
+  claim result.layout == layout
+
+  Plan { layout: proof_only(layout), columns: bands_of(layout.across), rows: bands_of(layout.down) }
 }
 
 fn bands_of(axis: Axis) -> List<Band> {
-  var bands = List.filled_by(axis.band_count(), band => {
-    runs = axis.runs(band)
-    own = runs.count(run => run.start < axis.band_start(band))
-    Band { runs, own }
-  })
+  claim are_bands_of(result, axis)
 
+  var bands = List.filled_by(axis.band_count(), band => Band.new(axis, band))
+  spec cut = bands
   for band in 0..bands.size {
+    invariant have_same_runs(bands, cut), has_only_readers(bands), has_readers_before(bands, band)
+
     for run in 0..bands[band].runs.size {
+      invariant have_same_runs(bands, cut), has_only_readers(bands), has_readers_before(bands, band)
+      invariant every done in 0..run { has_reader(bands, band, done) }
+
       source = bands[band].runs[run].source else continue
       bands[source.band].readers.push(Reader { band, run })
     }
@@ -70,38 +97,136 @@ fn bands_of(axis: Axis) -> List<Band> {
   bands
 }
 
+fn Band.new(axis: Axis, band: Int) -> Band {
+  require 0 <= band < axis.band_count()
+
+  claim result.is_cut_right(axis, band) and result.readers.is_empty()
+
+  runs = axis.runs(band)
+  own = runs.find_where(run => run.start == axis.band_start(band))
+    else panic("a run starts where its band does")
+  proof if runs.find_where(
+    run => run.start == axis.start_of(band) and run.start + run.size == axis.end_of(band)
+  ) is some(whole) {
+    runs_are_in_order(
+      runs,
+      axis.start_of(band) - axis.halo,
+      axis.end_of(band) + axis.halo,
+      own,
+      whole,
+    )
+  }
+
+  Band { runs, own }
+}
+
+// Whether this is one of the pieces of the grid's halos.
+internal spec fn Plan.has(self, piece: Piece) -> Bool {
+  opaque
+  column = @columns.get(piece.to.column) else return false
+  row = @rows.get(piece.to.row) else return false
+  any down in 0..row.runs.size {
+    any across in 0..column.runs.size { @is_crossing(piece, across, down) }
+  }
+}
+
+internal spec fn Plan.crossing_count(self, to: TileId) -> Int {
+  opaque
+  column = @columns.get(to.column) else return 0
+  row = @rows.get(to.row) else return 0
+  column.runs.size * row.runs.size
+}
+
 // The pieces of a tile's halo have numbers below this one.
 internal fn Plan.number_limit(self, to: TileId) -> Int {
+  claim result == @crossing_count(to)
+
   @columns[to.column].runs.size * @rows[to.row].runs.size
 }
 
-// Visits the pieces of a tile's halo, row by row.
-internal fn Plan.each_piece_of(self, to: TileId, visit: fn(Piece)) {
+// Lists the pieces of a tile's halo, row by row.
+internal fn Plan.pieces_of(self, to: TileId) -> List<Piece> {
+  claim every piece in result { @has(piece) and piece.to == to }
+  claim every piece: Piece {
+    if @has(piece) and piece.to == to { result.has(piece) }
+  }
+
+  claim are_in_order(result)
+
+  spec width = @columns.get(to.column)?.runs.size else 0
+  var pieces = List<Piece>()
+  pieces.reserve_exact(@number_limit(to))
   for down in 0..@rows[to.row].runs.size {
+    invariant @lists_before(pieces, to, down * width), are_in_order(pieces)
+
     for across in 0..@columns[to.column].runs.size {
-      if @piece(to, across, down) is some(piece) { visit(piece) }
+      invariant @lists_before(pieces, to, down * width + across), are_in_order(pieces)
+
+      if @piece(to, across, down) is some(piece) { pieces.push(piece) }
     }
+  }
+
+  pieces
+}
+
+internal spec fn are_in_order(pieces: [Piece]) -> Bool {
+  every j in 0..pieces.size {
+    every i in 0..j { pieces[i].number < pieces[j].number }
   }
 }
 
-// Visits the pieces that copy from a tile, in any halo, including its own.
-internal fn Plan.each_piece_from(self, from: TileId, visit: fn(Piece)) {
-  for down in @rows[from.row].readers {
-    for across in @columns[from.column].readers {
+// Lists the pieces that copy from a tile, in any halo, including its own.
+internal fn Plan.pieces_from(self, from: TileId) -> List<Piece> {
+  claim every piece in result { @has(piece) and piece.from() == from }
+  claim every piece: Piece {
+    if @has(piece) and piece.from() == from { result.has(piece) }
+  }
+
+  columns = @columns[from.column].readers
+  rows = @rows[from.row].readers
+  var pieces = List<Piece>()
+  pieces.reserve_exact(columns.size * rows.size)
+  for row, down in rows {
+    invariant every piece in pieces { @has(piece) and piece.from() == from }
+    invariant every done in rows[..row] { @lists_crossings(pieces, columns, done) }
+
+    for column, across in columns {
+      invariant every piece in pieces { @has(piece) and piece.from() == from }
+      invariant every done in rows[..row] { @lists_crossings(pieces, columns, done) }
+      invariant @lists_crossings(pieces, columns[..column], down)
+
       to = TileId { column: across.band, row: down.band }
-      if @piece(to, across.run, down.run) is some(piece) { visit(piece) }
+      if @piece(to, across.run, down.run) is some(piece) { pieces.push(piece) }
     }
   }
+
+  pieces
 }
 
 // Returns the piece where two runs cross. There's none for the tile's own cells, or for a constant,
 // since neither is ever copied.
 inline fn Plan.piece(self, to: TileId, across_run: Int, down_run: Int) -> Piece? {
+  claim if result is some(piece) {
+    piece.to == to and @is_crossing(piece, across_run, down_run) and @has(piece)
+  }
+
+  claim every piece: Piece {
+    if piece.to == to and @is_crossing(piece, across_run, down_run) { result == piece }
+  }
+
+  claim every piece: Piece {
+    if piece.to == to
+        and @has(piece)
+        and piece.number == down_run * @columns[to.column].runs.size + across_run {
+      result == piece
+    }
+  }
+
   column = @columns[to.column]
   row = @rows[to.row]
-  if across_run == column.own and down_run == row.own { return none }
   across = column.runs[across_run]
   down = row.runs[down_run]
+  if across_run == column.own and down_run == row.own { return none }
   Piece {
     to,
     number: down_run * column.runs.size + across_run,

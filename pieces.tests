@@ -1,27 +1,21 @@
 import ./edges { Rule }
 
-fn pieces_of(plan: Plan, to: TileId) -> List<Piece> {
-  var pieces = List<Piece>()
-  plan.each_piece_of(to, piece => pieces.push(piece))
-  pieces
-}
-
 fn square_layout(axis: Axis) -> Layout { Layout { across: axis, down: axis } }
 
 test "an inner tile has a piece from each of its eight neighbors, and a corner tile has three" {
   axis = Axis { size: 9, tile_size: 3, halo: 2, before: :constant, after: :constant }
   plan = Plan.new(square_layout(axis))
-  inner = pieces_of(plan, TileId { column: 1, row: 1 })
+  inner = plan.pieces_of(TileId { column: 1, row: 1 })
   expect inner.map(piece => (piece.from().column, piece.from().row))
     == [(0, 0), (1, 0), (2, 0), (0, 1), (2, 1), (0, 2), (1, 2), (2, 2)]
   expect inner[1].target == Area { left: 3, top: 1, right: 6, bottom: 3 }
   expect inner.all(piece => piece.source() == piece.target)
-  expect pieces_of(plan, TileId { column: 0, row: 0 }).size == 3
+  expect plan.pieces_of(TileId { column: 0, row: 0 }).size == 3
 }
 
 test "a mirror's source is as large as its piece, and a repeat's is one cell thick" {
   axis = Axis { size: 4, tile_size: 4, halo: 3, before: :mirror, after: :repeat }
-  pieces = pieces_of(Plan.new(square_layout(axis)), TileId { column: 0, row: 0 })
+  pieces = Plan.new(square_layout(axis)).pieces_of(TileId { column: 0, row: 0 })
   expect pieces[2].target == Area { left: 4, top: -3, right: 7, bottom: 0 }
   expect pieces[2].source() == Area { left: 3, top: 0, right: 4, bottom: 3 }
 }
@@ -40,8 +34,8 @@ test "the pieces from all the tiles are the pieces of all the halos" {
   plan = Plan.new(layout)
   var incoming = List<Piece>(), outgoing = List<Piece>()
   for id in layout.tile_ids() {
-    incoming.append(pieces_of(plan, id))
-    plan.each_piece_from(id, piece => outgoing.push(piece))
+    incoming.append(plan.pieces_of(id))
+    outgoing.append(plan.pieces_from(id))
   }
 
   expect outgoing.sorted_by(piece => (layout.number(piece.to), piece.number)) == incoming
