@@ -31,6 +31,10 @@ internal spec fn Area.contains(self, x: Int, y: Int) -> Bool {
 
 internal spec fn Area.has_cells(self) -> Bool { @left < @right and @top < @bottom }
 
+internal spec fn Area.is_apart_from(self, other: Area) -> Bool {
+  @right <= other.left or other.right <= @left or @bottom <= other.top or other.bottom <= @top
+}
+
 internal fn Area.covers(self, inner: Area) -> Bool {
   @left <= inner.left and inner.right <= @right and @top <= inner.top and inner.bottom <= @bottom
 }

@@ -44,6 +44,19 @@ internal spec fn Piece.copies_just(self, area: Area) -> Bool {
     and area.bottom - 1 == max(first_y, last_y)
 }
 
+// The piece lies in its tile's halo, and shows just what the boundary rules put there, from among
+// the own cells of the tile that it names.
+internal spec fn Piece.follows(self, layout: Layout) -> Bool {
+  layout.has(@to)
+    and layout.has(@from())
+    and @target.has_cells()
+    and layout.padded_area(@to).covers(@target)
+    and layout.own_area(@to).is_apart_from(@target)
+    and @copies_from(layout.own_area(@from()))
+    and (every x in @target.left..@target.right { layout.across.source(x) == @column_for(x) })
+    and (every y in @target.top..@target.bottom { layout.down.source(y) == @row_for(y) })
+}
+
 // Returns the cells that the piece copies. At a repeating edge, they're fewer than it has.
 internal fn Piece.source(self) -> Area {
   claim if @target.has_cells() { @copies_just(result) }

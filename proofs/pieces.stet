@@ -76,3 +76,150 @@ spec fn Plan.lists_crossings(self, pieces: [Piece], columns: [Reader], down: Rea
     }
   }
 }
+
+internal proof fn piece_follows_layout(plan: Plan, piece: Piece) {
+  require plan.has(piece)
+  claim piece.follows(plan.layout)
+  claim 0 <= piece.number < plan.crossing_count(piece.to)
+
+  (layout, to) = (plan.layout, piece.to)
+  (across, down) = plan.runs_of(piece)
+  (column, row) = (plan.columns[to.column], plan.rows[to.row])
+  prove column.is_cut_right(layout.across, to.column) and row.is_cut_right(layout.down, to.row)
+  run_is_placed(column, layout.across, to.column, across)
+  run_is_placed(row, layout.down, to.row, down)
+  unfold layout.own_area(to)
+  unfold layout.own_area(piece.from())
+  run_shows_source(layout.across, column.runs[across], piece.target.left)
+  run_shows_source(layout.down, row.runs[down], piece.target.top)
+  prove layout.has(to) and layout.has(piece.from())
+  from = layout.own_area(piece.from())
+  prove every x in piece.target.left..piece.target.right {
+    layout.across.source(x) == piece.column_for(x) and from.left <= piece.column_for(x) < from.right
+  } by {
+    run_shows_source(layout.across, column.runs[across], x)
+  }
+
+  prove every y in piece.target.top..piece.target.bottom {
+    layout.down.source(y) == piece.row_for(y) and from.top <= piece.row_for(y) < from.bottom
+  } by {
+    run_shows_source(layout.down, row.runs[down], y)
+  }
+}
+
+// The two runs that cross at a piece.
+spec fn Plan.runs_of(self, piece: Piece) -> (Int, Int) {
+  claim if @has(piece) { @is_crossing(piece, result.0, result.1) }
+
+  width = max(@columns.get(piece.to.column)?.runs.size else 0, 1)
+  (piece.number % width, piece.number / width)
+}
+
+// A run lies within the halo's reach, and only the band's own run has any of the band's cells.
+proof fn run_is_placed(band: Band, axis: Axis, at: Int, run: Int) {
+  spec start = axis.start_of(at) - axis.halo
+  spec end = axis.end_of(at) + axis.halo
+
+  require band.is_cut_right(axis, at), 0 <= run < band.runs.size
+
+  claim axis.follows_rules(band.runs[run]), band.runs[run].size > 0
+  claim start <= band.runs[run].start, band.runs[run].start + band.runs[run].size <= end
+  claim run == band.own
+    or band.runs[run].start + band.runs[run].size <= axis.start_of(at)
+    or axis.end_of(at) <= band.runs[run].start
+
+  runs_are_in_order(band.runs, start, end, 0, run)
+  runs_are_in_order(band.runs, start, end, run, band.runs.size - 1)
+  runs_are_apart(band, axis, at, run, band.own)
+}
+
+proof fn runs_are_apart(band: Band, axis: Axis, at: Int, a: Int, b: Int) {
+  require band.is_cut_right(axis, at), 0 <= a < band.runs.size, 0 <= b < band.runs.size
+  claim a == b
+    or band.runs[a].start + band.runs[a].size <= band.runs[b].start
+    or band.runs[b].start + band.runs[b].size <= band.runs[a].start
+
+  runs_are_in_order(
+    band.runs,
+    axis.start_of(at) - axis.halo,
+    axis.end_of(at) + axis.halo,
+    min(a, b),
+    max(a, b),
+  )
+}
+
+// Two pieces of one halo share neither a cell nor a number.
+internal proof fn pieces_are_apart(plan: Plan, a: Piece, b: Piece) {
+  claim if plan.has(a) and plan.has(b) and a.to == b.to and a != b {
+    a.number != b.number and a.target.is_apart_from(b.target)
+  }
+
+  if plan.has(a) and plan.has(b) and a.to == b.to {
+    (of_a, of_b) = (plan.runs_of(a), plan.runs_of(b))
+    runs_are_apart(plan.columns[a.to.column], plan.layout.across, a.to.column, of_a.0, of_b.0)
+    runs_are_apart(plan.rows[a.to.row], plan.layout.down, a.to.row, of_a.1, of_b.1)
+  }
+}
+
+// The piece that has a position. Every cell of a halo is in one, unless it's a constant.
+internal spec fn Plan.piece_at(self, to: TileId, x: Int, y: Int) -> Piece? {
+  opaque
+  column = try @columns.get(to.column)
+  row = try @rows.get(to.row)
+  (across_run, down_run) = (run_at(column.runs, x), run_at(row.runs, y))
+  (across, down) = (try column.runs.get(across_run), try row.runs.get(down_run))
+  Piece {
+    to,
+    number: try fitted(down_run * column.runs.size + across_run),
+    target: Area {
+      left: across.start,
+      top: down.start,
+      right: try fitted(across.start + across.size),
+      bottom: try fitted(down.start + down.size),
+    },
+    across: try across.source,
+    down: try down.source,
+  }
+}
+
+spec fn fitted(n: Int) -> Int? {
+  if Int.min_value() <= n <= Int.max_value() { n } else { none }
+}
+
+internal proof fn halo_is_covered(plan: Plan, to: TileId, x: Int, y: Int) {
+  spec layout = plan.layout
+
+  require layout.is_in_halo(to, x, y), plan.crossing_count(to) <= Int.max_value()
+  require layout.across.source(x) is not none, layout.down.source(y) is not none
+
+  claim plan.piece_at(to, x, y) is some(piece)
+    and plan.has(piece)
+    and piece.to == to
+    and piece.target.contains(x, y)
+
+  unfold layout.own_area(to)
+  unfold plan.piece_at(to, x, y)
+  prove 0 <= to.column < plan.columns.size and 0 <= to.row < plan.rows.size
+  (column, row) = (plan.columns[to.column], plan.rows[to.row])
+  prove column.is_cut_right(layout.across, to.column) and row.is_cut_right(layout.down, to.row)
+  run_is_found(column, layout.across, to.column, x)
+  run_is_found(row, layout.down, to.row, y)
+  (across, down) = (run_at(column.runs, x), run_at(row.runs, y))
+  prove 0 <= down * column.runs.size + across < plan.crossing_count(to)
+  prove plan.piece_at(to, x, y) is some(piece) and plan.is_crossing(piece, across, down)
+}
+
+proof fn run_is_found(band: Band, axis: Axis, at: Int, position: Int) {
+  spec found = run_at(band.runs, position)
+
+  require band.is_cut_right(axis, at)
+  require axis.start_of(at) - axis.halo <= position < axis.end_of(at) + axis.halo
+
+  claim band.runs.get(found) is some(run)
+    and run.start <= position < run.start + run.size <= axis.end_of(at) + axis.halo
+    and (run.source is none) == (axis.source(position) is none)
+  claim if found == band.own { axis.start_of(at) <= position < axis.end_of(at) }
+
+  run_is_placed(band, axis, at, found)
+  run_shows_source(axis, band.runs[found], position)
+}
