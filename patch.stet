@@ -50,7 +50,7 @@ spec fn Patch.is_copied_above(self, piece: Piece, area: Area, cells: [T], end: I
 }
 
 // A row's indexes come after those of the rows above it, and before those of the rows below.
-proof fn rows_are_in_order(area: Area, y: Int) {
+internal proof fn rows_are_in_order(area: Area, y: Int) {
   claim every row in area.top..area.bottom {
     every x in area.left..area.right {
       0 <= index_in(area, x, row)

@@ -3,7 +3,7 @@
 import ./cell { Cell }
 import ./edges { max_cells }
 import ./geometry { Area }
-import ./patch { Patch }
+import ./patch { Patch, rows_are_in_order }
 
 // The range lets the compiler drop the overflow guards from the inner loop, and so vectorize it.
 type Offset = Int where 0 <= it <= max_cells
@@ -32,10 +32,16 @@ internal fn apply<T: Cell, E>(
   own: Area,
   stencil: fn(Window<T>) -> T fails E,
 ) -> Patch<T> fails E {
+  proved require own.has_cells(), patch.area.covers(own)
+  claim if succeeds { result.agrees_outside(patch, own) }
+
   var next = copy patch
   stride = patch.area.width()
   halo = own.left - patch.area.left
   for y in own.top..own.bottom {
+    invariant next.agrees_outside(patch, own)
+
+    proof rows_are_in_order(patch.area, y)
     start = patch.index(own.left, y)
     apply_to_row(patch.cells, start, stride, halo, own.left, y, edit next.row(own, y), stencil)
   }

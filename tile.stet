@@ -18,11 +18,43 @@ internal fn Loan.new(number: Int) -> Loan { Loan { number, tag: Random.below(Int
 pub unique type Tile<T: Cell> {
   pub readonly id: TileId,
   pub readonly area: Area,  // The cells that the tile owns, without its halo.
-  internal loan: Loan,
-  internal patch: Frozen<Patch<T>>,
-  stale: List<Area>,        // The pieces that were stale when it was taken out.
-  own_pieces: List<Piece>,  // The pieces that copy its own cells, as at a mirror.
+  internal readonly loan: Loan,
+  internal readonly patch: Frozen<Patch<T>>,
+  internal readonly stale: List<Area>,        // The pieces that were stale when it was taken out.
+  internal readonly own_pieces: List<Piece>,  // The pieces that copy its own cells, as at a mirror.
 } where patch.area.covers(area)
+  claim @area.has_cells()
+  claim every piece in @own_pieces {
+    @patch.area.covers(piece.target) and piece.copies_from(@area)
+  }
+  claim are_apart(@own_pieces)
+  // Nobody can write to a halo, or clear its record of what's stale.
+  claim every method { @has_halo_of(old self) }
+
+internal spec fn are_apart(pieces: [Piece]) -> Bool {
+  every a in pieces {
+    every b in pieces { a == b or a.target.is_apart_from(b.target) }
+  }
+}
+
+// The two differ at most in their own cells.
+internal spec fn Tile.has_halo_of(self, other: Tile<T>) -> Bool {
+  (@id == other.id and @area == other.area and @loan == other.loan)
+    and (@stale == other.stale and @own_pieces == other.own_pieces)
+    and @patch.agrees_outside(other.patch, @area)
+}
+
+internal spec fn Tile.was_stale_at(self, x: Int, y: Int) -> Bool {
+  any target in @stale { target.contains(x, y) }
+}
+
+// The position copies one of the tile's own cells, and that now holds something else.
+internal spec fn Tile.went_stale_at(self, x: Int, y: Int) -> Bool {
+  any piece in @own_pieces {
+    piece.target.contains(x, y)
+      and not identical(@patch.value(x, y), @patch.value(piece.column_for(x), piece.row_for(y)))
+  }
+}
 
 internal fn Tile.new(
   id: TileId,
@@ -32,6 +64,11 @@ internal fn Tile.new(
   take stale: List<Area>,
   take own_pieces: List<Piece>,
 ) -> Tile<T> {
+  proved require area.has_cells(), are_apart(own_pieces)
+  proved require every piece in own_pieces {
+    patch.area.covers(piece.target) and piece.copies_from(area)
+  }
+
   Tile { id, area, loan, patch, stale, own_pieces }
 }
 
@@ -39,8 +76,15 @@ internal fn Tile.new(
 // cell whose piece was stale when the tile was taken out, or that copies one of the tile's own
 // cells that has changed since.
 pub fn Tile.get(self, x: Int, y: Int) -> T fails Problem {
-  claim if @area.has(x, y) { succeeds }
-  claim if not @area.has(x, y) and @stale.any(piece => piece.has(x, y)) { fails }
+  spec is_stale = not @area.contains(x, y) and (@was_stale_at(x, y) or @went_stale_at(x, y))
+
+  claim if not @patch.area.contains(x, y) {
+    fails :beyond_halo(_, _)
+  } else if is_stale {
+    fails :stale_halo(_)
+  } else {
+    succeeds and identical(some(result), @patch.value(x, y))
+  }
 
   if not @area.has(x, y) {
     if not @patch.area.has(x, y) { fail :beyond_halo(x, y) }
@@ -51,6 +95,9 @@ pub fn Tile.get(self, x: Int, y: Int) -> T fails Problem {
 }
 
 fn Tile.is_stale_at(self, x: Int, y: Int) -> Bool {
+  proved require @patch.area.contains(x, y)
+  claim result == (@was_stale_at(x, y) or @went_stale_at(x, y))
+
   if @stale.any(piece => piece.has(x, y)) { return true }
   piece = @own_pieces.first_where(piece => piece.target.has(x, y)) else return false
   not @patch.at(x, y).is_same(@patch.at(piece.source_x(x), piece.source_y(y)))
@@ -58,14 +105,18 @@ fn Tile.is_stale_at(self, x: Int, y: Int) -> Bool {
 
 // Changes one of the tile's own cells.
 pub fn Tile.set(edit self, x: Int, y: Int, value: T) fails Problem {
-  claim succeeds == @area.has(x, y)
-  claim if succeeds { identical(@patch.at(x, y), value) }
+  claim succeeds == @area.contains(x, y)
+  claim if succeeds {
+    identical(@patch.value(x, y), some(value))
+  } else {
+    identical(self, old self)
+  }
 
-  // No other cell changes, so nobody writes to the halo.
+  // No other cell changes.
   claim every column in @patch.area.left..@patch.area.right {
     every row in @patch.area.top..@patch.area.bottom {
-      (succeeds and column == x and row == y)
-        or identical(@patch.at(column, row), (old self).patch.at(column, row))
+      (column == x and row == y)
+        or identical(@patch.value(column, row), (old self).patch.value(column, row))
     }
   }
 
@@ -75,13 +126,23 @@ pub fn Tile.set(edit self, x: Int, y: Int, value: T) fails Problem {
 
 // Whether every cell of the halo can be read.
 pub fn Tile.is_fresh(self) -> Bool {
+  claim result == @has_nothing_stale()
+
   @stale.is_empty() and @own_pieces.all(piece => @patch.is_fresh(piece, @patch))
+}
+
+internal spec fn Tile.has_nothing_stale(self) -> Bool {
+  @stale.is_empty() and every piece in @own_pieces { @patch.matches(piece, @patch) }
 }
 
 // Replaces each of the tile's own cells with the stencil's answer for it. The stencil sees only the
 // values from before the call. It may read any of the halo, so all of that has to be fresh. If the
 // stencil fails, the tile is left as it was.
 pub fn Tile.update<T: Cell, E>(edit self, stencil: fn(Window<T>) -> T fails E) fails Problem | E {
+  claim if not (old self).has_nothing_stale() { fails }
+  claim if (old self).has_nothing_stale() { never fails Problem.stale_halo(_) }
+  claim if fails { identical(self, old self) }
+
   if not @is_fresh() { fail Problem.stale_halo(@id) }
   @patch = Frozen.of(apply(@patch, @area, stencil))
 }
