@@ -3,7 +3,7 @@
 import ./cell { Cell }
 import ./edges { max_cells }
 import ./geometry { Area }
-import ./patch { Patch, rows_are_in_order }
+import ./patch { Patch, index_in, rows_are_in_order }
 
 // The range lets the compiler drop the overflow guards from the inner loop, and so vectorize it.
 type Offset = Int where 0 <= it <= max_cells
@@ -26,6 +26,53 @@ pub inline fn Window.at(self, dx: Int, dy: Int) -> T {
   @cells[@center + dy * @stride + dx]
 }
 
+// The window that a stencil is given for one of a tile's own cells.
+internal spec fn window_on<T: Cell>(patch: Patch<T>, own: Area, x: Int, y: Int) -> Window<T>? {
+  area = patch.area
+  center = index_in(area, x, y)
+  (stride, halo) = (area.right - area.left, own.left - area.left)
+  if not (own.contains(x, y) and 0 <= center < patch.cells.size) { return none }
+  if not (0 <= stride <= max_cells and 0 <= halo <= max_cells) { return none }
+  Window { x, y, cells: patch.cells, center, stride, halo }
+}
+
+// In the rows of `own` above `end`, each cell of `next` is the stencil's answer for its window.
+internal spec fn has_answers<T: Cell, E>(
+  next: Patch<T>,
+  patch: Patch<T>,
+  own: Area,
+  end: Int,
+  stencil: fn(Window<T>) -> T fails E,
+) -> Bool {
+  every y in own.top..end {
+    every x in own.left..own.right {
+      window_on(patch, own, x, y) is some(window)
+        and stencil(window) returns answer
+        and identical(next.value(x, y), some(answer))
+    }
+  }
+}
+
+// A window shows the patch's values around its own position, as far as the halo's width.
+internal proof fn window_shows_patch<T: Cell>(
+  patch: Patch<T>,
+  own: Area,
+  x: Int,
+  y: Int,
+  dx: Int,
+  dy: Int,
+) {
+  spec halo = own.left - patch.area.left
+
+  require patch.area.contains(x + dx, y + dy), -halo <= dx <= halo, -halo <= dy <= halo
+
+  claim if window_on(patch, own, x, y) is some(window) {
+    window.x == x
+      and window.y == y
+      and identical(some(window.at(dx, dy)), patch.value(x + dx, y + dy))
+  }
+}
+
 // Returns a patch with the same halo, and with the stencil's answer in each cell of `own`.
 internal fn apply<T: Cell, E>(
   patch: Patch<T>,
@@ -34,12 +81,14 @@ internal fn apply<T: Cell, E>(
 ) -> Patch<T> fails E {
   proved require own.has_cells(), patch.area.covers(own)
   claim if succeeds { result.agrees_outside(patch, own) }
+  claim if succeeds { has_answers(result, patch, own, own.bottom, stencil) }
 
   var next = copy patch
   stride = patch.area.width()
   halo = own.left - patch.area.left
   for y in own.top..own.bottom {
     invariant next.agrees_outside(patch, own)
+    invariant has_answers(next, patch, own, y, stencil)
 
     proof rows_are_in_order(patch.area, y)
     start = patch.index(own.left, y)
