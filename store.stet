@@ -1,12 +1,14 @@
 // The cells and halos that a grid keeps, and which pieces of those halos are stale. While a tile is
 // out, its patch here stays as it was when it was taken.
 
+part proofs/store
+
 import ./cell { Cell }
 import ./edges { Edge, Edges }
 import ./geometry { Area, TileId }
 import ./layout { Layout }
 import ./patch { Patch }
-import ./pieces { Piece, Plan }
+import ./pieces { Piece, Plan, piece_follows_layout, pieces_are_apart }
 import ./tile { Loan, Tile }
 
 // One copy that an exchange made, from the cells `source` of tile `from` to the piece `target` of
@@ -16,6 +18,7 @@ pub data HaloCopy { from: TileId, source: Area, to: TileId, target: Area }
 
 internal type Store<T: Cell> {
   internal readonly layout: Layout,
+  internal readonly edges: ProofOnly<Edges<T>>,
   plan: Plan,
   slots: List<Slot<T>>,           // By tile number.
   to_refresh: List<TileId> = [],  // Includes each tile that has a stale piece, once.
@@ -24,6 +27,22 @@ internal type Store<T: Cell> {
 // `stale` has a flag for each piece of the halo, by its number. `is_listed` says whether the tile
 // is in `to_refresh`.
 type Slot<T: Cell> { patch: Frozen<Patch<T>>, stale: List<Bool>, is_listed: Bool = false }
+
+// A tile's cells and halo. A tile that the grid doesn't have has none.
+internal spec fn Store.patch_of(self, id: TileId) -> Patch<T> {
+  slot = @slot_of(id)
+    else return Patch { area: Area { left: 0, top: 0, right: 0, bottom: 0 }, cells: [] }
+  slot.patch
+}
+
+// The constant at a position that's beyond such an edge. The top or the bottom wins at a corner.
+internal spec fn constant_at<T: Cell>(layout: Layout, edges: Edges<T>, x: Int, y: Int) -> T? {
+  if y < 0 and edges.top is :constant(value) { return value }
+  if y >= layout.down.size and edges.bottom is :constant(value) { return value }
+  if x < 0 and edges.left is :constant(value) { return value }
+  if x >= layout.across.size and edges.right is :constant(value) { return value }
+  none
+}
 
 internal fn Store.new(layout: Layout, edges: Edges<T>, fill: pure fn(Int, Int) -> T) -> Store<T> {
   plan = Plan.new(layout)
@@ -34,7 +53,7 @@ internal fn Store.new(layout: Layout, edges: Edges<T>, fill: pure fn(Int, Int) -
     slots.push(Slot { patch: Frozen.of(patch), stale: List.filled(plan.number_limit(id), false) })
   }
 
-  Store { layout, plan, slots }
+  Store { layout, edges: proof_only(edges), plan, slots }
 }
 
 // Returns what a new grid shows at a position, which may be beyond its edges.
@@ -57,7 +76,11 @@ fn constant_of<T: Cell>(edge: Edge<T>) -> T {
   value
 }
 
-internal fn Store.patch(self, id: TileId) -> read Patch<T> { @slots[@layout.number(id)].patch }
+internal fn Store.patch(self, id: TileId) -> read Patch<T> {
+  claim if @layout.has(id) { identical(result, @patch_of(id)) }
+
+  @slots[@layout.number(id)].patch
+}
 
 // Makes a tile that shows the store as it is now.
 internal fn Store.tile(self, id: TileId, loan: Loan) -> Tile<T> {
@@ -73,11 +96,54 @@ internal fn Store.tile(self, id: TileId, loan: Loan) -> Tile<T> {
 
 // Stores a tile's new cells, and works out again which of the pieces that copy them are stale.
 internal fn Store.put(edit self, id: TileId, patch: Frozen<Patch<T>>) {
+  proved require @is_sound(), @layout.has(id)
+  proved require patch.agrees_outside(@patch_of(id), @layout.own_area(id))
+  claim @is_sound()
+  claim identical(@patch_of(id), patch.value) and @differs_only_in(old self, id)
+
+  proof constants_stay(@patch_of(id), patch, @layout.own_area(id), @layout, @edges)
   @slots[@layout.number(id)].patch = patch
-  for piece in @plan.pieces_from(id) { @mark(piece, not @patch(piece.to).is_fresh(piece, patch)) }
+  spec stored = self
+  prove @differs_only_in(old self, id)
+  prove @is_laid_out() and @has_constants()
+  prove every piece: Piece {
+    if @plan.has(piece) and piece.from() != id { @is_marked(piece) == @is_stale(piece) }
+  } by {
+    only_readers_notice(old self, self, id, piece)
+  }
+
+  pieces = @plan.pieces_from(id)
+  for at, piece in pieces {
+    invariant @has_patches_of(stored) and @is_laid_out() and @lists(@to_refresh)
+    invariant every other: Piece {
+      if @plan.has(other) and (other.from() != id or pieces[..at].has(other)) {
+        @is_marked(other) == stored.is_stale(other)
+      }
+    }
+
+    proof piece_follows_layout(@plan, piece)
+    is_stale = not @patch(piece.to).is_fresh(piece, patch)
+    prove is_stale == stored.is_stale(piece)
+    @mark(piece, is_stale)
+  }
 }
 
 fn Store.mark(edit self, piece: Piece, is_stale: Bool) {
+  proved require @is_laid_out(), @lists(@to_refresh), @plan.has(piece)
+  claim @has_patches_of(old self), @is_laid_out(), @lists(@to_refresh)
+  claim every other: Piece {
+    if @plan.has(other) {
+      @is_marked(other) == if other == piece { is_stale } else { (old self).is_marked(other) }
+    }
+  }
+
+  proof piece_follows_layout(@plan, piece)
+  prove every other: Piece {
+    if @plan.has(other) and other.to == piece.to and other != piece { other.number != piece.number }
+  } by {
+    pieces_are_apart(@plan, piece, other)
+  }
+
   edit reader = @slots[@layout.number(piece.to)]
   reader.stale[piece.number] = is_stale
   if is_stale and not reader.is_listed {

@@ -1,0 +1,133 @@
+// What's true of a store between calls, and the lemmas that keep it so.
+
+part of store
+
+internal spec fn Store.is_sound(self) -> Bool {
+  opaque
+  @is_laid_out() and @has_constants() and @has_right_marks() and @lists(@to_refresh)
+}
+
+// Each tile has a patch of the right area, and a flag for each piece.
+spec fn Store.is_laid_out(self) -> Bool {
+  @plan.layout == @layout
+    and @layout.has_edges(@edges)
+    and @layout.across.halo == @layout.down.halo
+    and @slots.size == @layout.tile_count()
+    and every id: TileId {
+      if @layout.has(id) { @slot_of(id) is some(slot) and slot.fits(@plan, id) }
+    }
+}
+
+spec fn Slot.fits(self, plan: Plan, id: TileId) -> Bool {
+  @patch.area == plan.layout.padded_area(id) and @stale.size == plan.crossing_count(id)
+}
+
+spec fn Store.slot_of(self, id: TileId) -> Slot<T>? {
+  if @layout.has(id) { @slots.get(@layout.number_of(id)) } else { none }
+}
+
+spec fn Store.has_constants(self) -> Bool {
+  every id: TileId { holds_constants(@patch_of(id), @layout, @edges) }
+}
+
+spec fn holds_constants<T: Cell>(patch: Patch<T>, layout: Layout, edges: Edges<T>) -> Bool {
+  opaque
+  every y in patch.area.top..patch.area.bottom {
+    every x in patch.area.left..patch.area.right {
+      (layout.across.source(x) is not none and layout.down.source(y) is not none)
+        or identical(patch.value(x, y), constant_at(layout, edges, x, y))
+    }
+  }
+}
+
+// A piece is flagged exactly if it's stale.
+spec fn Store.has_right_marks(self) -> Bool {
+  every piece: Piece {
+    if @plan.has(piece) { @is_marked(piece) == @is_stale(piece) }
+  }
+}
+
+spec fn Store.is_marked(self, piece: Piece) -> Bool {
+  @slot_of(piece.to) is some(slot) and slot.stale.get(piece.number) == true
+}
+
+spec fn Store.is_stale(self, piece: Piece) -> Bool {
+  differs(@patch_of(piece.to), piece, @patch_of(piece.from()))
+}
+
+spec fn differs<T: Cell>(patch: Patch<T>, piece: Piece, source: Patch<T>) -> Bool {
+  opaque
+  not patch.matches(piece, source)
+}
+
+spec fn Store.is_listed(self, id: TileId) -> Bool { @slot_of(id) is some(slot) and slot.is_listed }
+
+// `ids` has each tile that has a flagged piece, and has no tile twice.
+spec fn Store.lists(self, ids: [TileId]) -> Bool {
+  (every id: TileId {
+    ids.count_of(id) == if @is_listed(id) { 1 } else { 0 }
+  })
+    and every piece: Piece {
+      if @plan.has(piece) and @is_marked(piece) { @is_listed(piece.to) }
+    }
+}
+
+// The two have the same patches, except perhaps that tile's.
+internal spec fn Store.differs_only_in(self, other: Store<T>, id: TileId) -> Bool {
+  @is_like(other) and every each: TileId {
+    each == id or identical(@patch_of(each), other.patch_of(each))
+  }
+}
+
+internal spec fn Store.is_like(self, other: Store<T>) -> Bool {
+  @layout == other.layout and identical(@plan, other.plan) and identical(@edges, other.edges)
+}
+
+spec fn Store.has_patches_of(self, other: Store<T>) -> Bool {
+  @is_like(other) and every id: TileId { identical(@patch_of(id), other.patch_of(id)) }
+}
+
+// A change to a tile's own cells can only affect the pieces that copy from it.
+proof fn only_readers_notice<T: Cell>(before: Store<T>, after: Store<T>, id: TileId, piece: Piece) {
+  require before.is_laid_out(), after.differs_only_in(before, id)
+  require after.patch_of(id).agrees_outside(before.patch_of(id), before.layout.own_area(id))
+  claim if before.plan.has(piece) and piece.from() != id {
+    after.is_stale(piece) == before.is_stale(piece)
+  }
+
+  if before.plan.has(piece) and piece.from() != id and piece.to == id {
+    piece_follows_layout(before.plan, piece)
+    same_target(
+      before.patch_of(id),
+      after.patch_of(id),
+      before.layout.own_area(id),
+      piece,
+      before.patch_of(piece.from()),
+    )
+  }
+}
+
+proof fn same_target<T: Cell>(
+  a: Patch<T>,
+  b: Patch<T>,
+  changed: Area,
+  piece: Piece,
+  source: Patch<T>,
+) {
+  require b.agrees_outside(a, changed), changed.is_apart_from(piece.target)
+  claim differs(a, piece, source) == differs(b, piece, source)
+}
+
+// The constants are all beyond the grid, where no tile has cells and no piece lies.
+proof fn constants_stay<T: Cell>(
+  a: Patch<T>,
+  b: Patch<T>,
+  changed: Area,
+  layout: Layout,
+  edges: Edges<T>,
+) {
+  require holds_constants(a, layout, edges), b.agrees_outside(a, changed)
+  require every x in changed.left..changed.right { layout.across.source(x) is not none }
+  require every y in changed.top..changed.bottom { layout.down.source(y) is not none }
+  claim holds_constants(b, layout, edges)
+}
