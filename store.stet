@@ -6,9 +6,9 @@ part proofs/store
 import ./cell { Cell }
 import ./edges { Edge, Edges }
 import ./geometry { Area, TileId }
-import ./layout { Layout }
+import ./layout { Layout, a_cell_has_one_owner }
 import ./patch { Patch }
-import ./pieces { Piece, Plan, piece_follows_layout, pieces_are_apart }
+import ./pieces { Piece, Plan, halo_is_covered, piece_follows_layout, pieces_are_apart }
 import ./tile { Loan, Tile }
 
 // One copy that an exchange made, from the cells `source` of tile `from` to the piece `target` of
@@ -35,6 +35,38 @@ internal spec fn Store.patch_of(self, id: TileId) -> Patch<T> {
   slot.patch
 }
 
+// What the tile that owns a cell holds there. There's none outside the grid.
+internal spec fn Store.cell(self, x: Int, y: Int) -> T? {
+  @patch_of(try @layout.tile_at(x, y)).value(x, y)
+}
+
+// What the undivided grid gives at any position, under the boundary rules.
+internal spec fn Store.undivided(self, x: Int, y: Int) -> T? {
+  if @layout.across.source(x) is some(column) and @layout.down.source(y) is some(row) {
+    @cell(column, row)
+  } else {
+    constant_at(@layout, @edges, x, y)
+  }
+}
+
+internal spec fn Store.is_right_at(self, id: TileId, x: Int, y: Int) -> Bool {
+  opaque
+  identical(@patch_of(id).value(x, y), @undivided(x, y))
+}
+
+// Every cell of every halo, corners included, is what the undivided grid gives.
+internal spec fn Store.has_right_halos(self) -> Bool {
+  opaque
+  every id: TileId {
+    area = @layout.padded_area(id)
+    every y in area.top..area.bottom {
+      every x in area.left..area.right {
+        not @layout.is_in_halo(id, x, y) or @is_right_at(id, x, y)
+      }
+    }
+  }
+}
+
 // The constant at a position that's beyond such an edge. The top or the bottom wins at a corner.
 internal spec fn constant_at<T: Cell>(layout: Layout, edges: Edges<T>, x: Int, y: Int) -> T? {
   if y < 0 and edges.top is :constant(value) { return value }
@@ -45,15 +77,46 @@ internal spec fn constant_at<T: Cell>(layout: Layout, edges: Edges<T>, x: Int, y
 }
 
 internal fn Store.new(layout: Layout, edges: Edges<T>, fill: pure fn(Int, Int) -> T) -> Store<T> {
-  plan = Plan.new(layout)
-  var slots = List<Slot<T>>()
-  for id in layout.tile_ids() {
-    padded = layout.area(id).grown(layout.across.halo)
-    patch = Patch.new(padded, (x, y) => first_value(layout, edges, x, y, fill))
-    slots.push(Slot { patch: Frozen.of(patch), stale: List.filled(plan.number_limit(id), false) })
+  proved require layout.has_edges(edges), layout.across.halo == layout.down.halo
+  claim result.layout == layout and identical(result.edges, edges)
+  claim result.is_sound() and result.has_right_halos()
+  claim every y in 0..layout.down.size {
+    every x in 0..layout.across.size { identical(result.cell(x, y), some(fill(x, y))) }
   }
 
-  Store { layout, edges: proof_only(edges), plan, slots }
+  plan = Plan.new(layout)
+  ids = layout.tile_ids()
+  var slots = List<Slot<T>>()
+  for at, id in ids {
+    invariant slots.size == at
+    invariant every done in 0..at { slots[done].is_new(plan, ids[done], edges, fill) }
+
+    slots.push(Slot.new(plan, layout, id, edges, fill))
+  }
+
+  store = Store { layout, edges: proof_only(edges), plan, slots }
+  prove every id: TileId {
+    if layout.has(id) { ids[layout.number_of(id)] == id }
+  }
+
+  proof a_new_store_is_sound(store, fill)
+  store
+}
+
+fn Slot.new(
+  plan: Plan,
+  layout: Layout,
+  id: TileId,
+  edges: Edges<T>,
+  fill: pure fn(Int, Int) -> T,
+) -> Slot<T> {
+  proved require plan.layout == layout, layout.has(id)
+  proved require layout.has_edges(edges), layout.across.halo == layout.down.halo
+  claim result.is_new(plan, id, edges, fill)
+
+  padded = layout.area(id).grown(layout.across.halo)
+  patch = Patch.new(padded, (x, y) => first_value(layout, edges, x, y, fill))
+  Slot { patch: Frozen.of(patch), stale: List.filled(plan.number_limit(id), false) }
 }
 
 // Returns what a new grid shows at a position, which may be beyond its edges.

@@ -131,3 +131,157 @@ proof fn constants_stay<T: Cell>(
   require every y in changed.top..changed.bottom { layout.down.source(y) is not none }
   claim holds_constants(b, layout, edges)
 }
+
+spec fn Store.has_no_stale_piece(self) -> Bool {
+  every piece: Piece { not @plan.has(piece) or not @is_stale(piece) }
+}
+
+// A piece's source holds what the undivided grid gives there.
+proof fn source_is_undivided<T: Cell>(store: Store<T>, piece: Piece, x: Int, y: Int) {
+  spec source = store.patch_of(piece.from()).value(piece.column_for(x), piece.row_for(y))
+
+  require store.is_laid_out(), store.plan.has(piece), piece.target.contains(x, y)
+
+  claim store.layout.is_in_halo(piece.to, x, y)
+  claim identical(store.undivided(x, y), source)
+
+  piece_follows_layout(store.plan, piece)
+  a_cell_has_one_owner(store.layout, piece.from(), piece.column_for(x), piece.row_for(y))
+}
+
+spec fn Store.is_right_in(self, id: TileId, area: Area) -> Bool {
+  every y in area.top..area.bottom {
+    every x in area.left..area.right { @is_right_at(id, x, y) }
+  }
+}
+
+proof fn stale_means_wrong<T: Cell>(store: Store<T>, piece: Piece) {
+  spec target = piece.target
+
+  require store.is_laid_out(), store.plan.has(piece)
+
+  claim store.is_stale(piece) != store.is_right_in(piece.to, target)
+
+  prove every y in target.top..target.bottom {
+    every x in target.left..target.right {
+      store.is_right_at(piece.to, x, y) == identical(
+        store.patch_of(piece.to).value(x, y),
+        store.patch_of(piece.from()).value(piece.column_for(x), piece.row_for(y)),
+      )
+    }
+  } by {
+    source_is_undivided(store, piece, x, y)
+  }
+}
+
+proof fn only_stale_pieces_are_wrong<T: Cell>(store: Store<T>, id: TileId, x: Int, y: Int) {
+  spec layout = store.layout
+
+  require store.is_laid_out(), store.has_constants()
+
+  claim if layout.is_in_halo(id, x, y) and not store.is_right_at(id, x, y) {
+    store.plan.piece_at(id, x, y) is some(piece)
+      and (store.plan.has(piece) and piece.to == id and piece.target.contains(x, y))
+      and store.is_stale(piece)
+  }
+
+  if not layout.is_in_halo(id, x, y) { return }
+  if layout.across.source(x) is not none and layout.down.source(y) is not none {
+    halo_is_covered(store.plan, id, x, y)
+    if store.plan.piece_at(id, x, y) is some(piece) { stale_means_wrong(store, piece) }
+  } else {
+    prove holds_constants(store.patch_of(id), layout, store.edges)
+    prove store.is_right_at(id, x, y)
+  }
+}
+
+// The halos are right exactly if no piece is stale.
+proof fn right_means_none_is_stale<T: Cell>(store: Store<T>) {
+  require store.is_laid_out(), store.has_constants()
+  claim store.has_right_halos() == store.has_no_stale_piece()
+
+  unfold store.has_right_halos()
+  if store.has_no_stale_piece() {
+    prove every id: TileId {
+      every y in store.layout.padded_area(id).top..store.layout.padded_area(id).bottom {
+        every x in store.layout.padded_area(id).left..store.layout.padded_area(id).right {
+          not store.layout.is_in_halo(id, x, y) or store.is_right_at(id, x, y)
+        }
+      }
+    } by {
+      only_stale_pieces_are_wrong(store, id, x, y)
+    }
+  }
+
+  if store.has_right_halos() {
+    prove every piece: Piece {
+      if store.plan.has(piece) { not store.is_stale(piece) }
+    } by {
+      piece_follows_layout(store.plan, piece)
+      stale_means_wrong(store, piece)
+      prove store.is_right_in(piece.to, piece.target)
+    }
+  }
+}
+
+spec fn Slot.is_new(
+  self,
+  plan: Plan,
+  id: TileId,
+  edges: Edges<T>,
+  fill: pure fn(Int, Int) -> T,
+) -> Bool {
+  @fits(plan, id)
+    and not @is_listed
+    and not @stale.has(true)
+    and holds_constants(@patch, plan.layout, edges)
+    and holds_fill(@patch, plan.layout, fill)
+}
+
+spec fn holds_fill<T: Cell>(patch: Patch<T>, layout: Layout, fill: pure fn(Int, Int) -> T) -> Bool {
+  opaque
+  every y in patch.area.top..patch.area.bottom {
+    every x in patch.area.left..patch.area.right {
+      if layout.across.source(x) is some(column) and layout.down.source(y) is some(row) {
+        identical(patch.value(x, y), some(fill(column, row)))
+      }
+    }
+  }
+}
+
+proof fn a_new_store_is_sound<T: Cell>(store: Store<T>, fill: pure fn(Int, Int) -> T) {
+  spec layout = store.layout
+
+  require store.is_laid_out(), store.to_refresh.is_empty()
+  require every id: TileId {
+    if store.slot_of(id) is some(slot) { slot.is_new(store.plan, id, store.edges, fill) }
+  }
+
+  claim store.is_sound() and store.has_right_halos()
+  claim every y in 0..layout.down.size {
+    every x in 0..layout.across.size { identical(store.cell(x, y), some(fill(x, y))) }
+  }
+
+  prove store.has_constants()
+  prove every piece: Piece {
+    if store.plan.has(piece) { not store.is_stale(piece) }
+  } by {
+    piece_follows_layout(store.plan, piece)
+    new_patches_match(store.patch_of(piece.to), piece, store.patch_of(piece.from()), layout, fill)
+  }
+
+  right_means_none_is_stale(store)
+}
+
+proof fn new_patches_match<T: Cell>(
+  patch: Patch<T>,
+  piece: Piece,
+  source: Patch<T>,
+  layout: Layout,
+  fill: pure fn(Int, Int) -> T,
+) {
+  require piece.follows(layout), holds_fill(patch, layout, fill), holds_fill(source, layout, fill)
+  require patch.area == layout.padded_area(piece.to),
+    source.area == layout.padded_area(piece.from())
+  claim not differs(patch, piece, source)
+}
