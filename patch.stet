@@ -43,7 +43,13 @@ spec fn Patch.is_copied(self, piece: Piece, area: Area, cells: [T], x: Int, y: I
   identical(value_in(area, cells, x, y), @value(piece.column_for(x), piece.row_for(y)))
 }
 
-spec fn Patch.is_copied_above(self, piece: Piece, area: Area, cells: [T], end: Int) -> Bool {
+internal spec fn Patch.is_copied_above(
+  self,
+  piece: Piece,
+  area: Area,
+  cells: [T],
+  end: Int,
+) -> Bool {
   every y in piece.target.top..end {
     every x in piece.target.left..piece.target.right { @is_copied(piece, area, cells, x, y) }
   }

@@ -1,7 +1,7 @@
 // The cells and halos that a grid keeps, and which pieces of those halos are stale. While a tile is
 // out, its patch here stays as it was when it was taken.
 
-part proofs/store
+part proofs/store, proofs/refresh
 
 import ./cell { Cell }
 import ./edges { Edge, Edges }
@@ -194,11 +194,7 @@ internal fn Store.put(edit self, id: TileId, patch: Frozen<Patch<T>>) {
 fn Store.mark(edit self, piece: Piece, is_stale: Bool) {
   proved require @is_laid_out(), @lists(@to_refresh), @plan.has(piece)
   claim @has_patches_of(old self), @is_laid_out(), @lists(@to_refresh)
-  claim every other: Piece {
-    if @plan.has(other) {
-      @is_marked(other) == if other == piece { is_stale } else { (old self).is_marked(other) }
-    }
-  }
+  claim @has_marks_of(old self, piece, is_stale)
 
   proof piece_follows_layout(@plan, piece)
   prove every other: Piece {
@@ -225,27 +221,146 @@ internal fn Store.stale_tile(self) -> TileId? {
   none
 }
 
+// The copies are just what the halos need: each is needed, no wrong cell is left out, and no cell
+// is copied twice.
+internal spec fn Store.is_mended_by(self, copies: [HaloCopy]) -> Bool {
+  opaque
+  (every made in copies { @needs(made) })
+    and (every id: TileId { @has_wrong_cells_in(copies, id) })
+    and copy_no_cell_twice(copies)
+}
+
+// Some cell of the target is wrong, and they all come from where the copy says.
+spec fn Store.needs(self, made: HaloCopy) -> Bool {
+  opaque
+  not @is_right_in(made.to, made.target)
+    and @layout.own_area(made.from).covers(made.source)
+    and every y in made.target.top..made.target.bottom {
+      every x in made.target.left..made.target.right {
+        @layout.is_in_halo(made.to, x, y)
+          and @layout.across.source(x) is some(column)
+          and @layout.down.source(y) is some(row)
+          and made.source.contains(column, row)
+      }
+    }
+}
+
+spec fn Store.has_wrong_cells_in(self, copies: [HaloCopy], id: TileId) -> Bool {
+  area = @layout.padded_area(id)
+  every y in area.top..area.bottom {
+    every x in area.left..area.right {
+      if @layout.is_in_halo(id, x, y) and not @is_right_at(id, x, y) {
+        any made in copies { made.to == id and made.target.contains(x, y) }
+      }
+    }
+  }
+}
+
+spec fn copy_no_cell_twice(copies: [HaloCopy]) -> Bool {
+  every j in 0..copies.size {
+    every i in 0..j {
+      copies[i].to != copies[j].to or copies[i].target.is_apart_from(copies[j].target)
+    }
+  }
+}
+
+internal spec fn Store.has_cells_of(self, other: Store<T>) -> Bool {
+  @is_like(other) and every x: Int {
+    every y: Int { identical(@cell(x, y), other.cell(x, y)) }
+  }
+}
+
 // Copies every stale piece, and lists the copies by the tile that received them, row by row.
 internal fn Store.refresh(edit self) -> List<HaloCopy> {
+  proved require @is_sound()
+  claim @is_sound() and @has_right_halos() and @has_cells_of(old self)
+  claim (old self).is_mended_by(result)
+  claim Store.copy_piece.calls.size == result.size
+
   var ids = @to_refresh.take(), copies = List<HaloCopy>(), values = List<T>()
   ids.sort_by_int(id => @layout.number(id))
-  for id in ids {
-    number = @layout.number(id)
-    for piece in @plan.pieces_of(id) {
-      if @slots[number].stale[piece.number] { copies.push(@copy_piece(piece, edit values)) }
-    }
-
-    @slots[number].is_listed = false
+  prove @has_patches_of(old self)
+  prove every id: TileId { ids.count_of(id) == (old @to_refresh).count_of(id) } by {
+    permutation_count_of(ids, old @to_refresh, id)
   }
 
+  for at, id in ids {
+    invariant @has_come_from(old self, copies) and @lists(ids[at..]) and @to_refresh.is_empty()
+    invariant Store.copy_piece.calls.size == copies.size
+
+    prove ids[at..].count_of(id) > 0
+    prove @layout.has(id)
+    @refresh_tile(id, edit copies, edit values, proof_only(old self))
+  }
+
+  proof nothing_is_left(old self, self, copies)
   copies
+}
+
+fn Store.refresh_tile(
+  edit self,
+  id: TileId,
+  edit copies: List<HaloCopy>,
+  edit values: List<T>,
+  start: ProofOnly<Store<T>>,
+) {
+  proved require start.is_sound(), @has_come_from(start, copies), @layout.has(id)
+  claim @has_come_from(start, copies) and @to_refresh == old @to_refresh
+  claim every other: TileId {
+    @is_listed(other) == (other != id and (old self).is_listed(other))
+  }
+
+  claim every piece: Piece {
+    if @plan.has(piece) and @is_marked(piece) { piece.to != id and (old self).is_marked(piece) }
+  }
+
+  claim Store.copy_piece.calls.size == copies.size - old copies.size
+
+  number = @layout.number(id)
+  pieces = @plan.pieces_of(id)
+  for at, piece in pieces {
+    invariant @has_come_from(start, copies) and @has_list_of(old self)
+    invariant every other: Piece {
+      if @plan.has(other) and @is_marked(other) {
+        (old self).is_marked(other) and not pieces[..at].has(other)
+      }
+    }
+
+    invariant Store.copy_piece.calls.size == copies.size - old copies.size
+
+    if not @slots[number].stale[piece.number] { continue }
+    spec before = self
+    made = @copy_piece(piece, edit values)
+    proof the_copy_is_noted(start, before, self, copies, piece, made)
+    copies.push(made)
+  }
+
+  spec copied = self
+  @slots[number].is_listed = false
+  prove @has_patches_of(copied)
+  prove every piece: Piece { @is_marked(piece) == copied.is_marked(piece) }
 }
 
 // The values go through a buffer, because the source may be this same tile.
 fn Store.copy_piece(edit self, piece: Piece, edit values: List<T>) -> HaloCopy {
+  proved require @is_consistent(), @plan.has(piece)
+  claim @is_consistent() and @has_cells_of(old self) and @has_list_of(old self)
+  claim @has_marks_of(old self, piece, false) and result.describes(piece)
+
+  proof piece_follows_layout(@plan, piece)
+  prove every other: Piece {
+    if @plan.has(other) and other.to == piece.to and other != piece { other.number != piece.number }
+  } by {
+    pieces_are_apart(@plan, piece, other)
+  }
+
   @patch(piece.from()).pack(piece, edit values)
   edit slot = @slots[@layout.number(piece.to)]
   slot.patch.edit_value(patch => patch.unpack(piece.target, values))
   slot.stale[piece.number] = false
+  prove @is_laid_out() and @differs_only_in(old self, piece.to)
+  prove @has_marks_of(old self, piece, false)
+  prove @patch_of(piece.to).matches(piece, (old self).patch_of(piece.from()))
+  proof a_copy_mends_one_piece(old self, self, piece)
   HaloCopy { from: piece.from(), source: piece.source(), to: piece.to, target: piece.target }
 }

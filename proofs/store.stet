@@ -4,7 +4,11 @@ part of store
 
 internal spec fn Store.is_sound(self) -> Bool {
   opaque
-  @is_laid_out() and @has_constants() and @has_right_marks() and @lists(@to_refresh)
+  @is_consistent() and @lists(@to_refresh)
+}
+
+spec fn Store.is_consistent(self) -> Bool {
+  @is_laid_out() and @has_constants() and @has_right_marks()
 }
 
 // Each tile has a patch of the right area, and a flag for each piece.
@@ -85,6 +89,19 @@ internal spec fn Store.is_like(self, other: Store<T>) -> Bool {
 
 spec fn Store.has_patches_of(self, other: Store<T>) -> Bool {
   @is_like(other) and every id: TileId { identical(@patch_of(id), other.patch_of(id)) }
+}
+
+// The two have the same flags, except that this store has `flag` for one piece.
+spec fn Store.has_marks_of(self, other: Store<T>, piece: Piece, flag: Bool) -> Bool {
+  every each: Piece {
+    if @plan.has(each) {
+      @is_marked(each) == if each == piece { flag } else { other.is_marked(each) }
+    }
+  }
+}
+
+spec fn Store.has_list_of(self, other: Store<T>) -> Bool {
+  @to_refresh == other.to_refresh and every id: TileId { @is_listed(id) == other.is_listed(id) }
 }
 
 // A change to a tile's own cells can only affect the pieces that copy from it.
