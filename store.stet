@@ -1,7 +1,7 @@
 // The cells and halos that a grid keeps, and which pieces of those halos are stale. While a tile is
 // out, its patch here stays as it was when it was taken.
 
-part proofs/store, proofs/refresh
+part proofs/store, proofs/refresh, proofs/reads
 
 import ./cell { Cell }
 import ./edges { Edge, Edges }
@@ -145,13 +145,65 @@ internal fn Store.patch(self, id: TileId) -> read Patch<T> {
   @slots[@layout.number(id)].patch
 }
 
+// The tile's halo is the one that's kept for it, and its lists have just the pieces that are stale
+// here, and those that copy its own cells. Those cells may have changed since.
+internal spec fn Store.is_shown_by(self, tile: Tile<T>) -> Bool {
+  opaque
+  @fits(tile)
+    and (every target in tile.stale {
+      any piece: Piece { @is_stale_in(tile.id, piece) and piece.target == target }
+    })
+    and (every piece: Piece {
+      not @is_stale_in(tile.id, piece) or tile.stale.has(piece.target)
+    })
+    and every piece: Piece {
+      tile.own_pieces.has(piece)
+        == (@plan.has(piece) and piece.to == tile.id and piece.from() == tile.id)
+    }
+}
+
+// The tile has the place and the halo that are kept for it.
+internal spec fn Store.fits(self, tile: Tile<T>) -> Bool {
+  @layout.has(tile.id)
+    and tile.area == @layout.own_area(tile.id)
+    and tile.patch.agrees_outside(@patch_of(tile.id), tile.area)
+}
+
+spec fn Store.is_stale_in(self, id: TileId, piece: Piece) -> Bool {
+  @plan.has(piece) and piece.to == id and @is_stale(piece)
+}
+
+// What the undivided grid would give if the tile's own cells were stored.
+internal spec fn Store.undivided_with(self, tile: Tile<T>, x: Int, y: Int) -> T? {
+  if @layout.across.source(x) is some(column)
+      and @layout.down.source(y) is some(row)
+      and tile.area.contains(column, row) {
+    tile.patch.value(column, row)
+  } else {
+    @undivided(x, y)
+  }
+}
+
 // Makes a tile that shows the store as it is now.
 internal fn Store.tile(self, id: TileId, loan: Loan) -> Tile<T> {
+  proved require @is_sound(), @layout.has(id)
+  claim result.id == id and result.loan == loan and identical(result.patch.value, @patch_of(id))
+  claim @is_shown_by(result) and @fits(result)
+
   slot = @slots[@layout.number(id)]
-  var stale = List<Area>(), own_pieces = List<Piece>()
-  for piece in @plan.pieces_of(id) {
-    if slot.stale[piece.number] { stale.push(piece.target) }
-    if piece.from() == id { own_pieces.push(piece) }
+  pieces = @plan.pieces_of(id)
+  stale = pieces.filter(piece => slot.stale[piece.number]).map(piece => piece.target)
+  own_pieces = pieces.filter(piece => piece.from() == id)
+  prove every piece in pieces {
+    piece.follows(@layout) and slot.stale.get(piece.number) == @is_stale(piece)
+  } by {
+    piece_follows_layout(@plan, piece)
+  }
+
+  prove every a in own_pieces {
+    every b in own_pieces { a == b or a.target.is_apart_from(b.target) }
+  } by {
+    pieces_are_apart(@plan, a, b)
   }
 
   Tile.new(id, @layout.area(id), loan, slot.patch, stale, own_pieces)
@@ -213,7 +265,16 @@ fn Store.mark(edit self, piece: Piece, is_stale: Bool) {
 
 // Returns a tile whose halo is stale, if there is one.
 internal fn Store.stale_tile(self) -> TileId? {
-  for id in @to_refresh {
+  proved require @is_sound()
+  claim (result is none) == @has_right_halos()
+
+  proof right_means_none_is_stale(self)
+  for at, id in @to_refresh {
+    invariant every piece: Piece {
+      not (@plan.has(piece) and @is_marked(piece) and @to_refresh[..at].has(piece.to))
+    }
+
+    prove @to_refresh.count_of(id) > 0
     slot = @slots[@layout.number(id)]
     if @plan.pieces_of(id).any(piece => slot.stale[piece.number]) { return id }
   }

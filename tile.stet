@@ -69,6 +69,9 @@ internal fn Tile.new(
     patch.area.covers(piece.target) and piece.copies_from(area)
   }
 
+  claim result.id == id and result.area == area and result.loan == loan
+  claim identical(result.patch, patch) and result.stale == stale and result.own_pieces == own_pieces
+
   Tile { id, area, loan, patch, stale, own_pieces }
 }
 

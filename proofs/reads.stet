@@ -1,0 +1,81 @@
+// Why a tile that is out never gives an old value without saying so.
+
+part of store
+
+internal proof fn still_shown<T: Cell>(store: Store<T>, before: Tile<T>, after: Tile<T>) {
+  require store.is_shown_by(before), after.has_halo_of(before)
+  claim store.is_shown_by(after)
+}
+
+// Wherever the tile is out of date, it knows.
+internal proof fn wrong_cells_are_stale<T: Cell>(store: Store<T>, tile: Tile<T>, x: Int, y: Int) {
+  require store.is_sound(), store.is_shown_by(tile), tile.patch.area.contains(x, y)
+  claim identical(tile.patch.value(x, y), store.undivided_with(tile, x, y))
+    or (not tile.area.contains(x, y) and (tile.was_stale_at(x, y) or tile.went_stale_at(x, y)))
+
+  prove store.fits(tile)
+
+  if tile.area.contains(x, y) { return }
+  only_stale_pieces_are_wrong(store, tile.id, x, y)
+  if store.layout.across.source(x) is some(column)
+      and store.layout.down.source(y) is some(row)
+      and tile.area.contains(column, row) {
+    halo_is_covered(store.plan, tile.id, x, y)
+    if store.plan.piece_at(tile.id, x, y) is some(piece) {
+      piece_follows_layout(store.plan, piece)
+      a_cell_has_one_owner(store.layout, tile.id, column, row)
+      a_cell_has_one_owner(store.layout, piece.from(), column, row)
+      prove tile.own_pieces.has(piece)
+    }
+  }
+}
+
+// The position is in a piece of the tile's halo that has a wrong cell.
+internal spec fn Store.is_stale_at(self, id: TileId, x: Int, y: Int) -> Bool {
+  any piece: Piece {
+    @plan.has(piece)
+      and piece.to == id
+      and piece.target.contains(x, y)
+      and not @is_right_in(id, piece.target)
+  }
+}
+
+// And it cries stale only with cause.
+internal proof fn stale_cells_have_a_cause<T: Cell>(
+  store: Store<T>,
+  tile: Tile<T>,
+  x: Int,
+  y: Int,
+) {
+  require store.is_sound(), store.is_shown_by(tile)
+  claim tile.was_stale_at(x, y) == store.is_stale_at(tile.id, x, y)
+  claim if tile.went_stale_at(x, y) {
+    not identical(tile.patch.value(x, y), store.undivided_with(tile, x, y))
+  }
+
+  prove every piece: Piece {
+    if store.plan.has(piece) {
+      piece.follows(store.layout)
+        and store.is_stale(piece) != store.is_right_in(piece.to, piece.target)
+    }
+  } by {
+    piece_follows_layout(store.plan, piece)
+    stale_means_wrong(store, piece)
+  }
+}
+
+// A tile that's taken while the halos are right has nothing stale.
+internal proof fn right_halos_are_fresh<T: Cell>(store: Store<T>, tile: Tile<T>) {
+  require store.is_sound(),
+    store.is_shown_by(tile),
+    identical(tile.patch.value, store.patch_of(tile.id))
+  claim if store.has_right_halos() { tile.has_nothing_stale() }
+
+  right_means_none_is_stale(store)
+  if store.has_right_halos() {
+    prove every target in tile.stale { false }
+    prove every piece in tile.own_pieces { tile.patch.matches(piece, tile.patch) } by {
+      prove not store.is_stale(piece)
+    }
+  }
+}
