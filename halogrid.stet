@@ -5,7 +5,7 @@ pub module
 import ./cell
 import ./edges as boundary
 import ./geometry
-import ./layout { Layout }
+import ./layout { Layout, is_allowed }
 import ./problem
 import ./stencil as stencils
 import ./store { Store }
@@ -28,11 +28,56 @@ pub type Grid<T: Cell> {
   out: Map<TileId, Loan> = Map(),
   loans_made: Int = 0,
 }
+  claim @store.is_sound(), @store.layout.has_shape(@shape)
+  claim every id, loan in @out { @store.layout.has(id) and loan.number <= @loans_made }
+  // A call that is refused leaves the grid as it was, and none changes its shape or its edges.
+  claim every pub method {
+    (succeeds or identical(self, old self)) and @store.is_like(old @store)
+  }
+  // Cells change only when their tile comes back, and halos only in an exchange.
+  claim every pub method except [hand_back, step] { @store.has_cells_of(old @store) }
+  claim every pub method except [exchange, step] { @store.has_halos_of(old @store) }
+  // A loan that has ended never comes back, and what's kept for a tile stays while it's out.
+  claim every pub method {
+    @loans_made >= old @loans_made and every id, loan in @out {
+      if (old @out).get(id) is some(earlier) {
+        loan == earlier and identical(@store.patch_of(id), (old @store).patch_of(id))
+      } else {
+        loan.number > old @loans_made
+      }
+    }
+  }
+
+// The tile is under the loan that's open for it, and has the place and the halo that it left with.
+spec fn Grid.awaits(self, tile: Tile<T>) -> Bool {
+  @out.get(tile.id) == tile.loan and @store.fits(tile)
+}
+
+// The tile has just been taken out.
+spec fn Grid.has_just_lent(self, tile: Tile<T>) -> Bool {
+  @awaits(tile)
+    and @store.is_shown_by(tile)
+    and identical(tile.patch.value, @store.patch_of(tile.id))
+}
 
 // Makes a grid whose cell at (x, y) is `fill(x, y)`, with its halos already filled. `fill` is only
 // asked about cells inside the grid, but may be asked about one several times.
 pub fn Grid.new(shape: Shape, edges: Edges<T>, fill: pure fn(Int, Int) -> T) -> Grid<T>
     fails Problem {
+  claim succeeds == is_allowed(shape)
+  claim if succeeds {
+    result.shape == shape
+      and identical(result.store.edges, edges)
+      and result.out.is_empty()
+      and result.store.has_right_halos()
+  }
+
+  claim if succeeds {
+    every y in 0..shape.height {
+      every x in 0..shape.width { identical(result.store.cell(x, y), some(fill(x, y))) }
+    }
+  }
+
   Grid { shape, store: Store.new(Layout.new(shape, edges), edges, fill) }
 }
 
@@ -43,7 +88,12 @@ pub fn Grid.tile_ids(self) -> List<TileId> { @store.layout.tile_ids() }
 pub fn Grid.tile_at(self, x: Int, y: Int) -> TileId? { @store.layout.tile_at(x, y) }
 
 // Returns a cell's value as it was last handed back, or none if the position is outside the grid.
-pub fn Grid.get(self, x: Int, y: Int) -> T? { @store.patch(try @tile_at(x, y)).at(x, y) }
+pub fn Grid.get(self, x: Int, y: Int) -> T? {
+  claim identical(result, @store.cell(x, y))
+  claim (result is not none) == (0 <= x < @shape.width and 0 <= y < @shape.height)
+
+  @store.patch(try @tile_at(x, y)).at(x, y)
+}
 
 // Returns the undivided grid, row by row, as its tiles were last handed back.
 pub fn Grid.cells(self) -> List<T> {
@@ -63,10 +113,9 @@ pub fn Grid.cells(self) -> List<T> {
 // now, whatever is handed back in the meantime.
 pub fn Grid.take_out(edit self, id: TileId) -> Tile<T> fails Problem uses Random {
   claim fails == (not @store.layout.has(id) or (old @out).has(id))
-  claim if succeeds { result.id == id and @out.get(id) == result.loan }
+  claim if succeeds { result.id == id and @has_just_lent(result) }
   claim every other: TileId { other == id or @out.get(other) == (old @out).get(other) }
   claim identical(@store, old @store)
-  claim if fails { identical(self, old self) }
 
   if not @store.layout.has(id) { fail :no_such_tile(id) }
   if @out.has(id) { fail :tile_is_out(id) }
@@ -79,8 +128,32 @@ pub fn Grid.take_out(edit self, id: TileId) -> Tile<T> fails Problem uses Random
 // Lends every tile, row by row. Each then sees the others as they are now, so they can be updated
 // and handed back in any order.
 pub fn Grid.take_all(edit self) -> List<Tile<T>> fails Problem uses Random {
+  claim succeeds == (old @out).is_empty()
+  claim if succeeds { result.size == @store.layout.tile_count() }
+  claim if succeeds {
+    every number, tile in result {
+      @store.layout.number_of(tile.id) == number and @has_just_lent(tile)
+    }
+  }
+
+  claim identical(@store, old @store)
+
   @check_all_in()
-  @tile_ids().map(id => @take_out(id))
+  var lent = List<Tile<T>>()
+  for at, id in @tile_ids() {
+    invariant identical(@store, old @store) and @loans_made >= old @loans_made and lent.size == at
+    invariant every other, loan in @out {
+      @store.layout.number_of(other) < at and loan.number > old @loans_made
+    }
+
+    invariant every number, tile in lent {
+      @store.layout.number_of(tile.id) == number and @has_just_lent(tile)
+    }
+
+    lent.push(@take_out(id))
+  }
+
+  lent
 }
 
 // Stores a tile's cells, and ends its loan. Each halo piece that no longer matches them is stale
@@ -88,9 +161,13 @@ pub fn Grid.take_all(edit self) -> List<Tile<T>> fails Problem uses Random {
 pub fn Grid.hand_back(edit self, take tile: Tile<T>) fails Problem {
   spec id = old tile.id
 
-  claim if succeeds { (old @out).get(id) == old tile.loan and not @out.has(id) }
+  claim succeeds == (old self).awaits(old tile)
+  claim if succeeds {
+    not @out.has(id) and identical(@store.patch_of(id), old tile.patch.value)
+  }
+
+  claim @store.differs_only_in(old @store, id)
   claim every other: TileId { other == id or @out.get(other) == (old @out).get(other) }
-  claim if fails { identical(self, old self) }
 
   if not @has_lent(tile) { fail :not_on_loan(tile.id) }
   _ = @out.swap_remove(tile.id)
@@ -103,7 +180,6 @@ pub fn Grid.recall(edit self, id: TileId) fails Problem {
   claim succeeds == (old @out).has(id) and not @out.has(id)
   claim every other: TileId { other == id or @out.get(other) == (old @out).get(other) }
   claim identical(@store, old @store)
-  claim if fails { identical(self, old self) }
 
   if @out.swap_remove(id) is none { fail :not_on_loan(id) }
 }
@@ -116,6 +192,8 @@ pub fn Grid.tiles_out(self) -> List<TileId> {
 // A tile is known by its loan. Two grids could draw the same tag, so its place and its halo are
 // compared too: accepting another grid's halo would leave wrong values that nothing marks as stale.
 fn Grid.has_lent(self, tile: Tile<T>) -> Bool {
+  claim result == @awaits(tile)
+
   if @out.get(tile.id) != tile.loan { return false }
   kept = @store.patch(tile.id)
   tile.area == @store.layout.area(tile.id)
@@ -127,7 +205,11 @@ fn Grid.has_lent(self, tile: Tile<T>) -> Bool {
 // row by row. It fails if a tile is out, since that tile's halo couldn't be refreshed.
 pub fn Grid.exchange(edit self) -> ignorable List<HaloCopy> fails Problem {
   claim succeeds == (old @out).is_empty()
-  claim if fails { identical(self, old self) }
+  claim if succeeds {
+    @store.has_right_halos() and (old @store).is_mended_by(result)
+  }
+
+  claim if succeeds { Store.copy_piece.calls.size == result.size }
 
   @check_all_in()
   @store.refresh()
@@ -136,12 +218,17 @@ pub fn Grid.exchange(edit self) -> ignorable List<HaloCopy> fails Problem {
 // Updates every tile with a stencil, and then exchanges. It fails, before it changes anything, if a
 // tile is out or a halo is stale.
 pub fn Grid.step(edit self, stencil: fn(Window<T>) -> T) -> ignorable List<HaloCopy> fails Problem {
+  claim succeeds == ((old @out).is_empty() and (old @store).has_right_halos())
+  claim if succeeds { @store.has_right_halos() }
+
   @check_all_in()
   if @store.stale_tile() is some(id) { fail :stale_halo(id) }
 
   // No tile leaves the grid, so none needs a loan. Each reads the others from its halo, which stays
   // as it is until the exchange.
   for id in @tile_ids() {
+    invariant @store.is_sound() and @store.is_like(old @store)
+
     @store.put(id, Frozen.of(stencils.apply(@store.patch(id), @store.layout.area(id), stencil)))
   }
 
@@ -149,5 +236,7 @@ pub fn Grid.step(edit self, stencil: fn(Window<T>) -> T) -> ignorable List<HaloC
 }
 
 fn Grid.check_all_in(self) fails Problem {
+  claim succeeds == @out.is_empty()
+
   for id, _ in @out { fail :tile_is_out(id) }
 }

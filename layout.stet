@@ -8,12 +8,29 @@ import ./problem { Problem }
 internal data Layout { across: Axis, down: Axis }
 
 internal fn Layout.new<T: Plain>(shape: Shape, edges: Edges<T>) -> Layout fails Problem {
+  claim succeeds == is_allowed(shape)
   claim if succeeds { result.has_shape(shape) and result.has_edges(edges) }
 
   across = checked_axis(shape.width, shape.tile_width, shape.halo, edges.left, edges.right)
   down = checked_axis(shape.height, shape.tile_height, shape.halo, edges.top, edges.bottom)
   if padded_size(across) * padded_size(down) > max_cells { fail :too_large }
   Layout { across, down }
+}
+
+// A grid needs a cell, and with its halos has to fit in a list.
+internal spec fn is_allowed(shape: Shape) -> Bool {
+  padded_length(shape.width, shape.tile_width, shape.halo) is some(across)
+    and padded_length(shape.height, shape.tile_height, shape.halo) is some(down)
+    and across * down <= 1 << 48
+}
+
+spec fn padded_length(size: Int, tile_size: Int, halo: Int) -> Int? {
+  opaque
+
+  claim if result is some(length) { length >= size >= 1 and length >= halo }
+
+  if size < 1 or tile_size < 1 or halo < 0 { return none }
+  size + 2 * halo * size.ceil_div(min(tile_size, size))
 }
 
 // A tile size that's larger than the grid's makes one tile, as the grid's own size does.
@@ -40,6 +57,11 @@ fn checked_axis<T: Plain>(
   before: Edge<T>,
   after: Edge<T>,
 ) -> Axis fails Problem {
+  spec length = padded_length(size, tile_size, halo)
+
+  claim succeeds == (length is some(cells) and cells <= max_cells)
+  claim if succeeds { length == padded_size(result) }
+
   if size < 1 or tile_size < 1 or halo < 0 { fail :bad_shape }
   axis = Axis {
     size: Extent.of(size) else fail Problem.too_large,

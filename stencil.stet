@@ -47,8 +47,7 @@ internal spec fn has_answers<T: Cell, E>(
   every y in own.top..end {
     every x in own.left..own.right {
       window_on(patch, own, x, y) is some(window)
-        and stencil(window) returns answer
-        and identical(next.value(x, y), some(answer))
+        and if stencil(window) returns answer { identical(next.value(x, y), some(answer)) }
     }
   }
 }

@@ -37,7 +37,7 @@ internal spec fn Store.patch_of(self, id: TileId) -> Patch<T> {
 
 // What the tile that owns a cell holds there. There's none outside the grid.
 internal spec fn Store.cell(self, x: Int, y: Int) -> T? {
-  @patch_of(try @layout.tile_at(x, y)).value(x, y)
+  @slot_of(try @layout.tile_at(x, y))?.patch.value(x, y)
 }
 
 // What the undivided grid gives at any position, under the boundary rules.
@@ -89,7 +89,8 @@ internal fn Store.new(layout: Layout, edges: Edges<T>, fill: pure fn(Int, Int) -
   var slots = List<Slot<T>>()
   for at, id in ids {
     invariant slots.size == at
-    invariant every done in 0..at { slots[done].is_new(plan, ids[done], edges, fill) }
+    invariant every done in 0..at { slots[done].is_new(plan, ids[done], edges) }
+    invariant every slot in slots { holds_fill(slot.patch, layout, fill) }
 
     slots.push(Slot.new(plan, layout, id, edges, fill))
   }
@@ -99,7 +100,8 @@ internal fn Store.new(layout: Layout, edges: Edges<T>, fill: pure fn(Int, Int) -
     if layout.has(id) { ids[layout.number_of(id)] == id }
   }
 
-  proof a_new_store_is_sound(store, fill)
+  proof a_new_store_is_filled(store, fill)
+  proof a_new_store_is_sound(store)
   store
 }
 
@@ -112,7 +114,8 @@ fn Slot.new(
 ) -> Slot<T> {
   proved require plan.layout == layout, layout.has(id)
   proved require layout.has_edges(edges), layout.across.halo == layout.down.halo
-  claim result.is_new(plan, id, edges, fill)
+  claim result.is_new(plan, id, edges)
+  claim holds_fill(result.patch, layout, fill)
 
   padded = layout.area(id).grown(layout.across.halo)
   patch = Patch.new(padded, (x, y) => first_value(layout, edges, x, y, fill))
@@ -127,6 +130,12 @@ fn first_value<T: Cell>(
   y: Int,
   fill: pure fn(Int, Int) -> T,
 ) -> T {
+  claim if layout.across.source(x) is some(column) and layout.down.source(y) is some(row) {
+    identical(result, fill(column, row))
+  } else {
+    not layout.has_edges(edges) or identical(some(result), constant_at(layout, edges, x, y))
+  }
+
   // The row comes first, so that the top or the bottom wins at a corner between two constants.
   row = layout.down.source(y) else return constant_of(if y < 0 { edges.top } else { edges.bottom })
   column =
@@ -322,6 +331,12 @@ spec fn copy_no_cell_twice(copies: [HaloCopy]) -> Bool {
     every i in 0..j {
       copies[i].to != copies[j].to or copies[i].target.is_apart_from(copies[j].target)
     }
+  }
+}
+
+internal spec fn Store.has_halos_of(self, other: Store<T>) -> Bool {
+  every id: TileId {
+    @patch_of(id).agrees_outside(other.patch_of(id), @layout.own_area(id))
   }
 }
 

@@ -31,7 +31,9 @@ spec fn Store.slot_of(self, id: TileId) -> Slot<T>? {
 }
 
 spec fn Store.has_constants(self) -> Bool {
-  every id: TileId { holds_constants(@patch_of(id), @layout, @edges) }
+  every id: TileId {
+    not @layout.has(id) or holds_constants(@patch_of(id), @layout, @edges)
+  }
 }
 
 spec fn holds_constants<T: Cell>(patch: Patch<T>, layout: Layout, edges: Edges<T>) -> Bool {
@@ -241,18 +243,11 @@ proof fn right_means_none_is_stale<T: Cell>(store: Store<T>) {
   }
 }
 
-spec fn Slot.is_new(
-  self,
-  plan: Plan,
-  id: TileId,
-  edges: Edges<T>,
-  fill: pure fn(Int, Int) -> T,
-) -> Bool {
+spec fn Slot.is_new(self, plan: Plan, id: TileId, edges: Edges<T>) -> Bool {
   @fits(plan, id)
     and not @is_listed
     and not @stale.has(true)
     and holds_constants(@patch, plan.layout, edges)
-    and holds_fill(@patch, plan.layout, fill)
 }
 
 spec fn holds_fill<T: Cell>(patch: Patch<T>, layout: Layout, fill: pure fn(Int, Int) -> T) -> Bool {
@@ -266,28 +261,38 @@ spec fn holds_fill<T: Cell>(patch: Patch<T>, layout: Layout, fill: pure fn(Int, 
   }
 }
 
-proof fn a_new_store_is_sound<T: Cell>(store: Store<T>, fill: pure fn(Int, Int) -> T) {
-  spec layout = store.layout
-
-  require store.is_laid_out(), store.to_refresh.is_empty()
+proof fn a_new_store_is_sound<T: Cell>(store: Store<T>) {
+  require store.is_laid_out(), store.to_refresh.is_empty(), store.has_no_stale_piece()
   require every id: TileId {
-    if store.slot_of(id) is some(slot) { slot.is_new(store.plan, id, store.edges, fill) }
+    if store.slot_of(id) is some(slot) { slot.is_new(store.plan, id, store.edges) }
   }
 
   claim store.is_sound() and store.has_right_halos()
+
+  prove store.has_constants()
+
+  right_means_none_is_stale(store)
+}
+
+proof fn a_new_store_is_filled<T: Cell>(store: Store<T>, fill: pure fn(Int, Int) -> T) {
+  spec layout = store.layout
+
+  require store.is_laid_out()
+  require every id: TileId {
+    not layout.has(id) or holds_fill(store.patch_of(id), layout, fill)
+  }
+
+  claim store.has_no_stale_piece()
   claim every y in 0..layout.down.size {
     every x in 0..layout.across.size { identical(store.cell(x, y), some(fill(x, y))) }
   }
 
-  prove store.has_constants()
   prove every piece: Piece {
     if store.plan.has(piece) { not store.is_stale(piece) }
   } by {
     piece_follows_layout(store.plan, piece)
     new_patches_match(store.patch_of(piece.to), piece, store.patch_of(piece.from()), layout, fill)
   }
-
-  right_means_none_is_stale(store)
 }
 
 proof fn new_patches_match<T: Cell>(
