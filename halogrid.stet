@@ -2,13 +2,15 @@
 
 pub module
 
+part laws
+
 import ./cell
 import ./edges as boundary
 import ./geometry
 import ./layout { Layout, is_allowed }
 import ./problem
 import ./stencil as stencils
-import ./store { Store }
+import ./store { Store, right_halos_are_fresh, stale_cells_have_a_cause, wrong_cells_are_stale }
 import ./tile as tiles { Loan }
 
 pub trait Cell = cell.Cell

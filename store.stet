@@ -184,6 +184,7 @@ spec fn Store.is_stale_in(self, id: TileId, piece: Piece) -> Bool {
 
 // What the undivided grid would give if the tile's own cells were stored.
 internal spec fn Store.undivided_with(self, tile: Tile<T>, x: Int, y: Int) -> T? {
+  opaque
   if @layout.across.source(x) is some(column)
       and @layout.down.source(y) is some(row)
       and tile.area.contains(column, row) {

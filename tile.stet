@@ -44,6 +44,10 @@ internal spec fn Tile.has_halo_of(self, other: Tile<T>) -> Bool {
     and @patch.agrees_outside(other.patch, @area)
 }
 
+internal spec fn Tile.refuses(self, x: Int, y: Int) -> Bool {
+  not @area.contains(x, y) and (@was_stale_at(x, y) or @went_stale_at(x, y))
+}
+
 internal spec fn Tile.was_stale_at(self, x: Int, y: Int) -> Bool {
   any target in @stale { target.contains(x, y) }
 }
@@ -79,11 +83,9 @@ internal fn Tile.new(
 // cell whose piece was stale when the tile was taken out, or that copies one of the tile's own
 // cells that has changed since.
 pub fn Tile.get(self, x: Int, y: Int) -> T fails Problem {
-  spec is_stale = not @area.contains(x, y) and (@was_stale_at(x, y) or @went_stale_at(x, y))
-
   claim if not @patch.area.contains(x, y) {
     fails :beyond_halo(_, _)
-  } else if is_stale {
+  } else if @refuses(x, y) {
     fails :stale_halo(_)
   } else {
     succeeds and identical(some(result), @patch.value(x, y))

@@ -2,16 +2,10 @@
 
 part of store
 
-internal proof fn still_shown<T: Cell>(store: Store<T>, before: Tile<T>, after: Tile<T>) {
-  require store.is_shown_by(before), after.has_halo_of(before)
-  claim store.is_shown_by(after)
-}
-
 // Wherever the tile is out of date, it knows.
 internal proof fn wrong_cells_are_stale<T: Cell>(store: Store<T>, tile: Tile<T>, x: Int, y: Int) {
   require store.is_sound(), store.is_shown_by(tile), tile.patch.area.contains(x, y)
-  claim identical(tile.patch.value(x, y), store.undivided_with(tile, x, y))
-    or (not tile.area.contains(x, y) and (tile.was_stale_at(x, y) or tile.went_stale_at(x, y)))
+  claim identical(tile.patch.value(x, y), store.undivided_with(tile, x, y)) or tile.refuses(x, y)
 
   prove store.fits(tile)
 
@@ -32,6 +26,7 @@ internal proof fn wrong_cells_are_stale<T: Cell>(store: Store<T>, tile: Tile<T>,
 
 // The position is in a piece of the tile's halo that has a wrong cell.
 internal spec fn Store.is_stale_at(self, id: TileId, x: Int, y: Int) -> Bool {
+  opaque
   any piece: Piece {
     @plan.has(piece)
       and piece.to == id
@@ -49,6 +44,11 @@ internal proof fn stale_cells_have_a_cause<T: Cell>(
 ) {
   require store.is_sound(), store.is_shown_by(tile)
   claim tile.was_stale_at(x, y) == store.is_stale_at(tile.id, x, y)
+  claim if tile.area.contains(x, y) {
+    not tile.was_stale_at(x, y)
+      and identical(tile.patch.value(x, y), store.undivided_with(tile, x, y))
+  }
+
   claim if tile.went_stale_at(x, y) {
     not identical(tile.patch.value(x, y), store.undivided_with(tile, x, y))
   }
@@ -65,17 +65,21 @@ internal proof fn stale_cells_have_a_cause<T: Cell>(
 }
 
 // A tile that's taken while the halos are right has nothing stale.
-internal proof fn right_halos_are_fresh<T: Cell>(store: Store<T>, tile: Tile<T>) {
+internal proof fn right_halos_are_fresh<T: Cell>(store: Store<T>, tile: Tile<T>, x: Int, y: Int) {
   require store.is_sound(),
     store.is_shown_by(tile),
     identical(tile.patch.value, store.patch_of(tile.id))
-  claim if store.has_right_halos() { tile.has_nothing_stale() }
+  require store.has_right_halos(), store.layout.padded_area(tile.id).contains(x, y)
+  claim tile.has_nothing_stale() and not tile.refuses(x, y) and tile.patch.area.contains(x, y)
+  claim identical(tile.patch.value(x, y), store.undivided(x, y))
 
   right_means_none_is_stale(store)
-  if store.has_right_halos() {
-    prove every target in tile.stale { false }
-    prove every piece in tile.own_pieces { tile.patch.matches(piece, tile.patch) } by {
-      prove not store.is_stale(piece)
-    }
+  prove store.fits(tile)
+  prove tile.stale.first() is none
+  prove every piece in tile.own_pieces { tile.patch.matches(piece, tile.patch) } by {
+    prove not store.is_stale(piece)
   }
+
+  a_cell_has_one_owner(store.layout, tile.id, x, y)
+  only_stale_pieces_are_wrong(store, tile.id, x, y)
 }

@@ -1,0 +1,42 @@
+// The rules that span several calls. In each, `grid` is as it was when `tile` was taken out.
+
+part of halogrid
+
+// What `take_out` says of a tile is still true after any of the tile's own methods.
+pub proof fn a_tile_keeps_its_halo<T: Cell>(grid: Grid<T>, before: Tile<T>, after: Tile<T>) {
+  require after.has_halo_of(before)
+  claim if grid.awaits(before) { grid.awaits(after) }
+  claim if grid.store.is_shown_by(before) { grid.store.is_shown_by(after) }
+}
+
+// `tile.get` gives `tile.patch.value` unless `tile.refuses`. So a read gives what the undivided
+// grid would, with the tile's own changes, or else an error.
+pub proof fn no_read_is_old<T: Cell>(grid: Grid<T>, tile: Tile<T>, x: Int, y: Int) {
+  spec is_old = not identical(tile.patch.value(x, y), grid.store.undivided_with(tile, x, y))
+
+  require grid.store.is_shown_by(tile), tile.patch.area.contains(x, y)
+
+  // It's refused if the value is old, or if its piece had an old one when the tile was taken.
+  claim tile.refuses(x, y) == (is_old or grid.store.is_stale_at(tile.id, x, y))
+
+  // A tile that lets a stencil run has no old value at all.
+  claim not (tile.has_nothing_stale() and is_old)
+
+  wrong_cells_are_stale(grid.store, tile, x, y)
+  stale_cells_have_a_cause(grid.store, tile, x, y)
+}
+
+// After an exchange, a tile can be updated, and all of it and its halo can be read.
+pub proof fn an_exchange_shows_the_undivided_grid<T: Cell>(
+  grid: Grid<T>,
+  tile: Tile<T>,
+  x: Int,
+  y: Int,
+) {
+  require grid.store.has_right_halos(), grid.has_just_lent(tile)
+  require grid.store.layout.padded_area(tile.id).contains(x, y)
+  claim tile.has_nothing_stale() and not tile.refuses(x, y)
+  claim identical(tile.patch.value(x, y), grid.store.undivided(x, y))
+
+  right_halos_are_fresh(grid.store, tile, x, y)
+}
