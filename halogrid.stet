@@ -7,10 +7,12 @@ part laws
 import ./cell
 import ./edges as boundary
 import ./geometry
-import ./layout { Layout, is_allowed }
+import ./layout { Layout, a_cell_has_one_owner, is_allowed }
 import ./problem
 import ./stencil as stencils
-import ./store { Store, right_halos_are_fresh, stale_cells_have_a_cause, wrong_cells_are_stale }
+import ./store {
+  Store, right_halos_are_fresh, same_cells_by_tile, stale_cells_have_a_cause, wrong_cells_are_stale,
+}
 import ./tile as tiles { Loan }
 
 pub trait Cell = cell.Cell
@@ -99,16 +101,43 @@ pub fn Grid.get(self, x: Int, y: Int) -> T? {
 
 // Returns the undivided grid, row by row, as its tiles were last handed back.
 pub fn Grid.cells(self) -> List<T> {
+  claim result.size == @shape.width * @shape.height
+  claim @is_listed_above(result, @shape.height)
+
   var cells = List<T>()
   cells.reserve_exact(@shape.width * @shape.height)
   for y in 0..@shape.height {
+    invariant cells.size == y * @shape.width and @is_listed_above(cells, y)
+
+    spec above = cells
     for column in 0..@store.layout.across.band_count() {
+      spec done = min(@store.layout.across.start_of(column), @shape.width)
+
+      invariant cells.size == above.size + done and identical(cells[..above.size], above)
+      invariant every x in 0..done { identical(cells.get(above.size + x), @store.cell(x, y)) }
+
       id = TileId { column, row: @store.layout.down.band_at(y) }
-      cells.extend(@store.patch(id).row(@store.layout.area(id), y))
+      own = @store.layout.area(id)
+      row = @store.patch(id).row(own, y)
+      prove every x in own.left..own.right {
+        identical(row.get(x - own.left), @store.cell(x, y))
+      } by {
+        a_cell_has_one_owner(@store.layout, id, x, y)
+      }
+
+      cells.extend(row)
     }
   }
 
   cells
+}
+
+spec fn Grid.is_listed_above(self, cells: [T], end: Int) -> Bool {
+  every y in 0..end {
+    every x in 0..@shape.width {
+      identical(cells.get(y * @shape.width + x), @store.cell(x, y))
+    }
+  }
 }
 
 // Lends a tile, with its halo, until it's handed back. Its halo shows the other tiles as they are
@@ -223,18 +252,57 @@ pub fn Grid.step(edit self, stencil: fn(Window<T>) -> T) -> ignorable List<HaloC
   claim succeeds == ((old @out).is_empty() and (old @store).has_right_halos())
   claim if succeeds { @store.has_right_halos() }
 
+  // The copies are those that the old halos needed, given the new cells.
+  claim if succeeds {
+    any between: Store<T> {
+      between.has_halos_of(old @store)
+        and @store.has_cells_of(between)
+        and between.is_mended_by(result)
+    }
+  }
+
+  claim if succeeds {
+    every id: TileId {
+      own = @store.layout.own_area(id)
+      stencils.has_answers(@store.patch_of(id), (old @store).patch_of(id), own, own.bottom, stencil)
+    }
+  }
+
   @check_all_in()
   if @store.stale_tile() is some(id) { fail :stale_halo(id) }
 
   // No tile leaves the grid, so none needs a loan. Each reads the others from its halo, which stays
   // as it is until the exchange.
-  for id in @tile_ids() {
-    invariant @store.is_sound() and @store.is_like(old @store)
+  ids = @tile_ids()
+  for at, id in ids {
+    invariant @store.is_sound() and @store.is_like(old @store) and @store.has_halos_of(old @store)
+    invariant every other: TileId {
+      own = @store.layout.own_area(other)
+      if @store.layout.has(other) and @store.layout.number_of(other) < at {
+        stencils.has_answers(
+          @store.patch_of(other),
+          (old @store).patch_of(other),
+          own,
+          own.bottom,
+          stencil,
+        )
+      } else {
+        identical(@store.patch_of(other), (old @store).patch_of(other))
+      }
+    }
 
     @store.put(id, Frozen.of(stencils.apply(@store.patch(id), @store.layout.area(id), stencil)))
   }
 
-  @exchange()
+  spec updated = @store
+  copies = @exchange()
+  prove every id: TileId {
+    @store.patch_of(id).agrees_inside(updated.patch_of(id), @store.layout.own_area(id))
+  } by {
+    same_cells_by_tile(@store, updated, id)
+  }
+
+  copies
 }
 
 fn Grid.check_all_in(self) fails Problem {

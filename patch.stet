@@ -29,6 +29,12 @@ internal spec fn Patch.agrees_outside(self, other: Patch<T>, part: Area) -> Bool
   }
 }
 
+internal spec fn Patch.agrees_inside(self, other: Patch<T>, part: Area) -> Bool {
+  every y in part.top..part.bottom {
+    every x in part.left..part.right { identical(@value(x, y), other.value(x, y)) }
+  }
+}
+
 // Each cell of a piece of this patch's halo is what its source holds.
 internal spec fn Patch.matches(self, piece: Piece, source: Patch<T>) -> Bool {
   every y in piece.target.top..piece.target.bottom {

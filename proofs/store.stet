@@ -307,3 +307,20 @@ proof fn new_patches_match<T: Cell>(
     source.area == layout.padded_area(piece.from())
   claim not differs(patch, piece, source)
 }
+
+internal proof fn same_cells_by_tile<T: Cell>(a: Store<T>, b: Store<T>, id: TileId) {
+  spec own = a.layout.own_area(id)
+
+  require a.has_cells_of(b)
+
+  claim a.patch_of(id).agrees_inside(b.patch_of(id), own)
+
+  prove every y in own.top..own.bottom {
+    every x in own.left..own.right {
+      identical(a.patch_of(id).value(x, y), b.patch_of(id).value(x, y))
+    }
+  } by {
+    a_cell_has_one_owner(a.layout, id, x, y)
+    prove identical(a.cell(x, y), b.cell(x, y))
+  }
+}
