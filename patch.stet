@@ -1,6 +1,8 @@
 // The storage of a tile. Its cells and its halo are in one list, so that a stencil reads both
 // alike.
 
+part proofs/patch
+
 import ./cell { Cell, are_same }
 import ./geometry { Area }
 import ./pieces { Piece }
@@ -40,34 +42,6 @@ internal spec fn Patch.matches(self, piece: Piece, source: Patch<T>) -> Bool {
   every y in piece.target.top..piece.target.bottom {
     every x in piece.target.left..piece.target.right {
       identical(@value(x, y), source.value(piece.column_for(x), piece.row_for(y)))
-    }
-  }
-}
-
-// The same of one position, in `cells` that are laid out as `area` is.
-spec fn Patch.is_copied(self, piece: Piece, area: Area, cells: [T], x: Int, y: Int) -> Bool {
-  identical(value_in(area, cells, x, y), @value(piece.column_for(x), piece.row_for(y)))
-}
-
-internal spec fn Patch.is_copied_above(
-  self,
-  piece: Piece,
-  area: Area,
-  cells: [T],
-  end: Int,
-) -> Bool {
-  every y in piece.target.top..end {
-    every x in piece.target.left..piece.target.right { @is_copied(piece, area, cells, x, y) }
-  }
-}
-
-// A row's indexes come after those of the rows above it, and before those of the rows below.
-internal proof fn rows_are_in_order(area: Area, y: Int) {
-  claim every row in area.top..area.bottom {
-    every x in area.left..area.right {
-      0 <= index_in(area, x, row)
-        and (row >= y or index_in(area, x, row) < index_in(area, area.left, y))
-        and (row <= y or index_in(area, x, row) >= index_in(area, area.right, y))
     }
   }
 }
@@ -220,29 +194,4 @@ internal fn Patch.has_same_halo(self, other: Patch<T>, own: Area) -> Bool {
 
   proof gap_is_halo(self, other, own, own.bottom, start, @cells.size)
   are_same(@cells[start..], other.cells[start..])
-}
-
-// The indexes that lie between row y of `own` and the row above are all in the halo.
-proof fn gap_is_halo<T: Cell>(a: Patch<T>, b: Patch<T>, own: Area, y: Int, start: Int, end: Int) {
-  spec area = a.area
-  spec width = area.right - area.left
-
-  require own.has_cells(), area.covers(own), own.top <= y <= own.bottom
-  require start == if y == own.top { 0 } else { index_in(area, own.right, y - 1) }
-  require end == if y == own.bottom { a.cells.size } else { index_in(area, own.left, y) }
-
-  claim if a.agrees_outside(b, own) {
-    every at in start..end { identical(a.cells.get(at), b.cells.get(at)) }
-  }
-
-  if a.agrees_outside(b, own) {
-    prove every at in start..end { identical(a.cells.get(at), b.cells.get(at)) } by {
-      column = area.left + at % width
-      row = area.top + at / width
-      prove index_in(area, column, row) == at
-      prove area.contains(column, row)
-      prove not own.contains(column, row)
-      prove identical(a.value(column, row), b.value(column, row))
-    }
-  }
 }

@@ -24,17 +24,6 @@ internal proof fn wrong_cells_are_stale<T: Cell>(store: Store<T>, tile: Tile<T>,
   }
 }
 
-// The position is in a piece of the tile's halo that has a wrong cell.
-internal spec fn Store.is_stale_at(self, id: TileId, x: Int, y: Int) -> Bool {
-  opaque
-  any piece: Piece {
-    @plan.has(piece)
-      and piece.to == id
-      and piece.target.contains(x, y)
-      and not @is_right_in(id, piece.target)
-  }
-}
-
 // And it cries stale only with cause.
 internal proof fn stale_cells_have_a_cause<T: Cell>(
   store: Store<T>,

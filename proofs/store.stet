@@ -78,17 +78,6 @@ spec fn Store.lists(self, ids: [TileId]) -> Bool {
     }
 }
 
-// The two have the same patches, except perhaps that tile's.
-internal spec fn Store.differs_only_in(self, other: Store<T>, id: TileId) -> Bool {
-  @is_like(other) and every each: TileId {
-    each == id or identical(@patch_of(each), other.patch_of(each))
-  }
-}
-
-internal spec fn Store.is_like(self, other: Store<T>) -> Bool {
-  @layout == other.layout and identical(@plan, other.plan) and identical(@edges, other.edges)
-}
-
 spec fn Store.has_patches_of(self, other: Store<T>) -> Bool {
   @is_like(other) and every id: TileId { identical(@patch_of(id), other.patch_of(id)) }
 }
@@ -166,12 +155,6 @@ proof fn source_is_undivided<T: Cell>(store: Store<T>, piece: Piece, x: Int, y: 
 
   piece_follows_layout(store.plan, piece)
   a_cell_has_one_owner(store.layout, piece.from(), piece.column_for(x), piece.row_for(y))
-}
-
-spec fn Store.is_right_in(self, id: TileId, area: Area) -> Bool {
-  every y in area.top..area.bottom {
-    every x in area.left..area.right { @is_right_at(id, x, y) }
-  }
 }
 
 proof fn stale_means_wrong<T: Cell>(store: Store<T>, piece: Piece) {

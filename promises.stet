@@ -1,0 +1,174 @@
+// The terms in which the grid's claims are stated. A claim means no more than these say.
+
+part of store
+
+// A tile's cells and halo. A tile that the grid doesn't have has none.
+internal spec fn Store.patch_of(self, id: TileId) -> Patch<T> {
+  slot = @slot_of(id)
+    else return Patch { area: Area { left: 0, top: 0, right: 0, bottom: 0 }, cells: [] }
+  slot.patch
+}
+
+// What the tile that owns a cell holds there. There's none outside the grid.
+internal spec fn Store.cell(self, x: Int, y: Int) -> T? {
+  @slot_of(try @layout.tile_at(x, y))?.patch.value(x, y)
+}
+
+// What the undivided grid gives at any position, under the boundary rules.
+internal spec fn Store.undivided(self, x: Int, y: Int) -> T? {
+  if @layout.across.source(x) is some(column) and @layout.down.source(y) is some(row) {
+    @cell(column, row)
+  } else {
+    constant_at(@layout, @edges, x, y)
+  }
+}
+
+// The constant at a position that's beyond such an edge. The top or the bottom wins at a corner.
+internal spec fn constant_at<T: Cell>(layout: Layout, edges: Edges<T>, x: Int, y: Int) -> T? {
+  if y < 0 and edges.top is :constant(value) { return value }
+  if y >= layout.down.size and edges.bottom is :constant(value) { return value }
+  if x < 0 and edges.left is :constant(value) { return value }
+  if x >= layout.across.size and edges.right is :constant(value) { return value }
+  none
+}
+
+// What the undivided grid would give if the tile's own cells were stored.
+internal spec fn Store.undivided_with(self, tile: Tile<T>, x: Int, y: Int) -> T? {
+  opaque
+  if @layout.across.source(x) is some(column)
+      and @layout.down.source(y) is some(row)
+      and tile.area.contains(column, row) {
+    tile.patch.value(column, row)
+  } else {
+    @undivided(x, y)
+  }
+}
+
+internal spec fn Store.is_right_at(self, id: TileId, x: Int, y: Int) -> Bool {
+  opaque
+  identical(@patch_of(id).value(x, y), @undivided(x, y))
+}
+
+spec fn Store.is_right_in(self, id: TileId, area: Area) -> Bool {
+  every y in area.top..area.bottom {
+    every x in area.left..area.right { @is_right_at(id, x, y) }
+  }
+}
+
+// Every cell of every halo, corners included, is what the undivided grid gives.
+internal spec fn Store.has_right_halos(self) -> Bool {
+  opaque
+  every id: TileId {
+    area = @layout.padded_area(id)
+    every y in area.top..area.bottom {
+      every x in area.left..area.right {
+        not @layout.is_in_halo(id, x, y) or @is_right_at(id, x, y)
+      }
+    }
+  }
+}
+
+// The position is in a piece of the tile's halo that has a wrong cell.
+internal spec fn Store.is_stale_at(self, id: TileId, x: Int, y: Int) -> Bool {
+  opaque
+  any piece: Piece {
+    @plan.has(piece)
+      and piece.to == id
+      and piece.target.contains(x, y)
+      and not @is_right_in(id, piece.target)
+  }
+}
+
+internal spec fn Store.is_like(self, other: Store<T>) -> Bool {
+  @layout == other.layout and identical(@plan, other.plan) and identical(@edges, other.edges)
+}
+
+// The two have the same patches, except perhaps that tile's.
+internal spec fn Store.differs_only_in(self, other: Store<T>, id: TileId) -> Bool {
+  @is_like(other) and every each: TileId {
+    each == id or identical(@patch_of(each), other.patch_of(each))
+  }
+}
+
+internal spec fn Store.has_cells_of(self, other: Store<T>) -> Bool {
+  @is_like(other) and every x: Int {
+    every y: Int { identical(@cell(x, y), other.cell(x, y)) }
+  }
+}
+
+internal spec fn Store.has_halos_of(self, other: Store<T>) -> Bool {
+  every id: TileId {
+    @patch_of(id).agrees_outside(other.patch_of(id), @layout.own_area(id))
+  }
+}
+
+// The tile has the place and the halo that are kept for it.
+internal spec fn Store.fits(self, tile: Tile<T>) -> Bool {
+  @layout.has(tile.id)
+    and tile.area == @layout.own_area(tile.id)
+    and tile.patch.agrees_outside(@patch_of(tile.id), tile.area)
+}
+
+// The tile's halo is the one that's kept for it, and its lists have just the pieces that are stale
+// here, and those that copy its own cells. Those cells may have changed since.
+internal spec fn Store.is_shown_by(self, tile: Tile<T>) -> Bool {
+  opaque
+  @fits(tile)
+    and (every target in tile.stale {
+      any piece: Piece { @is_stale_in(tile.id, piece) and piece.target == target }
+    })
+    and (every piece: Piece {
+      not @is_stale_in(tile.id, piece) or tile.stale.has(piece.target)
+    })
+    and every piece: Piece {
+      tile.own_pieces.has(piece)
+        == (@plan.has(piece) and piece.to == tile.id and piece.from() == tile.id)
+    }
+}
+
+spec fn Store.is_stale_in(self, id: TileId, piece: Piece) -> Bool {
+  @plan.has(piece) and piece.to == id and @is_stale(piece)
+}
+
+// The copies are just what the halos need: each is needed, no wrong cell is left out, and no cell
+// is copied twice.
+internal spec fn Store.is_mended_by(self, copies: [HaloCopy]) -> Bool {
+  opaque
+  (every made in copies { @needs(made) })
+    and (every id: TileId { @has_wrong_cells_in(copies, id) })
+    and copy_no_cell_twice(copies)
+}
+
+// Some cell of the target is wrong, and they all come from where the copy says.
+spec fn Store.needs(self, made: HaloCopy) -> Bool {
+  opaque
+  not @is_right_in(made.to, made.target)
+    and @layout.own_area(made.from).covers(made.source)
+    and every y in made.target.top..made.target.bottom {
+      every x in made.target.left..made.target.right {
+        @layout.is_in_halo(made.to, x, y)
+          and @layout.across.source(x) is some(column)
+          and @layout.down.source(y) is some(row)
+          and made.source.contains(column, row)
+      }
+    }
+}
+
+spec fn Store.has_wrong_cells_in(self, copies: [HaloCopy], id: TileId) -> Bool {
+  area = @layout.padded_area(id)
+  every y in area.top..area.bottom {
+    every x in area.left..area.right {
+      if @layout.is_in_halo(id, x, y) and not @is_right_at(id, x, y) {
+        any made in copies { made.to == id and made.target.contains(x, y) }
+      }
+    }
+  }
+}
+
+spec fn copy_no_cell_twice(copies: [HaloCopy]) -> Bool {
+  every j in 0..copies.size {
+    every i in 0..j {
+      copies[i].to != copies[j].to or copies[i].target.is_apart_from(copies[j].target)
+    }
+  }
+}
