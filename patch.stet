@@ -56,7 +56,6 @@ internal fn Patch.new(area: Area, value_at: fn(Int, Int) -> T) -> Patch<T> {
   var cells = List<T>()
   cells.reserve_exact(area.width() * area.height())
   for y in area.top..area.bottom {
-    invariant cells.size == index_in(area, area.left, y)
     invariant every row in area.top..y {
       every x in area.left..area.right {
         identical(value_in(area, cells, x, row), some(value_at(x, row)))
@@ -69,10 +68,6 @@ internal fn Patch.new(area: Area, value_at: fn(Int, Int) -> T) -> Patch<T> {
         every column in area.left..area.right {
           identical(value_in(area, cells, column, row), some(value_at(column, row)))
         }
-      }
-
-      invariant every column in area.left..x {
-        identical(value_in(area, cells, column, y), some(value_at(column, y)))
       }
 
       cells.push(value_at(x, y))
@@ -112,7 +107,6 @@ internal fn Patch.is_fresh(self, piece: Piece, source: Patch<T>) -> Bool {
 
       at = first + offset * piece.across.step
       prove identical(@value(x, y), some(value))
-      prove identical(source.value(piece.column_for(x), piece.row_for(y)), source.cells.get(at))
       if not value.is_same(source.cells[at]) { return false }
     }
   }
@@ -130,7 +124,6 @@ internal fn Patch.pack(self, piece: Piece, edit values: List<T>) {
   values.clear()
   for y in piece.target.top..piece.target.bottom {
     invariant values.size == index_in(target, target.left, y)
-    invariant @is_copied_above(piece, target, values, y)
 
     proof rows_are_in_order(target, y)
     first = @index(piece.across.first, piece.source_y(y))
@@ -142,7 +135,6 @@ internal fn Patch.pack(self, piece: Piece, edit values: List<T>) {
       invariant every done in target.left..x { @is_copied(piece, target, values, done, y) }
 
       at = first + offset * piece.across.step
-      prove identical(@value(piece.column_for(x), piece.row_for(y)), @cells.get(at))
       values.push(@cells[at])
     }
   }
@@ -177,6 +169,7 @@ internal fn Patch.has_same_halo(self, other: Patch<T>, own: Area) -> Bool {
   // The halo is whatever lies before, between and after the rows of `own`.
   var start = 0
   for y in own.top..own.bottom {
+    // A gap starts where the row above ended, and all of the halo before it agrees.
     invariant start == if y == own.top { 0 } else { index_in(@area, own.right, y - 1) }
     invariant every row in @area.top..@area.bottom {
       every x in @area.left..@area.right {

@@ -170,8 +170,6 @@ internal fn Plan.pieces_of(self, to: TileId) -> List<Piece> {
   var pieces = List<Piece>()
   pieces.reserve_exact(@number_limit(to))
   for down in 0..@rows[to.row].runs.size {
-    invariant @lists_before(pieces, to, down * width), are_in_order(pieces)
-
     for across in 0..@columns[to.column].runs.size {
       invariant @lists_before(pieces, to, down * width + across), are_in_order(pieces)
 
@@ -203,10 +201,9 @@ internal fn Plan.pieces_from(self, from: TileId) -> List<Piece> {
     invariant every piece in pieces { @has(piece) and piece.from() == from }
     invariant every done in rows[..row] { @lists_crossings(pieces, columns, done) }
 
-    for column, across in columns {
+    for across in columns {
       invariant every piece in pieces { @has(piece) and piece.from() == from }
       invariant every done in rows[..row] { @lists_crossings(pieces, columns, done) }
-      invariant @lists_crossings(pieces, columns[..column], down)
 
       to = TileId { column: across.band, row: down.band }
       if @piece(to, across.run, down.run) is some(piece) { pieces.push(piece) }

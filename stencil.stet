@@ -3,7 +3,7 @@
 import ./cell { Cell }
 import ./edges { max_cells }
 import ./geometry { Area }
-import ./patch { Patch, index_in, rows_are_in_order }
+import ./patch { Patch, index_in }
 
 // The range lets the compiler drop the overflow guards from the inner loop, and so vectorize it.
 type Offset = Int where 0 <= it <= max_cells
@@ -86,10 +86,10 @@ internal fn apply<T: Cell, E>(
   stride = patch.area.width()
   halo = own.left - patch.area.left
   for y in own.top..own.bottom {
+    // Only rows of `own` are written, and every answer is worked out from the old patch.
     invariant next.agrees_outside(patch, own)
     invariant has_answers(next, patch, own, y, stencil)
 
-    proof rows_are_in_order(patch.area, y)
     start = patch.index(own.left, y)
     apply_to_row(patch.cells, start, stride, halo, own.left, y, edit next.row(own, y), stencil)
   }

@@ -196,7 +196,6 @@ internal fn Store.stale_tile(self) -> TileId? {
       not (@plan.has(piece) and @is_marked(piece) and @to_refresh[..at].has(piece.to))
     }
 
-    prove @to_refresh.count_of(id) > 0
     slot = @slots[@layout.number(id)]
     if @plan.pieces_of(id).any(piece => slot.stale[piece.number]) { return id }
   }

@@ -13,8 +13,6 @@ internal proof fn run_shows_source(axis: Axis, run: Run, position: Int) {
       and axis.start_of(source.band) <= cell < axis.end_of(source.band)
   }
 
-  prove axis.is_right_at(run, position)
-
   if run.source is some(source) and axis.source(position) is some(cell) {
     rule = if position < 0 { axis.before } else { axis.after }
     one_cell_is_allowed(

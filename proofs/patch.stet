@@ -20,7 +20,7 @@ internal spec fn Patch.is_copied_above(
 }
 
 // A row's indexes come after those of the rows above it, and before those of the rows below.
-internal proof fn rows_are_in_order(area: Area, y: Int) {
+proof fn rows_are_in_order(area: Area, y: Int) {
   claim every row in area.top..area.bottom {
     every x in area.left..area.right {
       0 <= index_in(area, x, row)
@@ -47,10 +47,11 @@ proof fn gap_is_halo<T: Cell>(a: Patch<T>, b: Patch<T>, own: Area, y: Int, start
     prove every at in start..end { identical(a.cells.get(at), b.cells.get(at)) } by {
       column = area.left + at % width
       row = area.top + at / width
+
+      // Each index belongs to a position, and that lies outside `own`.
       prove index_in(area, column, row) == at
       prove area.contains(column, row)
       prove not own.contains(column, row)
-      prove identical(a.value(column, row), b.value(column, row))
     }
   }
 }

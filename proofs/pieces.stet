@@ -127,10 +127,6 @@ proof fn run_is_placed(band: Band, axis: Axis, at: Int, run: Int) {
   claim run == band.own
     or band.runs[run].start + band.runs[run].size <= axis.start_of(at)
     or axis.end_of(at) <= band.runs[run].start
-
-  runs_are_in_order(band.runs, start, end, 0, run)
-  runs_are_in_order(band.runs, start, end, run, band.runs.size - 1)
-  runs_are_apart(band, axis, at, run, band.own)
 }
 
 proof fn runs_are_apart(band: Band, axis: Axis, at: Int, a: Int, b: Int) {
@@ -138,14 +134,6 @@ proof fn runs_are_apart(band: Band, axis: Axis, at: Int, a: Int, b: Int) {
   claim a == b
     or band.runs[a].start + band.runs[a].size <= band.runs[b].start
     or band.runs[b].start + band.runs[b].size <= band.runs[a].start
-
-  runs_are_in_order(
-    band.runs,
-    axis.start_of(at) - axis.halo,
-    axis.end_of(at) + axis.halo,
-    min(a, b),
-    max(a, b),
-  )
 }
 
 // Two pieces of one halo share neither a cell nor a number.
@@ -198,15 +186,11 @@ internal proof fn halo_is_covered(plan: Plan, to: TileId, x: Int, y: Int) {
     and piece.target.contains(x, y)
 
   unfold layout.own_area(to)
-  unfold plan.piece_at(to, x, y)
-  prove 0 <= to.column < plan.columns.size and 0 <= to.row < plan.rows.size
   (column, row) = (plan.columns[to.column], plan.rows[to.row])
-  prove column.is_cut_right(layout.across, to.column) and row.is_cut_right(layout.down, to.row)
   run_is_found(column, layout.across, to.column, x)
   run_is_found(row, layout.down, to.row, y)
   (across, down) = (run_at(column.runs, x), run_at(row.runs, y))
   prove 0 <= down * column.runs.size + across < plan.crossing_count(to)
-  prove plan.piece_at(to, x, y) is some(piece) and plan.is_crossing(piece, across, down)
 }
 
 proof fn run_is_found(band: Band, axis: Axis, at: Int, position: Int) {
@@ -221,5 +205,4 @@ proof fn run_is_found(band: Band, axis: Axis, at: Int, position: Int) {
   claim if found == band.own { axis.start_of(at) <= position < axis.end_of(at) }
 
   run_is_placed(band, axis, at, found)
-  run_shows_source(axis, band.runs[found], position)
 }

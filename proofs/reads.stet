@@ -63,11 +63,8 @@ internal proof fn right_halos_are_fresh<T: Cell>(store: Store<T>, tile: Tile<T>,
   claim identical(tile.patch.value(x, y), store.undivided(x, y))
 
   right_means_none_is_stale(store)
-  prove store.fits(tile)
   prove tile.stale.first() is none
-  prove every piece in tile.own_pieces { tile.patch.matches(piece, tile.patch) } by {
-    prove not store.is_stale(piece)
-  }
+  prove every piece in tile.own_pieces { tile.patch.matches(piece, tile.patch) }
 
   a_cell_has_one_owner(store.layout, tile.id, x, y)
   only_stale_pieces_are_wrong(store, tile.id, x, y)

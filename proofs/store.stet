@@ -191,9 +191,6 @@ proof fn only_stale_pieces_are_wrong<T: Cell>(store: Store<T>, id: TileId, x: In
   if layout.across.source(x) is not none and layout.down.source(y) is not none {
     halo_is_covered(store.plan, id, x, y)
     if store.plan.piece_at(id, x, y) is some(piece) { stale_means_wrong(store, piece) }
-  } else {
-    prove holds_constants(store.patch_of(id), layout, store.edges)
-    prove store.is_right_at(id, x, y)
   }
 }
 
@@ -202,7 +199,6 @@ proof fn right_means_none_is_stale<T: Cell>(store: Store<T>) {
   require store.is_laid_out(), store.has_constants()
   claim store.has_right_halos() == store.has_no_stale_piece()
 
-  unfold store.has_right_halos()
   if store.has_no_stale_piece() {
     prove every id: TileId {
       every y in store.layout.padded_area(id).top..store.layout.padded_area(id).bottom {
@@ -251,8 +247,6 @@ proof fn a_new_store_is_sound<T: Cell>(store: Store<T>) {
   }
 
   claim store.is_sound() and store.has_right_halos()
-
-  prove store.has_constants()
 
   right_means_none_is_stale(store)
 }
@@ -304,6 +298,5 @@ internal proof fn same_cells_by_tile<T: Cell>(a: Store<T>, b: Store<T>, id: Tile
     }
   } by {
     a_cell_has_one_owner(a.layout, id, x, y)
-    prove identical(a.cell(x, y), b.cell(x, y))
   }
 }
