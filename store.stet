@@ -171,12 +171,7 @@ fn Store.mark(edit self, piece: Piece, is_stale: Bool) {
   claim @has_marks_of(old self, piece, is_stale)
 
   proof piece_follows_layout(@plan, piece)
-  prove every other: Piece {
-    if @plan.has(other) and other.to == piece.to and other != piece { other.number != piece.number }
-  } by {
-    pieces_are_apart(@plan, piece, other)
-  }
-
+  proof a_piece_has_its_own_flag(@plan, piece)
   edit reader = @slots[@layout.number(piece.to)]
   reader.stale[piece.number] = is_stale
   if is_stale and not reader.is_listed {
@@ -281,12 +276,7 @@ fn Store.copy_piece(edit self, piece: Piece, edit values: List<T>) -> HaloCopy {
   claim @has_marks_of(old self, piece, false) and result.describes(piece)
 
   proof piece_follows_layout(@plan, piece)
-  prove every other: Piece {
-    if @plan.has(other) and other.to == piece.to and other != piece { other.number != piece.number }
-  } by {
-    pieces_are_apart(@plan, piece, other)
-  }
-
+  proof a_piece_has_its_own_flag(@plan, piece)
   @patch(piece.from()).pack(piece, edit values)
   edit slot = @slots[@layout.number(piece.to)]
   slot.patch.edit_value(patch => patch.unpack(piece.target, values))

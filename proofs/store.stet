@@ -95,6 +95,15 @@ spec fn Store.has_list_of(self, other: Store<T>) -> Bool {
   @to_refresh == other.to_refresh and every id: TileId { @is_listed(id) == other.is_listed(id) }
 }
 
+proof fn a_piece_has_its_own_flag(plan: Plan, piece: Piece) {
+  require plan.has(piece)
+  claim every other: Piece {
+    if plan.has(other) and other.to == piece.to and other != piece { other.number != piece.number }
+  } by {
+    pieces_are_apart(plan, piece, other)
+  }
+}
+
 // A change to a tile's own cells can only affect the pieces that copy from it.
 proof fn only_readers_notice<T: Cell>(before: Store<T>, after: Store<T>, id: TileId, piece: Piece) {
   require before.is_laid_out(), after.differs_only_in(before, id)
