@@ -36,7 +36,7 @@ pub type Grid<T: Cell> {
   claim every id, loan in @out { @store.layout.has(id) and loan.number <= @loans_made }
   // A call that is refused leaves the grid as it was, and none changes its shape or its edges.
   claim every pub method {
-    (succeeds or identical(self, old self)) and @store.is_like(old @store)
+    (succeeds or identical(self, old self)) and @shape == old @shape and @store.is_like(old @store)
   }
   // Cells change only when their tile comes back, and halos only in an exchange.
   claim every pub method except [hand_back, step] { @store.has_cells_of(old @store) }

@@ -60,6 +60,25 @@ test "two fields that look alike don't take each other's tiles" {
   expect v.exchange() fails :tile_is_out(id(0, 0))
 }
 
+test "two fields' rounds can't be mixed up either" {
+  var u = zeros(), v = zeros()
+  _ = u.take_all()
+  for tile in take v.take_all() { expect u.hand_back(tile) fails :not_on_loan(_) }
+
+  expect u.tiles_out() == u.tile_ids()
+}
+
+test "a copy of a grid has the loans that were open, and misses a tile that went to the other" {
+  var grid = zeros()
+  var tile = grid.take_out(id(0, 0))
+  var saved = copy grid
+  tile.set(1, 1, 5)
+  if each(false, true) { swap(edit grid, edit saved) }
+  grid.hand_back(tile)
+  expect grid.get(1, 1) == 5 and saved.get(1, 1) == 0
+  expect saved.exchange() fails :tile_is_out(id(0, 0))
+}
+
 fn zeros() -> Grid<Int> { Grid<Int>.new(square(8, 4), Edges.all(:wrap), (_, _) => 0) }
 
 // Returns a numbered grid in which one cell is different.

@@ -50,6 +50,12 @@ test "a step over a stale halo is refused before any tile is taken or changed" {
   expect grid.cells() == before and grid.exchange().size == 1
 }
 
+test "a step draws no random number, so it needs no grant" {
+  var grid = numbered(square(4, 2))
+  grid.step(cell => cell.at(1, 0))
+  expect Random.below.calls.is_empty()
+}
+
 test "take_all takes nothing if a tile is out" {
   var grid = numbered(square(4, 2))
   tile = grid.take_out(id(1, 1))
