@@ -19,8 +19,7 @@ internal data Source { band: Int, first: Int, step: Step }
 internal type Step = Int where -1 <= it <= 1
 
 internal fn Axis.band_count(self) -> Int {
-  claim 1 <= result <= @size
-  claim every band: Int { (0 <= band < result) == @has_band(band) }
+  claim result == @bands()
 
   @size.ceil_div(@tile_size)
 }
@@ -36,6 +35,15 @@ internal fn Axis.band_end(self, band: Int) -> Int { min((band + 1) * @tile_size,
 // the line.
 internal spec fn Axis.has_band(self, band: Int) -> Bool { 0 <= band and @start_of(band) < @size }
 
+internal spec fn Axis.bands(self) -> Int {
+  opaque
+
+  claim 1 <= result <= @size
+  claim every band: Int { (0 <= band < result) == @has_band(band) }
+
+  (@size - 1) / @tile_size + 1
+}
+
 internal spec fn Axis.start_of(self, band: Int) -> Int { band * @tile_size }
 
 internal spec fn Axis.end_of(self, band: Int) -> Int { min(@start_of(band) + @tile_size, @size) }
@@ -46,12 +54,27 @@ fn Axis.rule_at(self, position: Int) -> Rule {
 
 // Returns the cell whose value appears at a position, or none if a constant does.
 internal fn Axis.source(self, position: Int) -> Int? {
+  claim result == @cell_for(position)
+
+  @rule_at(position).source(position, @size)
+}
+
+// The same for claims: the one cell that the edge's rule allows.
+internal spec fn Axis.cell_for(self, position: Int) -> Int? {
+  opaque
   spec rule = if position < 0 { @before } else { @after }
 
   claim (result is none) == (rule is :constant and not 0 <= position < @size)
   claim if result is some(cell) { 0 <= cell < @size and rule.allows(position, cell, @size) }
 
-  @rule_at(position).source(position, @size)
+  if 0 <= position < @size { return position }
+  (laps, offset) = (position.floor_div(@size), position.floor_mod(@size))
+  match if position < 0 { @before } else { @after } {
+    :wrap => offset
+    :mirror => if laps % 2 == 0 { offset } else { @size - 1 - offset }
+    :repeat => if laps < 0 { 0 } else { @size - 1 }
+    :constant => none
+  }
 }
 
 // Cuts a band and its halo into runs, in order. The band's own cells are one of them.

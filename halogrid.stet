@@ -33,7 +33,7 @@ pub type Grid<T: Cell> {
   loans_made: Int = 0,
 }
   claim @store.is_sound(), @store.layout.has_shape(@shape)
-  claim every id, loan in @out { @store.layout.has(id) and loan.number <= @loans_made }
+  claim every id, loan in @out { @store.layout.has_tile(id) and loan.number <= @loans_made }
   // A call that is refused leaves the grid as it was, and none changes its shape or its edges.
   claim every pub method {
     (succeeds or identical(self, old self)) and @shape == old @shape and @store.is_like(old @store)
@@ -143,7 +143,7 @@ spec fn Grid.is_listed_above(self, cells: [T], end: Int) -> Bool {
 // Lends a tile, with its halo, until it's handed back. Its halo shows the other tiles as they are
 // now, whatever is handed back in the meantime.
 pub fn Grid.take_out(edit self, id: TileId) -> Tile<T> fails Problem uses Random {
-  claim fails == (not @store.layout.has(id) or (old @out).has(id))
+  claim fails == (not @store.layout.has_tile(id) or (old @out).has(id))
   claim if succeeds { result.id == id and @has_just_lent(result) }
   claim every other: TileId { other == id or @out.get(other) == (old @out).get(other) }
   claim identical(@store, old @store)
@@ -278,7 +278,7 @@ pub fn Grid.step(edit self, stencil: fn(Window<T>) -> T) -> ignorable List<HaloC
     invariant @store.is_sound() and @store.is_like(old @store) and @store.has_halos_of(old @store)
     invariant every other: TileId {
       own = @store.layout.own_area(other)
-      if @store.layout.has(other) and @store.layout.number_of(other) < at {
+      if @store.layout.has_tile(other) and @store.layout.number_of(other) < at {
         stencils.has_answers(
           @store.patch_of(other),
           (old @store).patch_of(other),

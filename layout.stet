@@ -84,7 +84,7 @@ fn padded_size(axis: Axis) -> i128 {
 // Lists the tiles row by row. A tile's number is its place in this list.
 internal fn Layout.tile_ids(self) -> List<TileId> {
   claim result.size == @tile_count()
-  claim every number, id in result { @has(id) and @number_of(id) == number }
+  claim every number, id in result { @has_tile(id) and @number_of(id) == number }
 
   columns = @across.band_count()
   List.filled_by(columns * @down.band_count(), number => TileId {
@@ -94,7 +94,7 @@ internal fn Layout.tile_ids(self) -> List<TileId> {
 }
 
 internal fn Layout.has(self, id: TileId) -> Bool {
-  claim result == (@across.has_band(id.column) and @down.has_band(id.row))
+  claim result == @has_tile(id)
 
   0 <= id.column < @across.band_count() and 0 <= id.row < @down.band_count()
 }
@@ -106,8 +106,7 @@ internal fn Layout.number(self, id: TileId) -> Int {
 }
 
 internal fn Layout.tile_at(self, x: Int, y: Int) -> TileId? {
-  claim (result is not none) == (0 <= x < @across.size and 0 <= y < @down.size)
-  claim if result is some(id) { @has(id) and @own_area(id).contains(x, y) }
+  claim result == @owner_of(x, y)
 
   if not (0 <= x < @across.size and 0 <= y < @down.size) { return none }
   TileId { column: @across.band_at(x), row: @down.band_at(y) }
@@ -115,7 +114,7 @@ internal fn Layout.tile_at(self, x: Int, y: Int) -> TileId? {
 
 // Returns the cells that a tile owns.
 internal fn Layout.area(self, id: TileId) -> Area {
-  claim if @has(id) { result == @own_area(id) }
+  claim if @has_tile(id) { result == @own_area(id) }
 
   Area {
     left: @across.band_start(id.column),
@@ -125,34 +124,46 @@ internal fn Layout.area(self, id: TileId) -> Area {
   }
 }
 
+internal spec fn Layout.has_tile(self, id: TileId) -> Bool {
+  @across.has_band(id.column) and @down.has_band(id.row)
+}
+
 internal spec fn Layout.tile_count(self) -> Int {
   opaque
-  @across.band_count() * @down.band_count()
+  @across.bands() * @down.bands()
 }
 
 internal spec fn Layout.number_of(self, id: TileId) -> Int {
   opaque
 
-  claim if @has(id) { 0 <= result < @tile_count() }
+  claim if @has_tile(id) { 0 <= result < @tile_count() }
 
-  id.row * @across.band_count() + id.column
+  id.row * @across.bands() + id.column
 }
 
 // The cells that a tile owns. A tile that the grid doesn't have owns none.
 internal spec fn Layout.own_area(self, id: TileId) -> Area {
   opaque
 
-  claim result.has_cells() == @has(id)
+  claim result.has_cells() == @has_tile(id)
   claim 0 <= result.left <= result.right <= @across.size,
     0 <= result.top <= result.bottom <= @down.size
 
-  if not @has(id) { return Area { left: 0, top: 0, right: 0, bottom: 0 } }
+  if not @has_tile(id) { return Area { left: 0, top: 0, right: 0, bottom: 0 } }
   Area {
     left: @across.start_of(id.column),
     top: @down.start_of(id.row),
     right: @across.end_of(id.column),
     bottom: @down.end_of(id.row),
   }
+}
+
+internal spec fn Layout.owner_of(self, x: Int, y: Int) -> TileId? {
+  claim (result is not none) == (0 <= x < @across.size and 0 <= y < @down.size)
+  claim if result is some(id) { @has_tile(id) and @own_area(id).contains(x, y) }
+
+  if not (0 <= x < @across.size and 0 <= y < @down.size) { return none }
+  TileId { column: x / @across.tile_size, row: y / @down.tile_size }
 }
 
 // Those cells, and the tile's halo.
@@ -167,14 +178,16 @@ internal spec fn Layout.padded_area(self, id: TileId) -> Area {
 }
 
 internal spec fn Layout.is_in_halo(self, id: TileId, x: Int, y: Int) -> Bool {
-  @has(id) and @padded_area(id).contains(x, y) and not @own_area(id).contains(x, y)
+  @has_tile(id) and @padded_area(id).contains(x, y) and not @own_area(id).contains(x, y)
 }
 
 internal proof fn numbers_differ(layout: Layout, a: TileId, b: TileId) {
   about layout.number_of(a), layout.number_of(b)
-  claim if layout.has(a) and layout.has(b) and a != b { layout.number_of(a) != layout.number_of(b) }
+  claim if layout.has_tile(a) and layout.has_tile(b) and a != b {
+    layout.number_of(a) != layout.number_of(b)
+  }
 }
 
 internal proof fn a_cell_has_one_owner(layout: Layout, id: TileId, x: Int, y: Int) {
-  claim if layout.own_area(id).contains(x, y) { layout.tile_at(x, y) == id }
+  claim if layout.own_area(id).contains(x, y) { layout.owner_of(x, y) == id }
 }

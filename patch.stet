@@ -8,8 +8,12 @@ import ./geometry { Area }
 import ./pieces { Piece }
 
 // The values in an area, row by row.
-internal data Patch<T: Cell> { area: Area, cells: List<T> }
-  where cells.size == area.width() * area.height()
+internal type Patch<T: Cell> { internal readonly area: Area, internal readonly cells: List<T> }
+  claim @cells.size == (@area.right - @area.left) * (@area.bottom - @area.top)
+
+internal spec fn Patch.empty() -> Patch<T> {
+  Patch { area: Area { left: 0, top: 0, right: 0, bottom: 0 }, cells: [] }
+}
 
 // The value at a position. Claims read a patch only through this, and not by its indexes.
 internal spec fn Patch.value(self, x: Int, y: Int) -> T? { value_in(@area, @cells, x, y) }
@@ -91,7 +95,7 @@ internal fn Patch.row(self, part: Area, y: Int) -> edit [T] {
 
 // Whether a piece of this patch's halo holds what its source does now.
 internal fn Patch.is_fresh(self, piece: Piece, source: Patch<T>) -> Bool {
-  proved require @area.covers(piece.target), piece.copies_from(source.area)
+  proved require @area.encloses(piece.target), piece.copies_from(source.area)
   claim result == @matches(piece, source)
 
   for y in piece.target.top..piece.target.bottom {
@@ -141,7 +145,7 @@ internal fn Patch.pack(self, piece: Piece, edit values: List<T>) {
 }
 
 internal fn Patch.unpack(edit self, target: Area, values: [T]) {
-  proved require target.has_cells(), @area.covers(target)
+  proved require target.has_cells(), @area.encloses(target)
   claim @agrees_outside(old self, target)
   claim every y in target.top..target.bottom {
     every x in target.left..target.right { identical(@value(x, y), value_in(target, values, x, y)) }
@@ -163,7 +167,7 @@ internal fn Patch.unpack(edit self, target: Area, values: [T]) {
 // Whether two patches of one area agree everywhere outside `own`.
 internal fn Patch.has_same_halo(self, other: Patch<T>, own: Area) -> Bool {
   require other.area == @area
-  proved require own.has_cells(), @area.covers(own)
+  proved require own.has_cells(), @area.encloses(own)
   claim result == @agrees_outside(other, own)
 
   // The halo is whatever lies before, between and after the rows of `own`.

@@ -12,7 +12,13 @@ import ./layout { Layout }
 // `number` tells the piece apart from the others in the halo of tile `to`.
 internal data Piece { to: TileId, number: Int, target: Area, across: Source, down: Source }
 
-internal fn Piece.from(self) -> TileId { TileId { column: @across.band, row: @down.band } }
+internal fn Piece.from(self) -> TileId {
+  claim result == @owner()
+
+  TileId { column: @across.band, row: @down.band }
+}
+
+internal spec fn Piece.owner(self) -> TileId { TileId { column: @across.band, row: @down.band } }
 
 internal fn Piece.source_x(self, x: Int) -> Int {
   @across.first + (x - @target.left) * @across.step
@@ -47,14 +53,14 @@ internal spec fn Piece.copies_just(self, area: Area) -> Bool {
 // The piece lies in its tile's halo, and shows just what the boundary rules put there, from among
 // the own cells of the tile that it names.
 internal spec fn Piece.follows(self, layout: Layout) -> Bool {
-  layout.has(@to)
-    and layout.has(@from())
+  layout.has_tile(@to)
+    and layout.has_tile(@owner())
     and @target.has_cells()
-    and layout.padded_area(@to).covers(@target)
+    and layout.padded_area(@to).encloses(@target)
     and layout.own_area(@to).is_apart_from(@target)
-    and @copies_from(layout.own_area(@from()))
-    and (every x in @target.left..@target.right { layout.across.source(x) == @column_for(x) })
-    and (every y in @target.top..@target.bottom { layout.down.source(y) == @row_for(y) })
+    and @copies_from(layout.own_area(@owner()))
+    and (every x in @target.left..@target.right { layout.across.cell_for(x) == @column_for(x) })
+    and (every y in @target.top..@target.bottom { layout.down.cell_for(y) == @row_for(y) })
 }
 
 // Returns the cells that the piece copies. At a repeating edge, they're fewer than it has.
@@ -188,9 +194,9 @@ internal spec fn are_in_order(pieces: [Piece]) -> Bool {
 
 // Lists the pieces that copy from a tile, in any halo, including its own.
 internal fn Plan.pieces_from(self, from: TileId) -> List<Piece> {
-  claim every piece in result { @has(piece) and piece.from() == from }
+  claim every piece in result { @has(piece) and piece.owner() == from }
   claim every piece: Piece {
-    if @has(piece) and piece.from() == from { result.has(piece) }
+    if @has(piece) and piece.owner() == from { result.has(piece) }
   }
 
   columns = @columns[from.column].readers
@@ -198,11 +204,11 @@ internal fn Plan.pieces_from(self, from: TileId) -> List<Piece> {
   var pieces = List<Piece>()
   pieces.reserve_exact(columns.size * rows.size)
   for row, down in rows {
-    invariant every piece in pieces { @has(piece) and piece.from() == from }
+    invariant every piece in pieces { @has(piece) and piece.owner() == from }
     invariant every done in rows[..row] { @lists_crossings(pieces, columns, done) }
 
     for across in columns {
-      invariant every piece in pieces { @has(piece) and piece.from() == from }
+      invariant every piece in pieces { @has(piece) and piece.owner() == from }
       invariant every done in rows[..row] { @lists_crossings(pieces, columns, done) }
 
       to = TileId { column: across.band, row: down.band }

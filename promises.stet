@@ -4,19 +4,18 @@ part of store
 
 // A tile's cells and halo. A tile that the grid doesn't have has none.
 internal spec fn Store.patch_of(self, id: TileId) -> Patch<T> {
-  slot = @slot_of(id)
-    else return Patch { area: Area { left: 0, top: 0, right: 0, bottom: 0 }, cells: [] }
+  slot = @slot_of(id) else return Patch<T>.empty()
   slot.patch
 }
 
 // What the tile that owns a cell holds there. There's none outside the grid.
 internal spec fn Store.cell(self, x: Int, y: Int) -> T? {
-  @slot_of(try @layout.tile_at(x, y))?.patch.value(x, y)
+  @slot_of(try @layout.owner_of(x, y))?.patch.value(x, y)
 }
 
 // What the undivided grid gives at any position, under the boundary rules.
 internal spec fn Store.undivided(self, x: Int, y: Int) -> T? {
-  if @layout.across.source(x) is some(column) and @layout.down.source(y) is some(row) {
+  if @layout.across.cell_for(x) is some(column) and @layout.down.cell_for(y) is some(row) {
     @cell(column, row)
   } else {
     constant_at(@layout, @edges, x, y)
@@ -35,8 +34,8 @@ internal spec fn constant_at<T: Cell>(layout: Layout, edges: Edges<T>, x: Int, y
 // What the undivided grid would give if the tile's own cells were stored.
 internal spec fn Store.undivided_with(self, tile: Tile<T>, x: Int, y: Int) -> T? {
   opaque
-  if @layout.across.source(x) is some(column)
-      and @layout.down.source(y) is some(row)
+  if @layout.across.cell_for(x) is some(column)
+      and @layout.down.cell_for(y) is some(row)
       and tile.area.contains(column, row) {
     tile.patch.value(column, row)
   } else {
@@ -104,7 +103,7 @@ internal spec fn Store.has_halos_of(self, other: Store<T>) -> Bool {
 
 // The tile has the place and the halo that are kept for it.
 internal spec fn Store.fits(self, tile: Tile<T>) -> Bool {
-  @layout.has(tile.id)
+  @layout.has_tile(tile.id)
     and tile.area == @layout.own_area(tile.id)
     and tile.patch.agrees_outside(@patch_of(tile.id), tile.area)
 }
@@ -122,7 +121,7 @@ internal spec fn Store.is_shown_by(self, tile: Tile<T>) -> Bool {
     })
     and every piece: Piece {
       tile.own_pieces.has(piece)
-        == (@plan.has(piece) and piece.to == tile.id and piece.from() == tile.id)
+        == (@plan.has(piece) and piece.to == tile.id and piece.owner() == tile.id)
     }
 }
 
@@ -143,12 +142,12 @@ internal spec fn Store.is_mended_by(self, copies: [HaloCopy]) -> Bool {
 spec fn Store.needs(self, made: HaloCopy) -> Bool {
   opaque
   not @is_right_in(made.to, made.target)
-    and @layout.own_area(made.from).covers(made.source)
+    and @layout.own_area(made.from).encloses(made.source)
     and every y in made.target.top..made.target.bottom {
       every x in made.target.left..made.target.right {
         @layout.is_in_halo(made.to, x, y)
-          and @layout.across.source(x) is some(column)
-          and @layout.down.source(y) is some(row)
+          and @layout.across.cell_for(x) is some(column)
+          and @layout.down.cell_for(y) is some(row)
           and made.source.contains(column, row)
       }
     }

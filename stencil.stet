@@ -78,7 +78,7 @@ internal fn apply<T: Cell, E>(
   own: Area,
   stencil: fn(Window<T>) -> T fails E,
 ) -> Patch<T> fails E {
-  proved require own.has_cells(), patch.area.covers(own)
+  proved require own.has_cells(), patch.area.encloses(own)
   claim if succeeds { result.agrees_outside(patch, own) }
   claim if succeeds { has_answers(result, patch, own, own.bottom, stencil) }
 

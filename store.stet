@@ -42,19 +42,55 @@ internal fn Store.new(layout: Layout, edges: Edges<T>, fill: pure fn(Int, Int) -
   for at, id in ids {
     invariant slots.size == at
     invariant every done in 0..at { slots[done].is_new(plan, ids[done], edges) }
-    invariant every slot in slots { holds_fill(slot.patch, layout, fill) }
+    invariant every done in 0..at {
+      own = layout.own_area(ids[done])
+      every y in own.top..own.bottom {
+        every x in own.left..own.right {
+          identical(slots[done].patch.value(x, y), some(fill(x, y)))
+        }
+      }
+    }
 
     slots.push(Slot.new(plan, layout, id, edges, fill))
   }
 
-  store = Store { layout, edges: proof_only(edges), plan, slots }
+  var store = Store { layout, edges: proof_only(edges), plan, slots }
   prove every id: TileId {
-    if layout.has(id) { ids[layout.number_of(id)] == id }
+    if layout.has_tile(id) { ids[layout.number_of(id)] == id }
   }
 
-  proof a_new_store_is_filled(store, fill)
-  proof a_new_store_is_sound(store)
+  store.settle()
   store
+}
+
+// Compares each new halo with its sources, and copies what differs. That should be nothing, but
+// this way the proof that halos are right doesn't rest on the user's `fill`. It would otherwise be
+// redone in a user's project for each `fill`, and fail for some.
+fn Store.settle(edit self) {
+  proved require @is_laid_out(), @has_constants(), @lists(@to_refresh)
+  claim @is_sound() and @has_right_halos() and @has_cells_of(old self)
+
+  for at, id in @layout.tile_ids() {
+    invariant @has_patches_of(old self) and @is_laid_out() and @lists(@to_refresh)
+    invariant every piece: Piece {
+      if @plan.has(piece) and @layout.number_of(piece.owner()) < at {
+        @is_marked(piece) == @is_stale(piece)
+      }
+    }
+
+    prove every piece: Piece { not @plan.has(piece) or @layout.has_tile(piece.owner()) } by {
+      piece_follows_layout(@plan, piece)
+    }
+
+    @mark_readers(id)
+  }
+
+  prove every piece: Piece { not @plan.has(piece) or @layout.has_tile(piece.owner()) } by {
+    piece_follows_layout(@plan, piece)
+  }
+
+  prove @is_sound() and @has_cells_of(old self)
+  _ = @refresh()
 }
 
 fn Slot.new(
@@ -64,10 +100,14 @@ fn Slot.new(
   edges: Edges<T>,
   fill: pure fn(Int, Int) -> T,
 ) -> Slot<T> {
-  proved require plan.layout == layout, layout.has(id)
+  spec own = layout.own_area(id)
+
+  proved require plan.layout == layout, layout.has_tile(id)
   proved require layout.has_edges(edges), layout.across.halo == layout.down.halo
   claim result.is_new(plan, id, edges)
-  claim holds_fill(result.patch, layout, fill)
+  claim every y in own.top..own.bottom {
+    every x in own.left..own.right { identical(result.patch.value(x, y), some(fill(x, y))) }
+  }
 
   padded = layout.area(id).grown(layout.across.halo)
   patch = Patch.new(padded, (x, y) => first_value(layout, edges, x, y, fill))
@@ -82,11 +122,16 @@ fn first_value<T: Cell>(
   y: Int,
   fill: pure fn(Int, Int) -> T,
 ) -> T {
-  claim if layout.across.source(x) is some(column) and layout.down.source(y) is some(row) {
-    identical(result, fill(column, row))
-  } else {
-    not layout.has_edges(edges) or identical(some(result), constant_at(layout, edges, x, y))
+  claim if 0 <= x < layout.across.size and 0 <= y < layout.down.size {
+    identical(result, fill(x, y))
   }
+
+  claim if layout.has_edges(edges)
+      and (layout.across.cell_for(x) is none or layout.down.cell_for(y) is none) {
+    identical(some(result), constant_at(layout, edges, x, y))
+  }
+
+  if 0 <= x < layout.across.size and 0 <= y < layout.down.size { return fill(x, y) }
 
   // The row comes first, so that the top or the bottom wins at a corner between two constants.
   row = layout.down.source(y) else return constant_of(if y < 0 { edges.top } else { edges.bottom })
@@ -101,14 +146,14 @@ fn constant_of<T: Cell>(edge: Edge<T>) -> T {
 }
 
 internal fn Store.patch(self, id: TileId) -> read Patch<T> {
-  claim if @layout.has(id) { identical(result, @patch_of(id)) }
+  claim if @layout.has_tile(id) { identical(result, @patch_of(id)) }
 
   @slots[@layout.number(id)].patch
 }
 
 // Makes a tile that shows the store as it is now.
 internal fn Store.tile(self, id: TileId, loan: Loan) -> Tile<T> {
-  proved require @is_sound(), @layout.has(id)
+  proved require @is_sound(), @layout.has_tile(id)
   claim result.id == id and result.loan == loan and identical(result.patch.value, @patch_of(id))
   claim @is_shown_by(result) and @fits(result)
 
@@ -133,34 +178,51 @@ internal fn Store.tile(self, id: TileId, loan: Loan) -> Tile<T> {
 
 // Stores a tile's new cells, and works out again which of the pieces that copy them are stale.
 internal fn Store.put(edit self, id: TileId, patch: Frozen<Patch<T>>) {
-  proved require @is_sound(), @layout.has(id)
+  proved require @is_sound(), @layout.has_tile(id)
   proved require patch.agrees_outside(@patch_of(id), @layout.own_area(id))
   claim @is_sound()
   claim identical(@patch_of(id), patch.value) and @differs_only_in(old self, id)
 
   proof constants_stay(@patch_of(id), patch, @layout.own_area(id), @layout, @edges)
   @slots[@layout.number(id)].patch = patch
-  spec stored = self
   prove @differs_only_in(old self, id)
   prove @is_laid_out() and @has_constants()
   prove every piece: Piece {
-    if @plan.has(piece) and piece.from() != id { @is_marked(piece) == @is_stale(piece) }
+    if @plan.has(piece) and piece.owner() != id { @is_marked(piece) == @is_stale(piece) }
   } by {
     only_readers_notice(old self, self, id, piece)
   }
 
+  @mark_readers(id)
+}
+
+fn Store.mark_readers(edit self, id: TileId) {
+  proved require @is_laid_out(), @lists(@to_refresh), @layout.has_tile(id)
+  claim @has_patches_of(old self), @is_laid_out(), @lists(@to_refresh)
+  claim every piece: Piece {
+    if @plan.has(piece) {
+      @is_marked(piece)
+        == if piece.owner() == id { @is_stale(piece) } else { (old self).is_marked(piece) }
+    }
+  }
+
   pieces = @plan.pieces_from(id)
   for at, piece in pieces {
-    invariant @has_patches_of(stored) and @is_laid_out() and @lists(@to_refresh)
+    invariant @has_patches_of(old self) and @is_laid_out() and @lists(@to_refresh)
     invariant every other: Piece {
-      if @plan.has(other) and (other.from() != id or pieces[..at].has(other)) {
-        @is_marked(other) == stored.is_stale(other)
+      if @plan.has(other) {
+        @is_marked(other)
+          == if pieces[..at].has(other) {
+            (old self).is_stale(other)
+          } else {
+            (old self).is_marked(other)
+          }
       }
     }
 
     proof piece_follows_layout(@plan, piece)
-    is_stale = not @patch(piece.to).is_fresh(piece, patch)
-    prove is_stale == stored.is_stale(piece)
+    is_stale = not @patch(piece.to).is_fresh(piece, @patch(id))
+    prove is_stale == (old self).is_stale(piece)
     @mark(piece, is_stale)
   }
 }
@@ -217,7 +279,7 @@ internal fn Store.refresh(edit self) -> List<HaloCopy> {
     invariant Store.copy_piece.calls.size == copies.size
 
     prove ids[at..].count_of(id) > 0
-    prove @layout.has(id)
+    prove @layout.has_tile(id)
     @refresh_tile(id, edit copies, edit values, proof_only(old self))
   }
 
@@ -232,7 +294,7 @@ fn Store.refresh_tile(
   edit values: List<T>,
   start: ProofOnly<Store<T>>,
 ) {
-  proved require start.is_sound(), @has_come_from(start, copies), @layout.has(id)
+  proved require start.is_sound(), @has_come_from(start, copies), @layout.has_tile(id)
   claim @has_come_from(start, copies) and @to_refresh == old @to_refresh
   claim every other: TileId {
     @is_listed(other) == (other != id and (old self).is_listed(other))
@@ -283,7 +345,7 @@ fn Store.copy_piece(edit self, piece: Piece, edit values: List<T>) -> HaloCopy {
   slot.stale[piece.number] = false
   prove @is_laid_out() and @differs_only_in(old self, piece.to)
   prove @has_marks_of(old self, piece, false)
-  prove @patch_of(piece.to).matches(piece, (old self).patch_of(piece.from()))
+  prove @patch_of(piece.to).matches(piece, (old self).patch_of(piece.owner()))
   proof a_copy_mends_one_piece(old self, self, piece)
   HaloCopy { from: piece.from(), source: piece.source(), to: piece.to, target: piece.target }
 }

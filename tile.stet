@@ -25,7 +25,7 @@ pub unique type Tile<T: Cell> {
 } where patch.area.covers(area)
   claim @area.has_cells()
   claim every piece in @own_pieces {
-    @patch.area.covers(piece.target) and piece.copies_from(@area)
+    @patch.area.encloses(piece.target) and piece.copies_from(@area)
   }
   claim are_apart(@own_pieces)
   // Nobody can write to a halo, or clear its record of what's stale.
@@ -70,7 +70,7 @@ internal fn Tile.new(
 ) -> Tile<T> {
   proved require area.has_cells(), are_apart(own_pieces)
   proved require every piece in own_pieces {
-    patch.area.covers(piece.target) and piece.copies_from(area)
+    patch.area.encloses(piece.target) and piece.copies_from(area)
   }
 
   claim result.id == id and result.area == area and result.loan == loan

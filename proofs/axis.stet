@@ -2,18 +2,18 @@
 
 part of axis
 
-// What a run shows is what `source` says, and is among its band's own cells.
+// What a run shows is what `cell_for` says, and is among its band's own cells.
 internal proof fn run_shows_source(axis: Axis, run: Run, position: Int) {
   require axis.follows_rules(run), run.start <= position < run.start + run.size
-  claim (axis.source(position) is none) == (run.source is none)
+  claim (axis.cell_for(position) is none) == (run.source is none)
   claim if run.source is some(source) {
     cell = source.first + (position - run.start) * source.step
-    axis.source(position) == cell
+    axis.cell_for(position) == cell
       and axis.has_band(source.band)
       and axis.start_of(source.band) <= cell < axis.end_of(source.band)
   }
 
-  if run.source is some(source) and axis.source(position) is some(cell) {
+  if run.source is some(source) and axis.cell_for(position) is some(cell) {
     rule = if position < 0 { axis.before } else { axis.after }
     one_cell_is_allowed(
       rule,

@@ -35,7 +35,7 @@ proof fn gap_is_halo<T: Cell>(a: Patch<T>, b: Patch<T>, own: Area, y: Int, start
   spec area = a.area
   spec width = area.right - area.left
 
-  require own.has_cells(), area.covers(own), own.top <= y <= own.bottom
+  require own.has_cells(), area.encloses(own), own.top <= y <= own.bottom
   require start == if y == own.top { 0 } else { index_in(area, own.right, y - 1) }
   require end == if y == own.bottom { a.cells.size } else { index_in(area, own.left, y) }
 

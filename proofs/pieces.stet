@@ -4,7 +4,7 @@ part of pieces
 
 spec fn are_bands_of(bands: [Band], axis: Axis) -> Bool {
   opaque
-  bands.size == axis.band_count()
+  bands.size == axis.bands()
     and (every at, band in bands { band.is_cut_right(axis, at) })
     and has_only_readers(bands)
     and has_readers_before(bands, bands.size)
@@ -89,19 +89,20 @@ internal proof fn piece_follows_layout(plan: Plan, piece: Piece) {
   run_is_placed(column, layout.across, to.column, across)
   run_is_placed(row, layout.down, to.row, down)
   unfold layout.own_area(to)
-  unfold layout.own_area(piece.from())
+  unfold layout.own_area(piece.owner())
   run_shows_source(layout.across, column.runs[across], piece.target.left)
   run_shows_source(layout.down, row.runs[down], piece.target.top)
-  prove layout.has(to) and layout.has(piece.from())
-  from = layout.own_area(piece.from())
+  prove layout.has_tile(to) and layout.has_tile(piece.owner())
+  from = layout.own_area(piece.owner())
   prove every x in piece.target.left..piece.target.right {
-    layout.across.source(x) == piece.column_for(x) and from.left <= piece.column_for(x) < from.right
+    layout.across.cell_for(x) == piece.column_for(x)
+      and from.left <= piece.column_for(x) < from.right
   } by {
     run_shows_source(layout.across, column.runs[across], x)
   }
 
   prove every y in piece.target.top..piece.target.bottom {
-    layout.down.source(y) == piece.row_for(y) and from.top <= piece.row_for(y) < from.bottom
+    layout.down.cell_for(y) == piece.row_for(y) and from.top <= piece.row_for(y) < from.bottom
   } by {
     run_shows_source(layout.down, row.runs[down], y)
   }
@@ -178,7 +179,7 @@ internal proof fn halo_is_covered(plan: Plan, to: TileId, x: Int, y: Int) {
   spec layout = plan.layout
 
   require layout.is_in_halo(to, x, y), plan.crossing_count(to) <= Int.max_value()
-  require layout.across.source(x) is not none, layout.down.source(y) is not none
+  require layout.across.cell_for(x) is not none, layout.down.cell_for(y) is not none
 
   claim plan.piece_at(to, x, y) is some(piece)
     and plan.has(piece)
@@ -201,7 +202,7 @@ proof fn run_is_found(band: Band, axis: Axis, at: Int, position: Int) {
 
   claim band.runs.get(found) is some(run)
     and run.start <= position < run.start + run.size <= axis.end_of(at) + axis.halo
-    and (run.source is none) == (axis.source(position) is none)
+    and (run.source is none) == (axis.cell_for(position) is none)
   claim if found == band.own { axis.start_of(at) <= position < axis.end_of(at) }
 
   run_is_placed(band, axis, at, found)

@@ -11,14 +11,14 @@ internal proof fn wrong_cells_are_stale<T: Cell>(store: Store<T>, tile: Tile<T>,
 
   if tile.area.contains(x, y) { return }
   only_stale_pieces_are_wrong(store, tile.id, x, y)
-  if store.layout.across.source(x) is some(column)
-      and store.layout.down.source(y) is some(row)
+  if store.layout.across.cell_for(x) is some(column)
+      and store.layout.down.cell_for(y) is some(row)
       and tile.area.contains(column, row) {
     halo_is_covered(store.plan, tile.id, x, y)
     if store.plan.piece_at(tile.id, x, y) is some(piece) {
       piece_follows_layout(store.plan, piece)
       a_cell_has_one_owner(store.layout, tile.id, column, row)
-      a_cell_has_one_owner(store.layout, piece.from(), column, row)
+      a_cell_has_one_owner(store.layout, piece.owner(), column, row)
       prove tile.own_pieces.has(piece)
     }
   }

@@ -3,7 +3,7 @@
 part of store
 
 spec fn HaloCopy.describes(self, piece: Piece) -> Bool {
-  @from == piece.from()
+  @from == piece.owner()
     and @to == piece.to
     and @target == piece.target
     and piece.copies_just(@source)
@@ -57,13 +57,13 @@ proof fn a_copy_mends_one_piece<T: Cell>(before: Store<T>, after: Store<T>, piec
 
   require before.is_consistent(), before.plan.has(piece)
   require after.differs_only_in(before, piece.to), after.has_marks_of(before, piece, false)
-  require now.agrees_outside(was, piece.target), now.matches(piece, before.patch_of(piece.from()))
+  require now.agrees_outside(was, piece.target), now.matches(piece, before.patch_of(piece.owner()))
 
   claim after.has_constants() and after.has_right_marks() and after.has_cells_of(before)
 
   piece_follows_layout(before.plan, piece)
   constants_stay(was, now, piece.target, before.layout, before.edges)
-  prove not differs(now, piece, before.patch_of(piece.from()))
+  prove not differs(now, piece, before.patch_of(piece.owner()))
   prove every other: Piece {
     if before.plan.has(other) {
       after.is_stale(other) == (other != piece and before.is_stale(other))
@@ -71,12 +71,12 @@ proof fn a_copy_mends_one_piece<T: Cell>(before: Store<T>, after: Store<T>, piec
   } by {
     piece_follows_layout(before.plan, other)
     pieces_are_apart(before.plan, piece, other)
-    if other.from() == piece.to {
+    if other.owner() == piece.to {
       same_source(after.patch_of(other.to), other, was, now, own, piece.target)
     }
 
     if other.to == piece.to and other != piece {
-      same_target(was, now, piece.target, other, before.patch_of(other.from()))
+      same_target(was, now, piece.target, other, before.patch_of(other.owner()))
     }
   }
 }

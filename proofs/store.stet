@@ -18,7 +18,7 @@ spec fn Store.is_laid_out(self) -> Bool {
     and @layout.across.halo == @layout.down.halo
     and @slots.size == @layout.tile_count()
     and every id: TileId {
-      if @layout.has(id) { @slot_of(id) is some(slot) and slot.fits(@plan, id) }
+      if @layout.has_tile(id) { @slot_of(id) is some(slot) and slot.fits(@plan, id) }
     }
 }
 
@@ -27,12 +27,12 @@ spec fn Slot.fits(self, plan: Plan, id: TileId) -> Bool {
 }
 
 spec fn Store.slot_of(self, id: TileId) -> Slot<T>? {
-  if @layout.has(id) { @slots.get(@layout.number_of(id)) } else { none }
+  if @layout.has_tile(id) { @slots.get(@layout.number_of(id)) } else { none }
 }
 
 spec fn Store.has_constants(self) -> Bool {
   every id: TileId {
-    not @layout.has(id) or holds_constants(@patch_of(id), @layout, @edges)
+    not @layout.has_tile(id) or holds_constants(@patch_of(id), @layout, @edges)
   }
 }
 
@@ -40,7 +40,7 @@ spec fn holds_constants<T: Cell>(patch: Patch<T>, layout: Layout, edges: Edges<T
   opaque
   every y in patch.area.top..patch.area.bottom {
     every x in patch.area.left..patch.area.right {
-      (layout.across.source(x) is not none and layout.down.source(y) is not none)
+      (layout.across.cell_for(x) is not none and layout.down.cell_for(y) is not none)
         or identical(patch.value(x, y), constant_at(layout, edges, x, y))
     }
   }
@@ -58,7 +58,7 @@ spec fn Store.is_marked(self, piece: Piece) -> Bool {
 }
 
 spec fn Store.is_stale(self, piece: Piece) -> Bool {
-  differs(@patch_of(piece.to), piece, @patch_of(piece.from()))
+  differs(@patch_of(piece.to), piece, @patch_of(piece.owner()))
 }
 
 spec fn differs<T: Cell>(patch: Patch<T>, piece: Piece, source: Patch<T>) -> Bool {
@@ -108,18 +108,18 @@ proof fn a_piece_has_its_own_flag(plan: Plan, piece: Piece) {
 proof fn only_readers_notice<T: Cell>(before: Store<T>, after: Store<T>, id: TileId, piece: Piece) {
   require before.is_laid_out(), after.differs_only_in(before, id)
   require after.patch_of(id).agrees_outside(before.patch_of(id), before.layout.own_area(id))
-  claim if before.plan.has(piece) and piece.from() != id {
+  claim if before.plan.has(piece) and piece.owner() != id {
     after.is_stale(piece) == before.is_stale(piece)
   }
 
-  if before.plan.has(piece) and piece.from() != id and piece.to == id {
+  if before.plan.has(piece) and piece.owner() != id and piece.to == id {
     piece_follows_layout(before.plan, piece)
     same_target(
       before.patch_of(id),
       after.patch_of(id),
       before.layout.own_area(id),
       piece,
-      before.patch_of(piece.from()),
+      before.patch_of(piece.owner()),
     )
   }
 }
@@ -144,8 +144,8 @@ proof fn constants_stay<T: Cell>(
   edges: Edges<T>,
 ) {
   require holds_constants(a, layout, edges), b.agrees_outside(a, changed)
-  require every x in changed.left..changed.right { layout.across.source(x) is not none }
-  require every y in changed.top..changed.bottom { layout.down.source(y) is not none }
+  require every x in changed.left..changed.right { layout.across.cell_for(x) is not none }
+  require every y in changed.top..changed.bottom { layout.down.cell_for(y) is not none }
   claim holds_constants(b, layout, edges)
 }
 
@@ -155,7 +155,7 @@ spec fn Store.has_no_stale_piece(self) -> Bool {
 
 // A piece's source holds what the undivided grid gives there.
 proof fn source_is_undivided<T: Cell>(store: Store<T>, piece: Piece, x: Int, y: Int) {
-  spec source = store.patch_of(piece.from()).value(piece.column_for(x), piece.row_for(y))
+  spec source = store.patch_of(piece.owner()).value(piece.column_for(x), piece.row_for(y))
 
   require store.is_laid_out(), store.plan.has(piece), piece.target.contains(x, y)
 
@@ -163,7 +163,7 @@ proof fn source_is_undivided<T: Cell>(store: Store<T>, piece: Piece, x: Int, y: 
   claim identical(store.undivided(x, y), source)
 
   piece_follows_layout(store.plan, piece)
-  a_cell_has_one_owner(store.layout, piece.from(), piece.column_for(x), piece.row_for(y))
+  a_cell_has_one_owner(store.layout, piece.owner(), piece.column_for(x), piece.row_for(y))
 }
 
 proof fn stale_means_wrong<T: Cell>(store: Store<T>, piece: Piece) {
@@ -177,7 +177,7 @@ proof fn stale_means_wrong<T: Cell>(store: Store<T>, piece: Piece) {
     every x in target.left..target.right {
       store.is_right_at(piece.to, x, y) == identical(
         store.patch_of(piece.to).value(x, y),
-        store.patch_of(piece.from()).value(piece.column_for(x), piece.row_for(y)),
+        store.patch_of(piece.owner()).value(piece.column_for(x), piece.row_for(y)),
       )
     }
   } by {
@@ -197,7 +197,7 @@ proof fn only_stale_pieces_are_wrong<T: Cell>(store: Store<T>, id: TileId, x: In
   }
 
   if not layout.is_in_halo(id, x, y) { return }
-  if layout.across.source(x) is not none and layout.down.source(y) is not none {
+  if layout.across.cell_for(x) is not none and layout.down.cell_for(y) is not none {
     halo_is_covered(store.plan, id, x, y)
     if store.plan.piece_at(id, x, y) is some(piece) { stale_means_wrong(store, piece) }
   }
@@ -236,62 +236,6 @@ spec fn Slot.is_new(self, plan: Plan, id: TileId, edges: Edges<T>) -> Bool {
     and not @is_listed
     and not @stale.has(true)
     and holds_constants(@patch, plan.layout, edges)
-}
-
-spec fn holds_fill<T: Cell>(patch: Patch<T>, layout: Layout, fill: pure fn(Int, Int) -> T) -> Bool {
-  opaque
-  every y in patch.area.top..patch.area.bottom {
-    every x in patch.area.left..patch.area.right {
-      if layout.across.source(x) is some(column) and layout.down.source(y) is some(row) {
-        identical(patch.value(x, y), some(fill(column, row)))
-      }
-    }
-  }
-}
-
-proof fn a_new_store_is_sound<T: Cell>(store: Store<T>) {
-  require store.is_laid_out(), store.to_refresh.is_empty(), store.has_no_stale_piece()
-  require every id: TileId {
-    if store.slot_of(id) is some(slot) { slot.is_new(store.plan, id, store.edges) }
-  }
-
-  claim store.is_sound() and store.has_right_halos()
-
-  right_means_none_is_stale(store)
-}
-
-proof fn a_new_store_is_filled<T: Cell>(store: Store<T>, fill: pure fn(Int, Int) -> T) {
-  spec layout = store.layout
-
-  require store.is_laid_out()
-  require every id: TileId {
-    not layout.has(id) or holds_fill(store.patch_of(id), layout, fill)
-  }
-
-  claim store.has_no_stale_piece()
-  claim every y in 0..layout.down.size {
-    every x in 0..layout.across.size { identical(store.cell(x, y), some(fill(x, y))) }
-  }
-
-  prove every piece: Piece {
-    if store.plan.has(piece) { not store.is_stale(piece) }
-  } by {
-    piece_follows_layout(store.plan, piece)
-    new_patches_match(store.patch_of(piece.to), piece, store.patch_of(piece.from()), layout, fill)
-  }
-}
-
-proof fn new_patches_match<T: Cell>(
-  patch: Patch<T>,
-  piece: Piece,
-  source: Patch<T>,
-  layout: Layout,
-  fill: pure fn(Int, Int) -> T,
-) {
-  require piece.follows(layout), holds_fill(patch, layout, fill), holds_fill(source, layout, fill)
-  require patch.area == layout.padded_area(piece.to),
-    source.area == layout.padded_area(piece.from())
-  claim not differs(patch, piece, source)
 }
 
 internal proof fn same_cells_by_tile<T: Cell>(a: Store<T>, b: Store<T>, id: TileId) {

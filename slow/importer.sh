@@ -1,0 +1,43 @@
+#!/bin/sh
+# Runs and proves a user's program. One that writes its own `is_same` has this package's proofs run
+# again, under stricter rules than here: a `proved require` then mustn't lead to ordinary code.
+# Run it from the project's top. It takes a minute or two.
+set -e
+package=$PWD
+user=$(mktemp -d)
+trap 'rm -rf "$user"' EXIT
+cd "$user"
+stet new . tool empty > /dev/null
+stet add "$package" local/halogrid
+echo "  may use Random" >> package.stet
+cat > src/main.stet <<'END'
+import local/halogrid { Cell, Edges, Grid, Shape, TileId }
+
+type Peak { height: Int }
+
+Peak is Cell {
+  fn is_same(self, other: Peak) -> Bool { @height == other.height }
+}
+
+data Soil { water: F64, plant: u8? }
+data TooHot {}
+
+fn main() {
+  shape = Shape { width: 4, height: 4, tile_width: 2, tile_height: 2 }
+  var peaks = Grid<Peak>.new(shape, Edges.all(:wrap), (x, y) => Peak { height: (x * x * y + 7) % (y + 3) })
+  var calls = 0
+  peaks.step(cell => {
+    calls += 1
+    cell.at(1, 0)
+  })
+
+  var soil = Grid<Soil>.new(shape, Edges.all(:mirror), (x, _) => Soil { water: F64(x), plant: none })
+  var tile = soil.take_out(TileId { column: 0, row: 0 })
+  tile.update(cell => if cell.x > 9 { fail TooHot {} } else { cell.at(0, 1) })
+  tile.set(0, 0, tile.get(1, 1))
+  soil.hand_back(tile)
+  Console.print("{soil.exchange().size} {peaks.cells().size} {calls} {peaks.take_all().size}")
+}
+END
+test "$(stet run)" = "3 16 16 4"
+stet prove
