@@ -27,6 +27,8 @@
   A tile normally has eight, and more if its halo reaches past its nearest neighbors.
 - "Changed" goes by value. Writing the same value, or undoing a change before the exchange, causes
   no copy.
+- A user's own `is_same` has to tell apart any two values that differ. One with a tolerance, or that
+  ignores a field, would break rules 1 and 2, so the user's `stet prove` refuses it.
 - A constant edge is filled when the grid is made. It's never stale, and never listed as a copy.
 - A corner follows both of its edges' rules. If one is a constant, it holds that. If both are, it
   holds the top's or the bottom's.

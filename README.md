@@ -68,6 +68,8 @@ Each of the four edges has its own rule, or `Edges.all(rule)` gives them the sam
 
 A cell can be a number, a Bool or a Char, or an array, tuple, optional, variant or `data` record of
 those. For a type with private fields, write `Mine is Cell { fn is_same(self, other: Mine) -> Bool { … } }`.
+It has to notice every difference. Your `stet prove` checks that, and runs this package's proofs
+again for your type, which takes about a minute the first time.
 Floats are compared by their bits, so a NaN that stays isn't a change, and 0.0 becoming -0.0 is.
 
 ## Speed
@@ -76,23 +78,53 @@ Prefer large tiles. With a five-point stencil on 4096 × 4096 floats, bench/main
 64 took 2 ns, and tiles of 16 took 8 ns. An exchange looks only at tiles whose halos went stale.
 
 ## What's proved
-- Along one direction, the plan for a halo covers each of its positions exactly once, and takes each
-  from the cell that the edge's rule calls for, and from the tile that owns it. That holds for any
-  sizes, including a halo wider than the grid.
-- A tile can't be taken out while it's out, a tile is only accepted back under the loan that is open
-  for it, and an exchange is refused exactly when some tile is out.
-- A refused `take_out`, `hand_back`, `recall` or `exchange` leaves the grid as it was.
-- `tile.set` accepts exactly the tile's own cells, and changes no other cell, so it never writes to
-  the halo.
-- `tile.get` refuses a piece that was marked stale when the tile was taken out, and never refuses
-  the tile's own cells.
+These hold for any shape, edges and halo width, and any order of calls. promises.stet defines the
+claims' terms, and laws.stet has the rules that span several calls.
 
-The generic code is proved for F64, Bool and a sample type.
+- **Halos are right after an exchange.** After `exchange`, `step` or `Grid.new`, every halo cell,
+  corners and constants included, is what the undivided grid gives under the boundary rules. A tile
+  that's taken out then can read all of its halo, and can be updated.
+- **No old value is read.** `tile.get` gives what the undivided grid would have given when the tile
+  was taken out, with the tile's own changes since, or else fails. Within the tile and its halo, it
+  fails only if that cell is out of date, or its piece was when the tile was taken. `update` and
+  `step` run no stencil over a halo that has an old value.
+- **Only changed pieces are copied.** Each listed copy had a cell that differed from its source, and
+  its cells come from within the tile and area that it names. Every halo cell that differed is in
+  exactly one copy, and an exchange makes as many copies as it lists.
+- **Cells and halos change only when they should.** Cells change only in `hand_back` and `step`, and
+  halos only in `exchange` and `step`. No method of a tile writes to its halo. `set` accepts exactly
+  the tile's own cells, and changes just the one. `hand_back` stores all of that tile's cells, and
+  changes no other tile's. `get` and `cells` give what's stored, which at first is what `fill` gave.
+- **A stencil sees the old values.** `update` and `step` store its answer for each cell, from a window
+  on the cells as they were before the call. That's proved for stencils that have no effects.
+- **Loans.** A tile can be taken out exactly when the grid has it and it isn't out. It's accepted back
+  exactly when its loan is open and it has the place and halo that it left with, which its holder
+  can't change. A loan that was ended never opens again. `exchange` and `take_all` are refused exactly
+  when a tile is out, and `step` also when a halo is stale.
+- **A refused call changes nothing,** in the grid or in the tile. That covers an `update` whose
+  stencil fails. `Grid.new` refuses just the shapes that have a size below 1, a negative halo, or
+  over 2^48 cells with their halos.
+- **Every change to a cell is noticed** by `is_same`, except that all NaNs count as one value.
+
+### Where the proofs stop
+- They're about calls that return. Indexes, overflow and a stencil's reach are checked at run time,
+  and panic.
+- A new grid's halos are right because it compares them with their sources once, and would copy any
+  that differed.
+- The grid's code is proved for F64, Bool, Int and a sample type about which only `is_same`'s claim is
+  known. `is_same` is proved for the built-in cells, and for the sample record, variant, tuple and
+  distinct type in proved.stet.
+- Nothing is proved about two grids. That one refuses another's tile rests on their random tags
+  differing, which is only tested. If they did match, every halo would still be right.
 
 ## What's only tested
-Finding a tile's bounds, combining the two directions into pieces, finding which are stale, copying
-them, listing the copies and running stencils are only tested. So the three main promises are tested
-and not proved: that halos are right after an exchange, that no stale value is read, and that only
-changed pieces are copied. tests/model.tests checks them against an undivided grid, over random
-actions and all 256 combinations of edges, and test/large.sh compares answers on four million cells.
-Indexes, and a stencil's reach, are checked at run time.
+- That two grids don't take each other's tiles, even if they're alike or one is a copy.
+- The order of an exchange's copies, and what `tiles_out` lists.
+- That pieces are as large as they can be, and that a copy's `source` is no larger than it needs.
+- Which `Problem` a refusal gives, other than in `tile.get`, and the tile or position that it names.
+- Stencils that have effects, and updating tiles on several cores.
+
+tests/model.tests also checks the main promises against an undivided grid, over random actions and
+all 256 combinations of edges, and test/large.sh compares answers on four million cells.
+slow/importer.sh runs and proves a user's program. The gate leaves it out, so run it after you change
+a claim.
