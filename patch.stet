@@ -60,12 +60,6 @@ internal fn Patch.new(area: Area, value_at: fn(Int, Int) -> T) -> Patch<T> {
   var cells = List<T>()
   cells.reserve_exact(area.width() * area.height())
   for y in area.top..area.bottom {
-    invariant every row in area.top..y {
-      every x in area.left..area.right {
-        identical(value_in(area, cells, x, row), some(value_at(x, row)))
-      }
-    }
-
     for x in area.left..area.right {
       invariant cells.size == index_in(area, x, y)
       invariant every row in area.top..y {

@@ -86,8 +86,10 @@ internal fn apply<T: Cell, E>(
   stride = patch.area.width()
   halo = own.left - patch.area.left
   for y in own.top..own.bottom {
-    // Only rows of `own` are written, and every answer is worked out from the old patch.
+    // Only rows of `own` are written.
     invariant next.agrees_outside(patch, own)
+
+    // Every answer is worked out from the old patch.
     invariant has_answers(next, patch, own, y, stencil)
 
     start = patch.index(own.left, y)

@@ -186,7 +186,6 @@ internal fn Store.put(edit self, id: TileId, patch: Frozen<Patch<T>>) {
   proof constants_stay(@patch_of(id), patch, @layout.own_area(id), @layout, @edges)
   @slots[@layout.number(id)].patch = patch
   prove @differs_only_in(old self, id)
-  prove @is_laid_out() and @has_constants()
   prove every piece: Piece {
     if @plan.has(piece) and piece.owner() != id { @is_marked(piece) == @is_stale(piece) }
   } by {
@@ -222,7 +221,6 @@ fn Store.mark_readers(edit self, id: TileId) {
 
     proof piece_follows_layout(@plan, piece)
     is_stale = not @patch(piece.to).is_fresh(piece, @patch(id))
-    prove is_stale == (old self).is_stale(piece)
     @mark(piece, is_stale)
   }
 }
@@ -232,7 +230,6 @@ fn Store.mark(edit self, piece: Piece, is_stale: Bool) {
   claim @has_patches_of(old self), @is_laid_out(), @lists(@to_refresh)
   claim @has_marks_of(old self, piece, is_stale)
 
-  proof piece_follows_layout(@plan, piece)
   proof a_piece_has_its_own_flag(@plan, piece)
   edit reader = @slots[@layout.number(piece.to)]
   reader.stale[piece.number] = is_stale
@@ -344,7 +341,6 @@ fn Store.copy_piece(edit self, piece: Piece, edit values: List<T>) -> HaloCopy {
   slot.patch.edit_value(patch => patch.unpack(piece.target, values))
   slot.stale[piece.number] = false
   prove @is_laid_out() and @differs_only_in(old self, piece.to)
-  prove @has_marks_of(old self, piece, false)
   prove @patch_of(piece.to).matches(piece, (old self).patch_of(piece.owner()))
   proof a_copy_mends_one_piece(old self, self, piece)
   HaloCopy { from: piece.from(), source: piece.source(), to: piece.to, target: piece.target }

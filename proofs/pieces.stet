@@ -85,14 +85,10 @@ internal proof fn piece_follows_layout(plan: Plan, piece: Piece) {
   (layout, to) = (plan.layout, piece.to)
   (across, down) = plan.runs_of(piece)
   (column, row) = (plan.columns[to.column], plan.rows[to.row])
-  prove column.is_cut_right(layout.across, to.column) and row.is_cut_right(layout.down, to.row)
   run_is_placed(column, layout.across, to.column, across)
   run_is_placed(row, layout.down, to.row, down)
-  unfold layout.own_area(to)
-  unfold layout.own_area(piece.owner())
   run_shows_source(layout.across, column.runs[across], piece.target.left)
   run_shows_source(layout.down, row.runs[down], piece.target.top)
-  prove layout.has_tile(to) and layout.has_tile(piece.owner())
   from = layout.own_area(piece.owner())
   prove every x in piece.target.left..piece.target.right {
     layout.across.cell_for(x) == piece.column_for(x)
@@ -186,7 +182,6 @@ internal proof fn halo_is_covered(plan: Plan, to: TileId, x: Int, y: Int) {
     and piece.to == to
     and piece.target.contains(x, y)
 
-  unfold layout.own_area(to)
   (column, row) = (plan.columns[to.column], plan.rows[to.row])
   run_is_found(column, layout.across, to.column, x)
   run_is_found(row, layout.down, to.row, y)
@@ -204,6 +199,4 @@ proof fn run_is_found(band: Band, axis: Axis, at: Int, position: Int) {
     and run.start <= position < run.start + run.size <= axis.end_of(at) + axis.halo
     and (run.source is none) == (axis.cell_for(position) is none)
   claim if found == band.own { axis.start_of(at) <= position < axis.end_of(at) }
-
-  run_is_placed(band, axis, at, found)
 }

@@ -63,7 +63,6 @@ internal proof fn right_halos_are_fresh<T: Cell>(store: Store<T>, tile: Tile<T>,
   claim identical(tile.patch.value(x, y), store.undivided(x, y))
 
   right_means_none_is_stale(store)
-  prove tile.stale.first() is none
   prove every piece in tile.own_pieces { tile.patch.matches(piece, tile.patch) }
 
   a_cell_has_one_owner(store.layout, tile.id, x, y)

@@ -63,7 +63,6 @@ proof fn a_copy_mends_one_piece<T: Cell>(before: Store<T>, after: Store<T>, piec
 
   piece_follows_layout(before.plan, piece)
   constants_stay(was, now, piece.target, before.layout, before.edges)
-  prove not differs(now, piece, before.patch_of(piece.owner()))
   prove every other: Piece {
     if before.plan.has(other) {
       after.is_stale(other) == (other != piece and before.is_stale(other))

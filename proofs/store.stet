@@ -100,6 +100,7 @@ proof fn a_piece_has_its_own_flag(plan: Plan, piece: Piece) {
   claim every other: Piece {
     if plan.has(other) and other.to == piece.to and other != piece { other.number != piece.number }
   } by {
+    // Two pieces of a halo differ in a run, and so in their numbers.
     pieces_are_apart(plan, piece, other)
   }
 }
@@ -244,12 +245,4 @@ internal proof fn same_cells_by_tile<T: Cell>(a: Store<T>, b: Store<T>, id: Tile
   require a.has_cells_of(b)
 
   claim a.patch_of(id).agrees_inside(b.patch_of(id), own)
-
-  prove every y in own.top..own.bottom {
-    every x in own.left..own.right {
-      identical(a.patch_of(id).value(x, y), b.patch_of(id).value(x, y))
-    }
-  } by {
-    a_cell_has_one_owner(a.layout, id, x, y)
-  }
 }
