@@ -87,7 +87,7 @@ claims' terms, and laws.stet has the rules that span several calls.
 - **No old value is read.** `tile.get` gives what the undivided grid would have given when the tile
   was taken out, with the tile's own changes since, or else fails. Within the tile and its halo, it
   fails only if that cell is out of date, or its piece was when the tile was taken. `update` and
-  `step` run no stencil over a halo that has an old value.
+  `step` refuse a halo that has an old value.
 - **Only changed pieces are copied.** Each listed copy had a cell that differed from its source, and
   its cells come from within the tile and area that it names. Every halo cell that differed is in
   exactly one copy, and an exchange makes as many copies as it lists.
@@ -101,8 +101,8 @@ claims' terms, and laws.stet has the rules that span several calls.
   exactly when its loan is open and it has the place and halo that it left with, which its holder
   can't change. A loan that was ended never opens again. `exchange` and `take_all` are refused exactly
   when a tile is out, and `step` also when a halo is stale.
-- **A refused call changes nothing,** in the grid or in the tile. That covers an `update` whose
-  stencil fails. `Grid.new` refuses just the shapes that have a size below 1, a negative halo, or
+- **A refused call leaves the grid as it was,** and a refused `set` or a failed `update` leaves the
+  tile as it was. `Grid.new` refuses just the shapes that have a size below 1, a negative halo, or
   over 2^48 cells with their halos.
 - **Every change to a cell is noticed** by `is_same`, except that all NaNs count as one value.
 
