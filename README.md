@@ -96,7 +96,8 @@ claims' terms, and laws.stet has the rules that span several calls.
   the tile's own cells, and changes just the one. `hand_back` stores all of that tile's cells, and
   changes no other tile's. `get` and `cells` give what's stored, which at first is what `fill` gave.
 - **A stencil sees the old values.** `update` and `step` store its answer for each cell, from a window
-  on the cells as they were before the call. That's proved for stencils that have no effects.
+  on the cells as they were before the call. With a fresh halo, `update` fails exactly when the
+  stencil does. Both rules are proved for stencils that have no effects.
 - **Loans.** A tile can be taken out exactly when the grid has it and it isn't out. It's accepted back
   exactly when its loan is open and it has the place and halo that it left with, which its holder
   can't change. A loan that was ended never opens again. `exchange` and `take_all` are refused exactly

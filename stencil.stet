@@ -52,6 +52,21 @@ internal spec fn has_answers<T: Cell, E>(
   }
 }
 
+// The stencil fails for no cell in those rows. It's asked in an `if`, which leaves out the calls
+// that would panic, so that a stencil's reach needn't be proved.
+internal spec fn fails_nowhere<T: Cell, E>(
+  patch: Patch<T>,
+  own: Area,
+  end: Int,
+  stencil: fn(Window<T>) -> T fails E,
+) -> Bool {
+  every y in own.top..end {
+    every x in own.left..own.right {
+      if window_on(patch, own, x, y) is some(window) and stencil(window) fails { false }
+    }
+  }
+}
+
 // A window shows the patch's values around its own position, as far as the halo's width.
 internal proof fn window_shows_patch<T: Cell>(
   patch: Patch<T>,
@@ -79,6 +94,7 @@ internal fn apply<T: Cell, E>(
   stencil: fn(Window<T>) -> T fails E,
 ) -> Patch<T> fails E {
   proved require own.has_cells(), patch.area.encloses(own)
+  claim succeeds == fails_nowhere(patch, own, own.bottom, stencil)
   claim if succeeds { result.agrees_outside(patch, own) }
   claim if succeeds { has_answers(result, patch, own, own.bottom, stencil) }
 
@@ -90,7 +106,7 @@ internal fn apply<T: Cell, E>(
     invariant next.agrees_outside(patch, own)
 
     // Every answer is worked out from the old patch.
-    invariant has_answers(next, patch, own, y, stencil)
+    invariant has_answers(next, patch, own, y, stencil), fails_nowhere(patch, own, y, stencil)
 
     start = patch.index(own.left, y)
     apply_to_row(patch.cells, start, stride, halo, own.left, y, edit next.row(own, y), stencil)
@@ -109,6 +125,18 @@ simd fn apply_to_row<T: Cell, E>(
   edit row: [T],
   stencil: fn(Window<T>) -> T fails E,
 ) fails E {
+  claim succeeds == every x in left..left + row.size {
+    if stencil(Window { x, y, cells, center: start + x - left, stride, halo }) fails { false }
+  }
+
+  claim if succeeds {
+    every x in left..left + row.size {
+      if stencil(Window { x, y, cells, center: start + x - left, stride, halo }) returns answer {
+        identical(row[x - left], answer)
+      }
+    }
+  }
+
   for at in 0..row.size {
     row[at] = stencil(Window { x: left + at, y, cells, center: start + at, stride, halo })
   }

@@ -5,7 +5,7 @@ import ./geometry { Area, TileId }
 import ./patch { Patch }
 import ./pieces { Piece }
 import ./problem { Problem }
-import ./stencil { Window, apply, has_answers }
+import ./stencil { Window, apply, fails_nowhere, has_answers }
 
 // One lending of one tile. `number` tells it from its grid's other loans, and the random `tag` from
 // those of other grids. A tag for each grid wouldn't do, since a grid's copy would share it.
@@ -145,7 +145,10 @@ internal spec fn Tile.has_nothing_stale(self) -> Bool {
 // stencil fails, the tile is left as it was.
 pub fn Tile.update<T: Cell, E>(edit self, stencil: fn(Window<T>) -> T fails E) fails Problem | E {
   claim if not (old self).has_nothing_stale() { fails }
-  claim if (old self).has_nothing_stale() { never fails Problem.stale_halo(_) }
+  claim if (old self).has_nothing_stale() {
+    succeeds == fails_nowhere(old @patch, @area, @area.bottom, stencil)
+  }
+
   claim if succeeds {
     has_answers(@patch, old @patch, @area, @area.bottom, stencil)
   }
