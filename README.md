@@ -100,8 +100,9 @@ claims' terms, and laws.stet has the rules that span several calls.
   stencil does. Both rules are proved for stencils that have no effects.
 - **Loans.** A tile can be taken out exactly when the grid has it and it isn't out. It's accepted back
   exactly when its loan is open and it has the place and halo that it left with, which its holder
-  can't change. A loan that was ended never opens again. `exchange` and `take_all` are refused exactly
-  when a tile is out, and `step` also when a halo is stale.
+  can't change. Only `take_out` and `take_all` open a loan, and one that was ended never opens again.
+  `exchange` and `take_all` are refused exactly when a tile is out, and `step` also when a halo is
+  stale.
 - **A refused call leaves the grid as it was,** and a refused `set` or a failed `update` leaves the
   tile as it was. `Grid.new` refuses just the shapes that have a size below 1, a negative halo, or
   over 2^48 cells with their halos.

@@ -41,6 +41,10 @@ pub type Grid<T: Cell> {
   // Cells change only when their tile comes back, and halos only in an exchange.
   claim every pub method except [hand_back, step] { @store.has_cells_of(old @store) }
   claim every pub method except [exchange, step] { @store.has_halos_of(old @store) }
+  // A tile goes out only when it's asked for.
+  claim every pub method except [take_out, take_all] {
+    every id, _ in @out { (old @out).has(id) }
+  }
   // A loan that has ended never comes back, and what's kept for a tile stays while it's out.
   claim every pub method {
     @loans_made >= old @loans_made and every id, loan in @out {
