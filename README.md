@@ -113,9 +113,9 @@ claims' terms, and laws.stet has the rules that span several calls.
   and panic.
 - A new grid's halos are right because it compares them with their sources once, and would copy any
   that differed.
-- The grid's code is proved for F64, Bool, Int and a sample type about which only `is_same`'s claim is
-  known. `is_same` is proved for the built-in cells, and for the sample record, variant, tuple and
-  distinct type in proved.stet.
+- The grid's code is proved for a sample type of cell, about which only `is_same`'s claim is known.
+  `is_same` is proved for the built-in cells, and for the sample record, variant, tuple and distinct
+  type in proved.stet.
 - Nothing is proved about two grids. That one refuses another's tile rests on their random tags
   differing, which is only tested. If they did match, every halo would still be right.
 

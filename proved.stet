@@ -14,12 +14,12 @@ pub fn is_same_ground(a: (Ground, Bool), b: (Ground, Bool)) -> Bool {
 }
 
 // A change isn't lost, whatever is handed back while its tile is out.
-pub fn change_is_kept(
-  edit grid: Grid<Int>,
+pub fn change_is_kept<T: Cell>(
+  edit grid: Grid<T>,
   x: Int,
   y: Int,
-  value: Int,
-  take other: Tile<Int>,
+  value: T,
+  take other: Tile<T>,
 ) -> Bool {
   claim succeeds and result
 
@@ -29,5 +29,5 @@ pub fn change_is_kept(
   tile.set(x, y, value)
   _ = grid.hand_back(other) catch _ {}
   grid.hand_back(tile)
-  grid.get(x, y) == value
+  grid.get(x, y) is some(kept) and kept.is_same(value)
 }
