@@ -1,4 +1,4 @@
-import halogrid { Edges, Problem }
+import halogrid { Edges, Problem, Tile }
 import sim
 import tasks
 import ./helpers { change, id, numbered, square }
@@ -85,4 +85,20 @@ test "a stencil that reaches beyond the halo panics, even if the tile has that c
     var grid = numbered(square(5, 5))
     grid.step(cell => if cell.x == 2 and cell.y == 2 { cell.at(dx, dy) } else { 0 })
   }) fails tasks.StopReport { .. }
+}
+
+// Returns the Problem that stopped the update, if one did.
+fn add_from_right(edit tile: Tile<Int>, other: Tile<Int>) -> Problem? {
+  tile.update(cell => cell.at(0, 0) + other.get(cell.x + 1, cell.y)) catch e { return e }
+  none
+}
+
+test "a stencil can read another field's tile, and a stale read there can be caught" {
+  var heat = numbered(square(4, 2)), flow = numbered(square(4, 2))
+  change(edit flow, 2, 0, 0)
+  var tiles = heat.take_all()
+  expect add_from_right(edit tiles[0], flow.take_out(id(0, 0))) == :stale_halo(id(0, 0))
+  expect tiles[0].get(0, 0) == 11
+  expect add_from_right(edit tiles[2], flow.take_out(id(0, 1))) is none
+  expect tiles[2].get(1, 2) == 32 + 33
 }
