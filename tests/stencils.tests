@@ -102,3 +102,23 @@ test "a stencil can read another field's tile, and a stale read there can be cau
   expect add_from_right(edit tiles[2], flow.take_out(id(0, 1))) is none
   expect tiles[2].get(1, 2) == 32 + 33
 }
+
+test "whatever a stencil fails with reaches the caller's catch" (problem: Problem, is_hot: Bool) {
+  var grid = numbered(square(2, 2))
+  var tile = grid.take_out(id(0, 0))
+  tile.update(cell => {
+    if cell.y == 0 { return 0 }
+    if is_hot { fail TooHot { x: cell.x, y: cell.y } }
+    fail problem
+  }) catch e {
+    match e {
+      TooHot(hot) => expect is_hot and hot == TooHot { x: 0, y: 1 }
+      Problem(caught) => expect not is_hot and caught == problem
+    }
+
+    expect tile.get(0, 0) == 11
+    return
+  }
+
+  panic("the failure was lost")
+}
