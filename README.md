@@ -54,7 +54,7 @@ x = -1. A call that is refused fails with a `Problem`.
 | `grid.get(x, y)`, `grid.cells()` | Reads one cell, or all of them row by row, as they were last handed back. |
 | `tile.get(x, y)` | Reads a cell of the tile or its halo. It fails with `:stale_halo` if that's stale. |
 | `tile.set(x, y, value)` | Changes a cell in `tile.area`. The halo can't be set. |
-| `tile.update(stencil)` | Computes every cell of the tile from the old values. The whole halo has to be fresh, which `tile.is_fresh()` tells you. |
+| `tile.update(stencil)` | Computes every cell of the tile from the old values. The whole halo has to be fresh, which `tile.is_fresh()` tells you. If the stencil fails, as when it reads another grid's stale tile, so does the call. |
 | `cell.at(dx, dy)` | In a stencil, reads a neighbor of the cell at `(cell.x, cell.y)`. Reaching beyond the halo's width panics. |
 
 Each of the four edges has its own rule, or `Edges.all(rule)` gives them the same one.

@@ -142,8 +142,10 @@ internal spec fn Tile.has_nothing_stale(self) -> Bool {
 
 // Replaces each of the tile's own cells with the stencil's answer for it. The stencil sees only the
 // values from before the call. It may read any of the halo, so all of that has to be fresh. If the
-// stencil fails, the tile is left as it was.
-pub fn Tile.update<T: Cell, E>(edit self, stencil: fn(Window<T>) -> T fails E) fails Problem | E {
+// stencil fails, the tile is left as it was. The stencil's failures list `Problem` so that a caller
+// can catch one, even if the stencil reads another grid's tile.
+pub fn Tile.update<T: Cell, E>(edit self, stencil: fn(Window<T>) -> T fails E | Problem)
+    fails Problem | E {
   claim if not (old self).has_nothing_stale() { fails }
   claim if (old self).has_nothing_stale() {
     succeeds == fails_nowhere(old @patch, @area, @area.bottom, stencil)

@@ -35,6 +35,12 @@ fn main() {
   var tile = soil.take_out(TileId { column: 0, row: 0 })
   tile.update(cell => if cell.x > 9 { fail TooHot {} } else { cell.at(0, 1) })
   tile.set(0, 0, tile.get(1, 1))
+  var peak = peaks.take_out(tile.id)
+  peak.update(cell => Peak { height: Int(tile.get(cell.x, cell.y).plant else 0) }) catch e {
+    Console.print(e.text())
+  }
+
+  peaks.hand_back(peak)
   soil.hand_back(tile)
   Console.print("{soil.exchange().size} {peaks.cells().size} {calls} {peaks.take_all().size}")
 }
