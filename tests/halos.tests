@@ -51,3 +51,9 @@ test "a halo is read-only" {
   expect tile.set(2, outside, 0) fails :not_own_cell(2, outside)
   expect tile.get(1, 2) == 32 and tile.get(2, 4) == 53
 }
+
+// Beyond a wrapping edge, each lap of the grid is a piece, so this halo has 361,200 of them.
+test "a halo that is much wider than its grid can be read in good time" {
+  var grid = numbered(square(1, 1, halo: 300))
+  expect padded_rows(grid.take_out(id(0, 0)), 300) == List.filled(601, List.filled(601, 11))
+}
