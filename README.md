@@ -106,6 +106,8 @@ claims' terms, and laws.stet has the rules that span several calls.
 - **A refused call leaves the grid as it was,** and a refused `set` or a failed `update` leaves the
   tile as it was. `Grid.new` refuses just the shapes that have a size below 1, a negative halo, or
   over 2^48 cells with their halos.
+- **A read is quick,** however wide the halo. `tile.get` takes at most 200 of the prover's steps on a
+  grid of Ints.
 - **Every change to a cell is noticed** by `is_same`, except that all NaNs count as one value.
 
 ### Where the proofs stop

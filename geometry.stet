@@ -35,6 +35,16 @@ internal spec fn Area.is_apart_from(self, other: Area) -> Bool {
   @right <= other.left or other.right <= @left or @bottom <= other.top or other.bottom <= @top
 }
 
+// The two are in reading order: this one is above the other, or to its left in the same rows.
+internal spec fn Area.precedes(self, other: Area) -> Bool {
+  @bottom <= other.top or (@top == other.top and @bottom == other.bottom and @right <= other.left)
+}
+
+// Whether the area is above a position, or to its left.
+internal fn Area.is_before(self, x: Int, y: Int) -> Bool {
+  @bottom <= y or (@top <= y and @right <= x)
+}
+
 internal spec fn Area.encloses(self, inner: Area) -> Bool {
   @left <= inner.left and inner.right <= @right and @top <= inner.top and inner.bottom <= @bottom
 }

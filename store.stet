@@ -8,7 +8,10 @@ import ./edges { Edge, Edges }
 import ./geometry { Area, TileId }
 import ./layout { Layout, a_cell_has_one_owner }
 import ./patch { Patch }
-import ./pieces { Piece, Plan, halo_is_covered, piece_follows_layout, pieces_are_apart }
+import ./pieces {
+  Piece, Plan, halo_is_covered, numbers_follow_reading_order, piece_follows_layout,
+  pieces_are_apart,
+}
 import ./tile { Loan, Tile }
 
 // One copy that an exchange made, from the cells `source` of tile `from` to the piece `target` of
@@ -167,10 +170,10 @@ internal fn Store.tile(self, id: TileId, loan: Loan) -> Tile<T> {
     piece_follows_layout(@plan, piece)
   }
 
-  prove every a in own_pieces {
-    every b in own_pieces { a == b or a.target.is_apart_from(b.target) }
+  prove every j in 0..pieces.size {
+    every i in 0..j { pieces[i].target.precedes(pieces[j].target) }
   } by {
-    pieces_are_apart(@plan, a, b)
+    numbers_follow_reading_order(@plan, pieces[i], pieces[j])
   }
 
   Tile.new(id, @layout.area(id), loan, slot.patch, stale, own_pieces)

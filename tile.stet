@@ -27,13 +27,14 @@ pub unique type Tile<T: Cell> {
   claim every piece in @own_pieces {
     @patch.area.encloses(piece.target) and piece.copies_from(@area)
   }
-  claim are_apart(@own_pieces)
+  claim are_in_reading_order(@stale), are_in_reading_order(@own_pieces.map(piece => piece.target))
   // Nobody can write to a halo, or clear its record of what's stale.
   claim every method { @has_halo_of(old self) }
 
-internal spec fn are_apart(pieces: [Piece]) -> Bool {
-  every a in pieces {
-    every b in pieces { a == b or a.target.is_apart_from(b.target) }
+// A read finds its piece by a binary search, which relies on this.
+internal spec fn are_in_reading_order(targets: [Area]) -> Bool {
+  every j, target in targets {
+    target.has_cells() and every i in 0..j { targets[i].precedes(target) }
   }
 }
 
@@ -68,7 +69,9 @@ internal fn Tile.new(
   take stale: List<Area>,
   take own_pieces: List<Piece>,
 ) -> Tile<T> {
-  proved require area.has_cells(), are_apart(own_pieces)
+  proved require area.has_cells()
+  proved require are_in_reading_order(stale),
+    are_in_reading_order(own_pieces.map(piece => piece.target))
   proved require every piece in own_pieces {
     patch.area.encloses(piece.target) and piece.copies_from(area)
   }
@@ -103,9 +106,12 @@ fn Tile.is_stale_at(self, x: Int, y: Int) -> Bool {
   proved require @patch.area.contains(x, y)
   claim result == (@was_stale_at(x, y) or @went_stale_at(x, y))
 
-  if @stale.any(piece => piece.has(x, y)) { return true }
-  piece = @own_pieces.first_where(piece => piece.target.has(x, y)) else return false
-  not @patch.at(x, y).is_same(@patch.at(piece.source_x(x), piece.source_y(y)))
+  stale_at = @stale.partition_point(target => target.is_before(x, y))
+  if @stale.get(stale_at) is some(target) and target.has(x, y) { return true }
+  own_at = @own_pieces.partition_point(piece => piece.target.is_before(x, y))
+  piece = @own_pieces.get(own_at) else return false
+  piece.target.has(x, y)
+    and not @patch.at(x, y).is_same(@patch.at(piece.source_x(x), piece.source_y(y)))
 }
 
 // Changes one of the tile's own cells.

@@ -128,9 +128,8 @@ proof fn run_is_placed(band: Band, axis: Axis, at: Int, run: Int) {
 
 proof fn runs_are_apart(band: Band, axis: Axis, at: Int, a: Int, b: Int) {
   require band.is_cut_right(axis, at), 0 <= a < band.runs.size, 0 <= b < band.runs.size
-  claim a == b
-    or band.runs[a].start + band.runs[a].size <= band.runs[b].start
-    or band.runs[b].start + band.runs[b].size <= band.runs[a].start
+  claim if a < b { band.runs[a].start + band.runs[a].size <= band.runs[b].start }
+  claim if b < a { band.runs[b].start + band.runs[b].size <= band.runs[a].start }
 }
 
 // Two pieces of one halo share neither a cell nor a number.
@@ -144,6 +143,16 @@ internal proof fn pieces_are_apart(plan: Plan, a: Piece, b: Piece) {
     runs_are_apart(plan.columns[a.to.column], plan.layout.across, a.to.column, of_a.0, of_b.0)
     runs_are_apart(plan.rows[a.to.row], plan.layout.down, a.to.row, of_a.1, of_b.1)
   }
+}
+
+internal proof fn numbers_follow_reading_order(plan: Plan, a: Piece, b: Piece) {
+  require plan.has(a), plan.has(b), a.to == b.to, a.number < b.number
+  claim a.target.precedes(b.target)
+
+  (of_a, of_b) = (plan.runs_of(a), plan.runs_of(b))
+  prove of_a.1 <= of_b.1
+  runs_are_apart(plan.columns[a.to.column], plan.layout.across, a.to.column, of_a.0, of_b.0)
+  runs_are_apart(plan.rows[a.to.row], plan.layout.down, a.to.row, of_a.1, of_b.1)
 }
 
 // The piece that has a position. Every cell of a halo is in one, unless it's a constant.
