@@ -150,7 +150,6 @@ internal proof fn numbers_follow_reading_order(plan: Plan, a: Piece, b: Piece) {
   claim a.target.precedes(b.target)
 
   (of_a, of_b) = (plan.runs_of(a), plan.runs_of(b))
-  prove of_a.1 <= of_b.1
   runs_are_apart(plan.columns[a.to.column], plan.layout.across, a.to.column, of_a.0, of_b.0)
   runs_are_apart(plan.rows[a.to.row], plan.layout.down, a.to.row, of_a.1, of_b.1)
 }
