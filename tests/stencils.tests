@@ -56,6 +56,17 @@ test "a step draws no random number, so it needs no grant" {
   expect Random.below.calls.is_empty()
 }
 
+test "a stencil that has effects is asked about each cell once, and each answer is stored" {
+  var grid = numbered(square(5, each(1, 2, 5))), asked = List<(Int, Int)>()
+  grid.step(cell => {
+    asked.push((cell.x, cell.y))
+    asked.size
+  })
+
+  expect asked.size == 25
+  for at, (x, y) in asked { expect grid.get(x, y) == at + 1 }
+}
+
 test "take_all takes nothing if a tile is out" {
   var grid = numbered(square(4, 2))
   tile = grid.take_out(id(1, 1))
