@@ -66,10 +66,12 @@ Each of the four edges has its own rule, or `Edges.all(rule)` gives them the sam
 | `:repeat` | `a a a` |
 | `:constant(k)` | `k k k` |
 
-A cell can be a number, a Bool or a Char, or an array, tuple, optional, variant or `data` record of
-those. For a type with private fields, write `Mine is Cell { fn is_same(self, other: Mine) -> Bool { … } }`.
-It has to notice every difference. Your `stet prove` checks that, and runs this package's proofs
-again for your type, which takes about a minute the first time.
+A cell can be an integer, a float, a Bool or a Char, or an array, tuple, optional, variant or `data`
+record of those. For a Decimal, or a record that has private fields or holds a Duration, write
+`Mine is Cell { fn is_same(self, other: Mine) -> Bool { … } }`. It has to notice every difference, so
+compare floats by `bits()` and not by `==`. Your `stet prove` or `stet release` checks that, though
+`stet build` and `stet test` don't. It runs this package's proofs again for your type, which takes
+about a minute the first time.
 Floats are compared by their bits, so a NaN that stays isn't a change, and 0.0 becoming -0.0 is.
 
 ## Speed

@@ -47,9 +47,17 @@ Peak is Cell {
   fn is_same(self, other: Peak) -> Bool { @height == other.height }
 }
 
+type Usd = Decimal(2)
+
+Usd is Cell {
+  fn is_same(self, other: Usd) -> Bool { self == other }
+}
+
 test "a cell can be a type of the user's" {
   soil = Soil { water: 0.5, plant: :tree(3) }
   expect Grid<Soil>.new(square(2, 1), Edges.all(:wrap), (_, _) => soil).get(1, 1) == soil
   peak = Peak { height: 9 }
   expect Grid<Peak>.new(square(2, 1), Edges.all(:wrap), (_, _) => peak).get(1, 1) == peak
+  price: Usd = 1.25
+  expect Grid<Usd>.new(square(2, 1), Edges.all(:wrap), (_, _) => price).get(1, 1) == price
 }
