@@ -4,12 +4,20 @@
 - **Does a halo go stale in a tile that is already out?** We say no, unless that tile changes the
   source itself. A tile that is out shows its neighbors as they were when it was taken. That lets a
   user take every tile out, and then update and hand back one at a time. A tile that is taken out
-  *after* its neighbor came back changed does have a stale halo.
+  *after* its neighbor came back changed does have a stale halo. The price is that `tile.get` can give
+  a value that `grid.get` no longer does, with no error.
+- **May a tile be updated twice with no exchange between?** We say yes, unless it changed a cell that
+  its own halo copies. Its neighbors haven't changed, so nothing is stale. But the second update reads
+  them one step behind, so it silently differs from two steps. Refusing it would also rule out a
+  second pass that doesn't read the halo.
 - **Does a mirror show the edge cell twice?** We say yes, since the mirror is the edge itself:
   `c b a | a b c`. So with a halo of 1, a mirror and a repeat give the same cells.
 - **May the package ask for `Random`?** We say yes. Two grids with the same cells are the same value,
   so nothing else can tell their tiles apart, as rule 5 needs. The price is that a program which calls
-  `take_out` or `take_all` has to grant it.
+  `take_out` or `take_all` has to grant it. One that gives `Random` the same seed for two look-alike
+  grids gets the same tags, and then each accepts the other's tile.
+- **Should a refused tile come back to its holder?** We say no: `hand_back` uses it up, so its changes
+  are lost, with an error. The failure could carry the tile instead, but couldn't then be a `Problem`.
 - **How many dimensions?** Two.
 
 ## Rules that must always hold
@@ -19,7 +27,7 @@
 3. An exchange copies only the pieces whose sources changed, and lists exactly the copies it made.
 4. My cells change only when I hand their tile back. Nobody can write to a halo.
 5. No update is silently lost: a tile is out to one holder at a time, and goes back only to the grid
-   that lent it.
+   that lent it, or to a copy of that grid that was made while it was out.
 6. A call that is refused leaves the grid as it was.
 
 ## Other rules

@@ -37,7 +37,8 @@ Life, and shows a stale read and what each exchange copies: `stet build demo/mai
 
 **Take out all the tiles of a round before you hand any back.** A tile that is out keeps the halo
 that it left with. One that you take out after its neighbor came back changed has a stale halo, and
-needs an exchange first.
+needs an exchange first. Update each tile once in a round, since a second update still sees its
+neighbors as they were before the first.
 
 ## Calls
 Positions are always in the whole grid's coordinates, so the halo to the left of the grid is at
@@ -121,10 +122,12 @@ claims' terms, and laws.stet has the rules that span several calls.
   `is_same` is proved for the built-in cells, and for the sample record, variant, tuple and distinct
   type in proved.stet.
 - Nothing is proved about two grids. That one refuses another's tile rests on their random tags
-  differing, which is only tested. If they did match, every halo would still be right.
+  differing, which is only tested, and fails if you give `Random` the same seed for both. Even then,
+  every halo is right.
 
 ## What's only tested
-- That two grids don't take each other's tiles, even if they're alike or one is a copy.
+- That two grids don't take each other's tiles, even if they're alike or one is a copy. A tile that
+  was out when the copy was made is the exception, and can go back to either.
 - The order of an exchange's copies, and what `tiles_out` lists.
 - That pieces are as large as they can be, and that a copy's `source` is no larger than it needs.
 - Which `Problem` a refusal gives, other than in `tile.get`, and the tile or position that it names.
