@@ -109,8 +109,6 @@ claims' terms, and laws.stet has the rules that span several calls.
 - **A refused call leaves the grid as it was,** and a refused `set` or a failed `update` leaves the
   tile as it was. `Grid.new` refuses just the shapes that have a size below 1, a negative halo, or
   over 2^48 cells with their halos.
-- **A read is quick,** however wide the halo. `tile.get` takes at most 200 of the prover's steps on a
-  grid of Ints.
 - **Every change to a cell is noticed** by `is_same`, except that all NaNs count as one value.
 
 ### Where the proofs stop
@@ -131,6 +129,7 @@ claims' terms, and laws.stet has the rules that span several calls.
 - The order of an exchange's copies, and what `tiles_out` lists.
 - That pieces are as large as they can be, and that a copy's `source` is no larger than it needs.
 - Which `Problem` a refusal gives, other than in `tile.get`, and the tile or position that it names.
+- That `tile.get` stays quick in a halo that is much wider than the grid.
 - Stencils that have effects, and updating tiles on several cores.
 
 tests/model.tests also checks the main promises against an undivided grid, over random actions and

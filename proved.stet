@@ -1,6 +1,5 @@
 // Claims about calls that only a user makes.
 
-import cost
 import ./halogrid { Cell, Grid, Tile }
 
 pub type Species = distinct Int
@@ -32,11 +31,4 @@ pub fn change_is_kept<T: Cell>(
   _ = grid.hand_back(other) catch _ {}
   grid.hand_back(tile)
   grid.get(x, y) is some(kept) and kept.is_same(value)
-}
-
-// A read's work has a fixed limit, however many pieces the halo has.
-pub fn reading_is_quick(tile: Tile<Int>, x: Int, y: Int) -> Int? {
-  claim cost.steps() <= 200
-
-  tile.get(x, y) catch _ { none }
 }

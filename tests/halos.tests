@@ -1,5 +1,5 @@
 import halogrid { Area, Edges, Shape }
-import ./helpers { id, numbered, padded_rows, square }
+import ./helpers { change, id, numbered, padded_rows, square }
 
 test "a halo holds the neighbors' cells, and wraps around the grid" {
   var grid = numbered(square(4, 2))
@@ -52,8 +52,19 @@ test "a halo is read-only" {
   expect tile.get(1, 2) == 32 and tile.get(2, 4) == 53
 }
 
-// Beyond a wrapping edge, each lap of the grid is a piece, so this halo has 361,200 of them.
-test "a halo that is much wider than its grid can be read in good time" {
-  var grid = numbered(square(1, 1, halo: 300))
-  expect padded_rows(grid.take_out(id(0, 0)), 300) == List.filled(601, List.filled(601, 11))
+// Each lap of the grid is a piece, so this halo has 361,200 of them. Reads that went through them
+// all would exceed a test's limit on steps.
+test "a halo that is much wider than its grid can be read in good time, fresh or stale" {
+  var grid = numbered(square(1, 1, halo: 300), Edges.all(each(:wrap, :mirror)))
+  if each(false, true) {
+    change(edit grid, 0, 0, 0)
+    tile = grid.take_out(id(0, 0))
+    for y in -300..=300 {
+      for x in -300..=300 {
+        if x != 0 or y != 0 { expect tile.get(x, y) fails :stale_halo(_) }
+      }
+    }
+  } else {
+    expect padded_rows(grid.take_out(id(0, 0)), 300) == List.filled(601, List.filled(601, 11))
+  }
 }
