@@ -1,6 +1,6 @@
 // Claims about calls that only a user makes.
 
-import ./halogrid { Cell, Grid, Tile }
+import ./halogrid { Cell, Grid, Tile, Window }
 
 pub type Species = distinct Int
 pub data Flow { depth: F64, speed: [F32; 2] }
@@ -31,4 +31,38 @@ pub fn change_is_kept<T: Cell>(
   _ = grid.hand_back(other) catch _ {}
   grid.hand_back(tile)
   grid.get(x, y) is some(kept) and kept.is_same(value)
+}
+
+// A fresh tile gets one update in a loan and no second, whatever its holder sets before or after
+// it. The refusal loses no work: the tile goes back with what it held, at any (x, y).
+pub fn a_loan_allows_one_update<T: Cell>(
+  edit grid: Grid<T>,
+  x: Int,
+  y: Int,
+  sets_before: [(Int, Int, T)],
+  first: pure fn(Window<T>) -> T,
+  sets_after: [(Int, Int, T)],
+  second: pure fn(Window<T>) -> T,
+) -> Bool {
+  claim succeeds and result
+
+  id = grid.tile_at(x, y) else return true
+  var tile = grid.take_out(id) catch _ { return true }
+  for (column, row, value) in sets_before {
+    tile.set(column, row, value) catch _ {}
+  }
+
+  if not tile.is_fresh() { return true }
+  tile.update(first)
+  for (column, row, value) in sets_after {
+    tile.set(column, row, value) catch _ {}
+  }
+
+  work = tile.get(x, y)
+  tile.update(second) catch _ {
+    grid.hand_back(tile)
+    return grid.get(x, y) is some(kept) and kept.is_same(work)
+  }
+
+  false
 }

@@ -214,6 +214,11 @@ fn expect_honest_reads(held: Held) {
 
 type Side = Int where 1 <= it <= 6
 type HaloWidth = Int where 0 <= it <= 3
+type PassCount = Int where 1 <= it <= 3
+
+fn shape_of(size: (Side, Side), tile_size: (Side, Side), halo: HaloWidth) -> Shape {
+  Shape { width: size.0, height: size.1, tile_width: tile_size.0, tile_height: tile_size.1, halo }
+}
 
 test "it behaves like the undivided grid" (
   size: (Side, Side),
@@ -222,15 +227,7 @@ test "it behaves like the undivided grid" (
   edges: Edges<Int>,
   actions: List<Action>,
 ) {
-  shape = Shape {
-    width: size.0,
-    height: size.1,
-    tile_width: tile_size.0,
-    tile_height: tile_size.1,
-    halo,
-  }
-
-  var world = World.new(shape, edges)
+  var world = World.new(shape_of(size, tile_size, halo), edges)
   for action in actions { world.act(action) }
   world.act(:finish_round)
 }
@@ -280,4 +277,33 @@ fn random_action(edit rng: random.Rng) -> Action {
     16 => :recall(pick)
     else => :finish_round
   }
+}
+
+// The tests above judge an update by the halo that its tile left with. This one judges a
+// whole round by the undivided grid, which has no seams.
+test "however many passes a round tries, it gives what the undivided grid does for those accepted" (
+  size: (Side, Side),
+  tile_size: (Side, Side),
+  halo: HaloWidth,
+  edges: Edges<Int>,
+  passes: PassCount,
+) {
+  shape = shape_of(size, tile_size, halo)
+  var grid = Grid.new(shape, edges, first_value), model = Undivided.new(shape, edges, first_value)
+  everywhere = grid.tile_ids().flat_map(id => model.positions(id, 0))
+  var tiles = grid.take_all()
+  for pass in 0..passes {
+    var accepted = 0
+    for edit tile in tiles {
+      tile.update(cell => mix_window(cell, halo)) catch _ { continue }
+      accepted += 1
+    }
+
+    if pass > 0 and accepted == 0 { continue }
+    expect accepted == tiles.size
+    model = mixed(model, everywhere)
+  }
+
+  for tile in take tiles { grid.hand_back(tile) }
+  expect grid.cells() == model.rows.flatten()
 }
