@@ -6,10 +6,6 @@
   user take every tile out, and then update and hand back one at a time. A tile that is taken out
   *after* its neighbor came back changed does have a stale halo. The price is that `tile.get` can give
   a value that `grid.get` no longer does, with no error.
-- **May a tile be updated twice with no exchange between?** We say yes, unless it changed a cell that
-  its own halo copies. Its neighbors haven't changed, so nothing is stale. But the second update reads
-  them one step behind, so it silently differs from two steps. Refusing it would also rule out a
-  second pass that doesn't read the halo.
 - **Does a mirror show the edge cell twice?** We say yes, since the mirror is the edge itself:
   `c b a | a b c`. So with a halo of 1, a mirror and a repeat give the same cells.
 - **May the package ask for `Random`?** We say yes. Two grids with the same cells are the same value,
@@ -29,6 +25,9 @@
 5. No update is silently lost: a tile is out to one holder at a time, and goes back only to the grid
    that lent it, or to a copy of that grid that was made while it was out.
 6. A call that is refused leaves the grid as it was.
+7. No tile is updated twice in one loan, and a tile with a fresh halo is never refused its first update
+   unless its stencil fails.
+8. A refused update leaves the tile as it was, and I can still hand back the work that I did before it.
 
 ## Other rules
 - A piece is a rectangle of a halo that copies from one tile. It goes stale and is copied as a whole.
@@ -45,6 +44,8 @@
   wraps again, or reflects again.
 - When a tile that is out changes a cell that its own halo copies, as at a mirror, that halo cell is
   stale at once.
+- A second update is refused even if the first changed nothing, and for any shape, edges and halo
+  width. It runs no stencil, and gives `:already_updated` even if the halo is also stale.
 - An exchange lists its copies by the receiving tile, row by row, and in the same order within a halo.
 - A tile from another grid is refused, even if the grids are alike or one is a copy of the other. The
   refused tile is lost, so its own grid has to recall it. Loans are told apart by a random tag, which

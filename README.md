@@ -37,8 +37,11 @@ Life, and shows a stale read and what each exchange copies: `stet build demo/mai
 
 **Take out all the tiles of a round before you hand any back.** A tile that is out keeps the halo
 that it left with. One that you take out after its neighbor came back changed has a stale halo, and
-needs an exchange first. Update each tile once in a round, since a second update still sees its
-neighbors as they were before the first.
+needs an exchange first.
+
+**A loan allows one update.** A second would see the tile's neighbors as they were before the first,
+so it fails with `:already_updated`. You can still read the tile, set its cells and hand it back. An
+update that fails doesn't count, and each new loan allows one again.
 
 ## Calls
 Positions are always in the whole grid's coordinates, so the halo to the left of the grid is at
@@ -55,7 +58,7 @@ x = -1. A call that is refused fails with a `Problem`.
 | `grid.get(x, y)`, `grid.cells()` | Reads one cell, or all of them row by row, as they were last handed back. |
 | `tile.get(x, y)` | Reads a cell of the tile or its halo. It fails with `:stale_halo` if that's stale. |
 | `tile.set(x, y, value)` | Changes a cell in `tile.area`. The halo can't be set. |
-| `tile.update(stencil)` | Computes every cell of the tile from the old values. The whole halo has to be fresh, which `tile.is_fresh()` tells you. If the stencil fails, as when it reads another grid's stale tile, so does the call. |
+| `tile.update(stencil)` | Computes every cell of the tile from the old values, once in a loan. The whole halo has to be fresh, which `tile.is_fresh()` tells you. If the stencil fails, as when it reads another grid's stale tile, so does the call. |
 | `cell.at(dx, dy)` | In a stencil, reads a neighbor of the cell at `(cell.x, cell.y)`. Reaching beyond the halo's width panics. |
 
 Each of the four edges has its own rule, or `Edges.all(rule)` gives them the same one.
@@ -99,8 +102,11 @@ claims' terms, and laws.stet has the rules that span several calls.
   the tile's own cells, and changes just the one. `hand_back` stores all of that tile's cells, and
   changes no other tile's. `get` and `cells` give what's stored, which at first is what `fill` gave.
 - **A stencil sees the old values.** `update` and `step` store its answer for each cell, from a window
-  on the cells as they were before the call. With a fresh halo, `update` fails exactly when the
-  stencil does. Both rules are proved for stencils that have no effects.
+  on the cells as they were before the call. With a fresh halo, a loan's first `update` fails exactly
+  when the stencil does. Both rules are proved for stencils that have no effects.
+- **No tile is updated twice in one loan.** After an `update` succeeds, each later one fails with
+  `:already_updated` and that tile's id, even if the halo is stale too. The tile can still be handed
+  back with its work. Every loan starts with its update unused, and only a successful one uses it up.
 - **Loans.** A tile can be taken out exactly when the grid has it and it isn't out. It's accepted back
   exactly when its loan is open and it has the place and halo that it left with, which its holder
   can't change. Only `take_out` and `take_all` open a loan, and one that was ended never opens again.
@@ -128,7 +134,8 @@ claims' terms, and laws.stet has the rules that span several calls.
   was out when the copy was made is the exception, and can go back to either.
 - The order of an exchange's copies, and what `tiles_out` lists.
 - That pieces are as large as they can be, and that a copy's `source` is no larger than it needs.
-- Which `Problem` a refusal gives, other than in `tile.get`, and the tile or position that it names.
+- Which `Problem` a refusal gives, other than in `tile.get` and `tile.update`, and the tile or
+  position that it names, other than in `tile.update`.
 - That `tile.get` stays quick in a halo that is much wider than the grid.
 - Stencils that have effects, and updating tiles on several cores.
 

@@ -66,6 +66,7 @@ spec fn Grid.has_just_lent(self, tile: Tile<T>) -> Bool {
   @awaits(tile)
     and @store.is_shown_by(tile)
     and identical(tile.patch.value, @store.patch_of(tile.id))
+    and not tile.is_updated
 }
 
 // Makes a grid whose cell at (x, y) is `fill(x, y)`, with its halos already filled. `fill` is only

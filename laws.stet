@@ -2,7 +2,7 @@
 
 part of halogrid
 
-// What `take_out` says of a tile is still true after any of the tile's own methods.
+// What `take_out` says of a tile's loan and halo is still true after any of the tile's own methods.
 pub proof fn a_tile_keeps_its_halo<T: Cell>(grid: Grid<T>, before: Tile<T>, after: Tile<T>) {
   require after.has_halo_of(before)
   claim if grid.awaits(before) { grid.awaits(after) }
@@ -35,7 +35,7 @@ pub proof fn an_exchange_shows_the_undivided_grid<T: Cell>(
 ) {
   require grid.store.has_right_halos(), grid.has_just_lent(tile)
   require grid.store.layout.padded_area(tile.id).contains(x, y)
-  claim tile.has_nothing_stale() and not tile.refuses(x, y)
+  claim tile.has_nothing_stale() and not tile.is_updated and not tile.refuses(x, y)
   claim identical(tile.patch.value(x, y), grid.store.undivided(x, y))
 
   right_halos_are_fresh(grid.store, tile, x, y)

@@ -11,6 +11,7 @@ pub type Problem =
   | beyond_halo(Int, Int)
   | not_own_cell(Int, Int)
   | stale_halo(TileId)
+  | already_updated(TileId)
 
 Problem is Shown {
   fn text(self) -> Text {
@@ -24,6 +25,8 @@ Problem is Shown {
       :not_own_cell(x, y) => "({x}, {y}) isn't one of the tile's own cells, so it can't be set"
       :stale_halo(id) =>
         "the halo of {id} is stale, since its source changed after the last exchange"
+      :already_updated(id) =>
+        "{id} was already updated in this loan, so hand the tiles back and exchange first"
     }
   }
 }

@@ -48,13 +48,18 @@ pub fn a_loan_allows_one_update<T: Cell>(
 
   id = grid.tile_at(x, y) else return true
   var tile = grid.take_out(id) catch _ { return true }
+  spec lent = tile
   for (column, row, value) in sets_before {
+    invariant tile.has_halo_of(lent)
+
     tile.set(column, row, value) catch _ {}
   }
 
   if not tile.is_fresh() { return true }
   tile.update(first)
   for (column, row, value) in sets_after {
+    invariant tile.has_halo_of(lent)
+
     tile.set(column, row, value) catch _ {}
   }
 

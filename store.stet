@@ -158,7 +158,7 @@ internal fn Store.patch(self, id: TileId) -> read Patch<T> {
 internal fn Store.tile(self, id: TileId, loan: Loan) -> Tile<T> {
   proved require @is_sound(), @layout.has_tile(id)
   claim result.id == id and result.loan == loan and identical(result.patch.value, @patch_of(id))
-  claim @is_shown_by(result) and @fits(result)
+  claim @is_shown_by(result) and @fits(result) and not result.is_updated
 
   slot = @slots[@layout.number(id)]
   pieces = @plan.pieces_of(id)

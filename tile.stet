@@ -22,6 +22,7 @@ pub unique type Tile<T: Cell> {
   internal readonly patch: Frozen<Patch<T>>,
   internal readonly stale: List<Area>,        // The pieces that were stale when it was taken out.
   internal readonly own_pieces: List<Piece>,  // The pieces that copy its own cells, as at a mirror.
+  internal readonly is_updated: Bool,         // This loan has had its one update.
 } where patch.area.covers(area)
   claim @area.has_cells()
   claim every piece in @own_pieces {
@@ -30,6 +31,8 @@ pub unique type Tile<T: Cell> {
   claim are_in_reading_order(@stale), are_in_reading_order(@own_pieces.map(piece => piece.target))
   // Nobody can write to a halo, or clear its record of what's stale.
   claim every method { @has_halo_of(old self) }
+  // Nothing but `update` uses up a loan's one update, and nothing gives it back.
+  claim every method except [update] { @is_updated == old @is_updated }
 
 // A read finds its piece by a binary search, which relies on this.
 internal spec fn are_in_reading_order(targets: [Area]) -> Bool {
@@ -76,10 +79,10 @@ internal fn Tile.new(
     patch.area.encloses(piece.target) and piece.copies_from(area)
   }
 
-  claim result.id == id and result.area == area and result.loan == loan
+  claim result.id == id and result.area == area and result.loan == loan and not result.is_updated
   claim identical(result.patch, patch) and result.stale == stale and result.own_pieces == own_pieces
 
-  Tile { id, area, loan, patch, stale, own_pieces }
+  Tile { id, area, loan, patch, stale, own_pieces, is_updated: false }
 }
 
 // Reads a cell of the tile or of its halo, by its position in the whole grid. It fails for a halo
@@ -150,19 +153,27 @@ internal spec fn Tile.has_nothing_stale(self) -> Bool {
 // values from before the call. It may read any of the halo, so all of that has to be fresh. If the
 // stencil fails, the tile is left as it was. The stencil's failures list `Problem` so that a caller
 // can catch one, even if the stencil reads another grid's tile.
+//
+// A loan allows one successful update, since a second would see the neighbors as they were before
+// their first. That's so even with no halo or no neighbors, so that the tiling doesn't decide it.
 pub fn Tile.update<T: Cell, E>(edit self, stencil: fn(Window<T>) -> T fails E | Problem)
     fails Problem | E {
-  claim if not (old self).has_nothing_stale() { fails }
-  claim if (old self).has_nothing_stale() {
+  claim if old @is_updated {
+    fails Problem.already_updated(id) and id == @id
+  } else if not (old self).has_nothing_stale() {
+    fails Problem.stale_halo(id) and id == @id
+  } else {
     succeeds == fails_nowhere(old @patch, @area, @area.bottom, stencil)
   }
 
   claim if succeeds {
-    has_answers(@patch, old @patch, @area, @area.bottom, stencil)
+    @is_updated and has_answers(@patch, old @patch, @area, @area.bottom, stencil)
   }
 
   claim if fails { identical(self, old self) }
 
+  if @is_updated { fail Problem.already_updated(@id) }
   if not @is_fresh() { fail Problem.stale_halo(@id) }
   @patch = Frozen.of(apply(@patch, @area, stencil))
+  @is_updated = true
 }

@@ -19,7 +19,12 @@ type Action =
   | step
 
 // `seen` is the grid as it was when the tile was taken out, with the tile's own changes.
-type Held { tile: Tile<Int>, seen: Undivided, refused_at_first: List<(Int, Int)> }
+type Held {
+  tile: Tile<Int>,
+  seen: Undivided,
+  refused_at_first: List<(Int, Int)>,
+  is_updated: Bool = false,
+}
 
 // `exchanged` is the grid as it was at the last exchange.
 type World { grid: Grid<Int>, now: Undivided, exchanged: Undivided, held: List<Held> = [] }
@@ -107,9 +112,14 @@ fn mix_window(cell: Window<Int>, reach: Int) -> Int {
 fn update(edit held: Held) {
   reach = held.seen.shape.halo
   expect held.tile.is_fresh() == refused_reads(held.tile, held.seen).is_empty()
-  if held.tile.is_fresh() {
+  if held.is_updated {
+    expect held.tile.update(cell => mix_window(cell, reach)) fails Problem.already_updated(
+      held.tile.id
+    )
+  } else if held.tile.is_fresh() {
     held.tile.update(cell => mix_window(cell, reach))
     held.seen = mixed(held.seen, held.seen.positions(held.tile.id, 0))
+    held.is_updated = true
   } else {
     expect held.tile.update(cell => mix_window(cell, reach)) fails Problem.stale_halo(_)
   }

@@ -1,6 +1,6 @@
 // A blur in two passes, across and then down, needs a loan for each.
 
-import halogrid { Edges, Grid, Shape, Window }
+import halogrid { Edges, Grid, Problem, Shape, Window }
 import ./helpers { square }
 
 // Returns a grid that holds 90 at (1, 1), and 0 elsewhere.
@@ -17,7 +17,7 @@ test "a second pass is refused in the same round, and leaves no seams in the nex
   for taken in take grid.take_all() {
     var tile = taken
     tile.update(across)  // This changes nothing in the lower two tiles.
-    expect tile.update(down) fails _
+    expect tile.update(down) fails Problem.already_updated(tile.id)
     grid.hand_back(tile)
   }
 

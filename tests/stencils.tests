@@ -38,7 +38,7 @@ test "a tile at a mirror can't be updated twice without an exchange" {
   var grid = numbered(square(2, 2), Edges.all(:mirror))
   var tile = grid.take_out(id(0, 0))
   tile.update(cell => cell.at(0, 0) + 1)
-  expect tile.update(cell => cell.at(0, 0) + 1) fails Problem.stale_halo(id(0, 0))
+  expect tile.update(cell => cell.at(0, 0) + 1) fails Problem.already_updated(id(0, 0))
   expect tile.get(0, 0) == 12
 }
 
