@@ -136,6 +136,7 @@ claims' terms, and laws.stet has the rules that span several calls.
 - That pieces are as large as they can be, and that a copy's `source` is no larger than it needs.
 - Which `Problem` a refusal gives, other than in `tile.get` and `tile.update`, and the tile or
   position that it names, other than in `tile.update`.
+- That a second `update` runs no stencil.
 - That `tile.get` stays quick in a halo that is much wider than the grid.
 - Stencils that have effects, and updating tiles on several cores.
 
