@@ -43,6 +43,40 @@ needs an exchange first.
 so it fails with `:already_updated`. You can still read the tile, set its cells and hand it back. An
 update that fails doesn't count, and each new loan allows one again.
 
+## Two passes
+Give each pass its own round, with an exchange after it. `picture.step(across)` and then
+`picture.step(down)` do the same as this `blur`.
+
+```stet
+import local/halogrid { Grid, Window }
+
+fn across(cell: Window<Int>) -> Int { (cell.at(-1, 0) + cell.at(0, 0) + cell.at(1, 0)) / 3 }
+
+fn down(cell: Window<Int>) -> Int { (cell.at(0, -1) + cell.at(0, 0) + cell.at(0, 1)) / 3 }
+
+fn blur(edit picture: Grid<Int>) {
+  run_round(edit picture, across)
+  run_round(edit picture, down)
+}
+
+fn run_round(edit picture: Grid<Int>, pass: fn(Window<Int>) -> Int) {
+  for taken in take picture.take_all() {
+    var tile = taken
+    tile.update(pass)
+    picture.hand_back(tile)
+  }
+
+  picture.exchange()
+}
+```
+
+If the second pass needs only the cell itself, put both in one stencil.
+`tile.update(cell => 255 - across(cell))` blurs across and then inverts.
+
+**A pass that you write by hand with `set` isn't counted,** and the other tiles that are out don't
+see it. So two passes in one loan can still leave seams, with no error, if either is written that way.
+So can taking a tile out again for its second pass before its neighbors are back from their first.
+
 ## Calls
 Positions are always in the whole grid's coordinates, so the halo to the left of the grid is at
 x = -1. A call that is refused fails with a `Problem`.

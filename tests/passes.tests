@@ -130,3 +130,23 @@ test "the refusal names the tile, and says what to do" {
   expect Problem.already_updated(id(1, 0)).text()
     == "tile (1, 0) was already updated in this loan, so hand the tiles back and exchange first"
 }
+
+test "the other tiles that are out don't see a pass that's written by hand" {
+  var grid = spot()
+  var tiles = grid.take_all()
+  tiles[0].set(1, 1, 9)
+  for edit tile in tiles { tile.update(across) }
+  expect rows(tiles[0]) == [[0, 0], [3, 3]] and rows(tiles[1]) == [[0, 0], [30, 0]]
+}
+
+test "a tile that's lent again doesn't see the first pass of a neighbor that's still out" {
+  var grid = spot()
+  var upper = grid.take_out(id(0, 0)), lower = grid.take_out(id(0, 1))
+  upper.update(across)
+  lower.update(across)
+  grid.hand_back(lower)
+
+  var again = grid.take_out(id(0, 1))
+  again.update(down)
+  expect rows(again) == [[0, 30], [0, 0]]  // Two rounds would give 10 10 in its first row.
+}
