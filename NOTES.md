@@ -1,25 +1,13 @@
 # Notes
 
 ## Open questions about the spec
-- **Does a halo go stale in a tile that is already out?** We say no, unless that tile changes the
-  source itself. A tile that is out shows its neighbors as they were when it was taken. That lets a
-  user take every tile out, and then update and hand back one at a time. A tile that is taken out
-  *after* its neighbor came back changed does have a stale halo. The price is that `tile.get` can give
-  a value that `grid.get` no longer does, with no error.
-- **Does a mirror show the edge cell twice?** We say yes, since the mirror is the edge itself:
-  `c b a | a b c`. So with a halo of 1, a mirror and a repeat give the same cells.
-- **May the package ask for `Random`?** We say yes. Two grids with the same cells are the same value,
-  so nothing else can tell their tiles apart, as rule 5 needs. The price is that a program which calls
-  `take_out` or `take_all` has to grant it. One that gives `Random` the same seed for two look-alike
-  grids gets the same tags, and then each accepts the other's tile.
-- **Should a refused tile come back to its holder?** We say no: `hand_back` uses it up, so its changes
-  are lost, with an error. The failure could carry the tile instead, but couldn't then be a `Problem`.
-- **How many dimensions?** Two.
+None.
 
 ## Rules that must always hold
 1. After an exchange, every halo cell, corners included, is what the undivided grid would give under
    the boundary rules.
-2. I never get an old value from a halo without being told: reading a stale one is an error.
+2. I never get an old value from a halo without being told: reading a stale one is an error. "Old" is
+   judged by the grid when the tile was taken out, with the tile's own changes since.
 3. An exchange copies only the pieces whose sources changed, and lists exactly the copies it made.
 4. My cells change only when I hand their tile back. Nobody can write to a halo.
 5. No update is silently lost: a tile is out to one holder at a time, and goes back only to the grid
@@ -30,6 +18,11 @@
 8. A refused update leaves the tile as it was, and I can still hand back the work that I did before it.
 
 ## Other rules
+- A grid has two dimensions.
+- A tile that is out keeps the halo that it left with, so `tile.get` can give a value that `grid.get`
+  no longer does, with no error.
+- A mirror shows the edge cell twice: `c b a | a b c`. With a halo of 1, it's the same as a repeat.
+- Lending a tile may need `Random`, but `step` needs no grant.
 - A piece is a rectangle of a halo that copies from one tile. It goes stale and is copied as a whole.
   A tile normally has eight, and more if its halo reaches past its nearest neighbors.
 - "Changed" goes by value. Writing the same value, or undoing a change before the exchange, causes
@@ -48,8 +41,9 @@
   width. It runs no stencil, and gives `:already_updated` even if the halo is also stale.
 - An exchange lists its copies by the receiving tile, row by row, and in the same order within a halo.
 - A tile from another grid is refused, even if the grids are alike or one is a copy of the other. The
-  refused tile is lost, so its own grid has to recall it. Loans are told apart by a random tag, which
-  two share once in 2^63. Even then, a tile whose place or halo differs is refused.
+  refused tile is lost, with an error, so its own grid has to recall it. Loans are told apart by a
+  random tag, which two share once in 2^63, or if their grids are given the same seed. That's a limit
+  which README.md gives. Even then, a tile whose place or halo differs is refused.
 - A copy of a grid has the loans that were open when it was made. Either grid accepts such a tile,
   and the other has to recall it.
 - A grid needs at least one cell, and with its halos can have at most 2^48, which is a list's limit.
