@@ -109,6 +109,13 @@ internal fn apply<T: Cell, E>(
     invariant has_answers(next, patch, own, y, stencil), fails_nowhere(patch, own, y, stencil)
 
     start = patch.index(own.left, y)
+
+    // Each cell of the row is in the patch, so a failure there is a failure for its window.
+    prove every x in own.left..own.right {
+      start + x - own.left == index_in(patch.area, x, y)
+        and 0 <= index_in(patch.area, x, y) < patch.cells.size
+    }
+
     apply_to_row(patch.cells, start, stride, halo, own.left, y, edit next.row(own, y), stencil)
   }
 
