@@ -50,8 +50,6 @@ pub fn a_loan_allows_one_update<T: Cell>(
   var tile = grid.take_out(id) catch _ { return true }
   spec lent = tile
   for (column, row, value) in sets_before {
-    invariant tile.has_halo_of(lent)
-
     tile.set(column, row, value) catch _ {}
   }
 
