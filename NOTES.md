@@ -9,13 +9,19 @@ None.
 2. I never get an old value from a halo without being told: reading a stale one is an error. "Old" is
    judged by the grid when the tile was taken out, with the tile's own changes since.
 3. An exchange copies only the pieces whose sources changed, and lists exactly the copies it made.
-4. My cells change only when I hand their tile back. Nobody can write to a halo.
+4. My cells change only when I hand their tile back, or ask for a step or an advance. Nobody can
+   write to a halo.
 5. No update is silently lost: a tile is out to one holder at a time, and goes back only to the grid
    that lent it, or to a copy of that grid that was made while it was out.
 6. A call that is refused leaves the grid as it was.
 7. No tile is updated twice in one loan, and a tile with a fresh halo is never refused its first update
    unless its stencil fails.
 8. A refused update leaves the tile as it was, and I can still hand back the work that I did before it.
+9. After an advance, every cell and halo is what that many ordinary steps would have given, whatever I
+   did between advances.
+10. After its first step, a run never computes a tile whose cells and halo haven't changed.
+11. An advance is settled exactly when its last step changed nothing, or made only changes that are
+    close enough.
 
 ## Other rules
 - A grid has two dimensions.
@@ -47,3 +53,11 @@ None.
 - A copy of a grid has the loans that were open when it was made. Either grid accepts such a tile,
   and the other has to recall it.
 - A grid needs at least one cell, and with its halos can have at most 2^48, which is a list's limit.
+- A grid holds its run, and has at most one. Starting a second is refused, and so is an advance with
+  none. Ending a run when there's none does nothing.
+- A run can be started or ended while tiles are out or halos are stale.
+- A copy of a grid has a copy of its run, and the two carry on separately.
+- An advance that has several faults gives the first of: a negative limit, no run, a tile that is out,
+  a stale halo.
+- A change that was handed back counts as one for a run, even if a later loan undoes it.
+- The test of what's close enough is asked only about cells that changed, and perhaps not all of them.
