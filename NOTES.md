@@ -57,7 +57,7 @@ None.
   none. Ending a run when there's none does nothing.
 - A run can be started or ended while tiles are out or halos are stale.
 - A copy of a grid has a copy of its run, and the two carry on separately.
-- An advance that has several faults gives the first of: a negative limit, no run, a tile that is out,
-  a stale halo.
+- An advance that has several faults gives the first of: a negative limit, a tile that is out, a stale
+  halo, no run.
 - A change that was handed back counts as one for a run, even if a later loan undoes it.
 - The test of what's close enough is asked only about cells that changed, and perhaps not all of them.

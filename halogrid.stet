@@ -9,6 +9,7 @@ import ./edges as boundary
 import ./geometry
 import ./layout { Layout, a_cell_has_one_owner, is_allowed }
 import ./problem
+import ./run as runs { Run }
 import ./stencil as stencils
 import ./store {
   Store, right_halos_are_fresh, same_cells_by_tile, stale_cells_have_a_cause, wrong_cells_are_stale,
@@ -25,12 +26,14 @@ pub type Problem = problem.Problem
 pub type Tile<T: Cell> = tiles.Tile<T>
 pub type Window<T: Cell> = stencils.Window<T>
 pub type HaloCopy = store.HaloCopy
+pub type Report = runs.Report
 
 pub type Grid<T: Cell> {
   pub readonly shape: Shape,
   store: Store<T>,
   out: Map<TileId, Loan> = Map(),
   loans_made: Int = 0,
+  run: Run<T>? = none,  // It's kept here so that it can never meet another grid.
 }
   claim @store.is_sound(), @store.layout.has_shape(@shape)
   claim every id, loan in @out { @store.layout.has_tile(id) and loan.number <= @loans_made }
@@ -38,9 +41,9 @@ pub type Grid<T: Cell> {
   claim every pub method {
     (succeeds or identical(self, old self)) and @shape == old @shape and @store.is_like(old @store)
   }
-  // Cells change only when their tile comes back, and halos only in an exchange.
-  claim every pub method except [hand_back, step] { @store.has_cells_of(old @store) }
-  claim every pub method except [exchange, step] { @store.has_halos_of(old @store) }
+  // Cells change only when their tile comes back or in a step, and halos only in an exchange.
+  claim every pub method except [hand_back, step, advance] { @store.has_cells_of(old @store) }
+  claim every pub method except [exchange, step, advance] { @store.has_halos_of(old @store) }
   // A tile goes out only when it's asked for.
   claim every pub method except [take_out, take_all] {
     every id, _ in @out { (old @out).has(id) }
@@ -273,8 +276,7 @@ pub fn Grid.step(edit self, stencil: fn(Window<T>) -> T) -> ignorable List<HaloC
     }
   }
 
-  @check_all_in()
-  if @store.stale_tile() is some(id) { fail :stale_halo(id) }
+  @check_can_step()
 
   // No tile leaves the grid, so none needs a loan. Each reads the others from its halo, which stays
   // as it is until the exchange.
@@ -308,6 +310,31 @@ pub fn Grid.step(edit self, stencil: fn(Window<T>) -> T) -> ignorable List<HaloC
   }
 
   copies
+}
+
+// Starts a run of a stencil, and computes nothing. The stencil is kept, so it's a named function,
+// such as `spread` or `spread(_, rate)`, and not a closure. A second run is refused, since whoever
+// started the first would then advance the wrong stencil.
+pub fn Grid.start_run(edit self, take stencil: fn(Window<T>) -> T) fails Problem {
+  if @run is not none { fail :already_running }
+  @run = Run.new(stencil)
+}
+
+// Steps with the run's stencil until a step changes no cell, or it has made `limit` steps. It
+// fails, before it changes anything, wherever `step` would, even if the limit is 0.
+pub fn Grid.advance(edit self, limit: Int) -> ignorable Report fails Problem {
+  if limit < 0 { fail :negative_limit(limit) }
+  @check_can_step()
+  edit run = @run else fail Problem.no_run
+  run.advance(edit @store, limit)
+}
+
+// Ends the run, if there is one.
+pub fn Grid.end_run(edit self) { @run = none }
+
+fn Grid.check_can_step(self) fails Problem {
+  @check_all_in()
+  if @store.stale_tile() is some(id) { fail :stale_halo(id) }
 }
 
 fn Grid.check_all_in(self) fails Problem {

@@ -158,6 +158,9 @@ internal fn Patch.unpack(edit self, target: Area, values: [T]) {
   }
 }
 
+// Whether two patches of one area agree everywhere.
+internal fn Patch.is_same(self, other: Patch<T>) -> Bool { are_same(@cells, other.cells) }
+
 // Whether two patches of one area agree everywhere outside `own`.
 internal fn Patch.has_same_halo(self, other: Patch<T>, own: Area) -> Bool {
   require other.area == @area

@@ -12,6 +12,9 @@ pub type Problem =
   | not_own_cell(Int, Int)
   | stale_halo(TileId)
   | already_updated(TileId)
+  | negative_limit(Int)
+  | no_run
+  | already_running
 
 Problem is Shown {
   fn text(self) -> Text {
@@ -27,6 +30,9 @@ Problem is Shown {
         "the halo of {id} is stale, since its source changed after the last exchange"
       :already_updated(id) =>
         "{id} was already updated in this loan, so hand the tiles back and exchange first"
+      :negative_limit(limit) => "an advance needs a limit of 0 or more steps, and was given {limit}"
+      :no_run => "the grid has no run to advance, so start one first"
+      :already_running => "the grid already has a run, so end that one first"
     }
   }
 }
