@@ -8,6 +8,7 @@ import ./cell
 import ./edges as boundary
 import ./geometry
 import ./layout { Layout, a_cell_has_one_owner, is_allowed }
+import ./patch { Patch }
 import ./problem
 import ./run as runs { Run }
 import ./stencil as stencils
@@ -210,7 +211,13 @@ pub fn Grid.hand_back(edit self, take tile: Tile<T>) fails Problem {
 
   if not @has_lent(tile) { fail :not_on_loan(tile.id) }
   _ = @out.swap_remove(tile.id)
-  @store.put(tile.id, tile.patch)
+  @put(tile.id, tile.patch)
+}
+
+// Stores a tile's new cells, and tells the run.
+fn Grid.put(edit self, id: TileId, patch: Frozen<Patch<T>>) {
+  if edit @run is some(run) { run.notice_cells(id, @store.patch(id), patch) }
+  @store.put(id, patch)
 }
 
 // Ends a tile's loan without it, as when it was dropped after a failure. The grid keeps the cells
@@ -251,7 +258,9 @@ pub fn Grid.exchange(edit self) -> ignorable List<HaloCopy> fails Problem {
   claim if succeeds { Store.copy_piece.calls.size == result.size }
 
   @check_all_in()
-  @store.refresh()
+  copies = @store.refresh()
+  if edit @run is some(run) { run.notice_copies(copies) }
+  copies
 }
 
 // Updates every tile with a stencil, and then exchanges. It fails, before it changes anything, if a
@@ -298,7 +307,7 @@ pub fn Grid.step(edit self, stencil: fn(Window<T>) -> T) -> ignorable List<HaloC
       }
     }
 
-    @store.put(id, Frozen.of(stencils.apply(@store.patch(id), @store.layout.area(id), stencil)))
+    @put(id, Frozen.of(stencils.apply(@store.patch(id), @store.layout.area(id), stencil)))
   }
 
   spec updated = @store
@@ -317,7 +326,7 @@ pub fn Grid.step(edit self, stencil: fn(Window<T>) -> T) -> ignorable List<HaloC
 // started the first would then advance the wrong stencil.
 pub fn Grid.start_run(edit self, take stencil: fn(Window<T>) -> T) fails Problem {
   if @run is not none { fail :already_running }
-  @run = Run.new(stencil)
+  @run = Run.new(stencil, @tile_ids())
 }
 
 // Steps with the run's stencil until a step changes no cell, or it has made `limit` steps. It

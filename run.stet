@@ -1,9 +1,10 @@
-// Stepping a grid with one stencil until it settles.
+// Stepping a grid with one stencil until it settles, and skipping the tiles that are still.
 
 import ./cell { Cell }
 import ./geometry { TileId }
+import ./patch { Patch }
 import ./stencil { Window, apply }
-import ./store { Store }
+import ./store { HaloCopy, Store }
 
 // What one advance did. The two counts are summed over its steps.
 pub data Report {
@@ -14,13 +15,28 @@ pub data Report {
   changed_tiles: List<TileId>,  // Those in which any step changed a cell, once each, row by row.
 }
 
-// A stored function can have no effects, so the stencil's answer depends only on its window.
-internal type Run<T: Cell> { internal readonly stencil: fn(Window<T>) -> T }
+// A stored function can have no effects, so the stencil's answer depends only on its window. A
+// tile that it left as it was can therefore be skipped until its cells or its halo change.
+internal type Run<T: Cell> {
+  internal readonly stencil: fn(Window<T>) -> T,
+  internal readonly due: Set<TileId>,  // The tiles that the next step has to compute.
+}
 
 // What one step did.
 type Outcome { is_settled: Bool, tiles_computed: Int, halo_copies: Int, changed: List<TileId> }
 
-internal fn Run.new(take stencil: fn(Window<T>) -> T) -> Run<T> { Run { stencil } }
+internal fn Run.new(take stencil: fn(Window<T>) -> T, ids: [TileId]) -> Run<T> {
+  Run { stencil, due: Set.of(ids) }
+}
+
+internal fn Run.notice_cells(edit self, id: TileId, was: Patch<T>, now: Patch<T>) {
+  if not now.is_same(was) { @due.add(id) }
+}
+
+// Only a piece that differs from its source is copied, so each copy changes a halo.
+internal fn Run.notice_copies(edit self, copies: [HaloCopy]) {
+  for made in copies { @due.add(made.to) }
+}
 
 internal fn Run.advance(edit self, edit store: Store<T>, limit: Int) -> Report {
   var steps = 0, is_settled = false, tiles_computed = 0, halo_copies = 0
@@ -39,7 +55,7 @@ internal fn Run.advance(edit self, edit store: Store<T>, limit: Int) -> Report {
 }
 
 fn Run.step(edit self, edit store: Store<T>) -> Outcome {
-  ids = store.layout.tile_ids()
+  ids = @due.keys()
   var changed = List<TileId>()
   for id in ids {
     next = apply(store.patch(id), store.layout.area(id), @stencil)
@@ -49,6 +65,8 @@ fn Run.step(edit self, edit store: Store<T>) -> Outcome {
   }
 
   copies = store.refresh()
+  @due = Set.of(changed)
+  @notice_copies(copies)
   Outcome {
     is_settled: changed.is_empty(),
     tiles_computed: ids.size,

@@ -1,4 +1,4 @@
-import halogrid { Edges, Grid, Problem, Shape, Window }
+import halogrid { Edges, Grid, Problem, Report, Shape, Window }
 import ./helpers { change, id, numbered, square }
 
 fn from_left(cell: Window<Int>) -> Int { cell.at(-1, 0) }
@@ -24,25 +24,81 @@ fn only(value: Int, at: Int) -> List<Int> {
   List.filled_by(12, x => if x == at { value } else { 0 })
 }
 
+// The two kinds of report, for a grid of one row, whose tiles are named by their columns.
+fn unsettled(steps: Int, computed: Int, copies: Int, changed: [Int]) -> Report {
+  Report {
+    steps,
+    is_settled: false,
+    tiles_computed: computed,
+    halo_copies: copies,
+    changed_tiles: changed.map(column => id(column, 0)),
+  }
+}
+
+fn settled(steps: Int, computed: Int, copies: Int, changed: [Int]) -> Report {
+  Report { ..unsettled(steps, computed, copies, changed), is_settled: true }
+}
+
 test "an advance settles after a step that changes nothing, which may be the last it allows" {
   var grid = belt()
-  report = grid.advance(each(13, 100, Int.max_value()))
-  expect report.steps == 13 and report.is_settled and report.halo_copies == 12
-  expect report.changed_tiles == grid.tile_ids()
+  limit = each(13, 100, Int.max_value())
+  expect grid.advance(limit) == settled(steps: 13, computed: 25, copies: 12, changed: [0, 1, 2, 3])
   expect grid.cells() == List.filled(12, 0)
 }
 
 test "an advance that reaches its limit first is unsettled" {
   var grid = belt()
-  report = grid.advance(12)
-  expect report.steps == 12 and not report.is_settled and report.halo_copies == 12
+  expect grid.advance(12) == unsettled(steps: 12, computed: 24, copies: 12, changed: [0, 1, 2, 3])
 }
 
 test "starting a run and a limit of 0 compute nothing" {
   var grid = belt()
-  report = grid.advance(0)
-  expect report.steps == 0 and not report.is_settled and report.tiles_computed == 0
+  expect grid.advance(0) == unsettled(steps: 0, computed: 0, copies: 0, changed: [])
   expect grid.cells() == only(5, at: 0)
+  expect grid.advance(1).tiles_computed == 4
+}
+
+test "only a run's first step computes every tile, and not each advance's" {
+  var grid = belt()
+  expect grid.advance(1) == unsettled(steps: 1, computed: 4, copies: 0, changed: [0])
+  expect grid.advance(1) == unsettled(steps: 1, computed: 1, copies: 1, changed: [0])
+  expect grid.advance(1) == unsettled(steps: 1, computed: 2, copies: 2, changed: [0, 1])
+  expect grid.advance(1) == unsettled(steps: 1, computed: 2, copies: 1, changed: [1])
+  expect grid.advance(1) == unsettled(steps: 1, computed: 2, copies: 1, changed: [1])
+  expect grid.cells() == only(5, at: 5)
+}
+
+test "a settled run picks up a cell that changed, but not one that was set to the same" {
+  var grid = settled_belt()
+  expect grid.advance(100) == settled(steps: 1, computed: 0, copies: 0, changed: [])
+  change(edit grid, 7, 0, 0)
+  expect grid.advance(100) == settled(steps: 1, computed: 0, copies: 0, changed: [])
+  change(edit grid, 7, 0, 9)
+  expect grid.advance(100) == settled(steps: 6, computed: 9, copies: 4, changed: [2, 3])
+  expect grid.cells() == List.filled(12, 0)
+}
+
+test "a run picks up an ordinary step with another stencil" {
+  var grid = settled_belt()
+  expect grid.step(cell => if cell.x == 4 { 7 } else { cell.at(0, 0) }).is_empty()
+  expect grid.advance(2) == unsettled(steps: 2, computed: 3, copies: 3, changed: [1, 2])
+  expect grid.cells() == only(7, at: 6)
+}
+
+test "a tile that is put back as it was before the run's last step is computed again" {
+  var grid = belt()
+  grid.advance(1)
+  grid.step(cell => cell.at(1, 0))
+  expect grid.cells() == only(5, at: 0)
+  expect grid.advance(1) == unsettled(steps: 1, computed: 1, copies: 0, changed: [0])
+}
+
+test "a copy of a grid carries on with a run of its own" {
+  var grid = settled_belt()
+  var twin = copy grid
+  change(edit twin, 7, 0, 9)
+  expect grid.advance(100) == settled(steps: 1, computed: 0, copies: 0, changed: [])
+  expect twin.advance(100) == settled(steps: 6, computed: 9, copies: 4, changed: [2, 3])
 }
 
 test "an advance is refused as a step is, but first for a negative limit" {
@@ -55,8 +111,34 @@ test "an advance is refused as a step is, but first for a negative limit" {
   expect grid.advance(each(0, 1)) fails :stale_halo(id(2, 0))
   expect grid.advance(Int.min_value()) fails :negative_limit(_)
   expect grid.exchange().size == 1
-  grid.advance(1)
+  expect grid.advance(0) == unsettled(steps: 0, computed: 0, copies: 0, changed: [])
+  expect grid.advance(1) == unsettled(steps: 1, computed: 2, copies: 2, changed: [1, 2])
   expect grid.cells() == only(9, at: 6)
+}
+
+fn is_alive_next(cell: Window<Bool>) -> Bool {
+  var alive = 0
+  for dy in -1..=1 {
+    for dx in -1..=1 { alive += Int(cell.at(dx, dy)) }
+  }
+
+  // The count includes the cell itself.
+  alive == 3 or (alive == 4 and cell.at(0, 0))
+}
+
+test "the changed tiles are listed row by row, even if they end as they began" {
+  var board = Grid<Bool>.new(square(12, 4), Edges.all(:wrap), (x, y) => y == 0 and x is 11 | 0 | 1)
+  before = board.cells()
+  board.start_run(is_alive_next)
+  expect board.advance(10) == Report {
+    steps: 10,
+    is_settled: false,
+    tiles_computed: 45,
+    halo_copies: 80,
+    changed_tiles: [id(0, 0), id(2, 0), id(0, 2)],
+  }
+
+  expect board.cells() == before
 }
 
 test "a second run is refused, and the first carries on" {
