@@ -329,14 +329,23 @@ pub fn Grid.start_run(edit self, take stencil: fn(Window<T>) -> T) fails Problem
   @run = Run.new(stencil, @tile_ids())
 }
 
-// Steps with the run's stencil until a step changes no cell, or it has made `limit` steps. It
-// fails, before it changes anything, wherever `step` would, even if the limit is 0.
-pub fn Grid.advance(edit self, limit: Int) -> ignorable Report fails Problem {
+// Steps with the run's stencil until it settles, or has made `limit` steps. It settles after a step
+// in which `is_close(was, now)` is true of every cell that changed, so by default after one that
+// changes none. It fails, before it changes anything, wherever `step` would, even if the limit
+// is 0.
+pub fn Grid.advance(
+  edit self,
+  limit: Int,
+  is_close: fn(T, T) -> Bool = never_close,
+) -> ignorable Report fails Problem {
   if limit < 0 { fail :negative_limit(limit) }
   @check_can_step()
   edit run = @run else fail Problem.no_run
-  run.advance(edit @store, limit)
+  run.advance(edit @store, limit, is_close)
 }
+
+// The test that `advance` uses if it is given none.
+pub fn never_close<T: Cell>(_was: T, _now: T) -> Bool { false }
 
 // Ends the run, if there is one.
 pub fn Grid.end_run(edit self) { @run = none }

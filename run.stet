@@ -1,7 +1,7 @@
 // Stepping a grid with one stencil until it settles, and skipping the tiles that are still.
 
 import ./cell { Cell }
-import ./geometry { TileId }
+import ./geometry { Area, TileId }
 import ./patch { Patch }
 import ./stencil { Window, apply }
 import ./store { HaloCopy, Store }
@@ -38,11 +38,16 @@ internal fn Run.notice_copies(edit self, copies: [HaloCopy]) {
   for made in copies { @due.add(made.to) }
 }
 
-internal fn Run.advance(edit self, edit store: Store<T>, limit: Int) -> Report {
+internal fn Run.advance(
+  edit self,
+  edit store: Store<T>,
+  limit: Int,
+  is_close: fn(T, T) -> Bool,
+) -> Report {
   var steps = 0, is_settled = false, tiles_computed = 0, halo_copies = 0
   var changed = Set<TileId>()
   while steps < limit and not is_settled {
-    outcome = @step(edit store)
+    outcome = @step(edit store, is_close)
     steps += 1
     is_settled = outcome.is_settled
     tiles_computed += outcome.tiles_computed
@@ -54,12 +59,14 @@ internal fn Run.advance(edit self, edit store: Store<T>, limit: Int) -> Report {
   Report { steps, is_settled, tiles_computed, halo_copies, changed_tiles }
 }
 
-fn Run.step(edit self, edit store: Store<T>) -> Outcome {
+fn Run.step(edit self, edit store: Store<T>, is_close: fn(T, T) -> Bool) -> Outcome {
   ids = @due.keys()
-  var changed = List<TileId>()
+  var changed = List<TileId>(), is_settled = true
   for id in ids {
-    next = apply(store.patch(id), store.layout.area(id), @stencil)
+    own = store.layout.area(id)
+    next = apply(store.patch(id), own, @stencil)
     if next.is_same(store.patch(id)) { continue }
+    is_settled = is_settled and are_changes_close(store.patch(id), next, own, is_close)
     store.put(id, Frozen.of(next))
     changed.push(id)
   }
@@ -67,10 +74,21 @@ fn Run.step(edit self, edit store: Store<T>) -> Outcome {
   copies = store.refresh()
   @due = Set.of(changed)
   @notice_copies(copies)
-  Outcome {
-    is_settled: changed.is_empty(),
-    tiles_computed: ids.size,
-    halo_copies: copies.size,
-    changed,
+  Outcome { is_settled, tiles_computed: ids.size, halo_copies: copies.size, changed }
+}
+
+fn are_changes_close<T: Cell>(
+  was: Patch<T>,
+  now: Patch<T>,
+  own: Area,
+  is_close: fn(T, T) -> Bool,
+) -> Bool {
+  for y in own.top..own.bottom {
+    (before, after) = (was.row(own, y), now.row(own, y))
+    for at, value in before {
+      if not (value.is_same(after[at]) or is_close(value, after[at])) { return false }
+    }
   }
+
+  true
 }

@@ -116,6 +116,46 @@ test "an advance is refused as a step is, but first for a negative limit" {
   expect grid.cells() == only(9, at: 6)
 }
 
+fn mean(cell: Window<Int>) -> Int {
+  (cell.at(-1, 0) + cell.at(0, 0) + cell.at(1, 0)).floor_div(3)
+}
+
+test "changes that are close enough stop an advance, and are still stored and computed from" {
+  shape = Shape { width: 6, height: 1, tile_width: 2, tile_height: 1 }
+  edges = Edges<Int> { ..Edges.all<Int>(:constant(0)), left: :constant(100) }
+  var rod = Grid<Int>.new(shape, edges, (_, _) => 0)
+  rod.start_run(mean)
+  expect rod.advance(100, (was, now) => (now - was).abs() <= 5)
+    == settled(steps: 5, computed: 11, copies: 9, changed: [0, 1])
+  expect rod.cells() == [60, 29, 10, 2, 0, 0]
+  expect rod.advance(100) == settled(steps: 31, computed: 89, copies: 89, changed: [0, 1, 2])
+  expect rod.cells() == [80, 62, 46, 32, 20, 9]
+}
+
+fn count_down(cell: Window<Int>) -> Int { max(cell.at(0, 0) - 1, 11) }
+
+test "the test is given the old value first, and only cells that changed have to pass" {
+  var grid = numbered(square(2, 2))
+  grid.start_run(count_down)
+  expect not grid.advance(1, (was, now) => now > was).is_settled
+  expect grid.advance(1, (was, now) => now < was).is_settled
+  expect not grid.advance(0, (_, _) => true).is_settled
+}
+
+fn magnitude(cell: Window<F64>) -> F64 { cell.at(0, 0).abs() }
+
+test "to a run, a NaN that stays isn't a change, and a zero that changes its sign is" {
+  var grid = Grid<F64>.new(square(2, 1), Edges.all(:wrap), (x, y) => if x + y == 0 {
+    -0.0
+  } else {
+    0.0 / 0.0
+  })
+
+  grid.start_run(magnitude)
+  report = grid.advance(100)
+  expect report.steps == 2 and report.is_settled and report.changed_tiles == [id(0, 0)]
+}
+
 fn is_alive_next(cell: Window<Bool>) -> Bool {
   var alive = 0
   for dy in -1..=1 {
