@@ -1,6 +1,6 @@
 // Runs the same actions on a tiled grid and on an undivided one.
 
-import halogrid { Edge, Edges, Grid, HaloCopy, Problem, Shape, Tile, TileId, Window }
+import halogrid { Edge, Edges, Grid, HaloCopy, Problem, Report, Shape, Tile, TileId, Window }
 import random
 import ./undivided { Undivided }
 
@@ -17,6 +17,19 @@ type Action =
   | exchange
   | finish_round
   | step
+  | start_run(Rule)
+  | advance(Limit, Tolerance)
+  | end_run
+
+type Rule = mix | fade
+type Limit = Int where -1 <= it <= 6
+
+// A change is close enough if it's a fall of at most this much.
+type Tolerance = Int where 0 <= it <= 2
+
+// `began_with` has what each tile and its halo held when the run last began to compute it, for as
+// long as they still do.
+type Run { rule: Rule, began_with: Map<TileId, List<Int>> = Map() }
 
 // `seen` is the grid as it was when the tile was taken out, with the tile's own changes.
 type Held {
@@ -27,7 +40,13 @@ type Held {
 }
 
 // `exchanged` is the grid as it was at the last exchange.
-type World { grid: Grid<Int>, now: Undivided, exchanged: Undivided, held: List<Held> = [] }
+type World {
+  grid: Grid<Int>,
+  now: Undivided,
+  exchanged: Undivided,
+  held: List<Held> = [],
+  run: Run? = none,
+}
 
 fn World.new(shape: Shape, edges: Edges<Int>) -> World {
   now = Undivided.new(shape, edges, first_value)
@@ -50,12 +69,19 @@ fn World.act(edit self, action: Action) {
     :recall(pick) => if not @held.is_empty() { @recall(pick % @held.size) }
     :exchange => @exchange()
     :step => @step()
+    :start_run(rule) => @start_run(rule)
+    :advance(limit, tolerance) => @advance(limit, tolerance)
+    :end_run => {
+      @grid.end_run()
+      @run = none
+    }
     :finish_round => {
       while not @held.is_empty() { @hand_back(0) }
       @exchange()
     }
   }
 
+  if edit @run is some(run) { run.forget_changed(@now, @exchanged) }
   expect @grid.cells() == @now.rows.flatten()
   expect @grid.tiles_out() == @grid.tile_ids().filter(id => @held.any(held => held.tile.id == id))
   for held in @held { expect_honest_reads(held) }
@@ -130,7 +156,7 @@ fn World.step(edit self) {
   ids = @grid.tile_ids()
   if not @held.is_empty() {
     expect @grid.step(cell => mix_window(cell, reach)) fails :tile_is_out(_)
-  } else if ids.any(id => @now.halo(id).any(((x, y)) => @now.at(x, y) != @exchanged.at(x, y))) {
+  } else if @has_stale_halo() {
     expect @grid.step(cell => mix_window(cell, reach)) fails :stale_halo(_)
   } else {
     copies = @grid.step(cell => mix_window(cell, reach))
@@ -138,6 +164,90 @@ fn World.step(edit self) {
     @now = mixed(@now, ids.flat_map(id => @now.positions(id, 0)))
     @expect_exchanged(copies)
   }
+}
+
+fn World.has_stale_halo(self) -> Bool {
+  @grid.tile_ids().any(id => @now.halo(id).any(((x, y)) => @now.at(x, y) != @exchanged.at(x, y)))
+}
+
+// `mix` seldom leaves a tile still. Under `fade` most soon are, until a 2 wakes them.
+fn Rule.answer(self, x: Int, y: Int, reach: Int, at: fn(Int, Int) -> Int) -> Int {
+  match self {
+    :mix => mix(x, y, reach, at)
+    :fade => Int(at(0, 0) == 2 or at(reach, 0) == 2 or at(-reach, reach) == 2)
+  }
+}
+
+fn follow(cell: Window<Int>, rule: Rule, reach: Int) -> Int {
+  rule.answer(cell.x, cell.y, reach, (dx, dy) => cell.at(dx, dy))
+}
+
+fn World.start_run(edit self, rule: Rule) {
+  if @run is none {
+    @grid.start_run(follow(_, rule, @now.shape.halo))
+    @run = Run { rule }
+  } else {
+    expect @grid.start_run(follow(_, rule, @now.shape.halo)) fails :already_running
+  }
+}
+
+fn World.advance(edit self, limit: Limit, tolerance: Tolerance) {
+  if limit < 0 {
+    expect @grid.advance(limit) fails :negative_limit(limit)
+  } else if not @held.is_empty() {
+    expect @grid.advance(limit) fails :tile_is_out(_)
+  } else if @has_stale_halo() {
+    expect @grid.advance(limit) fails :stale_halo(_)
+  } else if edit @run is some(run) {
+    expected = run.advance(edit @now, @grid, limit, tolerance)
+    expect @grid.advance(limit, (was, now) => 0 < was - now <= tolerance) == expected
+    @exchanged = @now
+    @expect_exchanged([])
+  } else {
+    expect @grid.advance(limit) fails :no_run
+  }
+}
+
+// Computes every cell in each step. The copies are counted by making ordinary steps on `twin`.
+fn Run.advance(
+  edit self,
+  edit now: Undivided,
+  take twin: Grid<Int>,
+  limit: Limit,
+  tolerance: Tolerance,
+) -> Report {
+  (ids, reach) = (twin.tile_ids(), now.shape.halo)
+  var steps = 0, is_settled = false, tiles_computed = 0, halo_copies = 0, changed = Set<TileId>()
+  while steps < limit and not is_settled {
+    was = copy now
+    steps += 1
+    is_settled = true
+    tiles_computed += ids.count(id => not @began_with.has(id))
+    halo_copies += twin.step(cell => follow(cell, @rule, reach)).size
+    for id in ids {
+      @began_with[id] = contents(id, was, was)
+      for (x, y) in was.positions(id, 0) {
+        now.rows[y][x] = @rule.answer(x, y, reach, (dx, dy) => was.at(x + dx, y + dy))
+        if now.at(x, y) != was.at(x, y) { changed.add(id) }
+        if not 0 <= was.at(x, y) - now.at(x, y) <= tolerance { is_settled = false }
+      }
+    }
+
+    @forget_changed(now, now)
+  }
+
+  changed_tiles = ids.filter(id => changed.has(id))
+  Report { steps, is_settled, tiles_computed, halo_copies, changed_tiles }
+}
+
+fn Run.forget_changed(edit self, now: Undivided, exchanged: Undivided) {
+  @began_with.retain((id, values) => values == contents(id, now, exchanged))
+}
+
+// Returns a tile's cells, and then its halo's.
+fn contents(id: TileId, now: Undivided, exchanged: Undivided) -> List<Int> {
+  now.positions(id, 0).map(((x, y)) => now.at(x, y))
+    + now.halo(id).map(((x, y)) => exchanged.at(x, y))
 }
 
 fn World.exchange(edit self) {
@@ -245,6 +355,24 @@ test "it behaves like the undivided grid" (
 // Generated lists are short, so this makes a long run for each combination of edges.
 test "it does so in long runs, with every combination of edges" {
   seed = each(0..256)
+  var rng = random.new(seed), world = random_world(seed, edit rng)
+  for _ in 0..40 { world.act(random_action(edit rng)) }
+  world.act(:finish_round)
+}
+
+// Generated actions seldom leave a run free to advance, so this one finishes each round first.
+test "a run picks up whatever is done between advances, with every combination of edges" {
+  seed = each(0..256)
+  var rng = random.new(seed), world = random_world(seed, edit rng)
+  world.act(:start_run(:fade))
+  for _ in 0..8 {
+    world.act(:advance(rng.below(7), rng.below(3)))
+    for _ in 0..rng.below(6) { world.act(random_action(edit rng)) }
+    world.act(:finish_round)
+  }
+}
+
+fn random_world(seed: Int, edit rng: random.Rng) -> World {
   edges = Edges {
     left: edge_of(seed % 4, 5),
     right: edge_of(seed / 4 % 4, 6),
@@ -252,7 +380,6 @@ test "it does so in long runs, with every combination of edges" {
     bottom: edge_of(seed / 64, 8),
   }
 
-  var rng = random.new(seed)
   shape = Shape {
     width: 1 + rng.below(7),
     height: 1 + rng.below(7),
@@ -261,9 +388,7 @@ test "it does so in long runs, with every combination of edges" {
     halo: 1 + rng.below(4),
   }
 
-  var world = World.new(shape, edges)
-  for _ in 0..40 { world.act(random_action(edit rng)) }
-  world.act(:finish_round)
+  World.new(shape, edges)
 }
 
 fn edge_of(kind: Int, constant: Int) -> Edge<Int> {
