@@ -115,3 +115,18 @@ internal fn are_same<T: Cell>(a: [T], b: [T]) -> Bool {
 
   true
 }
+
+const block_size = 512
+
+// The same for long lists. It finishes each block before it returns, so that it's vectorized.
+internal simd fn are_same_in_bulk<T: Cell>(a: [T], b: [T]) -> Bool {
+  require a.size == b.size
+
+  for start in 0..a.size by block_size {
+    var differs = u8(0)
+    for at in start..min(start + block_size, a.size) { differs |= u8(not a[at].is_same(b[at])) }
+    if differs != 0 { return false }
+  }
+
+  true
+}

@@ -3,7 +3,7 @@
 
 part proofs/patch
 
-import ./cell { Cell, are_same }
+import ./cell { Cell, are_same, are_same_in_bulk }
 import ./geometry { Area }
 import ./pieces { Piece }
 
@@ -159,7 +159,7 @@ internal fn Patch.unpack(edit self, target: Area, values: [T]) {
 }
 
 // Whether two patches of one area agree everywhere.
-internal fn Patch.is_same(self, other: Patch<T>) -> Bool { are_same(@cells, other.cells) }
+internal fn Patch.is_same(self, other: Patch<T>) -> Bool { are_same_in_bulk(@cells, other.cells) }
 
 // Whether two patches of one area agree everywhere outside `own`.
 internal fn Patch.has_same_halo(self, other: Patch<T>, own: Area) -> Bool {

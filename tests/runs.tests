@@ -78,6 +78,17 @@ test "a settled run picks up a cell that changed, but not one that was set to th
   expect grid.cells() == List.filled(12, 0)
 }
 
+// Tiles are compared in blocks, and this one has two and a part.
+test "a run picks up a change to any one cell of a large tile" {
+  var grid = numbered(square(33, 33, halo: 0))
+  grid.start_run(plus(_, 0))
+  grid.advance(1)
+  for at in 0..33 * 33 {
+    change(edit grid, at % 33, at / 33, 0)
+    expect grid.advance(1).tiles_computed == 1
+  }
+}
+
 test "a run picks up an ordinary step with another stencil" {
   var grid = settled_belt()
   expect grid.step(cell => if cell.x == 4 { 7 } else { cell.at(0, 0) }).is_empty()
