@@ -122,9 +122,18 @@ const block_size = 512
 internal simd fn are_same_in_bulk<T: Cell>(a: [T], b: [T]) -> Bool {
   require a.size == b.size
 
+  claim result == every at in 0..a.size { identical(a[at], b[at]) }
+
   for start in 0..a.size by block_size {
+    invariant every done in 0..start { identical(a[done], b[done]) }
+
     var differs = u8(0)
-    for at in start..min(start + block_size, a.size) { differs |= u8(not a[at].is_same(b[at])) }
+    for at in start..min(start + block_size, a.size) {
+      invariant (differs == 0) == every done in start..at { identical(a[done], b[done]) }
+
+      differs |= u8(not a[at].is_same(b[at]))
+    }
+
     if differs != 0 { return false }
   }
 

@@ -13,7 +13,8 @@ import ./problem
 import ./run as runs { Run }
 import ./stencil as stencils
 import ./store {
-  Store, right_halos_are_fresh, same_cells_by_tile, stale_cells_have_a_cause, wrong_cells_are_stale,
+  Store, changes_add_up, copies_change_just_their_tiles, right_halos_are_fresh, same_cells_by_tile,
+  stale_cells_have_a_cause, wrong_cells_are_stale,
 }
 import ./tile as tiles { Loan }
 
@@ -59,6 +60,24 @@ pub type Grid<T: Cell> {
       }
     }
   }
+  claim if @run is some(run) { run.fits(@store) }
+  // A run hears of every change that's made between its advances.
+  claim every pub method except [start_run, advance, end_run] { @has_run_of(old self) }
+
+// This is true of every grid, as proved.stet shows. It isn't a claim on the type because it calls
+// the run's stencil, and then the grid's other proofs fail in a program that has none.
+internal spec fn Grid.skips_only_still_tiles(self) -> Bool {
+  if @run is some(run) { run.skips_only_still_tiles(@store) }
+}
+
+// It's the same run, or none, and just the tiles that have changed since have become due.
+internal spec fn Grid.has_run_of(self, earlier: Grid<T>) -> Bool {
+  if not @store.is_like(earlier.store) { return false }
+  was = earlier.run else return @run is none
+  @run is some(run) and identical(run.stencil, was.stencil) and every id: TileId {
+    run.due.has(id) == (was.due.has(id) or @store.differs_at(earlier.store, id))
+  }
+}
 
 // The tile is under the loan that's open for it, and has the place and the halo that it left with.
 spec fn Grid.awaits(self, tile: Tile<T>) -> Bool {
@@ -82,6 +101,7 @@ pub fn Grid.new(shape: Shape, edges: Edges<T>, fill: pure fn(Int, Int) -> T) -> 
     result.shape == shape
       and identical(result.store.edges, edges)
       and result.out.is_empty()
+      and result.run is none
       and result.store.has_right_halos()
   }
 
@@ -216,6 +236,11 @@ pub fn Grid.hand_back(edit self, take tile: Tile<T>) fails Problem {
 
 // Stores a tile's new cells, and tells the run.
 fn Grid.put(edit self, id: TileId, patch: Frozen<Patch<T>>) {
+  proved require @store.layout.has_tile(id)
+  proved require patch.agrees_outside(@store.patch_of(id), @store.layout.own_area(id))
+  claim identical(@store.patch_of(id), patch.value) and @store.differs_only_in(old @store, id)
+  claim @has_run_of(old self)
+
   if edit @run is some(run) { run.notice_cells(id, @store.patch(id), patch) }
   @store.put(id, patch)
 }
@@ -259,6 +284,7 @@ pub fn Grid.exchange(edit self) -> ignorable List<HaloCopy> fails Problem {
 
   @check_all_in()
   copies = @store.refresh()
+  proof copies_change_just_their_tiles(old @store, @store, copies)
   if edit @run is some(run) { run.notice_copies(copies) }
   copies
 }
@@ -292,6 +318,7 @@ pub fn Grid.step(edit self, stencil: fn(Window<T>) -> T) -> ignorable List<HaloC
   ids = @tile_ids()
   for at, id in ids {
     invariant @store.is_sound() and @store.is_like(old @store) and @store.has_halos_of(old @store)
+    invariant @has_run_of(old self)
     invariant every other: TileId {
       own = @store.layout.own_area(other)
       if @store.layout.has_tile(other) and @store.layout.number_of(other) < at {
@@ -312,6 +339,7 @@ pub fn Grid.step(edit self, stencil: fn(Window<T>) -> T) -> ignorable List<HaloC
 
   spec updated = @store
   copies = @exchange()
+  proof changes_add_up(old @store, updated, @store)
   prove every id: TileId {
     @store.patch_of(id).agrees_inside(updated.patch_of(id), @store.layout.own_area(id))
   } by {
@@ -325,8 +353,22 @@ pub fn Grid.step(edit self, stencil: fn(Window<T>) -> T) -> ignorable List<HaloC
 // such as `spread` or `spread(_, rate)`, and not a closure. A second run is refused, since whoever
 // started the first would then advance the wrong stencil.
 pub fn Grid.start_run(edit self, take stencil: fn(Window<T>) -> T) fails Problem {
+  claim succeeds == (old @run is none)
+  claim if succeeds {
+    @run is some(run)
+      and identical(run.stencil.answer, old stencil)
+      and every id: TileId { run.due.has(id) == @store.layout.has_tile(id) }
+  }
+
+  claim if succeeds { @skips_only_still_tiles() }
+
   if @run is not none { fail :already_running }
-  @run = Run.new(stencil, @tile_ids())
+  ids = @tile_ids()
+  prove every id: TileId {
+    if @store.layout.has_tile(id) { ids[@store.layout.number_of(id)] == id }
+  }
+
+  @run = Run.new(stencils.Stencil { answer: stencil }, ids)
 }
 
 // Steps with the run's stencil until it settles, or has made `limit` steps. It settles after a step
@@ -338,6 +380,13 @@ pub fn Grid.advance(
   limit: Int,
   is_close: fn(T, T) -> Bool = never_close,
 ) -> ignorable Report fails Problem {
+  claim succeeds
+    == (limit >= 0
+      and (old @out).is_empty()
+      and (old @store).has_right_halos()
+      and old @run is not none)
+  claim if (old self).skips_only_still_tiles() { @skips_only_still_tiles() }
+
   if limit < 0 { fail :negative_limit(limit) }
   @check_can_step()
   edit run = @run else fail Problem.no_run
@@ -348,9 +397,15 @@ pub fn Grid.advance(
 pub fn never_close<T: Cell>(_was: T, _now: T) -> Bool { false }
 
 // Ends the run, if there is one.
-pub fn Grid.end_run(edit self) { @run = none }
+pub fn Grid.end_run(edit self) {
+  claim @run is none
+
+  @run = none
+}
 
 fn Grid.check_can_step(self) fails Problem {
+  claim succeeds == (@out.is_empty() and @store.has_right_halos())
+
   @check_all_in()
   if @store.stale_tile() is some(id) { fail :stale_halo(id) }
 }

@@ -159,7 +159,12 @@ internal fn Patch.unpack(edit self, target: Area, values: [T]) {
 }
 
 // Whether two patches of one area agree everywhere.
-internal fn Patch.is_same(self, other: Patch<T>) -> Bool { are_same_in_bulk(@cells, other.cells) }
+internal fn Patch.is_same(self, other: Patch<T>) -> Bool {
+  proved require other.area == @area
+  claim result == identical(self, other)
+
+  are_same_in_bulk(@cells, other.cells)
+}
 
 // Whether two patches of one area agree everywhere outside `own`.
 internal fn Patch.has_same_halo(self, other: Patch<T>, own: Area) -> Bool {

@@ -171,3 +171,8 @@ spec fn copy_no_cell_twice(copies: [HaloCopy]) -> Bool {
     }
   }
 }
+
+// One of the tile's cells or halo cells differs between the two.
+internal spec fn Store.differs_at(self, other: Store<T>, id: TileId) -> Bool {
+  not identical(@patch_of(id), other.patch_of(id))
+}

@@ -69,3 +69,10 @@ pub fn a_loan_allows_one_update<T: Cell>(
 
   false
 }
+
+// A run skips only tiles that its stencil would leave as they are. `start_run` and `advance` claim
+// that, and every other call ends the run or meets this `require`.
+pub proof fn a_run_misses_no_change<T: Cell>(before: Grid<T>, after: Grid<T>) {
+  require after.has_run_of(before)
+  claim if before.skips_only_still_tiles() { after.skips_only_still_tiles() }
+}

@@ -3,8 +3,10 @@
 import ./cell { Cell }
 import ./geometry { Area, TileId }
 import ./patch { Patch }
-import ./stencil { Window, apply }
-import ./store { HaloCopy, Store }
+import ./stencil { Stencil }
+import ./store {
+  HaloCopy, Store, changes_add_up, copies_change_just_their_tiles, same_cells_by_tile,
+}
 
 // What one advance did. The two counts are summed over its steps.
 pub data Report {
@@ -18,23 +20,58 @@ pub data Report {
 // A stored function can have no effects, so the stencil's answer depends only on its window. A
 // tile that it left as it was can therefore be skipped until its cells or its halo change.
 internal type Run<T: Cell> {
-  internal readonly stencil: fn(Window<T>) -> T,
+  internal readonly stencil: Stencil<T>,
   internal readonly due: Set<TileId>,  // The tiles that the next step has to compute.
+}
+
+// The tile's cells in `after` are the stencil's answers for it in `before`.
+internal spec fn Run.gives(self, before: Store<T>, after: Store<T>, id: TileId) -> Bool {
+  @stencil.gives(before.patch_of(id), before.layout.own_area(id), after.patch_of(id))
+}
+
+// The stencil would leave each tile that isn't due as it is.
+internal spec fn Run.skips_only_still_tiles(self, store: Store<T>) -> Bool {
+  every id: TileId { @due.has(id) or @gives(store, store, id) }
+}
+
+internal spec fn Run.fits(self, store: Store<T>) -> Bool {
+  every id: TileId { not @due.has(id) or store.layout.has_tile(id) }
+}
+
+// `after` has the cells and the halos that an ordinary step from `before` gives.
+internal spec fn Run.is_step(self, before: Store<T>, after: Store<T>) -> Bool {
+  after.is_like(before)
+    and after.has_right_halos()
+    and every id: TileId { @gives(before, after, id) }
 }
 
 // What one step did.
 type Outcome { is_settled: Bool, tiles_computed: Int, halo_copies: Int, changed: List<TileId> }
 
-internal fn Run.new(take stencil: fn(Window<T>) -> T, ids: [TileId]) -> Run<T> {
+internal fn Run.new(take stencil: Stencil<T>, ids: [TileId]) -> Run<T> {
+  claim identical(result.stencil, old stencil)
+  claim every id: TileId { result.due.has(id) == ids.has(id) }
+
   Run { stencil, due: Set.of(ids) }
 }
 
 internal fn Run.notice_cells(edit self, id: TileId, was: Patch<T>, now: Patch<T>) {
+  proved require was.area == now.area
+  claim identical(@stencil, old @stencil)
+  claim every other: TileId {
+    @due.has(other) == ((old @due).has(other) or (other == id and not identical(now, was)))
+  }
+
   if not now.is_same(was) { @due.add(id) }
 }
 
 // Only a piece that differs from its source is copied, so each copy changes a halo.
 internal fn Run.notice_copies(edit self, copies: [HaloCopy]) {
+  claim identical(@stencil, old @stencil)
+  claim every id: TileId {
+    @due.has(id) == ((old @due).has(id) or any made in copies { made.to == id })
+  }
+
   for made in copies { @due.add(made.to) }
 }
 
@@ -44,9 +81,19 @@ internal fn Run.advance(
   limit: Int,
   is_close: fn(T, T) -> Bool,
 ) -> Report {
+  proved require store.is_sound(), store.has_right_halos(), @fits(store)
+  claim store.is_sound() and store.is_like(old store) and store.has_right_halos()
+  claim identical(@stencil, old @stencil) and @fits(store)
+  claim if (old self).skips_only_still_tiles(old store) { @skips_only_still_tiles(store) }
+
   var steps = 0, is_settled = false, tiles_computed = 0, halo_copies = 0
   var changed = Set<TileId>()
   while steps < limit and not is_settled {
+    invariant store.is_sound() and store.is_like(old store) and store.has_right_halos()
+    invariant identical(@stencil, old @stencil) and @fits(store)
+    invariant if (old self).skips_only_still_tiles(old store) { @skips_only_still_tiles(store) }
+    decreases limit - steps
+
     outcome = @step(edit store, is_close)
     steps += 1
     is_settled = outcome.is_settled
@@ -60,18 +107,47 @@ internal fn Run.advance(
 }
 
 fn Run.step(edit self, edit store: Store<T>, is_close: fn(T, T) -> Bool) -> Outcome {
+  proved require store.is_sound(), @fits(store)
+  claim store.is_sound() and store.is_like(old store) and store.has_right_halos()
+  claim identical(@stencil, old @stencil) and @fits(store)
+  claim if (old self).skips_only_still_tiles(old store) {
+    @is_step(old store, store) and @skips_only_still_tiles(store)
+  }
+
+  claim every id: TileId { @due.has(id) == store.differs_at(old store, id) }
+
   ids = @due.keys()
   var changed = List<TileId>(), is_settled = true
-  for id in ids {
+  for at, id in ids {
+    invariant store.is_sound() and store.is_like(old store) and store.has_halos_of(old store)
+    invariant every other: TileId { changed.has(other) == store.differs_at(old store, other) }
+    invariant every other: TileId {
+      if ids[..at].has(other) {
+        @gives(old store, store, other)
+      } else {
+        not store.differs_at(old store, other)
+      }
+    }
+
+    prove not ids[..at].has(id)
     own = store.layout.area(id)
-    next = apply(store.patch(id), own, @stencil)
+    next = @stencil.compute(store.patch(id), own)
     if next.is_same(store.patch(id)) { continue }
     is_settled = is_settled and are_changes_close(store.patch(id), next, own, is_close)
     store.put(id, Frozen.of(next))
     changed.push(id)
   }
 
+  spec computed = store
   copies = store.refresh()
+  proof copies_change_just_their_tiles(computed, store, copies)
+  proof changes_add_up(old store, computed, store)
+  prove every id: TileId {
+    @gives(old store, store, id) == @gives(old store, computed, id)
+  } by {
+    same_cells_by_tile(store, computed, id)
+  }
+
   @due = Set.of(changed)
   @notice_copies(copies)
   Outcome { is_settled, tiles_computed: ids.size, halo_copies: copies.size, changed }

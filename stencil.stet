@@ -148,3 +148,25 @@ simd fn apply_to_row<T: Cell, E>(
     row[at] = stencil(Window { x: left + at, y, cells, center: start + at, stride, halo })
   }
 }
+
+// A stencil that is kept between calls. A stored function can have no effects, so its answer
+// depends only on its window.
+internal data Stencil<T: Cell> { answer: fn(Window<T>) -> T }
+
+internal fn Stencil.compute(self, patch: Patch<T>, own: Area) -> Patch<T> {
+  proved require own.has_cells(), patch.area.encloses(own)
+  claim result.agrees_outside(patch, own)
+
+  apply(patch, own, window => @ask(window))
+}
+
+// If `apply` were given `@answer` itself, its proof would fail in a program that starts no run.
+inline fn Stencil.ask(self, window: Window<T>) -> T { @answer(window) }
+
+// In `own`, `next` has what the stencil computes from `patch`. This doesn't use `has_answers`,
+// since the prover would then have to show that the user's stored function can't panic.
+internal spec fn Stencil.gives(self, patch: Patch<T>, own: Area, next: Patch<T>) -> Bool {
+  if own.has_cells() and patch.area.encloses(own) and @compute(patch, own) returns computed {
+    next.agrees_inside(computed, own)
+  }
+}

@@ -1,13 +1,13 @@
 // The cells and halos that a grid keeps, and which pieces of those halos are stale. While a tile is
 // out, its patch here stays as it was when it was taken.
 
-part promises, proofs/store, proofs/refresh, proofs/reads
+part promises, proofs/store, proofs/refresh, proofs/reads, proofs/changes
 
 import ./cell { Cell }
 import ./edges { Edge, Edges }
 import ./geometry { Area, TileId }
 import ./layout { Layout, a_cell_has_one_owner }
-import ./patch { Patch }
+import ./patch { Patch, values_make_the_patch }
 import ./pieces {
   Piece, Plan, halo_is_covered, numbers_follow_reading_order, piece_follows_layout,
   pieces_are_apart,

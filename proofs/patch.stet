@@ -55,3 +55,21 @@ proof fn gap_is_halo<T: Cell>(a: Patch<T>, b: Patch<T>, own: Area, y: Int, start
     }
   }
 }
+
+// A patch holds nothing but its values.
+internal proof fn values_make_the_patch<T: Cell>(a: Patch<T>, b: Patch<T>, own: Area) {
+  spec area = a.area
+  spec width = area.right - area.left
+
+  require area.has_cells(), a.agrees_outside(b, own), a.agrees_inside(b, own)
+
+  claim identical(a, b)
+
+  prove every at in 0..a.cells.size { identical(a.cells.get(at), b.cells.get(at)) } by {
+    column = area.left + at % width
+    row = area.top + at / width
+    prove index_in(area, column, row) == at
+    prove area.contains(column, row)
+    prove identical(a.value(column, row), b.value(column, row))
+  }
+}
