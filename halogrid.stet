@@ -386,6 +386,14 @@ pub fn Grid.advance(
       and (old @store).has_right_halos()
       and old @run is not none)
   claim if (old self).skips_only_still_tiles() { @skips_only_still_tiles() }
+  claim if old @run is some(was) { @run is some(run) and identical(run.stencil, was.stencil) }
+  claim if succeeds {
+    0 <= result.steps <= limit and (result.is_settled or result.steps == limit)
+  }
+
+  claim if succeeds and (old self).skips_only_still_tiles() and old @run is some(run) {
+    run.is_advance(old @store, @store, result.steps, result.is_settled, is_close)
+  }
 
   if limit < 0 { fail :negative_limit(limit) }
   @check_can_step()

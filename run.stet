@@ -1,5 +1,7 @@
 // Stepping a grid with one stencil until it settles, and skipping the tiles that are still.
 
+part run_promises
+
 import ./cell { Cell }
 import ./geometry { Area, TileId }
 import ./patch { Patch }
@@ -22,27 +24,6 @@ pub data Report {
 internal type Run<T: Cell> {
   internal readonly stencil: Stencil<T>,
   internal readonly due: Set<TileId>,  // The tiles that the next step has to compute.
-}
-
-// The tile's cells in `after` are the stencil's answers for it in `before`.
-internal spec fn Run.gives(self, before: Store<T>, after: Store<T>, id: TileId) -> Bool {
-  @stencil.gives(before.patch_of(id), before.layout.own_area(id), after.patch_of(id))
-}
-
-// The stencil would leave each tile that isn't due as it is.
-internal spec fn Run.skips_only_still_tiles(self, store: Store<T>) -> Bool {
-  every id: TileId { @due.has(id) or @gives(store, store, id) }
-}
-
-internal spec fn Run.fits(self, store: Store<T>) -> Bool {
-  every id: TileId { not @due.has(id) or store.layout.has_tile(id) }
-}
-
-// `after` has the cells and the halos that an ordinary step from `before` gives.
-internal spec fn Run.is_step(self, before: Store<T>, after: Store<T>) -> Bool {
-  after.is_like(before)
-    and after.has_right_halos()
-    and every id: TileId { @gives(before, after, id) }
 }
 
 // What one step did.
@@ -81,20 +62,37 @@ internal fn Run.advance(
   limit: Int,
   is_close: fn(T, T) -> Bool,
 ) -> Report {
-  proved require store.is_sound(), store.has_right_halos(), @fits(store)
+  proved require store.is_sound(), store.has_right_halos(), @fits(store), limit >= 0
   claim store.is_sound() and store.is_like(old store) and store.has_right_halos()
   claim identical(@stencil, old @stencil) and @fits(store)
-  claim if (old self).skips_only_still_tiles(old store) { @skips_only_still_tiles(store) }
+  claim if (old self).skips_only_still_tiles(old store) {
+    @skips_only_still_tiles(store)
+      and (old self).is_advance(old store, store, result.steps, result.is_settled, is_close)
+  }
+
+  claim 0 <= result.steps <= limit and (result.is_settled or result.steps == limit)
 
   var steps = 0, is_settled = false, tiles_computed = 0, halo_copies = 0
   var changed = Set<TileId>()
+  spec var course = Course { stores: [store] }
   while steps < limit and not is_settled {
     invariant store.is_sound() and store.is_like(old store) and store.has_right_halos()
     invariant identical(@stencil, old @stencil) and @fits(store)
-    invariant if (old self).skips_only_still_tiles(old store) { @skips_only_still_tiles(store) }
+    invariant 0 <= steps <= limit
+    invariant if (old self).skips_only_still_tiles(old store) {
+      @skips_only_still_tiles(store)
+        and (old self).follows(course, old store, store, steps, is_settled, is_close)
+    }
+
     decreases limit - steps
 
+    spec before = store
     outcome = @step(edit store, is_close)
+    prove if (old self).skips_only_still_tiles(old store) {
+      (old self).is_judged_step(before, store, outcome.is_settled, is_close)
+    }
+
+    spec course = Course { stores: course.stores + [store] }
     steps += 1
     is_settled = outcome.is_settled
     tiles_computed += outcome.tiles_computed
@@ -114,6 +112,10 @@ fn Run.step(edit self, edit store: Store<T>, is_close: fn(T, T) -> Bool) -> Outc
     @is_step(old store, store) and @skips_only_still_tiles(store)
   }
 
+  claim result.is_settled == settles(old store, store, is_close)
+
+  // It computes only the tiles that are due, and those that it changes are due next.
+  claim result.tiles_computed == (old @due).size
   claim every id: TileId { @due.has(id) == store.differs_at(old store, id) }
 
   ids = @due.keys()
@@ -129,6 +131,8 @@ fn Run.step(edit self, edit store: Store<T>, is_close: fn(T, T) -> Bool) -> Outc
       }
     }
 
+    invariant is_settled == settles(old store, store, is_close)
+
     prove not ids[..at].has(id)
     own = store.layout.area(id)
     next = @stencil.compute(store.patch(id), own)
@@ -143,7 +147,11 @@ fn Run.step(edit self, edit store: Store<T>, is_close: fn(T, T) -> Bool) -> Outc
   proof copies_change_just_their_tiles(computed, store, copies)
   proof changes_add_up(old store, computed, store)
   prove every id: TileId {
+    own = store.layout.own_area(id)
+    was = (old store).patch_of(id)
     @gives(old store, store, id) == @gives(old store, computed, id)
+      and stays_close(was, store.patch_of(id), own, own.bottom, is_close)
+        == stays_close(was, computed.patch_of(id), own, own.bottom, is_close)
   } by {
     same_cells_by_tile(store, computed, id)
   }
@@ -159,9 +167,21 @@ fn are_changes_close<T: Cell>(
   own: Area,
   is_close: fn(T, T) -> Bool,
 ) -> Bool {
+  proved require own.has_cells(), was.area.encloses(own), now.area == was.area
+  claim result == stays_close(was, now, own, own.bottom, is_close)
+
   for y in own.top..own.bottom {
+    invariant stays_close(was, now, own, y, is_close)
+
     (before, after) = (was.row(own, y), now.row(own, y))
     for at, value in before {
+      spec x = own.left + at
+
+      invariant every done in own.left..x {
+        passes(was.value(done, y), now.value(done, y), is_close)
+      }
+
+      prove identical(was.value(x, y), some(value)) and identical(now.value(x, y), some(after[at]))
       if not (value.is_same(after[at]) or is_close(value, after[at])) { return false }
     }
   }
