@@ -11,7 +11,7 @@ stet new . tool empty > /dev/null
 stet add "$package" local/halogrid
 echo "  may use Random" >> package.stet
 cat > src/main.stet <<'END'
-import local/halogrid { Cell, Edges, Grid, Shape, TileId }
+import local/halogrid { Cell, Edges, Grid, Shape, TileId, Window }
 
 type Peak { height: Int }
 
@@ -21,6 +21,10 @@ Peak is Cell {
 
 data Soil { water: F64, plant: u8? }
 data TooHot {}
+
+fn erode(cell: Window<Peak>, rate: Int) -> Peak {
+  Peak { height: min(cell.at(0, 0).height, cell.at(1, 0).height) / rate }
+}
 
 fn main() {
   shape = Shape { width: 4, height: 4, tile_width: 2, tile_height: 2 }
@@ -42,6 +46,17 @@ fn main() {
 
   peaks.hand_back(peak)
   soil.hand_back(tile)
+
+  // Only one of the two types of cell has a run.
+  peaks.exchange()
+  peaks.start_run(erode(_, 2))
+  var asked = 0
+  peaks.advance(1, (was, now) => {
+    asked += 1
+    was.height - now.height < 2
+  })
+
+  if asked == 0 or not peaks.advance(100).is_settled { panic("the peaks didn't wear down") }
   Console.print("{soil.exchange().size} {peaks.cells().size} {calls} {peaks.take_all().size}")
 }
 END
