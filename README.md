@@ -77,6 +77,48 @@ If the second pass needs only the cell itself, put both in one stencil.
 see it. So two passes in one loan can still leave seams, with no error, if either is written that way.
 So can taking a tile out again for its second pass before its neighbors are back from their first.
 
+## Running until it settles
+A *run* steps a grid with one stencil, and gives the same cells and halos as `step` would. Its first
+step computes every tile, and each later one computes just those whose cells or halo have changed.
+A run needs no grant, though the edit below does, since it takes a tile out.
+
+```stet
+import local/halogrid { Edges, Grid, Shape, TileId, Window }
+
+fn spread(cell: Window<F64>) -> F64 {
+  (cell.at(0, 0) + cell.at(-1, 0) + cell.at(1, 0) + cell.at(0, -1) + cell.at(0, 1)) / 5.0
+}
+
+fn is_close(was: F64, now: F64) -> Bool { (now - was).abs() <= 0.01 }
+
+fn main() {
+  shape = Shape { width: 100, height: 60, tile_width: 32, tile_height: 32, halo: 1 }
+  edges = Edges<F64> { left: :constant(100.0), right: :mirror, top: :mirror, bottom: :mirror }
+  var plate = Grid<F64>.new(shape, edges, (_, _) => 0.0)
+
+  plate.start_run(spread)
+  report = plate.advance(10_000, is_close)
+  if report.is_settled { Console.print("settled after {report.steps} steps") }
+
+  // Heat one cell. The run picks that up without being told.
+  var tile = plate.take_out(TileId { column: 2, row: 0 })
+  tile.set(64, 30, 500.0)
+  plate.hand_back(tile)
+  plate.exchange()
+
+  for id in plate.advance(10_000, is_close).changed_tiles { Console.print("redraw {id}") }
+  plate.end_run()
+}
+```
+
+An advance stops at its limit, or settles after a step in which every cell that changed passes your
+test. With no test, that's a step that changes nothing. The test decides only when to stop, so small
+changes are still stored, and their tiles are still computed.
+
+The grid holds its run, so between advances you can use it as you would any grid. A copy of it gets
+its own copy of the run. The stencil is kept, so it can't be a closure or have effects. Pass a named
+function, or one with some of its arguments, such as `diffuse(_, rate)`.
+
 ## Calls
 Positions are always in the whole grid's coordinates, so the halo to the left of the grid is at
 x = -1. A call that is refused fails with a `Problem`.
@@ -88,6 +130,9 @@ x = -1. A call that is refused fails with a `Problem`.
 | `grid.hand_back(tile)` | Stores the tile's cells. The halo pieces that no longer match them become stale. |
 | `grid.exchange()` | Refreshes the stale pieces, and returns a `HaloCopy { from, source, to, target }` for each. Every tile has to be back. |
 | `grid.step(stencil)` | Updates every tile, and exchanges. |
+| `grid.start_run(stencil)` | Starts a run, and computes nothing. It fails with `:already_running` if the grid has one. |
+| `grid.advance(limit)`, `grid.advance(limit, is_close)` | Makes up to `limit` steps of the run, and returns a `Report { steps, is_settled, tiles_computed, halo_copies, changed_tiles }`. It fails with `:negative_limit`, as `step` does if a tile is out or a halo is stale, or with `:no_run`. |
+| `grid.end_run()` | Ends the run, if there is one, and keeps the cells. |
 | `grid.recall(id)` | Ends the loan of a tile that you dropped, say after a failure. Its changes are discarded. |
 | `grid.get(x, y)`, `grid.cells()` | Reads one cell, or all of them row by row, as they were last handed back. |
 | `tile.get(x, y)` | Reads a cell of the tile or its halo. It fails with `:stale_halo` if that's stale. |
@@ -117,13 +162,18 @@ Prefer large tiles. With a five-point stencil on 4096 × 4096 floats, bench/main
 1.2 ns a cell in tiles of 256, against 1.0 for a hand-written loop over an undivided grid. Tiles of
 64 took 2 ns, and tiles of 16 took 8 ns. An exchange looks only at tiles whose halos went stale.
 
-## What's proved
-These hold for any shape, edges and halo width, and any order of calls. promises.stet defines the
-claims' terms, and laws.stet has the rules that span several calls.
+A run's skipped tiles cost no time. In bench/glider.stet, a step takes about 3 µs on both 256 × 256
+and 4096 × 4096, where an ordinary step takes 7 ms. While a grid has a run, each tile that's computed
+or handed back is compared with what it held. That added up to 15% to the time of a step.
 
-- **Halos are right after an exchange.** After `exchange`, `step` or `Grid.new`, every halo cell,
-  corners and constants included, is what the undivided grid gives under the boundary rules. A tile
-  that's taken out then can read all of its halo, and can be updated.
+## What's proved
+These hold for any shape, edges and halo width, and any order of calls. promises.stet and
+run_promises.stet define the claims' terms, and laws.stet and proved.stet have the rules that span
+several calls.
+
+- **Halos are right after an exchange.** After `exchange`, `step`, `advance` or `Grid.new`, every halo
+  cell, corners and constants included, is what the undivided grid gives under the boundary rules. A
+  tile that's taken out then can read all of its halo, and can be updated.
 - **No old value is read.** `tile.get` gives what the undivided grid would have given when the tile
   was taken out, with the tile's own changes since, or else fails. Within the tile and its halo, it
   fails only if that cell is out of date, or its piece was when the tile was taken. `update` and
@@ -131,10 +181,11 @@ claims' terms, and laws.stet has the rules that span several calls.
 - **Only changed pieces are copied.** Each listed copy had a cell that differed from its source, and
   its cells come from within the tile and area that it names. Every halo cell that differed is in
   exactly one copy, and an exchange makes as many copies as it lists.
-- **Cells and halos change only when they should.** Cells change only in `hand_back` and `step`, and
-  halos only in `exchange` and `step`. No method of a tile writes to its halo. `set` accepts exactly
-  the tile's own cells, and changes just the one. `hand_back` stores all of that tile's cells, and
-  changes no other tile's. `get` and `cells` give what's stored, which at first is what `fill` gave.
+- **Cells and halos change only when they should.** Cells change only in `hand_back`, `step` and
+  `advance`, and halos only in `exchange`, `step` and `advance`. No method of a tile writes to its
+  halo. `set` accepts exactly the tile's own cells, and changes just the one. `hand_back` stores all
+  of that tile's cells, and changes no other tile's. `get` and `cells` give what's stored, which at
+  first is what `fill` gave.
 - **A stencil sees the old values.** `update` and `step` store its answer for each cell, from a window
   on the cells as they were before the call. With a fresh halo, a loan's first `update` fails exactly
   when the stencil does. Both rules are proved for stencils that have no effects.
@@ -146,6 +197,15 @@ claims' terms, and laws.stet has the rules that span several calls.
   can't change. Only `take_out` and `take_all` open a loan, and one that was ended never opens again.
   `exchange` and `take_all` are refused exactly when a tile is out, and `step` also when a halo is
   stale.
+- **An advance gives what ordinary steps would,** in every cell and halo, whatever was done between
+  advances: skipping tiles gives the same as computing them all. That a run computes a tile just as
+  `step` does is only tested, though they call the same function.
+- **Just the tiles that changed become due to be computed.** Starting a run makes every tile due.
+  Each of its steps leaves due exactly those whose cells or halo it changed, and a call between
+  advances adds exactly those that it changes.
+- **An advance is settled exactly when its last step changed nothing,** or made only changes that
+  pass the test, for a test that has no effects. It stops at the first such step, or else at its
+  limit. It's refused exactly when `step` would be, its limit is negative, or there's no run.
 - **A refused call leaves the grid as it was,** and a refused `set` or a failed `update` leaves the
   tile as it was. `Grid.new` refuses just the shapes that have a size below 1, a negative halo, or
   over 2^48 cells with their halos.
@@ -171,6 +231,9 @@ claims' terms, and laws.stet has the rules that span several calls.
 - Which `Problem` a refusal gives, other than in `tile.get` and `tile.update`, and the tile or
   position that it names, other than in `tile.update`.
 - That a second `update` runs no stencil.
+- A report's `tiles_computed`, `halo_copies` and `changed_tiles`.
+- That an advance calls the stencil only for the tiles that became due, and spends no time on the
+  rest (test/glider.sh).
 - That `tile.get` stays quick in a halo that is much wider than the grid.
 - Stencils that have effects, and updating tiles on several cores.
 

@@ -385,6 +385,7 @@ pub fn Grid.advance(
       and (old @out).is_empty()
       and (old @store).has_right_halos()
       and old @run is not none)
+  claim if succeeds { @store.has_right_halos() }
   claim if (old self).skips_only_still_tiles() { @skips_only_still_tiles() }
   claim if old @run is some(was) { @run is some(run) and identical(run.stencil, was.stencil) }
   claim if succeeds {

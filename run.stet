@@ -19,8 +19,7 @@ pub data Report {
   changed_tiles: List<TileId>,  // Those in which any step changed a cell, once each, row by row.
 }
 
-// A stored function can have no effects, so the stencil's answer depends only on its window. A
-// tile that it left as it was can therefore be skipped until its cells or its halo change.
+// A tile that the stencil left as it was can be skipped until its cells or its halo change.
 internal type Run<T: Cell> {
   internal readonly stencil: Stencil<T>,
   internal readonly due: Set<TileId>,  // The tiles that the next step has to compute.
