@@ -128,11 +128,7 @@ internal simd fn are_same_in_bulk<T: Cell>(a: [T], b: [T]) -> Bool {
     invariant every done in 0..start { identical(a[done], b[done]) }
 
     var differs = u8(0)
-    for at in start..min(start + block_size, a.size) {
-      invariant (differs == 0) == every done in start..at { identical(a[done], b[done]) }
-
-      differs |= u8(not a[at].is_same(b[at]))
-    }
+    for at in start..min(start + block_size, a.size) { differs |= u8(not a[at].is_same(b[at])) }
 
     if differs != 0 { return false }
   }

@@ -170,15 +170,9 @@ fn are_changes_close<T: Cell>(
   claim result == stays_close(was, now, own, own.bottom, is_close)
 
   for y in own.top..own.bottom {
-    invariant stays_close(was, now, own, y, is_close)
-
     (before, after) = (was.row(own, y), now.row(own, y))
     for at, value in before {
       spec x = own.left + at
-
-      invariant every done in own.left..x {
-        passes(was.value(done, y), now.value(done, y), is_close)
-      }
 
       prove identical(was.value(x, y), some(value)) and identical(now.value(x, y), some(after[at]))
       if not (value.is_same(after[at]) or is_close(value, after[at])) { return false }

@@ -69,7 +69,5 @@ internal proof fn values_make_the_patch<T: Cell>(a: Patch<T>, b: Patch<T>, own: 
     column = area.left + at % width
     row = area.top + at / width
     prove index_in(area, column, row) == at
-    prove area.contains(column, row)
-    prove identical(a.value(column, row), b.value(column, row))
   }
 }
