@@ -403,7 +403,11 @@ pub fn Grid.advance(
 }
 
 // The test that `advance` uses if it is given none.
-pub fn never_close<T: Cell>(_was: T, _now: T) -> Bool { false }
+pub fn never_close<T: Cell>(_was: T, _now: T) -> Bool {
+  claim not result
+
+  false
+}
 
 // Ends the run, if there is one.
 pub fn Grid.end_run(edit self) {
