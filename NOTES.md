@@ -1,7 +1,9 @@
 # Notes
 
 ## Open questions about the spec
-None.
+- May a constant be changed while tiles are out? The ticket doesn't say, so it isn't refused. As rule 2
+  allows, a tile that is already out keeps the old value until it's handed back. If rule 12 should
+  cover such a tile too, the change would have to be refused until every tile is back.
 
 ## Rules that must always hold
 1. After an exchange, every halo cell, corners included, is what the undivided grid would give under
@@ -22,6 +24,9 @@ None.
 10. After its first step, a run never computes a tile whose cells and halo haven't changed.
 11. An advance is settled exactly when its last step changed nothing, or made only changes that are
     close enough.
+12. Once I've changed an edge's constant, what lies beyond that edge is what it would be in a grid made
+    with the new value.
+13. Changing a constant changes no cell, and no other edge's constant.
 
 ## Other rules
 - A grid has two dimensions.
@@ -35,7 +40,12 @@ None.
   no copy.
 - A user's own `is_same` has to tell apart any two values that differ. One with a tolerance, or that
   ignores a field, would break rules 1 and 2, so the user's `stet prove` refuses it.
-- A constant edge is filled when the grid is made. It's never stale, and never listed as a copy.
+- A constant edge is filled when the grid is made, and again as soon as its constant is changed. It's
+  never stale, and never listed as a copy.
+- Only an edge that holds a constant can have it changed, whatever the halo's width.
+- A constant can be changed while halos are stale, and they stay stale.
+- A tile that was out when a constant changed is still accepted back. Its cells are stored, and the
+  new constant stays.
 - A corner follows both of its edges' rules. If one is a constant, it holds that. If both are, it
   holds the top's or the bottom's.
 - One edge may wrap while the one opposite doesn't.
@@ -59,5 +69,7 @@ None.
 - A copy of a grid has a copy of its run, and the two carry on separately.
 - An advance that has several faults gives the first of: a negative limit, a tile that is out, a stale
   halo, no run.
-- A change that was handed back counts as one for a run, even if a later loan undoes it.
+- A change that was handed back counts as one for a run, even if a later loan undoes it. So does a
+  new constant, for each tile whose halo shows it, even if the old one is then put back. Setting the
+  value that an edge already has isn't a change.
 - The test of what's close enough is asked only about cells that changed, and perhaps not all of them.
