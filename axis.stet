@@ -26,6 +26,9 @@ internal fn Axis.band_count(self) -> Int {
 
 internal fn Axis.band_at(self, position: Int) -> Int { position / @tile_size }
 
+// The same for a position that may be beyond either end of the line.
+internal fn Axis.nearest_band(self, position: Int) -> Int { @band_at(position.clamp(0, @size - 1)) }
+
 internal fn Axis.band_start(self, band: Int) -> Int { band * @tile_size }
 
 // The last band is narrower if the tile size doesn't divide the line.

@@ -20,6 +20,28 @@ pub fn Edges.all<T: Plain>(edge: Edge<T>) -> Edges<T> {
   Edges { left: edge, right: edge, top: edge, bottom: edge }
 }
 
+// Names one of the four edges.
+pub type Side = left | right | top | bottom
+
+internal spec fn Edges.on<T: Plain>(self, side: Side) -> Edge<T> {
+  match side {
+    :left => @left
+    :right => @right
+    :top => @top
+    :bottom => @bottom
+  }
+}
+
+// The same edges, except that one holds this constant.
+internal spec fn Edges.with_constant<T: Plain>(self, side: Side, value: T) -> Edges<T> {
+  match side {
+    :left => Edges { ..self, left: :constant(value) }
+    :right => Edges { ..self, right: :constant(value) }
+    :top => Edges { ..self, top: :constant(value) }
+    :bottom => Edges { ..self, bottom: :constant(value) }
+  }
+}
+
 // An Edge without its value, which is all that the geometry depends on.
 internal type Rule = wrap | mirror | repeat | constant
 

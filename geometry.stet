@@ -53,6 +53,18 @@ internal fn Area.covers(self, inner: Area) -> Bool {
   @left <= inner.left and inner.right <= @right and @top <= inner.top and inner.bottom <= @bottom
 }
 
+// Returns the cells that are in both areas, or none if they share none.
+internal fn Area.overlap(self, other: Area) -> Area? {
+  both = Area {
+    left: max(@left, other.left),
+    top: max(@top, other.top),
+    right: min(@right, other.right),
+    bottom: min(@bottom, other.bottom),
+  }
+
+  if both.left < both.right and both.top < both.bottom { both } else { none }
+}
+
 internal fn Area.grown(self, by: Int) -> Area {
   Area { left: @left - by, top: @top - by, right: @right + by, bottom: @bottom + by }
 }

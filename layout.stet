@@ -1,7 +1,7 @@
 // How a grid is divided into tiles.
 
 import ./axis { Axis, HaloWidth }
-import ./edges { Edge, Edges, Extent, max_cells }
+import ./edges { Edge, Edges, Extent, Rule, Side, max_cells }
 import ./geometry { Area, Shape, TileId }
 import ./problem { Problem }
 
@@ -122,6 +122,43 @@ internal fn Layout.area(self, id: TileId) -> Area {
     right: @across.band_end(id.column),
     bottom: @down.band_end(id.row),
   }
+}
+
+internal fn Layout.rule(self, side: Side) -> Rule {
+  match side {
+    :left => @across.before
+    :right => @across.after
+    :top => @down.before
+    :bottom => @down.after
+  }
+}
+
+// Returns the positions that show an edge's constant, as far as the halos reach. A corner between
+// two constants belongs to the top or the bottom.
+internal fn Layout.constant_area(self, side: Side) -> Area {
+  (width, height) = (@across.size, @down.size)
+  all = Area { left: 0, top: 0, right: width, bottom: height }.grown(@across.halo)
+  top = if @down.before is :constant { 0 } else { all.top }
+  bottom = if @down.after is :constant { height } else { all.bottom }
+  match side {
+    :left => Area { ..all, right: 0, top, bottom }
+    :right => Area { ..all, left: width, top, bottom }
+    :top => Area { ..all, bottom: 0 }
+    :bottom => Area { ..all, top: height }
+  }
+}
+
+// Lists the tiles that are within a halo's width of an area, without visiting the others.
+internal fn Layout.tiles_near(self, area: Area) -> List<TileId> {
+  reach = area.grown(@across.halo)
+  var ids = List<TileId>()
+  for row in @down.nearest_band(reach.top)..@down.nearest_band(reach.bottom - 1) + 1 {
+    for column in @across.nearest_band(reach.left)..@across.nearest_band(reach.right - 1) + 1 {
+      ids.push(TileId { column, row })
+    }
+  }
+
+  ids
 }
 
 internal spec fn Layout.has_tile(self, id: TileId) -> Bool {

@@ -158,6 +158,18 @@ internal fn Patch.unpack(edit self, target: Area, values: [T]) {
   }
 }
 
+internal fn Patch.is_filled_with(self, part: Area, value: T) -> Bool {
+  for y in part.top..part.bottom {
+    if not @row(part, y).all(cell => cell.is_same(value)) { return false }
+  }
+
+  true
+}
+
+internal fn Patch.fill(edit self, part: Area, value: T) {
+  for y in part.top..part.bottom { @row(part, y).fill(value) }
+}
+
 // Whether two patches of one area agree everywhere.
 internal fn Patch.is_same(self, other: Patch<T>) -> Bool {
   proved require other.area == @area

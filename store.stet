@@ -4,7 +4,7 @@
 part promises, proofs/store, proofs/refresh, proofs/reads, proofs/changes
 
 import ./cell { Cell }
-import ./edges { Edge, Edges }
+import ./edges { Edge, Edges, Side }
 import ./geometry { Area, TileId }
 import ./layout { Layout, a_cell_has_one_owner }
 import ./patch { Patch, values_make_the_patch }
@@ -196,6 +196,28 @@ internal fn Store.put(edit self, id: TileId, patch: Frozen<Patch<T>>) {
   }
 
   @mark_readers(id)
+}
+
+// Writes an edge's new constant into the halos that show it, and lists the tiles that this changed.
+// No piece has a constant in it, so none becomes stale or fresh.
+internal fn Store.set_constant(edit self, side: Side, value: T) -> List<TileId> {
+  area = @layout.constant_area(side)
+  var changed = List<TileId>()
+  for id in @layout.tiles_near(area) {
+    if @fill(id, area, value) { changed.push(id) }
+  }
+
+  @edges = proof_only(@edges.with_constant(side, value))
+  changed
+}
+
+// Fills as much of an area as a tile's patch has, and returns whether that changed it.
+fn Store.fill(edit self, id: TileId, area: Area, value: T) -> Bool {
+  edit slot = @slots[@layout.number(id)]
+  part = slot.patch.area.overlap(area) else return false
+  if slot.patch.is_filled_with(part, value) { return false }
+  slot.patch.edit_value(patch => patch.fill(part, value))
+  true
 }
 
 fn Store.mark_readers(edit self, id: TileId) {

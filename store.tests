@@ -23,3 +23,24 @@ test "a tile waits for a refresh once, however often its halo goes stale" {
     expect store.refresh().size == 2 and store.to_refresh.is_empty()
   }
 }
+
+fn store_of(edges: Edges<Int>, halo: Int) -> Store<Int> {
+  layout = Layout.new(Shape { width: 5, height: 4, tile_width: 2, tile_height: 3, halo }, edges)
+  Store<Int>.new(layout, edges, (x, y) => 10 * y + x)
+}
+
+test "a new constant gives a new store's patches, and lists just the tiles that it changed" {
+  other = each(Edge<Int>.constant(-1), Edge<Int>.wrap, Edge<Int>.mirror, Edge<Int>.repeat)
+  (side, halo, value) = (each(Side.all), each(0..7), each(-1, -2))
+  var store = store_of(edges_with(side, -1, other), halo)
+  (before, expected) = (copy store, store_of(edges_with(side, value, other), halo))
+  changed = store.set_constant(side, value)
+  ids = store.layout.tile_ids()
+  expect ids.all(id => store.patch(id).is_same(expected.patch(id)))
+  expect changed == ids.filter(id => not store.patch(id).is_same(before.patch(id)))
+}
+
+fn edges_with(side: Side, value: Int, other: Edge<Int>) -> Edges<Int> {
+  edges = Side.all.map(each => if each == side { Edge<Int>.constant(value) } else { other })
+  Edges { left: edges[0], right: edges[1], top: edges[2], bottom: edges[3] }
+}
