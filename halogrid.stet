@@ -21,6 +21,7 @@ import ./tile as tiles { Loan }
 pub trait Cell = cell.Cell
 pub type Edge<T> = boundary.Edge<T>
 pub type Edges<T> = boundary.Edges<T>
+pub type Side = boundary.Side
 pub type Shape = geometry.Shape
 pub type Area = geometry.Area
 pub type TileId = geometry.TileId
@@ -33,12 +34,14 @@ pub type Report = runs.Report
 pub type Grid<T: Cell> {
   pub readonly shape: Shape,
   store: Store<T>,
-  out: Map<TileId, Loan> = Map(),
+  out: Map<TileId, Lent<T>> = Map(),
   loans_made: Int = 0,
   run: Run<T>? = none,  // It's kept here so that it can never meet another grid.
 }
   claim @store.is_sound(), @store.layout.has_shape(@shape)
-  claim every id, loan in @out { @store.layout.has_tile(id) and loan.number <= @loans_made }
+  claim every id, lent in @out {
+    @store.layout.has_tile(id) and lent.loan.number <= @loans_made
+  }
   // A call that is refused leaves the grid as it was, and none changes its shape or its edges.
   claim every pub method {
     (succeeds or identical(self, old self)) and @shape == old @shape and @store.is_like(old @store)
@@ -52,17 +55,24 @@ pub type Grid<T: Cell> {
   }
   // A loan that has ended never comes back, and what's kept for a tile stays while it's out.
   claim every pub method {
-    @loans_made >= old @loans_made and every id, loan in @out {
+    @loans_made >= old @loans_made and every id, lent in @out {
       if (old @out).get(id) is some(earlier) {
-        loan == earlier and identical(@store.patch_of(id), (old @store).patch_of(id))
+        lent.loan == earlier.loan and identical(@store.patch_of(id), (old @store).patch_of(id))
       } else {
-        loan.number > old @loans_made
+        lent.loan.number > old @loans_made
       }
     }
   }
   claim if @run is some(run) { run.fits(@store) }
   // A run hears of every change that's made between its advances.
   claim every pub method except [start_run, advance, end_run] { @has_run_of(old self) }
+
+// What's kept about a tile that is out.
+type Lent<T: Cell> {
+  loan: Loan,
+  patch: Frozen<Patch<T>>,         // What the tile left with.
+  has_old_constant: Bool = false,  // A constant in its halo has been changed since.
+}
 
 // This is true of every grid, as proved.stet shows. It isn't a claim on the type because it calls
 // the run's stencil, and then the grid's other proofs fail in a program that has none.
@@ -81,7 +91,10 @@ internal spec fn Grid.has_run_of(self, earlier: Grid<T>) -> Bool {
 
 // The tile is under the loan that's open for it, and has the place and the halo that it left with.
 spec fn Grid.awaits(self, tile: Tile<T>) -> Bool {
-  @out.get(tile.id) == tile.loan and @store.fits(tile)
+  @out.get(tile.id) is some(lent)
+    and lent.loan == tile.loan
+    and tile.area == @store.layout.own_area(tile.id)
+    and tile.patch.agrees_outside(lent.patch, tile.area)
 }
 
 // The tile has just been taken out.
@@ -174,15 +187,18 @@ spec fn Grid.is_listed_above(self, cells: [T], end: Int) -> Bool {
 pub fn Grid.take_out(edit self, id: TileId) -> Tile<T> fails Problem uses Random {
   claim fails == (not @store.layout.has_tile(id) or (old @out).has(id))
   claim if succeeds { result.id == id and @has_just_lent(result) }
-  claim every other: TileId { other == id or @out.get(other) == (old @out).get(other) }
+  claim every other: TileId {
+    other == id or identical(@out.get(other), (old @out).get(other))
+  }
+
   claim identical(@store, old @store)
 
   if not @store.layout.has(id) { fail :no_such_tile(id) }
   if @out.has(id) { fail :tile_is_out(id) }
   @loans_made += 1
-  loan = Loan.new(@loans_made)
-  @out[id] = loan
-  @store.tile(id, loan)
+  tile = @store.tile(id, Loan.new(@loans_made))
+  @out[id] = Lent { loan: tile.loan, patch: tile.patch }
+  tile
 }
 
 // Lends every tile, row by row. Each then sees the others as they are now, so they can be updated
@@ -202,8 +218,8 @@ pub fn Grid.take_all(edit self) -> List<Tile<T>> fails Problem uses Random {
   var lent = List<Tile<T>>()
   for at, id in @tile_ids() {
     invariant identical(@store, old @store) and @loans_made >= old @loans_made and lent.size == at
-    invariant every other, loan in @out {
-      @store.layout.number_of(other) < at and loan.number > old @loans_made
+    invariant every other, kept in @out {
+      @store.layout.number_of(other) < at and kept.loan.number > old @loans_made
     }
 
     invariant every number, tile in lent {
@@ -227,11 +243,16 @@ pub fn Grid.hand_back(edit self, take tile: Tile<T>) fails Problem {
   }
 
   claim @store.differs_only_in(old @store, id)
-  claim every other: TileId { other == id or @out.get(other) == (old @out).get(other) }
+  claim every other: TileId {
+    other == id or identical(@out.get(other), (old @out).get(other))
+  }
 
   if not @has_lent(tile) { fail :not_on_loan(tile.id) }
-  _ = @out.swap_remove(tile.id)
-  @put(tile.id, tile.patch)
+  if @out.swap_remove(tile.id) is some(lent) and lent.has_old_constant {
+    @put(tile.id, Frozen.of(@store.patch(tile.id).with_cells_of(tile.patch, tile.area)))
+  } else {
+    @put(tile.id, tile.patch)
+  }
 }
 
 // Stores a tile's new cells, and tells the run.
@@ -249,7 +270,10 @@ fn Grid.put(edit self, id: TileId, patch: Frozen<Patch<T>>) {
 // that it had, and refuses that tile if it turns up.
 pub fn Grid.recall(edit self, id: TileId) fails Problem {
   claim succeeds == (old @out).has(id) and not @out.has(id)
-  claim every other: TileId { other == id or @out.get(other) == (old @out).get(other) }
+  claim every other: TileId {
+    other == id or identical(@out.get(other), (old @out).get(other))
+  }
+
   claim identical(@store, old @store)
 
   if @out.swap_remove(id) is none { fail :not_on_loan(id) }
@@ -265,11 +289,11 @@ pub fn Grid.tiles_out(self) -> List<TileId> {
 fn Grid.has_lent(self, tile: Tile<T>) -> Bool {
   claim result == @awaits(tile)
 
-  if @out.get(tile.id) != tile.loan { return false }
-  kept = @store.patch(tile.id)
-  tile.area == @store.layout.area(tile.id)
-    and tile.patch.area == kept.area
-    and tile.patch.has_same_halo(kept, tile.area)
+  lent = @out.get(tile.id) else return false
+  lent.loan == tile.loan
+    and tile.area == @store.layout.area(tile.id)
+    and tile.patch.area == lent.patch.area
+    and tile.patch.has_same_halo(lent.patch, tile.area)
 }
 
 // Refreshes every stale piece, and no other. It lists the copies by the tile that received them,
@@ -287,6 +311,17 @@ pub fn Grid.exchange(edit self) -> ignorable List<HaloCopy> fails Problem {
   proof copies_change_just_their_tiles(old @store, @store, copies)
   if edit @run is some(run) { run.notice_copies(copies) }
   copies
+}
+
+// Changes the constant that lies beyond an edge, at once and with no exchange. A tile that is out
+// keeps the halo that it left with, and gets the new value when it comes back.
+pub fn Grid.set_constant(edit self, side: Side, value: T) fails Problem {
+  if @store.layout.rule(side) is not :constant { fail :no_constant(side) }
+  changed = @store.set_constant(side, value)
+  if edit @run is some(run) { run.notice_tiles(changed) }
+  for id in changed {
+    if edit @out.get(id) is some(lent) { lent.has_old_constant = true }
+  }
 }
 
 // Updates every tile with a stencil, and then exchanges. It fails, before it changes anything, if a

@@ -170,6 +170,13 @@ internal fn Patch.fill(edit self, part: Area, value: T) {
   for y in part.top..part.bottom { @row(part, y).fill(value) }
 }
 
+// Returns a patch that has this one's halo, and the other's cells in `own`.
+internal fn Patch.with_cells_of(self, other: Patch<T>, own: Area) -> Patch<T> {
+  var joined = copy self
+  for y in own.top..own.bottom { joined.row(own, y).copy_from(other.row(own, y)) }
+  joined
+}
+
 // Whether two patches of one area agree everywhere.
 internal fn Patch.is_same(self, other: Patch<T>) -> Bool {
   proved require other.area == @area

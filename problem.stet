@@ -1,5 +1,6 @@
 // The reasons that a call is refused. A refused call changes nothing in the grid.
 
+import ./edges { Side }
 import ./geometry { TileId }
 
 pub type Problem =
@@ -15,6 +16,7 @@ pub type Problem =
   | negative_limit(Int)
   | no_run
   | already_running
+  | no_constant(Side)
 
 Problem is Shown {
   fn text(self) -> Text {
@@ -33,6 +35,8 @@ Problem is Shown {
       :negative_limit(limit) => "an advance needs a limit of 0 or more steps, and was given {limit}"
       :no_run => "the grid has no run to advance, so start one first"
       :already_running => "the grid already has a run, so end that one first"
+      :no_constant(side) =>
+        "the {side.name} edge wraps, mirrors or repeats, so it has no constant to change"
     }
   }
 }

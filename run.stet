@@ -55,6 +55,8 @@ internal fn Run.notice_copies(edit self, copies: [HaloCopy]) {
   for made in copies { @due.add(made.to) }
 }
 
+internal fn Run.notice_tiles(edit self, changed: [TileId]) { @due.extend(changed) }
+
 internal fn Run.advance(
   edit self,
   edit store: Store<T>,

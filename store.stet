@@ -1,5 +1,5 @@
 // The cells and halos that a grid keeps, and which pieces of those halos are stale. While a tile is
-// out, its patch here stays as it was when it was taken.
+// out, its patch here stays as it was when it was taken, except for its constants.
 
 part promises, proofs/store, proofs/refresh, proofs/reads, proofs/changes
 

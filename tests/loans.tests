@@ -45,6 +45,17 @@ test "a grid refuses another's tile in place of the one that it lent" {
   grid.hand_back(own)
 }
 
+test "a tile is judged by the halo that was lent, and not by one with a newer constant" {
+  draw_one_tag_twice()
+  var grid = numbered(square(4, 2), Edges.all(:constant(1)))
+  var other = copy grid
+  own = grid.take_out(id(0, 0))
+  grid.set_constant(:left, 7)
+  other.set_constant(:left, 7)
+  expect grid.hand_back(other.take_out(id(0, 0))) fails :not_on_loan(id(0, 0))
+  grid.hand_back(own)
+}
+
 test "two fields that look alike don't take each other's tiles" {
   var u = zeros()
   var v = if each(false, true) { copy u } else { zeros() }
