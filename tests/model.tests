@@ -1,6 +1,6 @@
 // Runs the same actions on a tiled grid and on an undivided one.
 
-import halogrid { Edge, Edges, Grid, HaloCopy, Problem, Report, Shape, Tile, TileId, Window }
+import halogrid { Edge, Edges, Grid, HaloCopy, Problem, Report, Shape, Side, Tile, TileId, Window }
 import random
 import ./undivided { Undivided }
 
@@ -20,6 +20,7 @@ type Action =
   | start_run(Rule)
   | advance(Limit, Tolerance)
   | end_run
+  | set_constant(Side, Value)
 
 type Rule = mix | fade
 type Limit = Int where -1 <= it <= 6
@@ -39,7 +40,7 @@ type Held {
   is_updated: Bool = false,
 }
 
-// `exchanged` is the grid as it was at the last exchange.
+// `exchanged` is the grid as it was at the last exchange, but with the constants that it has now.
 type World {
   grid: Grid<Int>,
   now: Undivided,
@@ -75,6 +76,7 @@ fn World.act(edit self, action: Action) {
       @grid.end_run()
       @run = none
     }
+    :set_constant(side, value) => @set_constant(side, value)
     :finish_round => {
       while not @held.is_empty() { @hand_back(0) }
       @exchange()
@@ -110,6 +112,16 @@ fn World.recall(edit self, at: Int) {
   Held { tile, .. } = @held.remove(at)
   @grid.recall(tile.id)
   expect @grid.hand_back(tile) fails :not_on_loan(_)
+}
+
+fn World.set_constant(edit self, side: Side, value: Value) {
+  if @now.edge(side) is :constant(_) {
+    @grid.set_constant(side, value)
+    @now.edge(side) = :constant(value)
+    @exchanged.edges = @now.edges
+  } else {
+    expect @grid.set_constant(side, value) fails Problem.no_constant(side)
+  }
 }
 
 // Every cell in reach counts, and the weights aren't symmetrical.
@@ -332,17 +344,17 @@ fn expect_honest_reads(held: Held) {
   }
 }
 
-type Side = Int where 1 <= it <= 6
+type Length = Int where 1 <= it <= 6
 type HaloWidth = Int where 0 <= it <= 3
 type PassCount = Int where 1 <= it <= 3
 
-fn shape_of(size: (Side, Side), tile_size: (Side, Side), halo: HaloWidth) -> Shape {
+fn shape_of(size: (Length, Length), tile_size: (Length, Length), halo: HaloWidth) -> Shape {
   Shape { width: size.0, height: size.1, tile_width: tile_size.0, tile_height: tile_size.1, halo }
 }
 
 test "it behaves like the undivided grid" (
-  size: (Side, Side),
-  tile_size: (Side, Side),
+  size: (Length, Length),
+  tile_size: (Length, Length),
   halo: HaloWidth,
   edges: Edges<Int>,
   actions: List<Action>,
@@ -370,6 +382,26 @@ test "a run picks up whatever is done between advances, with every combination o
     for _ in 0..rng.below(6) { world.act(random_action(edit rng)) }
     world.act(:finish_round)
   }
+}
+
+// Most combinations have few constants, so here each edge has one half of the time.
+test "constants can be changed at any time, with tiles out, halos stale or a run under way" {
+  var rng = random.new(each(0..128))
+  kinds = [1, 4, 16, 64].sum(place => place * min(rng.below(6), 3))
+  var world = random_world(kinds, edit rng)
+  world.act(:start_run(:fade))
+  for _ in 0..6 {
+    world.act(:advance(rng.below(7), 0))
+    for _ in 0..rng.below(8) {
+      world.act(if rng.below(3) == 0 { random_constant(edit rng) } else { random_action(edit rng) })
+    }
+
+    world.act(:finish_round)
+  }
+}
+
+fn random_constant(edit rng: random.Rng) -> Action {
+  :set_constant(Side.all[rng.below(4)], rng.below(3))
 }
 
 fn random_world(seed: Int, edit rng: random.Rng) -> World {
@@ -417,8 +449,8 @@ fn random_action(edit rng: random.Rng) -> Action {
 // The tests above judge an update by the halo that its tile left with. This one judges a
 // whole round by the undivided grid, which has no seams.
 test "however many passes a round tries, it gives what the undivided grid does for those accepted" (
-  size: (Side, Side),
-  tile_size: (Side, Side),
+  size: (Length, Length),
+  tile_size: (Length, Length),
   halo: HaloWidth,
   edges: Edges<Int>,
   passes: PassCount,

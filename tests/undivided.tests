@@ -1,12 +1,21 @@
 // The model: a grid with no tiles and no halos. It calls none of the package's code.
 
-import halogrid { Edge, Edges, Shape, TileId }
+import halogrid { Edge, Edges, Shape, Side, TileId }
 
 pub data Undivided { shape: Shape, edges: Edges<Int>, rows: List<List<Int>> }
 
 pub fn Undivided.new(shape: Shape, edges: Edges<Int>, fill: fn(Int, Int) -> Int) -> Undivided {
   rows = List.filled_by(shape.height, y => List.filled_by(shape.width, x => fill(x, y)))
   Undivided { shape, edges, rows }
+}
+
+pub fn Undivided.edge(self, side: Side) -> edit Edge<Int> {
+  match side {
+    :left => @edges.left
+    :right => @edges.right
+    :top => @edges.top
+    :bottom => @edges.bottom
+  }
 }
 
 // Where the value at some position comes from.
