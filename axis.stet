@@ -26,9 +26,6 @@ internal fn Axis.band_count(self) -> Int {
 
 internal fn Axis.band_at(self, position: Int) -> Int { position / @tile_size }
 
-// The same for a position that may be beyond either end of the line.
-internal fn Axis.nearest_band(self, position: Int) -> Int { @band_at(position.clamp(0, @size - 1)) }
-
 internal fn Axis.band_start(self, band: Int) -> Int { band * @tile_size }
 
 // The last band is narrower if the tile size doesn't divide the line.
@@ -50,6 +47,19 @@ internal spec fn Axis.bands(self) -> Int {
 internal spec fn Axis.start_of(self, band: Int) -> Int { band * @tile_size }
 
 internal spec fn Axis.end_of(self, band: Int) -> Int { min(@start_of(band) + @tile_size, @size) }
+
+// Returns a range of bands that has each one with a cell in `start..end`, which may run off the
+// line.
+internal fn Axis.bands_near(self, start: Int, end: Int) -> (Int, Int) {
+  claim 0 <= result.0 and result.1 <= @bands()
+  claim every band: Int {
+    if @has_band(band) and start < @end_of(band) and @start_of(band) < end {
+      result.0 <= band < result.1
+    }
+  }
+
+  (@band_at(max(start, 0)), @band_at((end - 1).clamp(0, @size - 1)) + 1)
+}
 
 fn Axis.rule_at(self, position: Int) -> Rule {
   if position < 0 { @before } else { @after }

@@ -42,13 +42,25 @@ pub type Grid<T: Cell> {
   claim every id, lent in @out {
     @store.layout.has_tile(id) and lent.loan.number <= @loans_made
   }
-  // A call that is refused leaves the grid as it was, and none changes its shape or its edges.
+  claim every id, lent in @out { lent.fits(@store.patch_of(id)) }
+  // A call that is refused leaves the grid as it was, and none changes its shape or an edge's rule.
   claim every pub method {
-    (succeeds or identical(self, old self)) and @shape == old @shape and @store.is_like(old @store)
+    (succeeds or identical(self, old self))
+      and @shape == old @shape
+      and @store.is_divided_like(old @store)
   }
-  // Cells change only when their tile comes back or in a step, and halos only in an exchange.
-  claim every pub method except [hand_back, step, advance] { @store.has_cells_of(old @store) }
-  claim every pub method except [exchange, step, advance] { @store.has_halos_of(old @store) }
+  // Cells change only when their tile comes back or in a step, and halos only in an exchange or
+  // with a constant.
+  claim every pub method except [hand_back, step, advance] { @store.has_same_cells(old @store) }
+  claim every pub method except [exchange, step, advance, set_constant] {
+    @store.has_halos_of(old @store)
+  }
+  // No other call changes a constant, or what's stored for a tile that stays out.
+  claim every pub method except [set_constant] {
+    @store.is_like(old @store) and every id, _ in @out {
+      not (old @out).has(id) or not @store.differs_at(old @store, id)
+    }
+  }
   // A tile goes out only when it's asked for.
   claim every pub method except [take_out, take_all] {
     every id, _ in @out { (old @out).has(id) }
@@ -57,7 +69,7 @@ pub type Grid<T: Cell> {
   claim every pub method {
     @loans_made >= old @loans_made and every id, lent in @out {
       if (old @out).get(id) is some(earlier) {
-        lent.loan == earlier.loan and identical(@store.patch_of(id), (old @store).patch_of(id))
+        lent.loan == earlier.loan and identical(lent.patch, earlier.patch)
       } else {
         lent.loan.number > old @loans_made
       }
@@ -74,6 +86,10 @@ type Lent<T: Cell> {
   has_old_constant: Bool = false,  // A constant in its halo has been changed since.
 }
 
+spec fn Lent.fits(self, stored: Patch<T>) -> Bool {
+  @patch.area == stored.area and (@has_old_constant or identical(@patch.value, stored))
+}
+
 // This is true of every grid, as proved.stet shows. It isn't a claim on the type because it calls
 // the run's stencil, and then the grid's other proofs fail in a program that has none.
 internal spec fn Grid.skips_only_still_tiles(self) -> Bool {
@@ -82,7 +98,7 @@ internal spec fn Grid.skips_only_still_tiles(self) -> Bool {
 
 // It's the same run, or none, and just the tiles that have changed since have become due.
 internal spec fn Grid.has_run_of(self, earlier: Grid<T>) -> Bool {
-  if not @store.is_like(earlier.store) { return false }
+  if not @store.is_divided_like(earlier.store) { return false }
   was = earlier.run else return @run is none
   @run is some(run) and identical(run.stencil, was.stencil) and every id: TileId {
     run.due.has(id) == (was.due.has(id) or @store.differs_at(earlier.store, id))
@@ -239,7 +255,7 @@ pub fn Grid.hand_back(edit self, take tile: Tile<T>) fails Problem {
 
   claim succeeds == (old self).awaits(old tile)
   claim if succeeds {
-    not @out.has(id) and identical(@store.patch_of(id), old tile.patch.value)
+    not @out.has(id) and @store.patch_of(id).agrees_inside(old tile.patch.value, old tile.area)
   }
 
   claim @store.differs_only_in(old @store, id)
@@ -257,7 +273,7 @@ pub fn Grid.hand_back(edit self, take tile: Tile<T>) fails Problem {
 
 // Stores a tile's new cells, and tells the run.
 fn Grid.put(edit self, id: TileId, patch: Frozen<Patch<T>>) {
-  proved require @store.layout.has_tile(id)
+  proved require @store.layout.has_tile(id), not @out.has(id)
   proved require patch.agrees_outside(@store.patch_of(id), @store.layout.own_area(id))
   claim identical(@store.patch_of(id), patch.value) and @store.differs_only_in(old @store, id)
   claim @has_run_of(old self)
@@ -316,10 +332,37 @@ pub fn Grid.exchange(edit self) -> ignorable List<HaloCopy> fails Problem {
 // Changes the constant that lies beyond an edge, at once and with no exchange. A tile that is out
 // keeps the halo that it left with, and gets the new value when it comes back.
 pub fn Grid.set_constant(edit self, side: Side, value: T) fails Problem {
+  claim if (old @store).edges.on(side) is :constant(_) {
+    succeeds
+  } else {
+    fails Problem.no_constant(named) and named == side
+  }
+
+  // That edge has the new value, and the other three have what they had.
+  claim if succeeds {
+    @store.edges.on(side) is :constant(now) and identical(now, value)
+  }
+
+  claim every other: Side {
+    other == side or identical(@store.edges.on(other), (old @store).edges.on(other))
+  }
+
+  claim if succeeds { @store.has_just_new_constants(old @store) }
+  claim if succeeds { @store.is_as_fresh_as(old @store) }
+  claim every id, _ in old @out { @out.has(id) }
+
   if @store.layout.rule(side) is not :constant { fail :no_constant(side) }
   changed = @store.set_constant(side, value)
   if edit @run is some(run) { run.notice_tiles(changed) }
-  for id in changed {
+  for at, id in changed {
+    invariant every other: TileId { @out.has(other) == (old @out).has(other) }
+    invariant every other, kept in @out {
+      (old @out).get(other) is some(earlier)
+        and kept.loan == earlier.loan
+        and identical(kept.patch, earlier.patch)
+        and kept.has_old_constant == (earlier.has_old_constant or changed[..at].has(other))
+    }
+
     if edit @out.get(id) is some(lent) { lent.has_old_constant = true }
   }
 }

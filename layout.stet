@@ -136,6 +136,9 @@ internal fn Layout.rule(self, side: Side) -> Rule {
 // Returns the positions that show an edge's constant, as far as the halos reach. A corner between
 // two constants belongs to the top or the bottom.
 internal fn Layout.constant_area(self, side: Side) -> Area {
+  proved require @across.halo == @down.halo, @rule(side) is :constant
+  claim @is_area_of(side, result)
+
   (width, height) = (@across.size, @down.size)
   all = Area { left: 0, top: 0, right: width, bottom: height }.grown(@across.halo)
   top = if @down.before is :constant { 0 } else { all.top }
@@ -148,12 +151,47 @@ internal fn Layout.constant_area(self, side: Side) -> Area {
   }
 }
 
+// Within the halos' reach, the area has just the positions that show that edge's constant.
+internal spec fn Layout.is_area_of(self, side: Side, area: Area) -> Bool {
+  every y in -@down.halo..@down.size + @down.halo {
+    every x in -@across.halo..@across.size + @across.halo {
+      area.contains(x, y) == (@constant_side(x, y) == side)
+    }
+  }
+}
+
+internal spec fn Layout.constant_side(self, x: Int, y: Int) -> Side? {
+  if y < 0 and @down.before is :constant { return :top }
+  if y >= @down.size and @down.after is :constant { return :bottom }
+  if x < 0 and @across.before is :constant { return :left }
+  if x >= @across.size and @across.after is :constant { return :right }
+  none
+}
+
 // Lists the tiles that are within a halo's width of an area, without visiting the others.
 internal fn Layout.tiles_near(self, area: Area) -> List<TileId> {
+  proved require @across.halo == @down.halo
+  claim every id in result { @has_tile(id) }
+  claim every id: TileId {
+    not @has_tile(id) or @padded_area(id).is_apart_from(area) or result.has(id)
+  }
+
   reach = area.grown(@across.halo)
+  (left, right) = @across.bands_near(reach.left, reach.right)
+  (top, bottom) = @down.bands_near(reach.top, reach.bottom)
   var ids = List<TileId>()
-  for row in @down.nearest_band(reach.top)..@down.nearest_band(reach.bottom - 1) + 1 {
-    for column in @across.nearest_band(reach.left)..@across.nearest_band(reach.right - 1) + 1 {
+  for row in top..bottom {
+    invariant every id: TileId {
+      ids.has(id) == (top <= id.row < row and left <= id.column < right)
+    }
+
+    for column in left..right {
+      invariant every id: TileId {
+        ids.has(id)
+          == ((top <= id.row < row and left <= id.column < right)
+            or (id.row == row and left <= id.column < column))
+      }
+
       ids.push(TileId { column, row })
     }
   }

@@ -41,6 +41,21 @@ internal spec fn Patch.agrees_inside(self, other: Patch<T>, part: Area) -> Bool 
   }
 }
 
+// This patch is `was`, with `value` wherever it overlaps `part`.
+internal spec fn Patch.is_filled_from(self, was: Patch<T>, part: Area, value: T) -> Bool {
+  @area == was.area and every y in @area.top..@area.bottom {
+    every x in @area.left..@area.right {
+      identical(@value(x, y), if part.contains(x, y) { some(value) } else { was.value(x, y) })
+    }
+  }
+}
+
+internal spec fn Patch.holds_above(self, part: Area, end: Int, value: T) -> Bool {
+  every y in part.top..end {
+    every x in part.left..part.right { identical(@value(x, y), some(value)) }
+  }
+}
+
 // Each cell of a piece of this patch's halo is what its source holds.
 internal spec fn Patch.matches(self, piece: Piece, source: Patch<T>) -> Bool {
   every y in piece.target.top..piece.target.bottom {
@@ -159,21 +174,51 @@ internal fn Patch.unpack(edit self, target: Area, values: [T]) {
 }
 
 internal fn Patch.is_filled_with(self, part: Area, value: T) -> Bool {
+  proved require part.has_cells(), @area.encloses(part)
+  claim result == @holds_above(part, part.bottom, value)
+
   for y in part.top..part.bottom {
-    if not @row(part, y).all(cell => cell.is_same(value)) { return false }
+    invariant @holds_above(part, y, value)
+
+    for offset, cell in @row(part, y) {
+      spec x = part.left + offset
+
+      invariant every done in part.left..x { identical(@value(done, y), some(value)) }
+
+      prove identical(@value(x, y), some(cell))
+      if not cell.is_same(value) { return false }
+    }
   }
 
   true
 }
 
 internal fn Patch.fill(edit self, part: Area, value: T) {
-  for y in part.top..part.bottom { @row(part, y).fill(value) }
+  proved require part.has_cells(), @area.encloses(part)
+  claim @agrees_outside(old self, part) and @holds_above(part, part.bottom, value)
+
+  for y in part.top..part.bottom {
+    invariant @agrees_outside(old self, part) and @holds_above(part, y, value)
+
+    proof rows_are_in_order(@area, y)
+    @row(part, y).fill(value)
+  }
 }
 
 // Returns a patch that has this one's halo, and the other's cells in `own`.
 internal fn Patch.with_cells_of(self, other: Patch<T>, own: Area) -> Patch<T> {
+  proved require other.area == @area, own.has_cells(), @area.encloses(own)
+  claim result.agrees_outside(self, own) and result.agrees_inside(other, own)
+
   var joined = copy self
-  for y in own.top..own.bottom { joined.row(own, y).copy_from(other.row(own, y)) }
+  for y in own.top..own.bottom {
+    invariant joined.agrees_outside(self, own)
+    invariant joined.agrees_inside(other, Area { ..own, bottom: y })
+
+    proof rows_are_in_order(@area, y)
+    joined.row(own, y).copy_from(other.row(own, y))
+  }
+
   joined
 }
 

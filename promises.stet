@@ -78,8 +78,13 @@ internal spec fn Store.is_stale_at(self, id: TileId, x: Int, y: Int) -> Bool {
   }
 }
 
+// The two have the same tiles, pieces and boundary rules, but may have different constants.
+internal spec fn Store.is_divided_like(self, other: Store<T>) -> Bool {
+  @layout == other.layout and identical(@plan, other.plan)
+}
+
 internal spec fn Store.is_like(self, other: Store<T>) -> Bool {
-  @layout == other.layout and identical(@plan, other.plan) and identical(@edges, other.edges)
+  @is_divided_like(other) and identical(@edges, other.edges)
 }
 
 // The two have the same patches, except perhaps that tile's.
@@ -90,7 +95,11 @@ internal spec fn Store.differs_only_in(self, other: Store<T>, id: TileId) -> Boo
 }
 
 internal spec fn Store.has_cells_of(self, other: Store<T>) -> Bool {
-  @is_like(other) and every x: Int {
+  @is_like(other) and @has_same_cells(other)
+}
+
+internal spec fn Store.has_same_cells(self, other: Store<T>) -> Bool {
+  every x: Int {
     every y: Int { identical(@cell(x, y), other.cell(x, y)) }
   }
 }
@@ -98,6 +107,34 @@ internal spec fn Store.has_cells_of(self, other: Store<T>) -> Bool {
 internal spec fn Store.has_halos_of(self, other: Store<T>) -> Bool {
   every id: TileId {
     @patch_of(id).agrees_outside(other.patch_of(id), @layout.own_area(id))
+  }
+}
+
+internal spec fn Store.has_just_new_constants(self, earlier: Store<T>) -> Bool {
+  every id: TileId { @shows_new_constants(earlier, id) }
+}
+
+// Each cell of the tile's halo that shows a constant is what the undivided grid gives, and all the
+// rest of the tile and its halo is as it was.
+spec fn Store.shows_new_constants(self, earlier: Store<T>, id: TileId) -> Bool {
+  (now, was) = (@patch_of(id), earlier.patch_of(id))
+  now.area == was.area and every y in now.area.top..now.area.bottom {
+    every x in now.area.left..now.area.right {
+      is_constant = @layout.across.cell_for(x) is none or @layout.down.cell_for(y) is none
+      identical(now.value(x, y), if is_constant { @undivided(x, y) } else { was.value(x, y) })
+    }
+  }
+}
+
+// Just the same halo cells are out of date in both.
+internal spec fn Store.is_as_fresh_as(self, other: Store<T>) -> Bool {
+  @has_right_halos() == other.has_right_halos() and every id: TileId {
+    area = @layout.padded_area(id)
+    every y in area.top..area.bottom {
+      every x in area.left..area.right {
+        not @layout.is_in_halo(id, x, y) or @is_right_at(id, x, y) == other.is_right_at(id, x, y)
+      }
+    }
   }
 }
 

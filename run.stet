@@ -55,7 +55,12 @@ internal fn Run.notice_copies(edit self, copies: [HaloCopy]) {
   for made in copies { @due.add(made.to) }
 }
 
-internal fn Run.notice_tiles(edit self, changed: [TileId]) { @due.extend(changed) }
+internal fn Run.notice_tiles(edit self, changed: [TileId]) {
+  claim identical(@stencil, old @stencil)
+  claim every id: TileId { @due.has(id) == ((old @due).has(id) or changed.has(id)) }
+
+  @due.extend(changed)
+}
 
 internal fn Run.advance(
   edit self,

@@ -1,7 +1,7 @@
 // The cells and halos that a grid keeps, and which pieces of those halos are stale. While a tile is
 // out, its patch here stays as it was when it was taken, except for its constants.
 
-part promises, proofs/store, proofs/refresh, proofs/reads, proofs/changes
+part promises, proofs/store, proofs/refresh, proofs/reads, proofs/changes, proofs/constants
 
 import ./cell { Cell }
 import ./edges { Edge, Edges, Side }
@@ -201,18 +201,42 @@ internal fn Store.put(edit self, id: TileId, patch: Frozen<Patch<T>>) {
 // Writes an edge's new constant into the halos that show it, and lists the tiles that this changed.
 // No piece has a constant in it, so none becomes stale or fresh.
 internal fn Store.set_constant(edit self, side: Side, value: T) -> List<TileId> {
+  proved require @is_sound(), @layout.rule(side) is :constant
+  claim @is_sound() and @is_divided_like(old self) and @has_same_cells(old self)
+  claim identical(@edges, (old @edges).with_constant(side, value))
+  claim @has_just_new_constants(old self) and @is_as_fresh_as(old self)
+  claim every id: TileId { result.has(id) == @differs_at(old self, id) }
+
   area = @layout.constant_area(side)
+  ids = @layout.tiles_near(area)
   var changed = List<TileId>()
-  for id in @layout.tiles_near(area) {
+  for at, id in ids {
+    invariant @is_like(old self) and @is_laid_out() and @has_flags_of(old self)
+    invariant every other: TileId { changed.has(other) == @differs_at(old self, other) }
+    invariant every other: TileId {
+      if ids[..at].has(other) {
+        @patch_of(other).is_filled_from((old self).patch_of(other), area, value)
+      } else {
+        not @differs_at(old self, other)
+      }
+    }
+
     if @fill(id, area, value) { changed.push(id) }
   }
 
   @edges = proof_only(@edges.with_constant(side, value))
+  proof a_new_constant_changes_nothing_else(old self, self, side, area, value)
   changed
 }
 
 // Fills as much of an area as a tile's patch has, and returns whether that changed it.
 fn Store.fill(edit self, id: TileId, area: Area, value: T) -> Bool {
+  proved require @is_laid_out(), @layout.has_tile(id)
+  claim @is_laid_out() and @differs_only_in(old self, id) and @has_flags_of(old self)
+  claim @patch_of(id).is_filled_from((old self).patch_of(id), area, value)
+  claim result == @differs_at(old self, id)
+  claim result == not (old self).patch_of(id).is_filled_from((old self).patch_of(id), area, value)
+
   edit slot = @slots[@layout.number(id)]
   part = slot.patch.area.overlap(area) else return false
   if slot.patch.is_filled_with(part, value) { return false }

@@ -34,7 +34,9 @@ fn turn_up(width: Int, has_run: Bool) -> F64 {
 
   name = "{width} x {height}{if has_run { ", with a run" } else { "" }}"
   Console.print("{name}: {quickest.to_fixed(1)} us a change")
-  if has_run { plate.advance(1) } else { plate.step(mean) }
+
+  // The prover can't read an advance of floats whose test is a named function, as the default is.
+  if has_run { plate.advance(1, (_, _) => false) } else { plate.step(mean) }
   for at, cell in plate.cells() {
     if cell != (if at % width == 0 { 265.0 } else { 20.0 }) { panic("the cells are wrong") }
   }

@@ -1,0 +1,85 @@
+// Why filling an edge's area changes its constant, and nothing else.
+
+part of store
+
+spec fn Store.has_flags_of(self, other: Store<T>) -> Bool {
+  @has_list_of(other) and every piece: Piece { @is_marked(piece) == other.is_marked(piece) }
+}
+
+proof fn a_new_constant_changes_nothing_else<T: Cell>(
+  before: Store<T>,
+  after: Store<T>,
+  side: Side,
+  area: Area,
+  value: T,
+) {
+  require before.is_sound(), before.layout.is_area_of(side, area)
+  require after.is_divided_like(before), after.is_laid_out(), after.has_flags_of(before)
+  require before.edges.on(side) is :constant(_)
+  require identical(after.edges, before.edges.with_constant(side, value))
+  require every id: TileId {
+    after.patch_of(id).is_filled_from(before.patch_of(id), area, value)
+  }
+
+  claim after.is_sound() and after.has_same_cells(before)
+  claim after.has_just_new_constants(before) and after.is_as_fresh_as(before)
+
+  prove every id: TileId { after.shows_new_constants(before, id) } by {
+    if before.layout.has_tile(id) {
+      filling_shows_the_constant(before, after, id, side, area, value)
+    }
+  }
+
+  new_constants_leave_the_rest(before, after)
+}
+
+proof fn filling_shows_the_constant<T: Cell>(
+  before: Store<T>,
+  after: Store<T>,
+  id: TileId,
+  side: Side,
+  area: Area,
+  value: T,
+) {
+  spec layout = before.layout
+  spec padded = layout.padded_area(id)
+
+  require before.patch_of(id).area == padded, layout.is_area_of(side, area), after.layout == layout
+  require layout.has_edges(before.edges), holds_constants(before.patch_of(id), layout, before.edges)
+  require before.edges.on(side) is :constant(_)
+  require identical(after.edges, before.edges.with_constant(side, value))
+  require after.patch_of(id).is_filled_from(before.patch_of(id), area, value)
+
+  claim after.shows_new_constants(before, id)
+
+  prove every y in padded.top..padded.bottom {
+    every x in padded.left..padded.right {
+      if area.contains(x, y) {
+        (layout.across.cell_for(x) is none or layout.down.cell_for(y) is none)
+          and identical(constant_at(layout, after.edges, x, y), some(value))
+      } else {
+        identical(constant_at(layout, after.edges, x, y), constant_at(layout, before.edges, x, y))
+      }
+    }
+  } by {
+    cases side
+  }
+}
+
+// Cells, and the targets and sources of pieces, are all where no constant is.
+proof fn new_constants_leave_the_rest<T: Cell>(before: Store<T>, after: Store<T>) {
+  require before.is_sound(), after.is_divided_like(before), after.is_laid_out()
+  require after.has_flags_of(before), after.has_just_new_constants(before)
+  claim after.is_sound() and after.has_same_cells(before) and after.is_as_fresh_as(before)
+
+  prove after.has_same_cells(before)
+  prove after.has_constants()
+  prove every piece: Piece {
+    if before.plan.has(piece) { after.is_stale(piece) == before.is_stale(piece) }
+  } by {
+    piece_follows_layout(before.plan, piece)
+  }
+
+  right_means_none_is_stale(before)
+  right_means_none_is_stale(after)
+}
