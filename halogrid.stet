@@ -13,8 +13,8 @@ import ./problem
 import ./run as runs { Run }
 import ./stencil as stencils
 import ./store {
-  Store, changes_add_up, copies_change_just_their_tiles, right_halos_are_fresh, same_cells_by_tile,
-  stale_cells_have_a_cause, wrong_cells_are_stale,
+  Store, changes_add_up, constant_at, constants_are_fresh, copies_change_just_their_tiles,
+  right_halos_are_fresh, same_cells_by_tile, stale_cells_have_a_cause, wrong_cells_are_stale,
 }
 import ./tile as tiles { Loan }
 

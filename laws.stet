@@ -40,3 +40,18 @@ pub proof fn an_exchange_shows_the_undivided_grid<T: Cell>(
 
   right_halos_are_fresh(grid.store, tile, x, y)
 }
+
+// A constant can always be read, and is the one that its edge had, even if the halo is stale.
+pub proof fn a_constant_is_never_stale<T: Cell>(grid: Grid<T>, tile: Tile<T>, x: Int, y: Int) {
+  spec layout = grid.store.layout
+
+  require grid.store.is_shown_by(tile)
+
+  claim layout.has_edges(grid.store.edges)
+  claim if tile.patch.area.contains(x, y) and layout.constant_side(x, y) is not none {
+    not tile.refuses(x, y)
+      and identical(tile.patch.value(x, y), constant_at(layout, grid.store.edges, x, y))
+  }
+
+  constants_are_fresh(grid.store, tile, x, y)
+}

@@ -1,6 +1,6 @@
 // Claims about calls that only a user makes.
 
-import ./halogrid { Cell, Grid, Tile, Window }
+import ./halogrid { Cell, Grid, Side, Tile, TileId, Window, a_constant_is_never_stale }
 
 pub type Species = distinct Int
 pub data Flow { depth: F64, speed: [F32; 2] }
@@ -13,13 +13,15 @@ pub fn is_same_ground(a: (Ground, Bool), b: (Ground, Bool)) -> Bool {
   Cell.is_same(a, b)
 }
 
-// A change isn't lost, whatever is handed back while its tile is out.
+// A change isn't lost, whatever is handed back while its tile is out, and whatever constant is set.
 pub fn change_is_kept<T: Cell>(
   edit grid: Grid<T>,
   x: Int,
   y: Int,
   value: T,
   take other: Tile<T>,
+  side: Side,
+  constant: T,
 ) -> Bool {
   claim succeeds and result
 
@@ -29,8 +31,36 @@ pub fn change_is_kept<T: Cell>(
   tile.set(x, y, value)
   if not tile.get(x, y).is_same(value) { return false }
   _ = grid.hand_back(other) catch _ {}
+  grid.set_constant(side, constant) catch _ {}
   grid.hand_back(tile)
   grid.get(x, y) is some(kept) and kept.is_same(value)
+}
+
+// The next tile that's taken out reads a new constant beyond its edge, as far as its halo reaches.
+// The corners are left out at the left and the right, where the top and the bottom may win.
+pub fn a_new_constant_is_read<T: Cell>(
+  edit grid: Grid<T>,
+  side: Side,
+  value: T,
+  id: TileId,
+  x: Int,
+  y: Int,
+) -> Bool {
+  claim succeeds and result
+
+  is_beyond = match side {
+    :left => x < 0 and 0 <= y < grid.shape.height
+    :right => x >= grid.shape.width and 0 <= y < grid.shape.height
+    :top => y < 0
+    :bottom => y >= grid.shape.height
+  }
+
+  if not is_beyond { return true }
+  grid.set_constant(side, value) catch _ { return true }
+  tile = grid.take_out(id) catch _ { return true }
+  proof a_constant_is_never_stale(grid, tile, x, y)
+  shown = tile.get(x, y) catch e { return e is :beyond_halo(_, _) }
+  shown.is_same(value)
 }
 
 // A fresh tile gets one update in a loan and no second, whatever its holder sets before or after

@@ -68,3 +68,27 @@ internal proof fn right_halos_are_fresh<T: Cell>(store: Store<T>, tile: Tile<T>,
   a_cell_has_one_owner(store.layout, tile.id, x, y)
   only_stale_pieces_are_wrong(store, tile.id, x, y)
 }
+
+// No piece has a constant in it, so a tile never refuses one.
+internal proof fn constants_are_fresh<T: Cell>(store: Store<T>, tile: Tile<T>, x: Int, y: Int) {
+  require store.is_sound(), store.is_shown_by(tile)
+  claim store.layout.has_edges(store.edges)
+  claim if tile.patch.area.contains(x, y) and store.layout.constant_side(x, y) is not none {
+    not tile.refuses(x, y)
+      and identical(tile.patch.value(x, y), constant_at(store.layout, store.edges, x, y))
+  }
+
+  if not tile.patch.area.contains(x, y) or store.layout.constant_side(x, y) is none { return }
+  prove store.fits(tile)
+  prove store.layout.across.cell_for(x) is none or store.layout.down.cell_for(y) is none
+  prove not tile.area.contains(x, y)
+  prove holds_constants(store.patch_of(tile.id), store.layout, store.edges)
+  prove identical(tile.patch.value(x, y), store.patch_of(tile.id).value(x, y))
+  prove identical(tile.patch.value(x, y), constant_at(store.layout, store.edges, x, y))
+  prove every piece: Piece { not (store.plan.has(piece) and piece.target.contains(x, y)) } by {
+    if store.plan.has(piece) { piece_follows_layout(store.plan, piece) }
+  }
+
+  prove not tile.was_stale_at(x, y)
+  prove not tile.went_stale_at(x, y)
+}

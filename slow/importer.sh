@@ -57,6 +57,11 @@ fn main() {
   })
 
   if asked == 0 or not peaks.advance(100).is_settled { panic("the peaks didn't wear down") }
+
+  var ridge = Grid<Peak>.new(shape, Edges.all(:constant(Peak { height: 0 })), (_, _) => Peak { height: 0 })
+  ridge.set_constant(:right, Peak { height: 5 })
+  ridge.step(cell => cell.at(1, 0))
+  if ridge.get(3, 0)?.height != 5 { panic("the new constant wasn't read") }
   Console.print("{soil.exchange().size} {peaks.cells().size} {calls} {peaks.take_all().size}")
 }
 END
