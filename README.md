@@ -119,6 +119,35 @@ The grid holds its run, so between advances you can use it as you would any grid
 its own copy of the run. The stencil is kept, so it can't be a closure or have effects. Pass a named
 function, or one with some of its arguments, such as `diffuse(_, rate)`.
 
+## Turning off a hot edge
+`set_constant` changes what lies beyond an edge that holds a constant. It needs no grant and no
+exchange, and changes no cell.
+
+```stet
+import local/halogrid { Edges, Grid, Shape, Window }
+
+fn spread(cell: Window<F64>) -> F64 {
+  (cell.at(0, 0) + cell.at(-1, 0) + cell.at(1, 0) + cell.at(0, -1) + cell.at(0, 1)) / 5.0
+}
+
+fn main() {
+  shape = Shape { width: 100, height: 60, tile_width: 32, tile_height: 32, halo: 1 }
+  edges = Edges<F64> { left: :constant(100.0), right: :mirror, top: :mirror, bottom: :mirror }
+  var plate = Grid<F64>.new(shape, edges, (_, _) => 0.0)
+
+  for _ in 0..200 { plate.step(spread) }
+  if plate.get(0, 30) is some(heat) { Console.print("heated to {heat.to_fixed(1)}") }
+
+  plate.set_constant(:left, 0.0)
+  for _ in 0..200 { plate.step(spread) }
+  if plate.get(0, 30) is some(heat) { Console.print("cooled to {heat.to_fixed(1)}") }
+}
+```
+
+A run picks up the change without being told, even if it had settled. **A tile that is already out
+keeps the old constant,** as it keeps the rest of its halo. You can still hand it back, and it has
+the new one when you next take it out. So make the change between rounds, if every tile should see it.
+
 ## Calls
 Positions are always in the whole grid's coordinates, so the halo to the left of the grid is at
 x = -1. A call that is refused fails with a `Problem`.
@@ -130,6 +159,7 @@ x = -1. A call that is refused fails with a `Problem`.
 | `grid.hand_back(tile)` | Stores the tile's cells. The halo pieces that no longer match them become stale. |
 | `grid.exchange()` | Refreshes the stale pieces, and returns a `HaloCopy { from, source, to, target }` for each. Every tile has to be back. |
 | `grid.step(stencil)` | Updates every tile, and exchanges. |
+| `grid.set_constant(side, value)` | Changes the constant beyond the `Side` `:left`, `:right`, `:top` or `:bottom`, at once. It fails with `:no_constant(side)` if that edge wraps, mirrors or repeats. |
 | `grid.start_run(stencil)` | Starts a run, and computes nothing. It fails with `:already_running` if the grid has one. |
 | `grid.advance(limit)`, `grid.advance(limit, is_close)` | Makes up to `limit` steps of the run, and returns a `Report { steps, is_settled, tiles_computed, halo_copies, changed_tiles }`. It fails with `:negative_limit`, as `step` does if a tile is out or a halo is stale, or with `:no_run`. |
 | `grid.end_run()` | Ends the run, if there is one, and keeps the cells. |
@@ -166,6 +196,10 @@ A run's skipped tiles cost no time. In bench/glider.stet, a step takes about 3 �
 and 4096 × 4096, where an ordinary step takes 7 ms. While a grid has a run, each tile that's computed
 or handed back is compared with what it held. That added up to 15% to the time of a step.
 
+`set_constant` visits only the tiles whose halos reach that edge. In bench/heater.stet, changing an
+edge of 4096 floats takes about 6 µs, whether the grid is 256 or 4096 wide. If one of those tiles is
+out, or is still shared with a copy of the grid, the first change also copies that tile.
+
 ## What's proved
 These hold for any shape, edges and halo width, and any order of calls. promises.stet and
 run_promises.stet define the claims' terms, and laws.stet and proved.stet have the rules that span
@@ -182,10 +216,15 @@ several calls.
   its cells come from within the tile and area that it names. Every halo cell that differed is in
   exactly one copy, and an exchange makes as many copies as it lists.
 - **Cells and halos change only when they should.** Cells change only in `hand_back`, `step` and
-  `advance`, and halos only in `exchange`, `step` and `advance`. No method of a tile writes to its
-  halo. `set` accepts exactly the tile's own cells, and changes just the one. `hand_back` stores all
-  of that tile's cells, and changes no other tile's. `get` and `cells` give what's stored, which at
-  first is what `fill` gave.
+  `advance`, and halos only in `exchange`, `step`, `advance` and `set_constant`. No method of a tile
+  writes to its halo. `set` accepts exactly the tile's own cells, and changes just the one.
+  `hand_back` stores all of that tile's cells, and changes no other tile's. `get` and `cells` give
+  what's stored, which at first is what `fill` gave.
+- **A new constant takes effect at once, and changes nothing else.** After `set_constant`, each tile
+  that's taken out reads beyond that edge what it would in a grid made with the new value, corners
+  included. No cell changes, no other edge's constant does, and no halo cell becomes stale or fresh.
+  A tile that was out can still be handed back with its work, and doesn't bring the old value back.
+  The call is refused exactly when the edge has no constant, with a problem that names the edge.
 - **A stencil sees the old values.** `update` and `step` store its answer for each cell, from a window
   on the cells as they were before the call. With a fresh halo, a loan's first `update` fails exactly
   when the stencil does. Both rules are proved for stencils that have no effects.
@@ -228,12 +267,13 @@ several calls.
   was out when the copy was made is the exception, and can go back to either.
 - The order of an exchange's copies, and what `tiles_out` lists.
 - That pieces are as large as they can be, and that a copy's `source` is no larger than it needs.
-- Which `Problem` a refusal gives, other than in `tile.get` and `tile.update`, and the tile or
-  position that it names, other than in `tile.update`.
+- Which `Problem` a refusal gives, other than in `tile.get`, `tile.update` and `set_constant`, and the
+  tile or position that it names, other than in `tile.update`.
 - That a second `update` runs no stencil.
 - A report's `tiles_computed`, `halo_copies` and `changed_tiles`.
 - That an advance calls the stencil only for the tiles that became due, and spends no time on the
   rest (test/glider.sh).
+- That the time of `set_constant` doesn't grow with the grid's area (test/heater.sh).
 - That `tile.get` stays quick in a halo that is much wider than the grid.
 - Stencils that have effects, and updating tiles on several cores.
 
