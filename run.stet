@@ -148,6 +148,11 @@ fn Run.step(edit self, edit store: Store<T>, is_close: fn(T, T) -> Bool) -> Outc
     changed.push(id)
   }
 
+  // A tile that was skipped already holds what the stencil would give.
+  prove if (old self).skips_only_still_tiles(old store) {
+    every id: TileId { @gives(old store, store, id) }
+  }
+
   spec computed = store
   copies = store.refresh()
   proof copies_change_just_their_tiles(computed, store, copies)
