@@ -201,78 +201,80 @@ edge of 4096 floats takes about 6 µs, whether the grid is 256 or 4096 wide. If 
 out, or is still shared with a copy of the grid, the first change also copies that tile.
 
 ## What's proved
-These hold for any shape, edges and halo width, and any order of calls. promises.stet and
-run_promises.stet define the claims' terms, and laws.stet and proved.stet have the rules that span
-several calls.
+These hold for any shape, edges and halo width, and any order of calls, within the limits that follow
+the list.
 
 - **Halos are right after an exchange.** After `exchange`, `step`, `advance` or `Grid.new`, every halo
   cell, corners and constants included, is what the undivided grid gives under the boundary rules. A
   tile that's taken out then can read all of its halo, and can be updated.
-- **No old value is read.** `tile.get` gives what the undivided grid would have given when the tile
+- **Reading a stale halo is an error.** `tile.get` gives what the undivided grid held when the tile
   was taken out, with the tile's own changes since, or else fails. Within the tile and its halo, it
-  fails only if that cell is out of date, or its piece was when the tile was taken. `update` and
-  `step` refuse a halo that has an old value.
-- **Only changed pieces are copied.** Each listed copy had a cell that differed from its source, and
-  its cells come from within the tile and area that it names. Every halo cell that differed is in
-  exactly one copy, and an exchange makes as many copies as it lists.
+  fails only if that cell is stale, or its piece was when the tile was taken out. `update` and `step`
+  refuse a stale halo.
+- **An exchange copies only the pieces that changed.** Each copy that it lists had a cell that
+  differed from its source, and comes from within the tile and area that it names. Every halo cell
+  that differed is in exactly one copy, and it makes as many copies as it lists.
 - **Cells and halos change only when they should.** Cells change only in `hand_back`, `step` and
-  `advance`, and halos only in `exchange`, `step`, `advance` and `set_constant`. No method of a tile
-  writes to its halo. `set` accepts exactly the tile's own cells, and changes just the one.
-  `hand_back` stores all of that tile's cells, and changes no other tile's. `get` and `cells` give
-  what's stored, which at first is what `fill` gave.
-- **A new constant takes effect at once, and changes nothing else.** After `set_constant`, each tile
-  that's taken out reads beyond that edge what it would in a grid made with the new value, corners
-  included. No cell changes, no other edge's constant does, and no halo cell becomes stale or fresh.
-  A tile that was out can still be handed back with its work, and doesn't bring the old value back.
-  The call is refused exactly when the edge has no constant, with a problem that names the edge.
-- **A stencil sees the old values.** `update` and `step` store its answer for each cell, from a window
-  on the cells as they were before the call. With a fresh halo, a loan's first `update` fails exactly
-  when the stencil does. Both rules are proved for stencils that have no effects.
-- **No tile is updated twice in one loan.** After an `update` succeeds, each later one fails with
-  `:already_updated` and that tile's id, even if the halo is stale too. The tile can still be handed
-  back with its work. Every loan starts with its update unused, and only a successful one uses it up.
-- **Loans.** A tile can be taken out exactly when the grid has it and it isn't out. It's accepted back
-  exactly when its loan is open and it has the place and halo that it left with, which its holder
-  can't change. Only `take_out` and `take_all` open a loan, and one that was ended never opens again.
-  `exchange` and `take_all` are refused exactly when a tile is out, and `step` also when a halo is
-  stale.
-- **An advance gives what ordinary steps would,** in every cell and halo, whatever was done between
-  advances: skipping tiles gives the same as computing them all. That a run computes a tile just as
-  `step` does is only tested, though they call the same function.
-- **Just the tiles that changed become due to be computed.** Starting a run makes every tile due.
-  Each of its steps leaves due exactly those whose cells or halo it changed, and a call between
-  advances adds exactly those that it changes.
+  `advance`, and halos only in `exchange`, `step`, `advance` and `set_constant`. A tile can't write
+  to its halo. `tile.set` accepts exactly the tile's own cells, and changes just the one that you name.
+- **You get back what you stored.** `hand_back` stores all of that tile's cells, and changes no other
+  tile's. `grid.get` and `grid.cells` give what's stored, which at first is what `fill` gave.
+- **A new constant shows in the next tile that you take out,** just as in a grid made with that value,
+  corners included. No cell changes, no other edge's constant does, and no halo becomes stale or fresh.
+  A tile that was already out can be handed back with its work, and doesn't bring the old value back.
+  `set_constant` is refused exactly when the edge has no constant, with a problem that names the edge.
+- **A stencil sees the values from before the call.** `update` and `step` store its answer for each
+  cell. With a fresh halo, a loan's first `update` fails exactly when the stencil does.
+- **No tile is updated twice in one loan.** Each loan allows one successful `update`. Any later one
+  fails with `:already_updated` and that tile's id, even if the halo is stale too. The tile can still
+  be handed back with its work.
+- **A tile is out to one holder at a time.** It can be taken out exactly when the grid has it and it
+  isn't out, and only by `take_out` or `take_all`. It's accepted back while that loan is open, and never
+  once it has ended. `exchange` and `take_all` are refused exactly when a tile is out, and `step` also
+  when a halo is stale.
+- **Skipping tiles never changes a run's answer.** An advance gives the same cells and halos as if it
+  had computed every tile, whatever you did between advances. That those are also what `step` gives
+  is only tested.
+- **A run marks just the tiles that changed.** It starts with every tile marked to be computed. Each
+  of its steps leaves marked just those whose cells or halo it changed, and your calls between
+  advances add just those that they change. That an advance computes no other tile is only tested.
 - **An advance is settled exactly when its last step changed nothing,** or made only changes that
-  pass the test, for a test that has no effects. It stops at the first such step, or else at its
-  limit. It's refused exactly when `step` would be, its limit is negative, or there's no run.
+  pass your `is_close`. It stops at the first such step, or else at its limit. It's refused exactly
+  when `step` would be, its limit is negative, or there's no run.
 - **A refused call leaves the grid as it was,** and a refused `set` or a failed `update` leaves the
-  tile as it was. `Grid.new` refuses just the shapes that have a size below 1, a negative halo, or
-  over 2^48 cells with their halos.
-- **Every change to a cell is noticed** by `is_same`, except that all NaNs count as one value.
+  tile as it was. But a tile that `hand_back` refuses is lost, along with its changes.
+- **`Grid.new` refuses only impossible shapes:** those with a size below 1, a negative halo, or over
+  2^48 cells with their halos.
+- **Every change to a cell is noticed,** except that all NaNs count as one value.
+
+promises.stet and run_promises.stet define the claims' terms, and laws.stet and proved.stet have the
+rules that span several calls.
 
 ### Where the proofs stop
-- They're about calls that return. Indexes, overflow and a stencil's reach are checked at run time,
-  and panic.
-- A new grid's halos are right because it compares them with their sources once, and would copy any
-  that differed.
-- The grid's code is proved for a sample type of cell, about which only `is_same`'s claim is known.
-  `is_same` is proved for the built-in cells, and for the sample record, variant, tuple and distinct
-  type in proved.stet.
-- Nothing is proved about two grids. That one refuses another's tile rests on their random tags
-  differing, which is only tested, and fails if you give `Random` the same seed for both. Even then,
-  every halo is right.
+- **A tile that is out isn't told of later changes to the grid.** If a neighbor comes back changed, or
+  you change a constant, its halo doesn't count as stale. `tile.get` and `tile.update` go on using the
+  old values, with no error.
+- A panic isn't ruled out. Indexes, overflow and a stencil's reach are checked at run time, and the
+  rules say nothing of a call that panics.
+- The rules about a stencil's answers, and those of `is_close`, are proved for ones with no effects.
+- The rules hold for any type of cell whose `is_same` notices every change. That's proved for numbers,
+  Bools, Chars and arrays. For records, variants, tuples and optionals, it's proved only for the
+  samples in proved.stet. An `is_same` that you write is checked by your own `stet prove`.
+- Nothing is proved about mixing up two grids. Each knows its tiles by a random tag. If you give
+  `Random` the same seed for both, one may accept the other's tile and store its cells.
 
 ## What's only tested
+Besides the two gaps in the rules about runs:
 - That two grids don't take each other's tiles, even if they're alike or one is a copy. A tile that
   was out when the copy was made is the exception, and can go back to either.
-- The order of an exchange's copies, and what `tiles_out` lists.
+- That only `hand_back` and `recall` end a loan, and what `tiles_out` lists.
+- The order of an exchange's copies.
 - That pieces are as large as they can be, and that a copy's `source` is no larger than it needs.
 - Which `Problem` a refusal gives, other than in `tile.get`, `tile.update` and `set_constant`, and the
   tile or position that it names, other than in `tile.update`.
 - That a second `update` runs no stencil.
 - A report's `tiles_computed`, `halo_copies` and `changed_tiles`.
-- That an advance calls the stencil only for the tiles that became due, and spends no time on the
-  rest (test/glider.sh).
+- That a run spends no time on the tiles that it skips (test/glider.sh).
 - That the time of `set_constant` doesn't grow with the grid's area (test/heater.sh).
 - That `tile.get` stays quick in a halo that is much wider than the grid.
 - Stencils that have effects, and updating tiles on several cores.
