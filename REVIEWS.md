@@ -51,3 +51,50 @@ README.md now says that these are only tested.
 
 README.md also said "No old value is read", and that `update` refuses a halo with an old value, which
 gaps 1 and 2 contradict. It now says what counts as stale.
+
+## 2027-01-07, at 8827297 (a second look at the same code)
+**No bug found.**
+
+### What I tried
+I looked where the review above didn't, again from programs that import the package.
+- The exact list from an exchange, on 30,000 random grids, against a model of my own. All 321,527
+  copies had the right order, the largest `target` and the smallest `source`. Each `:stale_halo`
+  from `advance` named a tile that was stale. JavaScript and Wasm builds printed the same lists.
+- Float stencils with `sin`, `exp`, `pow`, `min`, `max`, signed zeros and a NaN's sign, in 70 tilings.
+  `step` and a run gave the same bits in every tiling, on each of the three targets. That program also
+  changed a constant, and was released with no grant.
+- Runs whose stencil holds a list, a map or another grid. They matched `step`, even after I changed
+  the originals, and their time went with the grid's area.
+- Stencils that wait, in several tasks at once. Copies of one running grid, 32 at a time on several
+  cores. A copy whose stencil panicked halfway, which left the original right.
+- Misuse: writing to a tile's id or area or a grid's shape, copying or forging a tile, handing it back
+  twice, keeping a `Window`, and using a grid inside its own `step`. The compiler refuses each.
+- More types of cell, such as an array of 4,096 floats, an empty record and a variant of 300 cases.
+- Eleven programs with a correct `is_same` of their own, which all prove. A loose one is refused even
+  if it's generic, nested in another type, or in a package inside the project. But see gap 8.
+- Memory, which was the same after five million steps of a run and 500,000 rounds of loans as after
+  1,000 steps. The time of `set_constant` on all four edges, with a run, and with every tile out.
+
+### More gaps for the owner to decide
+None of these breaks a rule in SPEC.md, README.md or NOTES.md, though no page warns of 7 or 8. The rod
+starts as 0 0 90 0 0 0, as in gap 3. One step gives 33 30 30 30 0 0, and two give 54 31 30 20 10 0.
+
+7. **Retrying a round whose stencil failed updates some tiles twice.** Use the loop of README.md's
+   first example, with a stencil that fails at x = 3. The first tile is already back by then. Recall
+   the other two, as README.md suggests after a failure, exchange, and repeat the round with no
+   failure. The cells are 54 51 40 30 0 0, with no further error. Should README.md say to update
+   every tile before handing any back, if the stencil can fail?
+8. **A program's proof doesn't check an `is_same` that comes from a package that it added.** I put a
+   type whose `is_same` ignores a field in a second package. A grid of two such cells, in tiles of one
+   with edges that wrap, holds 0 1 in that field. Two steps of `cell.at(1, 0)` should give 0 1 again.
+   They give 1 0 and list no copy, though the program's `stet prove --thorough` and `stet release`
+   pass. Only proving or releasing that second package refuses it.
+9. **A pass by hand and then an `update`, in one loan, leaves seams.** Two passes on the rod give
+   54 51 20 20 0 0, with no error. The owner has already accepted this limit.
+10. **Gap 6 can happen without choosing a seed.** In a user's test that has parameters, `Random` is
+    generated, and gave both loans the tag 0. One grid then accepted the other's tile. A plain test
+    and a simulation refused it.
+11. **A shape that's allowed but doesn't fit in memory ends the program.** With a halo of 4,000,000
+    on 1 × 1, `Grid.new` stops with "The program ran out of memory", and not with `:too_large`.
+12. **A loan that sets one cell takes time for the whole tile.** 1,000 such loans took 3 ms in tiles of
+    64, and 3.4 s in one tile of 2048. README.md's "Prefer large tiles" doesn't mention that cost.
