@@ -1,10 +1,5 @@
 import halogrid { Edges, Grid, Problem, Shape, Side, Window }
-import ./helpers { change, id, numbered, padded_rows, square }
-
-fn rod() -> Grid<Int> {
-  shape = Shape { width: 6, height: 1, tile_width: 2, tile_height: 1 }
-  Grid<Int>.new(shape, Edges { ..Edges.all<Int>(:constant(0)), left: :constant(100) }, (_, _) => 0)
-}
+import ./helpers { change, id, numbered, padded_rows, rod, square }
 
 fn spread(cell: Window<Int>) -> Int { (cell.at(-1, 0) + cell.at(0, 0) + cell.at(1, 0)) / 3 }
 

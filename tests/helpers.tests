@@ -1,4 +1,4 @@
-import halogrid { Cell, Edges, Grid, Shape, Tile, TileId }
+import halogrid { Cell, Edges, Grid, Shape, Tile, TileId, Window }
 
 pub fn id(column: Int, row: Int) -> TileId { TileId { column, row } }
 
@@ -26,3 +26,12 @@ pub fn change<T: Cell>(edit grid: Grid<T>, x: Int, y: Int, value: T) {
   tile.set(x, y, value)
   grid.hand_back(tile)
 }
+
+// Six cells in tiles of two, with 100 beyond the left edge and 0 beyond the others.
+pub fn rod(cells: [Int; 6] = [0; 6]) -> Grid<Int> {
+  shape = Shape { width: 6, height: 1, tile_width: 2, tile_height: 1 }
+  edges = Edges { ..Edges.all<Int>(:constant(0)), left: :constant(100) }
+  Grid<Int>.new(shape, edges, (x, _) => cells[x])
+}
+
+pub fn across(cell: Window<Int>) -> Int { (cell.at(-1, 0) + cell.at(0, 0) + cell.at(1, 0)) / 3 }
