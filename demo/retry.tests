@@ -1,5 +1,5 @@
 import system { FakeLog, FakeStdout }
-import ../tests/helpers { across, rod }
+import ../tests/helpers { across, change, numbered, rod, square }
 
 data Broke {}
 
@@ -27,4 +27,86 @@ test "wherever a round fails on the rod, and however often, the retry makes one 
   expect try_round(edit grid, across).size == 3 and grid.cells() == [33, 30, 30, 30, 0, 0]
   try_round(edit grid, across)
   expect grid.cells() == [54, 31, 30, 20, 10, 0]
+}
+
+type Length = Int where 1 <= it <= 6
+type HaloWidth = Int where 0 <= it <= 3
+
+// It changes every cell, so a tile that gets a second update always shows.
+fn grow(cell: Window<Int>, reach: Int) -> Int {
+  1 + cell.at(0, 0) + cell.at(reach, -reach).floor_mod(7) + cell.at(-reach, reach).floor_mod(5)
+}
+
+fn keep(cell: Window<Int>) -> Int { cell.at(0, 0) }
+
+// The advance is refused if a halo is stale, and computes any tile that has changed.
+test "on any grid, recovering undoes a failed round, and the retry makes one step" (
+  size: (Length, Length),
+  tile_size: (Length, Length),
+  halo: HaloWidth,
+  edges: Edges<Int>,
+  failures: List<(u8, u8)>,
+) {
+  shape = Shape {
+    width: size.0,
+    height: size.1,
+    tile_width: tile_size.0,
+    tile_height: tile_size.1,
+    halo,
+  }
+
+  var grid = numbered(shape, edges), untouched = numbered(shape, edges)
+  grid.start_run(keep)
+  grid.advance(1)
+  for (x, y) in failures {
+    expect try_round(edit grid, cell => {
+      if cell.x == x % size.0 and cell.y == y % size.1 { fail Broke {} }
+      grow(cell, halo)
+    }) fails Broke {}
+
+    recover(edit grid)
+    expect grid.cells() == untouched.cells() and grid.tiles_out().is_empty()
+    expect grid.advance(1).tiles_computed == 0
+  }
+
+  expect try_round(edit grid, cell => grow(cell, halo)) == untouched.step(cell => grow(cell, halo))
+  expect grid.cells() == untouched.cells()
+}
+
+test "a round that meets a stale halo, in any tile, can be retried too" {
+  var grid = numbered(square(6, 2))
+  change(edit grid, each(0..6), each(0..6), 0)
+  var exchanged = copy grid
+  exchanged.exchange()
+
+  expect try_round(edit grid, across) fails Problem.stale_halo(_)
+  recover(edit grid)
+  expect grid.cells() == exchanged.cells() and grid.exchange().is_empty()
+  expect try_round(edit grid, across) == exchanged.step(across)
+  expect grid.cells() == exchanged.cells()
+}
+
+test "a retry on a picture gives every pixel of one step" {
+  var picture = Grid<Int>.new(square(512, 64), Edges.all(:wrap), (x, y) => {
+    (31 * x * x + 17 * y * y + 7 * x * y) % 256
+  })
+
+  var stepped = copy picture
+  stepped.step(across)
+  expect try_round(edit picture, cell => across_unless_at(cell, 300, 300)) fails Broke {}
+  recover(edit picture)
+  try_round(edit picture, across)
+  expect picture.get(0, 0) == 20 and picture.get(300, 300) == 175
+  expect picture.cells() == stepped.cells()
+}
+
+test "a run that had settled sees nothing of a failed round" {
+  var grid = rod()
+  grid.start_run(across)
+  expect grid.advance(1000).is_settled and grid.cells() == [80, 62, 46, 32, 20, 9]
+  expect try_round(edit grid, cell => across_unless_at(cell, 5, 0) + 1) fails Broke {}
+  recover(edit grid)
+  report = grid.advance(100)
+  expect report.steps == 1 and report.is_settled and report.tiles_computed == 0
+  expect grid.cells() == [80, 62, 46, 32, 20, 9]
 }
