@@ -27,6 +27,7 @@
 12. Once I've changed an edge's constant, what lies beyond that edge is what it would be in a grid made
     with the new value.
 13. Changing a constant changes no cell, and no other edge's constant.
+14. If I do as README.md says, a round that fails and is retried gives exactly the cells of one step.
 
 ## Other rules
 - A grid has two dimensions.

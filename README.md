@@ -18,12 +18,12 @@ fn main() {
   var plate = Grid<F64>.new(shape, edges, (_, _) => 0.0)
 
   for _ in 0..200 {
-    for taken in take plate.take_all() {
-      var tile = taken
+    var tiles = plate.take_all()
+    for edit tile in tiles {
       tile.update(cell => (cell.at(-1, 0) + cell.at(1, 0) + cell.at(0, -1) + cell.at(0, 1)) / 4.0)
-      plate.hand_back(tile)
     }
 
+    for tile in take tiles { plate.hand_back(tile) }
     plate.exchange()
   }
 
@@ -35,13 +35,66 @@ fn main() {
 `parallel_each` on the list from `take_all`, as bench/main.stet does. demo/main.stet runs a Game of
 Life, and shows a stale read and what each exchange copies: `stet build demo/main.stet -o tmp/demo && tmp/demo`.
 
-**Take out all the tiles of a round before you hand any back.** A tile that is out keeps the halo
-that it left with. One that you take out after its neighbor came back changed has a stale halo, and
-needs an exchange first.
+**Take out and update all the tiles of a round before you hand any back.** A tile that is out keeps
+the halo that it left with. One that you take out after its neighbor came back changed has a stale
+halo, and needs an exchange first. And once a tile is back, a failure in a later one can't undo it.
 
 **A loan allows one update.** A second would see the tile's neighbors as they were before the first,
 so it fails with `:already_updated`. You can still read the tile, set its cells and hand it back. An
 update that fails doesn't count, and each new loan allows one again.
+
+## A stencil that can fail
+`step` and a run take only stencils that can't fail, so use this round. If it fails, call `recover`.
+Wherever the failure came, every cell is then as it was before the round, no tile is out, no halo is
+stale, and a run has seen no change from it. So a retry that succeeds gives exactly one step.
+
+```stet
+import local/halogrid { Cell, Edges, Grid, HaloCopy, Problem, Shape, Window }
+
+fn try_round<T: Cell, E>(
+  edit grid: Grid<T>,
+  stencil: fn(Window<T>) -> T fails E | Problem,
+) -> ignorable List<HaloCopy> {
+  var tiles = grid.take_all()
+  for edit tile in tiles { tile.update(stencil) }
+
+  // Every update has succeeded, and only now does the grid change.
+  for tile in take tiles { grid.hand_back(tile) }
+  grid.exchange()
+}
+
+fn recover<T: Cell>(edit grid: Grid<T>) {
+  for id in grid.tiles_out() { grid.recall(id) }
+  grid.exchange()
+}
+
+data TooSteep { x: Int }
+
+fn spread(cell: Window<Int>, limit: Int) -> Int {
+  if cell.at(-1, 0) - cell.at(0, 0) > limit { fail TooSteep { x: cell.x } }
+  (cell.at(-1, 0) + cell.at(0, 0) + cell.at(1, 0)) / 3
+}
+
+fn main() {
+  shape = Shape { width: 6, height: 1, tile_width: 2, tile_height: 1, halo: 1 }
+  var rod = Grid<Int>.new(shape, Edges.all(:constant(0)), (x, _) => if x == 2 { 90 } else { 0 })
+
+  try_round(edit rod, cell => spread(cell, 50)) catch TooSteep(steep) {
+    Console.print("too steep at x = {steep.x}")
+    recover(edit rod)
+    try_round(edit rod, cell => spread(cell, 100))
+  }
+
+  Console.print("{rod.cells()}")
+}
+```
+
+**A round that hands each tile back as soon as it's updated isn't safe to retry.** A recall doesn't
+undo the tiles that are already back, so the retry would update those twice, with no error.
+
+`recover` recalls every tile that is out, so hand back any that you're holding before the round. It
+doesn't undo a stencil's own effects. The round holds every tile's old and new cells at once, which
+takes about twice the grid's memory.
 
 ## Two passes
 Give each pass its own round, with an exchange after it. `picture.step(across)` and then
@@ -60,15 +113,15 @@ fn blur(edit picture: Grid<Int>) {
 }
 
 fn run_round(edit picture: Grid<Int>, pass: fn(Window<Int>) -> Int) {
-  for taken in take picture.take_all() {
-    var tile = taken
-    tile.update(pass)
-    picture.hand_back(tile)
-  }
-
+  var tiles = picture.take_all()
+  for edit tile in tiles { tile.update(pass) }
+  for tile in take tiles { picture.hand_back(tile) }
   picture.exchange()
 }
 ```
+
+Each of those rounds is safe to retry once you've recovered, but **`blur` as a whole isn't.** If its
+second round fails, the first stays done, so retry just the second.
 
 If the second pass needs only the cell itself, put both in one stencil.
 `tile.update(cell => 255 - across(cell))` blurs across and then inverts.
@@ -163,7 +216,7 @@ x = -1. A call that is refused fails with a `Problem`.
 | `grid.start_run(stencil)` | Starts a run, and computes nothing. It fails with `:already_running` if the grid has one. |
 | `grid.advance(limit)`, `grid.advance(limit, is_close)` | Makes up to `limit` steps of the run, and returns a `Report { steps, is_settled, tiles_computed, halo_copies, changed_tiles }`. It fails with `:negative_limit`, as `step` does if a tile is out or a halo is stale, or with `:no_run`. |
 | `grid.end_run()` | Ends the run, if there is one, and keeps the cells. |
-| `grid.recall(id)` | Ends the loan of a tile that you dropped, say after a failure. Its changes are discarded. |
+| `grid.recall(id)` | Ends the loan of a tile that you dropped, say after a failure. Its changes are discarded. It doesn't undo the tiles that are already back. |
 | `grid.get(x, y)`, `grid.cells()` | Reads one cell, or all of them row by row, as they were last handed back. |
 | `tile.get(x, y)` | Reads a cell of the tile or its halo. It fails with `:stale_halo` if that's stale. |
 | `tile.set(x, y, value)` | Changes a cell in `tile.area`. The halo can't be set. |
@@ -273,6 +326,8 @@ Besides the two gaps in the rules about runs:
 - Which `Problem` a refusal gives, other than in `tile.get`, `tile.update` and `set_constant`, and the
   tile or position that it names, other than in `tile.update`.
 - That a second `update` runs no stencil.
+- That `recover` undoes a `try_round` that failed, and that a retry gives one step. demo/retry.tests
+  runs the code that's printed above, on generated grids and failures.
 - A report's `tiles_computed`, `halo_copies` and `changed_tiles`.
 - That a run spends no time on the tiles that it skips (test/glider.sh).
 - That the time of `set_constant` doesn't grow with the grid's area (test/heater.sh).

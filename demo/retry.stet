@@ -4,12 +4,11 @@ fn try_round<T: Cell, E>(
   edit grid: Grid<T>,
   stencil: fn(Window<T>) -> T fails E | Problem,
 ) -> ignorable List<HaloCopy> {
-  for taken in take grid.take_all() {
-    var tile = taken
-    tile.update(stencil)
-    grid.hand_back(tile)
-  }
+  var tiles = grid.take_all()
+  for edit tile in tiles { tile.update(stencil) }
 
+  // Every update has succeeded, and only now does the grid change.
+  for tile in take tiles { grid.hand_back(tile) }
   grid.exchange()
 }
 

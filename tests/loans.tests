@@ -1,5 +1,5 @@
 import halogrid { Edges, Grid }
-import ./helpers { id, numbered, square }
+import ./helpers { across, id, numbered, rod, square }
 
 test "a tile is out to one holder at a time" {
   var grid = numbered(square(4, 2))
@@ -122,6 +122,15 @@ test "a lost tile can be recalled, and then it can't overwrite a later update" {
   tile.set(1, 0, tile.get(1, 0) + 1)
   grid.hand_back(tile)
   expect grid.cells() == [11, 13, 21, 22]
+}
+
+test "a recall doesn't undo the tiles that are already back" {
+  var grid = rod([0, 0, 90, 0, 0, 0])
+  var tiles = grid.take_all()
+  tiles[0].update(across)
+  grid.hand_back(tiles.remove(0))
+  for other in [id(1, 0), id(2, 0)] { grid.recall(other) }
+  expect grid.cells() == [33, 30, 90, 0, 0, 0] and grid.exchange().size == 1
 }
 
 test "only a tile that is out can be recalled" {
