@@ -32,9 +32,9 @@ END
   quietly stet add ../soil local/soil
 }
 
-# The command has to fail, and for the claim on `is_same`.
+# The command has to fail, and for a claim about comparing cells.
 is_refused() {
-  if "$@" > "$work/log" 2>&1 || ! grep -q 'result == identical(self, other)' "$work/log"; then
+  if "$@" > "$work/log" 2>&1 || ! grep -q 'halogrid/cell.stet.*\(is false\|not proved\)' "$work/log"; then
     cat "$work/log"
     echo "$* didn't refuse the comparison"
     exit 1
@@ -53,9 +53,44 @@ fn main() {
 }
 END
 
-compare_by '@water == other.water and @age == other.age and @salt == other.salt'
+exact='@water == other.water and @age == other.age and @salt == other.salt'
+compare_by "$exact"
 test "$(stet run)" = "[16, 16] [0, 1]"
 
 compare_by '@water == other.water'
 is_refused stet prove
 is_refused stet release
+
+# The rest takes minutes, so it's left to slow/comparisons.sh.
+[ "$1" = all ] || exit 0
+
+compare_by '@water == other.water and @age == other.age'
+is_refused stet prove
+
+compare_by "$exact"
+quietly stet prove --thorough
+quietly stet release
+test "$(out/main)" = "[16, 16] [0, 1]"
+
+# It's only a part of the cell.
+compare_by '@water == other.water'
+sed -i 's/Grid<Soil>/Grid<(Int, [Soil; 1])>/; s/Soil.new(x)/(0, [&])/; s/cell.age/cell.0/' src/main.stet
+is_refused stet prove
+
+# The program never names the type or the grid, since the second package makes that too.
+sed -i 's/{ Cell }/{ Cell, Edges, Grid, Shape }/' ../soil/soil.stet
+cat >> ../soil/soil.stet <<'END'
+
+pub fn copies_in_a_step() -> Int {
+  shape = Shape { width: 2, height: 1, tile_width: 1, tile_height: 1 }
+  var field = Grid<Soil>.new(shape, Edges.all(:wrap), (x, _) => Soil.new(x)) catch _ { return 0 }
+  field.step(cell => cell.at(1, 0)).size catch _ { 0 }
+}
+END
+quietly stet add ../soil local/soil
+cat > src/main.stet <<'END'
+import local/soil
+
+fn main() { Console.print("{soil.copies_in_a_step()}") }
+END
+is_refused stet prove
