@@ -28,6 +28,7 @@
     with the new value.
 13. Changing a constant changes no cell, and no other edge's constant.
 14. If I do as README.md says, a round that fails and is retried gives exactly the cells of one step.
+15. README.md promises no check that isn't made.
 
 ## Other rules
 - A grid has two dimensions.
@@ -39,8 +40,9 @@
   A tile normally has eight, and more if its halo reaches past its nearest neighbors.
 - "Changed" goes by value. Writing the same value, or undoing a change before the exchange, causes
   no copy.
-- A user's own `is_same` has to tell apart any two values that differ. One with a tolerance, or that
-  ignores a field, would break rules 1 and 2, so the user's `stet prove` refuses it.
+- A cell's own `is_same` has to tell apart any two values that differ. One with a tolerance, or that
+  ignores a field, would break rules 1 and 2, so the program's `stet prove` and `stet release` refuse
+  it, whichever package it's in.
 - A constant edge is filled when the grid is made, and again as soon as its constant is changed. It's
   never stale, and never listed as a copy.
 - Only an edge that holds a constant can have it changed, whatever the halo's width.

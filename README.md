@@ -235,10 +235,17 @@ Each of the four edges has its own rule, or `Edges.all(rule)` gives them the sam
 A cell can be an integer, a float, a Bool or a Char, or an array, tuple, optional, variant or `data`
 record of those. For a Decimal, or a record that has private fields or holds a Duration, write
 `Mine is Cell { fn is_same(self, other: Mine) -> Bool { … } }`. It has to notice every difference, so
-compare floats by `bits()` and not by `==`. Your `stet prove` or `stet release` checks that, though
-`stet build` and `stet test` don't. It runs this package's proofs again for your type, which takes
-about a minute the first time.
+compare floats by `bits()` and not by `==`.
 Floats are compared by their bits, so a NaN that stays isn't a change, and 0.0 becoming -0.0 is.
+
+**Run `stet prove` or `stet release` in your program's own folder before you ship.** Either checks
+the `is_same` of each type of cell that the program makes a grid of, whichever package it comes from,
+and refuses one that misses a difference. `stet build`, `stet run`, `stet test` and `stet prove deps`
+don't check it, so a program that has only been through those can compute wrong cells with no error.
+
+The check runs some of this package's proofs again in your project, even if your cells are plain
+numbers. That can take a minute or two the first time, and when you change a type of cell or a `fill`.
+If it reports a claim of this package as "not proved yet", run `stet prove --thorough`.
 
 ## Speed
 Prefer large tiles. With a five-point stencil on 4096 × 4096 floats, bench/main.stet measured about
@@ -311,8 +318,9 @@ rules that span several calls.
   rules say nothing of a call that panics.
 - The rules about a stencil's answers, and those of `is_close`, are proved for ones with no effects.
 - The rules hold for any type of cell whose `is_same` notices every change. That's proved for numbers,
-  Bools, Chars and arrays. For records, variants, tuples and optionals, it's proved only for the
-  samples in proved.stet. An `is_same` that you write is checked by your own `stet prove`.
+  Bools, Chars and arrays. For records, variants, tuples and optionals, it's proved here only for the
+  samples in proved.stet. For the types in your program, it's left to your `stet prove` or
+  `stet release`.
 - Nothing is proved about mixing up two grids. Each knows its tiles by a random tag. If you give
   `Random` the same seed for both, one may accept the other's tile and store its cells.
 
@@ -329,6 +337,7 @@ Besides the two gaps in the rules about runs:
 - That `recover` undoes a `try_round` that failed, and that a retry gives one step. demo/retry.tests
   runs the code that's printed above, on generated grids and failures.
 - A report's `tiles_computed`, `halo_copies` and `changed_tiles`.
+- That your program's proof refuses a loose `is_same` from another package (test/comparison.sh).
 - That a run spends no time on the tiles that it skips (test/glider.sh).
 - That the time of `set_constant` doesn't grow with the grid's area (test/heater.sh).
 - That `tile.get` stays quick in a halo that is much wider than the grid.
@@ -336,5 +345,5 @@ Besides the two gaps in the rules about runs:
 
 tests/model.tests also checks the main promises against an undivided grid, over random actions and
 all 256 combinations of edges, and test/large.sh compares answers on four million cells.
-slow/importer.sh runs and proves a user's program. The gate leaves it out, so run it after you change
-a claim.
+The scripts in slow/ run and prove users' programs, including the examples above. The gate leaves
+them out, so run them after you change a claim: a proof that fails there stops users from releasing.

@@ -13,6 +13,15 @@ pub trait Cell: Plain reads {
     claim result == identical(self, other)
 }
 
+// Does nothing at run time. A program that has no claims of its own skips its packages' proofs, and
+// so wouldn't check an `is_same` from one of them. But it does prove a `pub` function's `proved
+// require`, so this has to stay `pub`, though users can't import it.
+pub fn require_exact_comparison<T: Cell>() {
+  proved require every a: T {
+    every b: T { Cell.is_same(a, b) == identical(a, b) }
+  }
+}
+
 F64 is Cell {
   fn is_same(self, other: F64) -> Bool { @bits() == other.bits() }
 }
@@ -128,7 +137,12 @@ internal simd fn are_same_in_bulk<T: Cell>(a: [T], b: [T]) -> Bool {
     invariant every done in 0..start { identical(a[done], b[done]) }
 
     var differs = u8(0)
-    for at in start..min(start + block_size, a.size) { differs |= u8(not a[at].is_same(b[at])) }
+    for at in start..min(start + block_size, a.size) {
+      // The prover doesn't find this by itself for a user's variant of hundreds of cases.
+      invariant (differs == 0) == every done in start..at { identical(a[done], b[done]) }
+
+      differs |= u8(not a[at].is_same(b[at]))
+    }
 
     if differs != 0 { return false }
   }

@@ -140,6 +140,7 @@ pub fn Grid.new(shape: Shape, edges: Edges<T>, fill: pure fn(Int, Int) -> T) -> 
     }
   }
 
+  cell.require_exact_comparison<T>()
   Grid { shape, store: Store.new(Layout.new(shape, edges), edges, fill) }
 }
 
