@@ -1,3 +1,4 @@
+import clock { FakeRandom }
 import halogrid { Edges, Grid }
 import ./helpers { across, id, numbered, rod, square }
 
@@ -54,6 +55,49 @@ test "a tile is judged by the halo that was lent, and not by one with a newer co
   other.set_constant(:left, 7)
   expect grid.hand_back(other.take_out(id(0, 0))) fails :not_on_loan(id(0, 0))
   grid.hand_back(own)
+}
+
+test "a mix-up goes unnoticed exactly when the tag, the loan's number, the area and the halo match" {
+  is_same_tag = each(true, false)
+  is_same_number = each(true, false)
+  is_same_area = each(true, false)
+  is_same_halo = each(true, false)
+  var grid = Grid<Int>.new(square(4, 2), Edges.all(:constant(0)), (_, _) => 0)
+  var other = Grid<Int>.new(
+    square(4, if is_same_area { 2 } else { 3 }),
+    Edges.all(:constant(if is_same_halo { 0 } else { 1 })),
+    (x, y) => if x == 0 and y == 0 { 99 } else { 0 },
+  )
+
+  if not is_same_number { other.hand_back(other.take_out(id(1, 1))) }
+  own = with Random = FakeRandom { seed: 1 } { grid.take_out(id(0, 0)) }
+  seed: u64 = if is_same_tag { 1 } else { 2 }
+  foreign = with Random = FakeRandom { seed } { other.take_out(id(0, 0)) }
+
+  if is_same_tag and is_same_number and is_same_area and is_same_halo {
+    grid.hand_back(foreign)
+    expect grid.get(0, 0) == 99
+    expect grid.hand_back(own) fails :not_on_loan(id(0, 0))
+  } else {
+    expect grid.hand_back(foreign) fails :not_on_loan(id(0, 0))
+    expect grid.get(0, 0) == 0
+    grid.hand_back(own)
+  }
+}
+
+type Length = Int where 1 <= it <= 6
+
+test "grids that are alike in every way refuse each other's tiles, whatever is generated" (
+  size: Length,
+  tile_size: Length,
+  edges: Edges<Int>,
+  is_copy: Bool,
+) {
+  var u = numbered(square(size, tile_size), edges)
+  var v = if is_copy { copy u } else { numbered(square(size, tile_size), edges) }
+  own = u.take_all()
+  for tile in take v.take_all() { expect u.hand_back(tile) fails :not_on_loan(_) }
+  for tile in take own { u.hand_back(tile) }
 }
 
 test "two fields that look alike don't take each other's tiles" {

@@ -2,6 +2,7 @@
 
 const readme: [u8] = embed "../README.md"
 const retry: [u8] = embed "../demo/retry.stet"
+const two_grids: [u8] = embed "../demo/two_grids.tests"
 
 // A user's project has the package under another name.
 fn is_printed(source: [u8]) -> Bool {
@@ -13,6 +14,8 @@ fn is_printed(source: [u8]) -> Bool {
 }
 
 test "the round for a stencil that can fail is the one that's tested" { expect is_printed(retry) }
+
+test "the test of two grids is the one that's run" { expect is_printed(two_grids) }
 
 fn indent(line: Str) -> Int { line.size - line.trim_start().size }
 
