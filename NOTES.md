@@ -61,8 +61,8 @@
 - An exchange lists its copies by the receiving tile, row by row, and in the same order within a halo.
 - A tile from another grid is refused, even if the grids are alike or one is a copy of the other. The
   refused tile is lost, with an error, so its own grid has to recall it. Loans are told apart by a
-  random tag, which two share once in 2^63, or if their grids are given the same seed. That's a limit
-  which README.md gives. Even then, a tile whose place or halo differs is refused.
+  random tag, so this and rule 5 have a limit: a mix-up can go unnoticed if `Random` repeats, as it
+  does in a test with generated inputs that doesn't provide it. README.md says exactly when.
 - A copy of a grid has the loans that were open when it was made. Either grid accepts such a tile,
   and the other has to recall it.
 - A grid needs at least one cell, and with its halos can have at most 2^48, which is a list's limit.

@@ -6,7 +6,7 @@ Reading a stale halo is an error.
 
 Add it to your project with `stet add PATH/TO/THIS/FOLDER local/halogrid`. To take tiles out,
 also write `may use Random`, indented, below its entry in your package.stet. Each loan gets a random
-tag, so that a grid can tell its own tiles from another's.
+tag, so that a grid can tell its own tiles from another's, within the limit that "Two grids" gives.
 
 ```stet
 import local/halogrid { Edges, Grid, Shape }
@@ -201,6 +201,46 @@ A run picks up the change without being told, even if it had settled. **A tile t
 keeps the old constant,** as it keeps the rest of its halo. You can still hand it back, and it has
 the new one when you next take it out. So make the change between rounds, if every tile should see it.
 
+## Two grids
+A grid refuses another's tile with `:not_on_loan`. **A mix-up goes unnoticed exactly when the grid
+has a tile with that id out, and the two loans match in all of these:**
+- They drew the same tag from `Random`.
+- They have the same number. Each grid counts the tiles that it lends, and a copy carries on from
+  its original's count.
+- The tiles cover the same area, and left with halos of the same width and values. Their own cells
+  aren't compared.
+
+The grid then stores the other's cells, and refuses its own tile. Two tags are the same:
+- **Often, in a test with generated inputs that doesn't provide `Random`,** even though you chose no
+  seed. Its random numbers are generated too, and repeat.
+- Whenever a `Random` that you provide repeats a number, as when each grid has its own with the same
+  seed, or you set its answers.
+- Always, for a tile that was out when its grid was copied. It can go back to either.
+- Otherwise only by chance, once in 2^63, as in a built program or a test with no parameters.
+
+So give a test with generated inputs one `FakeRandom`, for all of its grids. It goes in a .tests file.
+
+```stet
+import clock { FakeRandom }
+import local/halogrid { Edges, Grid, Shape, TileId }
+
+fn rod(first: u8) -> Grid<Int> {
+  shape = Shape { width: 6, height: 1, tile_width: 2, tile_height: 1, halo: 1 }
+  edges = Edges { ..Edges.all<Int>(:constant(0)), left: :constant(100) }
+  Grid<Int>.new(shape, edges, (x, _) => [Int(first), 0, 90, 0, 0, 0][x])
+}
+
+test "a rod refuses another's tile" (a: u8, b: u8) with Random = FakeRandom.new() {
+  id = TileId { column: 0, row: 0 }
+  var first = rod(a), second = rod(b)
+  foreign = first.take_out(id)
+  own = second.take_out(id)
+  expect second.hand_back(foreign) fails :not_on_loan(id)
+  expect second.get(0, 0) == Int(b)
+  expect second.hand_back(own) succeeds
+}
+```
+
 ## Calls
 Positions are always in the whole grid's coordinates, so the halo to the left of the grid is at
 x = -1. A call that is refused fails with a `Problem`.
@@ -321,13 +361,13 @@ rules that span several calls.
   Bools, Chars and arrays. For records, variants, tuples and optionals, it's proved here only for the
   samples in proved.stet. For the types in your program, it's left to your `stet prove` or
   `stet release`.
-- Nothing is proved about mixing up two grids. Each knows its tiles by a random tag. If you give
-  `Random` the same seed for both, one may accept the other's tile and store its cells.
+- It isn't proved that two grids' tags differ, and they don't always. So one grid may accept the
+  other's tile and store its cells, in the cases that "Two grids" lists.
 
 ## What's only tested
 Besides the two gaps in the rules about runs:
-- That two grids don't take each other's tiles, even if they're alike or one is a copy. A tile that
-  was out when the copy was made is the exception, and can go back to either.
+- That two grids don't take each other's tiles, even if they're alike or one is a copy, apart from
+  the cases that "Two grids" lists.
 - That only `hand_back` and `recall` end a loan, and what `tiles_out` lists.
 - The order of an exchange's copies.
 - That pieces are as large as they can be, and that a copy's `source` is no larger than it needs.

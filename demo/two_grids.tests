@@ -1,3 +1,4 @@
+import clock { FakeRandom }
 import halogrid { Edges, Grid, Shape, TileId }
 
 fn rod(first: u8) -> Grid<Int> {
@@ -6,7 +7,7 @@ fn rod(first: u8) -> Grid<Int> {
   Grid<Int>.new(shape, edges, (x, _) => [Int(first), 0, 90, 0, 0, 0][x])
 }
 
-test "a rod refuses another's tile" (a: u8, b: u8) {
+test "a rod refuses another's tile" (a: u8, b: u8) with Random = FakeRandom.new() {
   id = TileId { column: 0, row: 0 }
   var first = rod(a), second = rod(b)
   foreign = first.take_out(id)

@@ -92,7 +92,7 @@ test "grids that are alike in every way refuse each other's tiles, whatever is g
   tile_size: Length,
   edges: Edges<Int>,
   is_copy: Bool,
-) {
+) with Random = FakeRandom.new() {
   var u = numbered(square(size, tile_size), edges)
   var v = if is_copy { copy u } else { numbered(square(size, tile_size), edges) }
   own = u.take_all()
