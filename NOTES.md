@@ -1,9 +1,7 @@
 # Notes
 
 ## Open questions about the spec
-- May a constant be changed while tiles are out? The ticket doesn't say, so it isn't refused. As rule 2
-  allows, a tile that is already out keeps the old value until it's handed back. If rule 12 should
-  cover such a tile too, the change would have to be refused until every tile is back.
+None.
 
 ## Rules that must always hold
 1. After an exchange, every halo cell, corners included, is what the undivided grid would give under
@@ -25,7 +23,7 @@
 11. An advance is settled exactly when its last step changed nothing, or made only changes that are
     close enough.
 12. Once I've changed an edge's constant, what lies beyond that edge is what it would be in a grid made
-    with the new value.
+    with the new value. That's about the grid, and the tiles that are taken out afterwards.
 13. Changing a constant changes no cell, and no other edge's constant.
 14. If I do as README.md says, a round that fails and is retried gives exactly the cells of one step.
 15. README.md promises no check that isn't made.
@@ -47,8 +45,8 @@
   never stale, and never listed as a copy.
 - Only an edge that holds a constant can have it changed, whatever the halo's width.
 - A constant can be changed while halos are stale, and they stay stale.
-- A tile that was out when a constant changed is still accepted back. Its cells are stored, and the
-  new constant stays.
+- A constant can be changed while tiles are out. Such a tile keeps the old value until it's handed
+  back, and is still accepted. Its cells are stored, and the new constant stays.
 - A corner follows both of its edges' rules. If one is a constant, it holds that. If both are, it
   holds the top's or the bottom's.
 - One edge may wrap while the one opposite doesn't.

@@ -98,3 +98,11 @@ starts as 0 0 90 0 0 0, as in gap 3. One step gives 33 30 30 30 0 0, and two giv
     on 1 × 1, `Grid.new` stops with "The program ran out of memory", and not with `:too_large`.
 12. **A loan that sets one cell takes time for the whole tile.** 1,000 such loans took 3 ms in tiles of
     64, and 3.4 s in one tile of 2048. README.md's "Prefer large tiles" doesn't mention that cost.
+
+## 2027-01-08, the owner's answers
+No question above is still open.
+- **Gap 1** stays. A constant may be changed while tiles are out, and they keep the old value.
+- **Gap 7** is mended. README.md's rounds are safe to retry, and it shows how to recover.
+- **Gap 8** is mended. A program's own proof or release refuses such an `is_same`.
+- **Gaps 6 and 10** stay. README.md says exactly when they happen, and how a test avoids them.
+- The others stay as limits.

@@ -95,6 +95,18 @@ test "a tile that is out keeps the old constant, and neither its work nor the ne
   expect padded_rows(grid.take_out(id(0, 0))) == [[8, 8, 8, 8], [7, 33, 0, 0], [0, 0, 0, 0]]
 }
 
+test "a round that is under way finishes with the old constant, and the next has the new one" {
+  var grid = rod()
+  var tiles = grid.take_all()
+  expect grid.set_constant(:left, 0) succeeds
+  for edit tile in tiles { tile.update(spread) }
+  for tile in take tiles { grid.hand_back(tile) }
+  expect grid.cells() == [33, 0, 0, 0, 0, 0]
+  grid.exchange()
+  grid.step(spread)
+  expect grid.cells() == [11, 11, 0, 0, 0, 0]
+}
+
 test "a tile that is recalled has the new constant when it's next taken" {
   var grid = rod()
   _ = grid.take_out(id(0, 0))
