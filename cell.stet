@@ -134,6 +134,7 @@ internal simd fn are_same_in_bulk<T: Cell>(a: [T], b: [T]) -> Bool {
   claim result == every at in 0..a.size { identical(a[at], b[at]) }
 
   for start in 0..a.size by block_size {
+    // No earlier block had a difference.
     invariant every done in 0..start { identical(a[done], b[done]) }
 
     var differs = u8(0)

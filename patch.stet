@@ -77,6 +77,8 @@ internal fn Patch.new(area: Area, value_at: fn(Int, Int) -> T) -> Patch<T> {
   for y in area.top..area.bottom {
     for x in area.left..area.right {
       invariant cells.size == index_in(area, x, y)
+
+      // The rows above hold their values.
       invariant every row in area.top..y {
         every column in area.left..area.right {
           identical(value_in(area, cells, column, row), some(value_at(column, row)))
@@ -161,6 +163,7 @@ internal fn Patch.unpack(edit self, target: Area, values: [T]) {
   }
 
   for row in 0..target.height() {
+    // Only the target is written.
     invariant @agrees_outside(old self, target)
     invariant every y in target.top..target.top + row {
       every x in target.left..target.right {

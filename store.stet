@@ -44,6 +44,8 @@ internal fn Store.new(layout: Layout, edges: Edges<T>, fill: pure fn(Int, Int) -
   var slots = List<Slot<T>>()
   for at, id in ids {
     invariant slots.size == at
+
+    // Each slot so far has its constants, and nothing marked as stale.
     invariant every done in 0..at { slots[done].is_new(plan, ids[done], edges) }
     invariant every done in 0..at {
       own = layout.own_area(ids[done])

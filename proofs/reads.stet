@@ -81,7 +81,6 @@ internal proof fn constants_are_fresh<T: Cell>(store: Store<T>, tile: Tile<T>, x
   if not tile.patch.area.contains(x, y) or store.layout.constant_side(x, y) is none { return }
   prove store.fits(tile)
   prove store.layout.across.cell_for(x) is none or store.layout.down.cell_for(y) is none
-  prove identical(tile.patch.value(x, y), store.patch_of(tile.id).value(x, y))
   prove every piece: Piece { not (store.plan.has(piece) and piece.target.contains(x, y)) } by {
     if store.plan.has(piece) { piece_follows_layout(store.plan, piece) }
   }
