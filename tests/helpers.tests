@@ -35,3 +35,11 @@ pub fn rod(cells: [Int; 6] = [0; 6]) -> Grid<Int> {
 }
 
 pub fn across(cell: Window<Int>) -> Int { (cell.at(-1, 0) + cell.at(0, 0) + cell.at(1, 0)) / 3 }
+
+// The rod, with a run of `across` that has settled at 80 62 46 32 20 9.
+pub fn settled_rod() -> Grid<Int> {
+  var grid = rod()
+  grid.start_run(across)
+  expect grid.advance(100).is_settled and grid.cells() == [80, 62, 46, 32, 20, 9]
+  grid
+}

@@ -1,5 +1,5 @@
 import halogrid { Edges, Grid, Problem, Report, Shape, Window }
-import ./helpers { change, id, numbered, square }
+import ./helpers { across, change, id, numbered, rod, settled_rod, square }
 
 fn from_left(cell: Window<Int>) -> Int { cell.at(-1, 0) }
 
@@ -127,20 +127,58 @@ test "an advance is refused as a step is, but first for a negative limit" {
   expect grid.cells() == only(9, at: 6)
 }
 
-fn mean(cell: Window<Int>) -> Int {
-  (cell.at(-1, 0) + cell.at(0, 0) + cell.at(1, 0)).floor_div(3)
+test "an advance is refused for its limit, then a tile that is out, a stale halo and no run" {
+  var grid = rod()
+  change(edit grid, 2, 0, 9)
+  tile = grid.take_out(id(2, 0))
+  expect grid.advance(-1) fails :negative_limit(-1)
+  expect grid.advance(1) fails :tile_is_out(id(2, 0))
+  grid.hand_back(tile)
+  expect grid.advance(1) fails :stale_halo(id(0, 0))
+  grid.exchange()
+  expect grid.advance(1) fails :no_run
+}
+
+test "a constant that is changed and put back wakes the tiles that show it" {
+  var grid = settled_rod()
+  grid.set_constant(:left, 0)
+  grid.set_constant(:left, 100)
+  expect grid.advance(100) == settled(steps: 1, computed: 1, copies: 0, changed: [])
+  grid.set_constant(:top, 5)
+  grid.set_constant(:top, 0)
+  expect grid.advance(100) == settled(steps: 1, computed: 3, copies: 0, changed: [])
+  expect grid.cells() == [80, 62, 46, 32, 20, 9]
+}
+
+test "a change that a later loan undoes needs no exchange, and wakes its tile once" {
+  var grid = settled_rod()
+  change(edit grid, 2, 0, 0)
+  change(edit grid, 2, 0, 46)
+  expect grid.advance(100) == settled(steps: 1, computed: 1, copies: 0, changed: [])
+  expect grid.advance(100) == settled(steps: 1, computed: 0, copies: 0, changed: [])
+}
+
+test "a loan outlasts the end of one run and the start of another" {
+  var grid = settled_rod()
+  var tile = grid.take_out(id(1, 0))
+  tile.set(2, 0, 0)
+  grid.end_run()
+  grid.start_run(across)
+  expect grid.tiles_out() == [id(1, 0)]
+  grid.hand_back(tile)
+  expect grid.exchange().size == 1
+  expect grid.advance(1) == unsettled(steps: 1, computed: 3, copies: 3, changed: [0, 1])
+  expect grid.cells() == [80, 47, 31, 17, 20, 9]
 }
 
 test "changes that are close enough stop an advance, and are still stored and computed from" {
-  shape = Shape { width: 6, height: 1, tile_width: 2, tile_height: 1 }
-  edges = Edges<Int> { ..Edges.all<Int>(:constant(0)), left: :constant(100) }
-  var rod = Grid<Int>.new(shape, edges, (_, _) => 0)
-  rod.start_run(mean)
-  expect rod.advance(100, (was, now) => (now - was).abs() <= 5)
+  var grid = rod()
+  grid.start_run(across)
+  expect grid.advance(100, (was, now) => (now - was).abs() <= 5)
     == settled(steps: 5, computed: 11, copies: 9, changed: [0, 1])
-  expect rod.cells() == [60, 29, 10, 2, 0, 0]
-  expect rod.advance(100) == settled(steps: 31, computed: 89, copies: 89, changed: [0, 1, 2])
-  expect rod.cells() == [80, 62, 46, 32, 20, 9]
+  expect grid.cells() == [60, 29, 10, 2, 0, 0]
+  expect grid.advance(100) == settled(steps: 31, computed: 89, copies: 89, changed: [0, 1, 2])
+  expect grid.cells() == [80, 62, 46, 32, 20, 9]
 }
 
 fn count_down(cell: Window<Int>) -> Int { max(cell.at(0, 0) - 1, 11) }
@@ -165,6 +203,16 @@ test "to a run, a NaN that stays isn't a change, and a zero that changes its sig
   grid.start_run(magnitude)
   report = grid.advance(100)
   expect report.steps == 2 and report.is_settled and report.changed_tiles == [id(0, 0)]
+}
+
+fn blow_up(cell: Window<F64>) -> F64 { cell.at(0, 0) * cell.at(0, 0) - cell.at(1, 0) }
+
+test "a model that blows up to NaNs is reported as settled" {
+  shape = Shape { width: 2, height: 1, tile_width: 1, tile_height: 1 }
+  var grid = Grid<F64>.new(shape, Edges.all(:wrap), (x, _) => if x == 0 { 1e200 } else { 0.0 })
+  grid.start_run(blow_up)
+  expect grid.advance(100) == settled(steps: 4, computed: 8, copies: 32, changed: [0, 1])
+  expect grid.cells().all(cell => cell.is_nan())
 }
 
 fn is_alive_next(cell: Window<Bool>) -> Bool {
