@@ -1,5 +1,5 @@
 // The geometry of one direction of a grid. The two directions are independent, so each piece of a
-// halo is a run across, crossed with a run down.
+// halo is a span across, crossed with a span down.
 
 part proofs/axis
 
@@ -11,12 +11,12 @@ internal type HaloWidth = Int where 0 <= it <= max_cells
 internal data Axis { size: Extent, tile_size: Extent, halo: HaloWidth, before: Rule, after: Rule }
 
 // Consecutive positions that all get their values from one band, or all hold a constant.
-internal data Run { start: Int, size: Int, source: Source? }
+internal data Span { start: Int, size: Int, source: Source? }
 
-// A run's first position shows the cell at `first`, and each later one shows the cell `step` on.
-internal data Source { band: Int, first: Int, step: Step }
+// A span's first position shows the cell at `first`, and each later one adds `direction` to that.
+internal data Source { band: Int, first: Int, direction: Direction }
 
-internal type Step = Int where -1 <= it <= 1
+internal type Direction = Int where -1 <= it <= 1
 
 internal fn Axis.band_count(self) -> Int {
   claim result == @bands()
@@ -90,35 +90,35 @@ internal spec fn Axis.cell_for(self, position: Int) -> Int? {
   }
 }
 
-// Cuts a band and its halo into runs, in order. The band's own cells are one of them.
-internal fn Axis.runs(self, band: Int) -> List<Run> {
+// Cuts a band and its halo into spans, in order. The band's own cells are one of them.
+internal fn Axis.spans(self, band: Int) -> List<Span> {
   require 0 <= band < @band_count()
 
   claim are_laid_end_to_end(result, @start_of(band) - @halo, @end_of(band) + @halo)
-  claim every run in result { @follows_rules(run) }
-  claim any run in result {
-    run.start == @start_of(band) and run.start + run.size == @end_of(band)
+  claim every span in result { @follows_rules(span) }
+  claim any span in result {
+    span.start == @start_of(band) and span.start + span.size == @end_of(band)
   }
 
   end = @band_end(band) + @halo
-  var runs = List<Run>(), position = @band_start(band) - @halo
+  var spans = List<Span>(), position = @band_start(band) - @halo
   while position < end {
-    invariant position <= @start_of(band) or any run in runs {
-      run.start == @start_of(band) and run.start + run.size == @end_of(band)
+    invariant position <= @start_of(band) or any span in spans {
+      span.start == @start_of(band) and span.start + span.size == @end_of(band)
     }
 
     decreases end - position
 
-    run = @run_from(position, if position < 0 { 0 } else { end })
-    runs.push(run)
-    position += run.size
+    span = @span_from(position, if position < 0 { 0 } else { end })
+    spans.push(span)
+    position += span.size
   }
 
-  runs
+  spans
 }
 
-// Returns the longest run that begins at `start` and goes no further than `limit`.
-fn Axis.run_from(self, start: Int, limit: Int) -> Run {
+// Returns the longest span that begins at `start` and goes no further than `limit`.
+fn Axis.span_from(self, start: Int, limit: Int) -> Span {
   require start < limit, start >= 0 or limit <= 0
 
   claim result.start == start and 0 < result.size <= limit - start
@@ -127,20 +127,20 @@ fn Axis.run_from(self, start: Int, limit: Int) -> Run {
     start + result.size == min(limit, @end_of(start / @tile_size))
   }
 
-  first = @source(start) else return Run { start, size: limit - start, source: none }
+  first = @source(start) else return Span { start, size: limit - start, source: none }
   band = @band_at(first)
-  step = @step_at(start)
-  available = match step {
+  direction = @direction_at(start)
+  available = match direction {
     1 => @band_end(band) - first
     -1 => first - @band_start(band) + 1
     else => limit - start
   }
 
-  Run { start, size: min(available, limit - start), source: Source { band, first, step } }
+  Span { start, size: min(available, limit - start), source: Source { band, first, direction } }
 }
 
 // Returns which way the source moves as the position goes up.
-fn Axis.step_at(self, position: Int) -> Step {
+fn Axis.direction_at(self, position: Int) -> Direction {
   if 0 <= position < @size { return 1 }
   match @rule_at(position) {
     :wrap => 1
@@ -149,24 +149,24 @@ fn Axis.step_at(self, position: Int) -> Step {
   }
 }
 
-// The runs cover each position from `start` up to `end` exactly once.
-internal spec fn are_laid_end_to_end(runs: [Run], start: Int, end: Int) -> Bool {
-  last = runs.last() else return start == end
-  runs[0].start == start
+// The spans cover each position from `start` up to `end` exactly once.
+internal spec fn are_laid_end_to_end(spans: [Span], start: Int, end: Int) -> Bool {
+  last = spans.last() else return start == end
+  spans[0].start == start
     and last.start + last.size == end
-    and (every run in runs { run.size > 0 })
-    and every i in 1..runs.size { runs[i].start == runs[i - 1].start + runs[i - 1].size }
+    and (every span in spans { span.size > 0 })
+    and every i in 1..spans.size { spans[i].start == spans[i - 1].start + spans[i - 1].size }
 }
 
-// Each position of the run shows what the boundary rules put there, from the band that owns it.
-internal spec fn Axis.follows_rules(self, run: Run) -> Bool {
-  every position in run.start..run.start + run.size { @is_right_at(run, position) }
+// Each position of the span shows what the boundary rules put there, from the band that owns it.
+internal spec fn Axis.follows_rules(self, span: Span) -> Bool {
+  every position in span.start..span.start + span.size { @is_right_at(span, position) }
 }
 
-spec fn Axis.is_right_at(self, run: Run, position: Int) -> Bool {
+spec fn Axis.is_right_at(self, span: Span, position: Int) -> Bool {
   rule = if position < 0 { @before } else { @after }
-  source = run.source else return rule is :constant and not 0 <= position < @size
-  cell = source.first + (position - run.start) * source.step
+  source = span.source else return rule is :constant and not 0 <= position < @size
+  cell = source.first + (position - span.start) * source.direction
   0 <= cell < @size
     and rule.allows(position, cell, @size)
     and source.band * @tile_size <= cell < (source.band + 1) * @tile_size

@@ -1,5 +1,5 @@
-fn copied(start: Int, size: Int, band: Int, first: Int, step: Step) -> Run {
-  Run { start, size, source: Source { band, first, step } }
+fn copied(start: Int, size: Int, band: Int, first: Int, direction: Direction) -> Span {
+  Span { start, size, source: Source { band, first, direction } }
 }
 
 test "a halo is cut where its source moves to another band" {
@@ -7,13 +7,13 @@ test "a halo is cut where its source moves to another band" {
   expect axis.band_count() == 3
 
   // The last band has one cell, so a halo of two reaches past it.
-  expect axis.runs(0) == [
+  expect axis.spans(0) == [
     copied(-2, 1, 1, 5, 1),
     copied(-1, 1, 2, 6, 1),
     copied(0, 3, 0, 0, 1),
     copied(3, 2, 1, 3, 1),
   ]
-  expect axis.runs(2) == [
+  expect axis.spans(2) == [
     copied(4, 2, 1, 4, 1),
     copied(6, 1, 2, 6, 1),
     copied(7, 1, 2, 6, -1),
@@ -21,13 +21,13 @@ test "a halo is cut where its source moves to another band" {
   ]
 }
 
-test "a repeated or constant edge is one run" {
+test "a repeated or constant edge is one span" {
   axis = Axis { size: 2, tile_size: 9, halo: 5, before: :repeat, after: :constant }
-  expect axis.runs(0)
-    == [copied(-5, 5, 0, 0, 0), copied(0, 2, 0, 0, 1), Run { start: 2, size: 5, source: none }]
+  expect axis.spans(0)
+    == [copied(-5, 5, 0, 0, 0), copied(0, 2, 0, 0, 1), Span { start: 2, size: 5, source: none }]
 }
 
-test "in every small line, the runs cover a band and its halo, and follow the rules" (
+test "in every small line, the spans cover a band and its halo, and follow the rules" (
   before: Rule,
   after: Rule,
 ) {
@@ -35,23 +35,23 @@ test "in every small line, the runs cover a band and its halo, and follow the ru
     for tile_size in 1..8 {
       for halo in 0..15 {
         axis = Axis { size, tile_size, halo, before, after }
-        for band in 0..axis.band_count() { expect_runs_follow_rules(axis, band) }
+        for band in 0..axis.band_count() { expect_spans_follow_rules(axis, band) }
       }
     }
   }
 }
 
-fn expect_runs_follow_rules(axis: Axis, band: Int) {
+fn expect_spans_follow_rules(axis: Axis, band: Int) {
   var position = axis.band_start(band) - axis.halo
-  for run in axis.runs(band) {
-    expect run.start == position and run.size > 0
-    for offset in 0..run.size {
+  for span in axis.spans(band) {
+    expect span.start == position and span.size > 0
+    for offset in 0..span.size {
       cell = axis.source(position + offset)
-      expect cell == run.source.map(source => source.first + offset * source.step)
-      expect cell.map(at => axis.band_at(at)) == run.source?.band
+      expect cell == span.source.map(source => source.first + offset * source.direction)
+      expect cell.map(at => axis.band_at(at)) == span.source?.band
     }
 
-    position += run.size
+    position += span.size
   }
 
   expect position == axis.band_end(band) + axis.halo

@@ -120,7 +120,7 @@ internal fn Patch.is_fresh(self, piece: Piece, source: Patch<T>) -> Bool {
         source.is_copied(piece, @area, @cells, done, y)
       }
 
-      at = first + offset * piece.across.step
+      at = first + offset * piece.across.direction
       prove identical(@value(x, y), some(value))
       if not value.is_same(source.cells[at]) { return false }
     }
@@ -149,7 +149,7 @@ internal fn Patch.pack(self, piece: Piece, edit values: List<T>) {
       invariant @is_copied_above(piece, target, values, y)
       invariant every done in target.left..x { @is_copied(piece, target, values, done, y) }
 
-      at = first + offset * piece.across.step
+      at = first + offset * piece.across.direction
       values.push(@cells[at])
     }
   }

@@ -4,7 +4,7 @@
 part proofs/pieces
 
 import ./axis {
-  Axis, Run, Source, are_laid_end_to_end, run_at, run_shows_source, runs_are_in_order,
+  Axis, Source, Span, are_laid_end_to_end, span_at, span_shows_source, spans_are_in_order,
 }
 import ./geometry { Area, TileId }
 import ./layout { Layout }
@@ -21,17 +21,21 @@ internal fn Piece.from(self) -> TileId {
 internal spec fn Piece.owner(self) -> TileId { TileId { column: @across.band, row: @down.band } }
 
 internal fn Piece.source_x(self, x: Int) -> Int {
-  @across.first + (x - @target.left) * @across.step
+  @across.first + (x - @target.left) * @across.direction
 }
 
-internal fn Piece.source_y(self, y: Int) -> Int { @down.first + (y - @target.top) * @down.step }
+internal fn Piece.source_y(self, y: Int) -> Int {
+  @down.first + (y - @target.top) * @down.direction
+}
 
 // The column and the row of the cell that the piece shows at a position.
 internal spec fn Piece.column_for(self, x: Int) -> Int {
-  @across.first + (x - @target.left) * @across.step
+  @across.first + (x - @target.left) * @across.direction
 }
 
-internal spec fn Piece.row_for(self, y: Int) -> Int { @down.first + (y - @target.top) * @down.step }
+internal spec fn Piece.row_for(self, y: Int) -> Int {
+  @down.first + (y - @target.top) * @down.direction
+}
 
 // Every cell that the piece shows is in this area.
 internal spec fn Piece.copies_from(self, area: Area) -> Bool {
@@ -86,9 +90,9 @@ internal type Plan {
 }
   claim are_bands_of(@columns, @layout.across), are_bands_of(@rows, @layout.down)
 
-// `own` is the run that holds the band's own cells, and `readers` are all the runs that show them.
-type Band { runs: List<Run>, own: Int, readers: List<Reader> = [] }
-type Reader { band: Int, run: Int }
+// `own` is the span of the band's own cells, and `readers` are all the spans that show them.
+type Band { spans: List<Span>, own: Int, readers: List<Reader> = [] }
+type Reader { band: Int, span: Int }
 
 internal fn Plan.new(layout: Layout) -> Plan {
   claim result.layout == layout
@@ -102,14 +106,16 @@ fn bands_of(axis: Axis) -> List<Band> {
   var bands = List.filled_by(axis.band_count(), band => Band.new(axis, band))
   spec cut = bands
   for band in 0..bands.size {
-    invariant have_same_runs(bands, cut), has_only_readers(bands), has_readers_before(bands, band)
+    invariant have_same_spans(bands, cut), has_only_readers(bands), has_readers_before(bands, band)
 
-    for run in 0..bands[band].runs.size {
-      invariant have_same_runs(bands, cut), has_only_readers(bands), has_readers_before(bands, band)
-      invariant every done in 0..run { has_reader(bands, band, done) }
+    for span in 0..bands[band].spans.size {
+      invariant have_same_spans(bands, cut),
+        has_only_readers(bands),
+        has_readers_before(bands, band)
+      invariant every done in 0..span { has_reader(bands, band, done) }
 
-      source = bands[band].runs[run].source else continue
-      bands[source.band].readers.push(Reader { band, run })
+      source = bands[band].spans[span].source else continue
+      bands[source.band].readers.push(Reader { band, span })
     }
   }
 
@@ -121,14 +127,14 @@ fn Band.new(axis: Axis, band: Int) -> Band {
 
   claim result.is_cut_right(axis, band) and result.readers.is_empty()
 
-  runs = axis.runs(band)
-  own = runs.find_where(run => run.start == axis.band_start(band))
-    else panic("a run starts where its band does")
-  proof if runs.find_where(
-    run => run.start == axis.start_of(band) and run.start + run.size == axis.end_of(band)
+  spans = axis.spans(band)
+  own = spans.find_where(span => span.start == axis.band_start(band))
+    else panic("a span starts where its band does")
+  proof if spans.find_where(
+    span => span.start == axis.start_of(band) and span.start + span.size == axis.end_of(band)
   ) is some(whole) {
-    runs_are_in_order(
-      runs,
+    spans_are_in_order(
+      spans,
       axis.start_of(band) - axis.halo,
       axis.end_of(band) + axis.halo,
       own,
@@ -136,7 +142,7 @@ fn Band.new(axis: Axis, band: Int) -> Band {
     )
   }
 
-  Band { runs, own }
+  Band { spans, own }
 }
 
 // Whether this is one of the pieces of the grid's halos.
@@ -144,8 +150,8 @@ internal spec fn Plan.has(self, piece: Piece) -> Bool {
   opaque
   column = @columns.get(piece.to.column) else return false
   row = @rows.get(piece.to.row) else return false
-  any down in 0..row.runs.size {
-    any across in 0..column.runs.size { @is_crossing(piece, across, down) }
+  any down in 0..row.spans.size {
+    any across in 0..column.spans.size { @is_crossing(piece, across, down) }
   }
 }
 
@@ -153,14 +159,14 @@ internal spec fn Plan.crossing_count(self, to: TileId) -> Int {
   opaque
   column = @columns.get(to.column) else return 0
   row = @rows.get(to.row) else return 0
-  column.runs.size * row.runs.size
+  column.spans.size * row.spans.size
 }
 
 // The pieces of a tile's halo have numbers below this one.
 internal fn Plan.number_limit(self, to: TileId) -> Int {
   claim result == @crossing_count(to)
 
-  @columns[to.column].runs.size * @rows[to.row].runs.size
+  @columns[to.column].spans.size * @rows[to.row].spans.size
 }
 
 // Lists the pieces of a tile's halo, row by row.
@@ -172,11 +178,11 @@ internal fn Plan.pieces_of(self, to: TileId) -> List<Piece> {
 
   claim are_in_order(result)
 
-  spec width = @columns.get(to.column)?.runs.size else 0
+  spec width = @columns.get(to.column)?.spans.size else 0
   var pieces = List<Piece>()
   pieces.reserve_exact(@number_limit(to))
-  for down in 0..@rows[to.row].runs.size {
-    for across in 0..@columns[to.column].runs.size {
+  for down in 0..@rows[to.row].spans.size {
+    for across in 0..@columns[to.column].spans.size {
       invariant @lists_before(pieces, to, down * width + across), are_in_order(pieces)
 
       if @piece(to, across, down) is some(piece) { pieces.push(piece) }
@@ -212,40 +218,40 @@ internal fn Plan.pieces_from(self, from: TileId) -> List<Piece> {
       invariant every done in rows[..row] { @lists_crossings(pieces, columns, done) }
 
       to = TileId { column: across.band, row: down.band }
-      if @piece(to, across.run, down.run) is some(piece) { pieces.push(piece) }
+      if @piece(to, across.span, down.span) is some(piece) { pieces.push(piece) }
     }
   }
 
   pieces
 }
 
-// Returns the piece where two runs cross. There's none for the tile's own cells, or for a constant,
-// since neither is ever copied.
-inline fn Plan.piece(self, to: TileId, across_run: Int, down_run: Int) -> Piece? {
+// Returns the piece where two spans cross. There's none for the tile's own cells, or for a
+// constant, since neither is ever copied.
+inline fn Plan.piece(self, to: TileId, across_span: Int, down_span: Int) -> Piece? {
   claim if result is some(piece) {
-    piece.to == to and @is_crossing(piece, across_run, down_run) and @has(piece)
+    piece.to == to and @is_crossing(piece, across_span, down_span) and @has(piece)
   }
 
   claim every piece: Piece {
-    if piece.to == to and @is_crossing(piece, across_run, down_run) { result == piece }
+    if piece.to == to and @is_crossing(piece, across_span, down_span) { result == piece }
   }
 
   claim every piece: Piece {
     if piece.to == to
         and @has(piece)
-        and piece.number == down_run * @columns[to.column].runs.size + across_run {
+        and piece.number == down_span * @columns[to.column].spans.size + across_span {
       result == piece
     }
   }
 
   column = @columns[to.column]
   row = @rows[to.row]
-  across = column.runs[across_run]
-  down = row.runs[down_run]
-  if across_run == column.own and down_run == row.own { return none }
+  across = column.spans[across_span]
+  down = row.spans[down_span]
+  if across_span == column.own and down_span == row.own { return none }
   Piece {
     to,
-    number: down_run * column.runs.size + across_run,
+    number: down_span * column.spans.size + across_span,
     target: Area {
       left: across.start,
       top: down.start,

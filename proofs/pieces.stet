@@ -12,47 +12,48 @@ spec fn are_bands_of(bands: [Band], axis: Axis) -> Bool {
 
 spec fn Band.is_cut_right(self, axis: Axis, band: Int) -> Bool {
   opaque
-  are_laid_end_to_end(@runs, axis.start_of(band) - axis.halo, axis.end_of(band) + axis.halo)
-    and (every run in @runs { axis.follows_rules(run) })
-    and @runs.get(@own) is some(own)
+  are_laid_end_to_end(@spans, axis.start_of(band) - axis.halo, axis.end_of(band) + axis.halo)
+    and (every span in @spans { axis.follows_rules(span) })
+    and @spans.get(@own) is some(own)
     and own.start == axis.start_of(band)
     and own.start + own.size == axis.end_of(band)
 }
 
-// The band that a run copies from, if there's such a run and it isn't a constant.
-spec fn source_band(bands: [Band], band: Int, run: Int) -> Int? {
-  (try (try (try bands.get(band)).runs.get(run)).source).band
+// The band that a span copies from, if there's such a span and it isn't a constant.
+spec fn source_band(bands: [Band], band: Int, span: Int) -> Int? {
+  (try (try (try bands.get(band)).spans.get(span)).source).band
 }
 
 spec fn has_only_readers(bands: [Band]) -> Bool {
   every at, band in bands {
-    every reader in band.readers { source_band(bands, reader.band, reader.run) == at }
+    every reader in band.readers { source_band(bands, reader.band, reader.span) == at }
   }
 }
 
-spec fn has_reader(bands: [Band], band: Int, run: Int) -> Bool {
-  source = source_band(bands, band, run) else return true
+spec fn has_reader(bands: [Band], band: Int, span: Int) -> Bool {
+  source = source_band(bands, band, span) else return true
   bands.get(source) is some(found)
-    and any reader in found.readers { reader.band == band and reader.run == run }
+    and any reader in found.readers { reader.band == band and reader.span == span }
 }
 
 spec fn has_readers_before(bands: [Band], end: Int) -> Bool {
   every at, band in bands {
-    at >= end or every run in 0..band.runs.size { has_reader(bands, at, run) }
+    at >= end or every span in 0..band.spans.size { has_reader(bands, at, span) }
   }
 }
 
-spec fn have_same_runs(a: [Band], b: [Band]) -> Bool {
-  a.size == b.size and every at in 0..a.size { a[at].runs == b[at].runs and a[at].own == b[at].own }
+spec fn have_same_spans(a: [Band], b: [Band]) -> Bool {
+  a.size == b.size
+    and every at in 0..a.size { a[at].spans == b[at].spans and a[at].own == b[at].own }
 }
 
-spec fn Plan.is_crossing(self, piece: Piece, across_run: Int, down_run: Int) -> Bool {
+spec fn Plan.is_crossing(self, piece: Piece, across_span: Int, down_span: Int) -> Bool {
   column = @columns.get(piece.to.column) else return false
   row = @rows.get(piece.to.row) else return false
-  across = column.runs.get(across_run) else return false
-  down = row.runs.get(down_run) else return false
-  (across_run != column.own or down_run != row.own)
-    and piece.number == down_run * column.runs.size + across_run
+  across = column.spans.get(across_span) else return false
+  down = row.spans.get(down_span) else return false
+  (across_span != column.own or down_span != row.own)
+    and piece.number == down_span * column.spans.size + across_span
     and (piece.target.left == across.start and piece.target.right == across.start + across.size)
     and (piece.target.top == down.start and piece.target.bottom == down.start + down.size)
     and (across.source == piece.across and down.source == piece.down)
@@ -70,7 +71,7 @@ spec fn Plan.lists_crossings(self, pieces: [Piece], columns: [Reader], down: Rea
     every piece: Piece {
       if piece.to.column == across.band
           and piece.to.row == down.band
-          and @is_crossing(piece, across.run, down.run) {
+          and @is_crossing(piece, across.span, down.span) {
         pieces.has(piece)
       }
     }
@@ -83,53 +84,58 @@ internal proof fn piece_follows_layout(plan: Plan, piece: Piece) {
   claim 0 <= piece.number < plan.crossing_count(piece.to)
 
   (layout, to) = (plan.layout, piece.to)
-  (across, down) = plan.runs_of(piece)
+  (across, down) = plan.spans_of(piece)
   (column, row) = (plan.columns[to.column], plan.rows[to.row])
-  run_is_placed(column, layout.across, to.column, across)
-  run_is_placed(row, layout.down, to.row, down)
-  run_shows_source(layout.across, column.runs[across], piece.target.left)
-  run_shows_source(layout.down, row.runs[down], piece.target.top)
+  span_is_placed(column, layout.across, to.column, across)
+  span_is_placed(row, layout.down, to.row, down)
+  span_shows_source(layout.across, column.spans[across], piece.target.left)
+  span_shows_source(layout.down, row.spans[down], piece.target.top)
   from = layout.own_area(piece.owner())
   prove every x in piece.target.left..piece.target.right {
     layout.across.cell_for(x) == piece.column_for(x)
       and from.left <= piece.column_for(x) < from.right
   } by {
-    run_shows_source(layout.across, column.runs[across], x)
+    span_shows_source(layout.across, column.spans[across], x)
   }
 
   prove every y in piece.target.top..piece.target.bottom {
     layout.down.cell_for(y) == piece.row_for(y) and from.top <= piece.row_for(y) < from.bottom
   } by {
-    run_shows_source(layout.down, row.runs[down], y)
+    span_shows_source(layout.down, row.spans[down], y)
   }
 }
 
-// The two runs that cross at a piece.
-spec fn Plan.runs_of(self, piece: Piece) -> (Int, Int) {
+// The two spans that cross at a piece.
+spec fn Plan.spans_of(self, piece: Piece) -> (Int, Int) {
   claim if @has(piece) { @is_crossing(piece, result.0, result.1) }
 
-  width = max(@columns.get(piece.to.column)?.runs.size else 0, 1)
+  width = max(@columns.get(piece.to.column)?.spans.size else 0, 1)
   (piece.number % width, piece.number / width)
 }
 
-// A run lies within the halo's reach, and only the band's own run has any of the band's cells.
-proof fn run_is_placed(band: Band, axis: Axis, at: Int, run: Int) {
+// A span lies within the halo's reach, and only the band's own span has any of the band's cells.
+proof fn span_is_placed(band: Band, axis: Axis, at: Int, span: Int) {
   spec start = axis.start_of(at) - axis.halo
   spec end = axis.end_of(at) + axis.halo
 
-  require band.is_cut_right(axis, at), 0 <= run < band.runs.size
+  require band.is_cut_right(axis, at), 0 <= span < band.spans.size
 
-  claim axis.follows_rules(band.runs[run]), band.runs[run].size > 0
-  claim start <= band.runs[run].start, band.runs[run].start + band.runs[run].size <= end
-  claim run == band.own
-    or band.runs[run].start + band.runs[run].size <= axis.start_of(at)
-    or axis.end_of(at) <= band.runs[run].start
+  claim axis.follows_rules(band.spans[span]), band.spans[span].size > 0
+  claim start <= band.spans[span].start, band.spans[span].start + band.spans[span].size <= end
+  claim span == band.own
+    or band.spans[span].start + band.spans[span].size <= axis.start_of(at)
+    or axis.end_of(at) <= band.spans[span].start
 }
 
-proof fn runs_are_apart(band: Band, axis: Axis, at: Int, a: Int, b: Int) {
-  require band.is_cut_right(axis, at), 0 <= a < band.runs.size, 0 <= b < band.runs.size
-  claim if a < b { band.runs[a].start + band.runs[a].size <= band.runs[b].start }
-  claim if b < a { band.runs[b].start + band.runs[b].size <= band.runs[a].start }
+proof fn spans_are_apart(band: Band, axis: Axis, at: Int, a: Int, b: Int) {
+  require band.is_cut_right(axis, at), 0 <= a < band.spans.size, 0 <= b < band.spans.size
+  claim if a < b {
+    band.spans[a].start + band.spans[a].size <= band.spans[b].start
+  }
+
+  claim if b < a {
+    band.spans[b].start + band.spans[b].size <= band.spans[a].start
+  }
 }
 
 // Two pieces of one halo share neither a cell nor a number.
@@ -139,9 +145,9 @@ internal proof fn pieces_are_apart(plan: Plan, a: Piece, b: Piece) {
   }
 
   if plan.has(a) and plan.has(b) and a.to == b.to {
-    (of_a, of_b) = (plan.runs_of(a), plan.runs_of(b))
-    runs_are_apart(plan.columns[a.to.column], plan.layout.across, a.to.column, of_a.0, of_b.0)
-    runs_are_apart(plan.rows[a.to.row], plan.layout.down, a.to.row, of_a.1, of_b.1)
+    (of_a, of_b) = (plan.spans_of(a), plan.spans_of(b))
+    spans_are_apart(plan.columns[a.to.column], plan.layout.across, a.to.column, of_a.0, of_b.0)
+    spans_are_apart(plan.rows[a.to.row], plan.layout.down, a.to.row, of_a.1, of_b.1)
   }
 }
 
@@ -149,9 +155,9 @@ internal proof fn numbers_follow_reading_order(plan: Plan, a: Piece, b: Piece) {
   require plan.has(a), plan.has(b), a.to == b.to, a.number < b.number
   claim a.target.precedes(b.target)
 
-  (of_a, of_b) = (plan.runs_of(a), plan.runs_of(b))
-  runs_are_apart(plan.columns[a.to.column], plan.layout.across, a.to.column, of_a.0, of_b.0)
-  runs_are_apart(plan.rows[a.to.row], plan.layout.down, a.to.row, of_a.1, of_b.1)
+  (of_a, of_b) = (plan.spans_of(a), plan.spans_of(b))
+  spans_are_apart(plan.columns[a.to.column], plan.layout.across, a.to.column, of_a.0, of_b.0)
+  spans_are_apart(plan.rows[a.to.row], plan.layout.down, a.to.row, of_a.1, of_b.1)
 }
 
 // The piece that has a position. Every cell of a halo is in one, unless it's a constant.
@@ -159,11 +165,11 @@ internal spec fn Plan.piece_at(self, to: TileId, x: Int, y: Int) -> Piece? {
   opaque
   column = try @columns.get(to.column)
   row = try @rows.get(to.row)
-  (across_run, down_run) = (run_at(column.runs, x), run_at(row.runs, y))
-  (across, down) = (try column.runs.get(across_run), try row.runs.get(down_run))
+  (across_span, down_span) = (span_at(column.spans, x), span_at(row.spans, y))
+  (across, down) = (try column.spans.get(across_span), try row.spans.get(down_span))
   Piece {
     to,
-    number: try fitted(down_run * column.runs.size + across_run),
+    number: try fitted(down_span * column.spans.size + across_span),
     target: Area {
       left: across.start,
       top: down.start,
@@ -191,20 +197,20 @@ internal proof fn halo_is_covered(plan: Plan, to: TileId, x: Int, y: Int) {
     and piece.target.contains(x, y)
 
   (column, row) = (plan.columns[to.column], plan.rows[to.row])
-  run_is_found(column, layout.across, to.column, x)
-  run_is_found(row, layout.down, to.row, y)
-  (across, down) = (run_at(column.runs, x), run_at(row.runs, y))
-  prove 0 <= down * column.runs.size + across < plan.crossing_count(to)
+  span_is_found(column, layout.across, to.column, x)
+  span_is_found(row, layout.down, to.row, y)
+  (across, down) = (span_at(column.spans, x), span_at(row.spans, y))
+  prove 0 <= down * column.spans.size + across < plan.crossing_count(to)
 }
 
-proof fn run_is_found(band: Band, axis: Axis, at: Int, position: Int) {
-  spec found = run_at(band.runs, position)
+proof fn span_is_found(band: Band, axis: Axis, at: Int, position: Int) {
+  spec found = span_at(band.spans, position)
 
   require band.is_cut_right(axis, at)
   require axis.start_of(at) - axis.halo <= position < axis.end_of(at) + axis.halo
 
-  claim band.runs.get(found) is some(run)
-    and run.start <= position < run.start + run.size <= axis.end_of(at) + axis.halo
-    and (run.source is none) == (axis.cell_for(position) is none)
+  claim band.spans.get(found) is some(span)
+    and span.start <= position < span.start + span.size <= axis.end_of(at) + axis.halo
+    and (span.source is none) == (axis.cell_for(position) is none)
   claim if found == band.own { axis.start_of(at) <= position < axis.end_of(at) }
 }

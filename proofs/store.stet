@@ -100,7 +100,7 @@ proof fn a_piece_has_its_own_flag(plan: Plan, piece: Piece) {
   claim every other: Piece {
     if plan.has(other) and other.to == piece.to and other != piece { other.number != piece.number }
   } by {
-    // Two pieces of a halo differ in a run, and so in their numbers.
+    // Two pieces of a halo differ in a span, and so in their numbers.
     pieces_are_apart(plan, piece, other)
   }
 }
