@@ -46,7 +46,7 @@ internal spec fn Edges.with_constant<T: Plain>(self, side: Side, value: T) -> Ed
 internal type Rule = wrap | mirror | repeat | constant
 
 internal fn Edge.rule(self) -> Rule {
-  claim @follows(result)
+  claim @has_rule(result)
 
   match self {
     :wrap => :wrap
@@ -56,7 +56,7 @@ internal fn Edge.rule(self) -> Rule {
   }
 }
 
-internal spec fn Edge.follows(self, rule: Rule) -> Bool {
+internal spec fn Edge.has_rule(self, rule: Rule) -> Bool {
   (self is :wrap) == (rule is :wrap)
     and (self is :mirror) == (rule is :mirror)
     and (self is :repeat) == (rule is :repeat)

@@ -42,7 +42,7 @@ pub type Grid<T: Cell> {
   claim every id, lent in @out {
     @store.layout.has_tile(id) and lent.loan.number <= @loans_made
   }
-  claim every id, lent in @out { lent.fits(@store.patch_of(id)) }
+  claim every id, lent in @out { lent.is_record_of(@store.patch_of(id)) }
   // A call that is refused leaves the grid as it was, and none changes its shape or an edge's rule.
   claim every pub method {
     (succeeds or identical(self, old self))
@@ -75,7 +75,7 @@ pub type Grid<T: Cell> {
       }
     }
   }
-  claim if @run is some(run) { run.fits(@store) }
+  claim if @run is some(run) { run.due_tiles_exist_in(@store) }
   // A run hears of every change that's made between its advances.
   claim every pub method except [start_run, advance, end_run] { @has_run_of(old self) }
 
@@ -86,7 +86,8 @@ type Lent<T: Cell> {
   has_old_constant: Bool = false,  // A constant in its halo has been changed since.
 }
 
-spec fn Lent.fits(self, stored: Patch<T>) -> Bool {
+// The store still has what the tile left with, unless a constant has changed there.
+spec fn Lent.is_record_of(self, stored: Patch<T>) -> Bool {
   @patch.area == stored.area and (@has_old_constant or identical(@patch.value, stored))
 }
 

@@ -44,10 +44,10 @@ internal spec fn Layout.has_shape(self, shape: Shape) -> Bool {
 }
 
 internal spec fn Layout.has_edges<T: Plain>(self, edges: Edges<T>) -> Bool {
-  edges.left.follows(@across.before)
-    and edges.right.follows(@across.after)
-    and edges.top.follows(@down.before)
-    and edges.bottom.follows(@down.after)
+  edges.left.has_rule(@across.before)
+    and edges.right.has_rule(@across.after)
+    and edges.top.has_rule(@down.before)
+    and edges.bottom.has_rule(@down.after)
 }
 
 fn checked_axis<T: Plain>(

@@ -56,7 +56,7 @@ internal spec fn Piece.copies_just(self, area: Area) -> Bool {
 
 // The piece lies in its tile's halo, and shows just what the boundary rules put there, from among
 // the own cells of the tile that it names.
-internal spec fn Piece.follows(self, layout: Layout) -> Bool {
+internal spec fn Piece.follows_layout(self, layout: Layout) -> Bool {
   layout.has_tile(@to)
     and layout.has_tile(@owner())
     and @target.has_cells()

@@ -139,7 +139,7 @@ internal spec fn Store.is_as_fresh_as(self, other: Store<T>) -> Bool {
 }
 
 // The tile has the place and the halo that are kept for it.
-internal spec fn Store.fits(self, tile: Tile<T>) -> Bool {
+internal spec fn Store.has_place_and_halo_of(self, tile: Tile<T>) -> Bool {
   @layout.has_tile(tile.id)
     and tile.area == @layout.own_area(tile.id)
     and tile.patch.agrees_outside(@patch_of(tile.id), tile.area)
@@ -149,7 +149,7 @@ internal spec fn Store.fits(self, tile: Tile<T>) -> Bool {
 // here, and those that copy its own cells. Those cells may have changed since.
 internal spec fn Store.is_shown_by(self, tile: Tile<T>) -> Bool {
   opaque
-  @fits(tile)
+  @has_place_and_halo_of(tile)
     and (every target in tile.stale {
       any piece: Piece { @is_stale_in(tile.id, piece) and piece.target == target }
     })

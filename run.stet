@@ -68,9 +68,9 @@ internal fn Run.advance(
   limit: Int,
   is_close: fn(T, T) -> Bool,
 ) -> Report {
-  proved require store.is_sound(), store.has_right_halos(), @fits(store), limit >= 0
+  proved require store.is_sound(), store.has_right_halos(), @due_tiles_exist_in(store), limit >= 0
   claim store.is_sound() and store.is_like(old store) and store.has_right_halos()
-  claim identical(@stencil, old @stencil) and @fits(store)
+  claim identical(@stencil, old @stencil) and @due_tiles_exist_in(store)
   claim if (old self).skips_only_still_tiles(old store) {
     @skips_only_still_tiles(store)
       and (old self).is_advance(old store, store, result.steps, result.is_settled, is_close)
@@ -83,11 +83,11 @@ internal fn Run.advance(
   spec var course = Course { stores: [store] }
   while steps < limit and not is_settled {
     invariant store.is_sound() and store.is_like(old store) and store.has_right_halos()
-    invariant identical(@stencil, old @stencil) and @fits(store)
+    invariant identical(@stencil, old @stencil) and @due_tiles_exist_in(store)
     invariant 0 <= steps <= limit
     invariant if (old self).skips_only_still_tiles(old store) {
       @skips_only_still_tiles(store)
-        and (old self).follows(course, old store, store, steps, is_settled, is_close)
+        and (old self).takes_course(course, old store, store, steps, is_settled, is_close)
     }
 
     decreases limit - steps
@@ -111,9 +111,9 @@ internal fn Run.advance(
 }
 
 fn Run.step(edit self, edit store: Store<T>, is_close: fn(T, T) -> Bool) -> Outcome {
-  proved require store.is_sound(), @fits(store)
+  proved require store.is_sound(), @due_tiles_exist_in(store)
   claim store.is_sound() and store.is_like(old store) and store.has_right_halos()
-  claim identical(@stencil, old @stencil) and @fits(store)
+  claim identical(@stencil, old @stencil) and @due_tiles_exist_in(store)
   claim if (old self).skips_only_still_tiles(old store) {
     @is_step(old store, store) and @skips_only_still_tiles(store)
   }

@@ -12,7 +12,7 @@ internal spec fn Run.skips_only_still_tiles(self, store: Store<T>) -> Bool {
   every id: TileId { @due.has(id) or @gives(store, store, id) }
 }
 
-internal spec fn Run.fits(self, store: Store<T>) -> Bool {
+internal spec fn Run.due_tiles_exist_in(self, store: Store<T>) -> Bool {
   every id: TileId { not @due.has(id) or store.layout.has_tile(id) }
 }
 
@@ -33,13 +33,15 @@ internal spec fn Run.is_advance(
   is_settled: Bool,
   is_close: fn(T, T) -> Bool,
 ) -> Bool {
-  any course: Course<T> { @follows(course, start, end, steps, is_settled, is_close) }
+  any course: Course<T> {
+    @takes_course(course, start, end, steps, is_settled, is_close)
+  }
 }
 
 // The store before an advance, and after each of its steps.
 spec data Course<T: Cell> { stores: List<Store<T>> }
 
-spec fn Run.follows(
+spec fn Run.takes_course(
   self,
   course: Course<T>,
   start: Store<T>,

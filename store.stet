@@ -64,14 +64,14 @@ internal fn Store.new(layout: Layout, edges: Edges<T>, fill: pure fn(Int, Int) -
     if layout.has_tile(id) { ids[layout.number_of(id)] == id }
   }
 
-  store.settle()
+  store.recheck_halos()
   store
 }
 
 // Compares each new halo with its sources, and copies what differs. That should be nothing, but
 // this way the proof that halos are right doesn't rest on the user's `fill`. It would otherwise be
 // redone in a user's project for each `fill`, and fail for some.
-fn Store.settle(edit self) {
+fn Store.recheck_halos(edit self) {
   proved require @is_laid_out(), @has_constants(), @lists(@to_refresh)
   claim @is_sound() and @has_right_halos() and @has_cells_of(old self)
 
@@ -160,14 +160,14 @@ internal fn Store.patch(self, id: TileId) -> read Patch<T> {
 internal fn Store.tile(self, id: TileId, loan: Loan) -> Tile<T> {
   proved require @is_sound(), @layout.has_tile(id)
   claim result.id == id and result.loan == loan and identical(result.patch.value, @patch_of(id))
-  claim @is_shown_by(result) and @fits(result) and not result.is_updated
+  claim @is_shown_by(result) and @has_place_and_halo_of(result) and not result.is_updated
 
   slot = @slots[@layout.number(id)]
   pieces = @plan.pieces_of(id)
   stale = pieces.filter(piece => slot.stale[piece.number]).map(piece => piece.target)
   own_pieces = pieces.filter(piece => piece.from() == id)
   prove every piece in pieces {
-    piece.follows(@layout) and slot.stale.get(piece.number) == @is_stale(piece)
+    piece.follows_layout(@layout) and slot.stale.get(piece.number) == @is_stale(piece)
   } by {
     piece_follows_layout(@plan, piece)
   }
@@ -223,7 +223,7 @@ internal fn Store.set_constant(edit self, side: Side, value: T) -> List<TileId> 
       }
     }
 
-    if @fill(id, area, value) { changed.push(id) }
+    if @write_constant(id, area, value) { changed.push(id) }
   }
 
   @edges = proof_only(@edges.with_constant(side, value))
@@ -232,7 +232,7 @@ internal fn Store.set_constant(edit self, side: Side, value: T) -> List<TileId> 
 }
 
 // Fills as much of an area as a tile's patch has, and returns whether that changed it.
-fn Store.fill(edit self, id: TileId, area: Area, value: T) -> Bool {
+fn Store.write_constant(edit self, id: TileId, area: Area, value: T) -> Bool {
   proved require @is_laid_out(), @layout.has_tile(id)
   claim @is_laid_out() and @differs_only_in(old self, id) and @has_flags_of(old self)
   claim @patch_of(id).is_filled_from((old self).patch_of(id), area, value)

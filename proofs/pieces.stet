@@ -80,7 +80,7 @@ spec fn Plan.lists_crossings(self, pieces: [Piece], columns: [Reader], down: Rea
 
 internal proof fn piece_follows_layout(plan: Plan, piece: Piece) {
   require plan.has(piece)
-  claim piece.follows(plan.layout)
+  claim piece.follows_layout(plan.layout)
   claim 0 <= piece.number < plan.crossing_count(piece.to)
 
   (layout, to) = (plan.layout, piece.to)

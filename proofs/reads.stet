@@ -7,7 +7,7 @@ internal proof fn wrong_cells_are_stale<T: Cell>(store: Store<T>, tile: Tile<T>,
   require store.is_sound(), store.is_shown_by(tile), tile.patch.area.contains(x, y)
   claim identical(tile.patch.value(x, y), store.undivided_with(tile, x, y)) or tile.refuses(x, y)
 
-  prove store.fits(tile)
+  prove store.has_place_and_halo_of(tile)
 
   if tile.area.contains(x, y) { return }
   only_stale_pieces_are_wrong(store, tile.id, x, y)
@@ -44,7 +44,7 @@ internal proof fn stale_cells_have_a_cause<T: Cell>(
 
   prove every piece: Piece {
     if store.plan.has(piece) {
-      piece.follows(store.layout)
+      piece.follows_layout(store.layout)
         and store.is_stale(piece) != store.is_right_in(piece.to, piece.target)
     }
   } by {
@@ -79,7 +79,7 @@ internal proof fn constants_are_fresh<T: Cell>(store: Store<T>, tile: Tile<T>, x
   }
 
   if not tile.patch.area.contains(x, y) or store.layout.constant_side(x, y) is none { return }
-  prove store.fits(tile)
+  prove store.has_place_and_halo_of(tile)
   prove store.layout.across.cell_for(x) is none or store.layout.down.cell_for(y) is none
   prove every piece: Piece { not (store.plan.has(piece) and piece.target.contains(x, y)) } by {
     if store.plan.has(piece) { piece_follows_layout(store.plan, piece) }

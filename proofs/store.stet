@@ -18,11 +18,11 @@ spec fn Store.is_laid_out(self) -> Bool {
     and @layout.across.halo == @layout.down.halo
     and @slots.size == @layout.tile_count()
     and every id: TileId {
-      if @layout.has_tile(id) { @slot_of(id) is some(slot) and slot.fits(@plan, id) }
+      if @layout.has_tile(id) { @slot_of(id) is some(slot) and slot.is_sized_for(@plan, id) }
     }
 }
 
-spec fn Slot.fits(self, plan: Plan, id: TileId) -> Bool {
+spec fn Slot.is_sized_for(self, plan: Plan, id: TileId) -> Bool {
   @patch.area == plan.layout.padded_area(id) and @stale.size == plan.crossing_count(id)
 }
 
@@ -233,7 +233,7 @@ proof fn right_means_none_is_stale<T: Cell>(store: Store<T>) {
 }
 
 spec fn Slot.is_new(self, plan: Plan, id: TileId, edges: Edges<T>) -> Bool {
-  @fits(plan, id)
+  @is_sized_for(plan, id)
     and not @is_listed
     and not @stale.has(true)
     and holds_constants(@patch, plan.layout, edges)
