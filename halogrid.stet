@@ -47,17 +47,17 @@ pub type Grid<T: Cell> {
   claim every pub method {
     (succeeds or identical(self, old self))
       and @shape == old @shape
-      and @store.is_divided_like(old @store)
+      and @store.has_same_layout(old @store)
   }
   // Cells change only when their tile comes back or in a step, and halos only in an exchange or
   // with a constant.
   claim every pub method except [hand_back, step, advance] { @store.has_same_cells(old @store) }
   claim every pub method except [exchange, step, advance, set_constant] {
-    @store.has_halos_of(old @store)
+    @store.has_same_halos(old @store)
   }
   // No other call changes a constant, or what's stored for a tile that stays out.
   claim every pub method except [set_constant] {
-    @store.is_like(old @store) and every id, _ in @out {
+    @store.has_same_layout_and_constants(old @store) and every id, _ in @out {
       not (old @out).has(id) or not @store.differs_at(old @store, id)
     }
   }
@@ -99,7 +99,7 @@ internal spec fn Grid.skips_only_still_tiles(self) -> Bool {
 
 // It's the same run, or none, and just the tiles that have changed since have become due.
 internal spec fn Grid.has_run_of(self, earlier: Grid<T>) -> Bool {
-  if not @store.is_divided_like(earlier.store) { return false }
+  if not @store.has_same_layout(earlier.store) { return false }
   was = earlier.run else return @run is none
   @run is some(run) and identical(run.stencil, was.stencil) and every id: TileId {
     run.due.has(id) == (was.due.has(id) or @store.differs_at(earlier.store, id))
@@ -260,7 +260,7 @@ pub fn Grid.hand_back(edit self, take tile: Tile<T>) fails Problem {
     not @out.has(id) and @store.patch_of(id).agrees_inside(old tile.patch.value, old tile.area)
   }
 
-  claim @store.differs_only_in(old @store, id)
+  claim @store.differs_only_in_tile(old @store, id)
   claim every other: TileId {
     other == id or identical(@out.get(other), (old @out).get(other))
   }
@@ -277,7 +277,7 @@ pub fn Grid.hand_back(edit self, take tile: Tile<T>) fails Problem {
 fn Grid.put(edit self, id: TileId, patch: Frozen<Patch<T>>) {
   proved require @store.layout.has_tile(id), not @out.has(id)
   proved require patch.agrees_outside(@store.patch_of(id), @store.layout.own_area(id))
-  claim identical(@store.patch_of(id), patch.value) and @store.differs_only_in(old @store, id)
+  claim identical(@store.patch_of(id), patch.value) and @store.differs_only_in_tile(old @store, id)
   claim @has_run_of(old self)
 
   if edit @run is some(run) { run.notice_cells(id, @store.patch(id), patch) }
@@ -303,7 +303,7 @@ pub fn Grid.tiles_out(self) -> List<TileId> {
 }
 
 // A tile is known by its loan. Two grids could draw the same tag, so its place and its halo are
-// compared too: accepting another grid's halo would leave wrong values that nothing marks as stale.
+// compared too: accepting another grid's halo would leave wrong values that nothing flags as stale.
 fn Grid.has_lent(self, tile: Tile<T>) -> Bool {
   claim result == @awaits(tile)
 
@@ -378,8 +378,8 @@ pub fn Grid.step(edit self, stencil: fn(Window<T>) -> T) -> ignorable List<HaloC
   // The copies are those that the old halos needed, given the new cells.
   claim if succeeds {
     any between: Store<T> {
-      between.has_halos_of(old @store)
-        and @store.has_cells_of(between)
+      between.has_same_halos(old @store)
+        and @store.differs_only_in_halos(between)
         and between.is_mended_by(result)
     }
   }
@@ -397,7 +397,9 @@ pub fn Grid.step(edit self, stencil: fn(Window<T>) -> T) -> ignorable List<HaloC
   // as it is until the exchange.
   ids = @tile_ids()
   for at, id in ids {
-    invariant @store.is_sound() and @store.is_like(old @store) and @store.has_halos_of(old @store)
+    invariant @store.is_sound()
+      and @store.has_same_layout_and_constants(old @store)
+      and @store.has_same_halos(old @store)
     invariant @has_run_of(old self)
     invariant every other: TileId {
       own = @store.layout.own_area(other)

@@ -78,24 +78,16 @@ internal spec fn Store.is_stale_at(self, id: TileId, x: Int, y: Int) -> Bool {
   }
 }
 
-// The two have the same tiles, pieces and boundary rules, but may have different constants.
-internal spec fn Store.is_divided_like(self, other: Store<T>) -> Bool {
+// Two stores are compared in two ways. A `has_same_` term compares just what it names, and a
+// `differs_only_in_` term compares all the rest of their layouts, constants, cells and halos.
+//
+// The layout is the tiles, the pieces and the boundary rules, without the constants' values.
+internal spec fn Store.has_same_layout(self, other: Store<T>) -> Bool {
   @layout == other.layout and identical(@plan, other.plan)
 }
 
-internal spec fn Store.is_like(self, other: Store<T>) -> Bool {
-  @is_divided_like(other) and identical(@edges, other.edges)
-}
-
-// The two have the same patches, except perhaps that tile's.
-internal spec fn Store.differs_only_in(self, other: Store<T>, id: TileId) -> Bool {
-  @is_like(other) and every each: TileId {
-    each == id or identical(@patch_of(each), other.patch_of(each))
-  }
-}
-
-internal spec fn Store.has_cells_of(self, other: Store<T>) -> Bool {
-  @is_like(other) and @has_same_cells(other)
+internal spec fn Store.has_same_layout_and_constants(self, other: Store<T>) -> Bool {
+  @has_same_layout(other) and identical(@edges, other.edges)
 }
 
 internal spec fn Store.has_same_cells(self, other: Store<T>) -> Bool {
@@ -104,10 +96,25 @@ internal spec fn Store.has_same_cells(self, other: Store<T>) -> Bool {
   }
 }
 
-internal spec fn Store.has_halos_of(self, other: Store<T>) -> Bool {
+internal spec fn Store.has_same_halos(self, other: Store<T>) -> Bool {
   every id: TileId {
     @patch_of(id).agrees_outside(other.patch_of(id), @layout.own_area(id))
   }
+}
+
+internal spec fn Store.differs_only_in_tile(self, other: Store<T>, id: TileId) -> Bool {
+  @has_same_layout_and_constants(other) and every each: TileId {
+    each == id or identical(@patch_of(each), other.patch_of(each))
+  }
+}
+
+internal spec fn Store.differs_only_in_halos(self, other: Store<T>) -> Bool {
+  @has_same_layout_and_constants(other) and @has_same_cells(other)
+}
+
+// One of the tile's cells or halo cells differs between the two.
+internal spec fn Store.differs_at(self, other: Store<T>, id: TileId) -> Bool {
+  not identical(@patch_of(id), other.patch_of(id))
 }
 
 internal spec fn Store.has_just_new_constants(self, earlier: Store<T>) -> Bool {
@@ -207,9 +214,4 @@ spec fn copy_no_cell_twice(copies: [HaloCopy]) -> Bool {
       copies[i].to != copies[j].to or copies[i].target.is_apart_from(copies[j].target)
     }
   }
-}
-
-// One of the tile's cells or halo cells differs between the two.
-internal spec fn Store.differs_at(self, other: Store<T>, id: TileId) -> Bool {
-  not identical(@patch_of(id), other.patch_of(id))
 }

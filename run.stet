@@ -69,7 +69,9 @@ internal fn Run.advance(
   is_close: fn(T, T) -> Bool,
 ) -> Report {
   proved require store.is_sound(), store.has_right_halos(), @due_tiles_exist_in(store), limit >= 0
-  claim store.is_sound() and store.is_like(old store) and store.has_right_halos()
+  claim store.is_sound()
+    and store.has_same_layout_and_constants(old store)
+    and store.has_right_halos()
   claim identical(@stencil, old @stencil) and @due_tiles_exist_in(store)
   claim if (old self).skips_only_still_tiles(old store) {
     @skips_only_still_tiles(store)
@@ -82,7 +84,9 @@ internal fn Run.advance(
   var changed = Set<TileId>()
   spec var course = Course { stores: [store] }
   while steps < limit and not is_settled {
-    invariant store.is_sound() and store.is_like(old store) and store.has_right_halos()
+    invariant store.is_sound()
+      and store.has_same_layout_and_constants(old store)
+      and store.has_right_halos()
     invariant identical(@stencil, old @stencil) and @due_tiles_exist_in(store)
     invariant 0 <= steps <= limit
     invariant if (old self).skips_only_still_tiles(old store) {
@@ -112,7 +116,9 @@ internal fn Run.advance(
 
 fn Run.step(edit self, edit store: Store<T>, is_close: fn(T, T) -> Bool) -> Outcome {
   proved require store.is_sound(), @due_tiles_exist_in(store)
-  claim store.is_sound() and store.is_like(old store) and store.has_right_halos()
+  claim store.is_sound()
+    and store.has_same_layout_and_constants(old store)
+    and store.has_right_halos()
   claim identical(@stencil, old @stencil) and @due_tiles_exist_in(store)
   claim if (old self).skips_only_still_tiles(old store) {
     @is_step(old store, store) and @skips_only_still_tiles(store)
@@ -127,7 +133,9 @@ fn Run.step(edit self, edit store: Store<T>, is_close: fn(T, T) -> Bool) -> Outc
   ids = @due.keys()
   var changed = List<TileId>(), is_settled = true
   for at, id in ids {
-    invariant store.is_sound() and store.is_like(old store) and store.has_halos_of(old store)
+    invariant store.is_sound()
+      and store.has_same_layout_and_constants(old store)
+      and store.has_same_halos(old store)
     invariant every other: TileId { changed.has(other) == store.differs_at(old store, other) }
     invariant every other: TileId {
       if ids[..at].has(other) {

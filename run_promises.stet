@@ -18,7 +18,7 @@ internal spec fn Run.due_tiles_exist_in(self, store: Store<T>) -> Bool {
 
 // `after` has the cells and the halos that an ordinary step from `before` gives.
 internal spec fn Run.is_step(self, before: Store<T>, after: Store<T>) -> Bool {
-  after.is_like(before)
+  after.has_same_layout_and_constants(before)
     and after.has_right_halos()
     and every id: TileId { @gives(before, after, id) }
 }

@@ -45,7 +45,7 @@ internal fn Store.new(layout: Layout, edges: Edges<T>, fill: pure fn(Int, Int) -
   for at, id in ids {
     invariant slots.size == at
 
-    // Each slot so far has its constants, and nothing marked as stale.
+    // Each slot so far has its constants, and nothing flagged as stale.
     invariant every done in 0..at { slots[done].is_new(plan, ids[done], edges) }
     invariant every done in 0..at {
       own = layout.own_area(ids[done])
@@ -73,13 +73,13 @@ internal fn Store.new(layout: Layout, edges: Edges<T>, fill: pure fn(Int, Int) -
 // redone in a user's project for each `fill`, and fail for some.
 fn Store.recheck_halos(edit self) {
   proved require @is_laid_out(), @has_constants(), @lists(@to_refresh)
-  claim @is_sound() and @has_right_halos() and @has_cells_of(old self)
+  claim @is_sound() and @has_right_halos() and @differs_only_in_halos(old self)
 
   for at, id in @layout.tile_ids() {
-    invariant @has_patches_of(old self) and @is_laid_out() and @lists(@to_refresh)
+    invariant @differs_only_in_flags(old self) and @is_laid_out() and @lists(@to_refresh)
     invariant every piece: Piece {
       if @plan.has(piece) and @layout.number_of(piece.owner()) < at {
-        @is_marked(piece) == @is_stale(piece)
+        @is_flagged(piece) == @is_stale(piece)
       }
     }
 
@@ -87,14 +87,14 @@ fn Store.recheck_halos(edit self) {
       piece_follows_layout(@plan, piece)
     }
 
-    @mark_readers(id)
+    @reflag_readers(id)
   }
 
   prove every piece: Piece { not @plan.has(piece) or @layout.has_tile(piece.owner()) } by {
     piece_follows_layout(@plan, piece)
   }
 
-  prove @is_sound() and @has_cells_of(old self)
+  prove @is_sound() and @differs_only_in_halos(old self)
   _ = @refresh()
 }
 
@@ -186,25 +186,25 @@ internal fn Store.put(edit self, id: TileId, patch: Frozen<Patch<T>>) {
   proved require @is_sound(), @layout.has_tile(id)
   proved require patch.agrees_outside(@patch_of(id), @layout.own_area(id))
   claim @is_sound()
-  claim identical(@patch_of(id), patch.value) and @differs_only_in(old self, id)
+  claim identical(@patch_of(id), patch.value) and @differs_only_in_tile(old self, id)
 
   proof constants_stay(@patch_of(id), patch, @layout.own_area(id), @layout, @edges)
   @slots[@layout.number(id)].patch = patch
-  prove @differs_only_in(old self, id)
+  prove @differs_only_in_tile(old self, id)
   prove every piece: Piece {
-    if @plan.has(piece) and piece.owner() != id { @is_marked(piece) == @is_stale(piece) }
+    if @plan.has(piece) and piece.owner() != id { @is_flagged(piece) == @is_stale(piece) }
   } by {
     only_readers_notice(old self, self, id, piece)
   }
 
-  @mark_readers(id)
+  @reflag_readers(id)
 }
 
 // Writes an edge's new constant into the halos that show it, and lists the tiles that this changed.
 // No piece has a constant in it, so none becomes stale or fresh.
 internal fn Store.set_constant(edit self, side: Side, value: T) -> List<TileId> {
   proved require @is_sound(), @layout.rule(side) is :constant
-  claim @is_sound() and @is_divided_like(old self) and @has_same_cells(old self)
+  claim @is_sound() and @has_same_layout(old self) and @has_same_cells(old self)
   claim identical(@edges, (old @edges).with_constant(side, value))
   claim @has_just_new_constants(old self) and @is_as_fresh_as(old self)
   claim every id: TileId { result.has(id) == @differs_at(old self, id) }
@@ -213,7 +213,9 @@ internal fn Store.set_constant(edit self, side: Side, value: T) -> List<TileId> 
   ids = @layout.tiles_near(area)
   var changed = List<TileId>()
   for at, id in ids {
-    invariant @is_like(old self) and @is_laid_out() and @has_flags_of(old self)
+    invariant @has_same_layout_and_constants(old self)
+      and @is_laid_out()
+      and @has_same_flags_and_list(old self)
     invariant every other: TileId { changed.has(other) == @differs_at(old self, other) }
     invariant every other: TileId {
       if ids[..at].has(other) {
@@ -234,7 +236,9 @@ internal fn Store.set_constant(edit self, side: Side, value: T) -> List<TileId> 
 // Fills as much of an area as a tile's patch has, and returns whether that changed it.
 fn Store.write_constant(edit self, id: TileId, area: Area, value: T) -> Bool {
   proved require @is_laid_out(), @layout.has_tile(id)
-  claim @is_laid_out() and @differs_only_in(old self, id) and @has_flags_of(old self)
+  claim @is_laid_out()
+    and @differs_only_in_tile(old self, id)
+    and @has_same_flags_and_list(old self)
   claim @patch_of(id).is_filled_from((old self).patch_of(id), area, value)
   claim result == @differs_at(old self, id)
   claim result == not (old self).patch_of(id).is_filled_from((old self).patch_of(id), area, value)
@@ -246,40 +250,40 @@ fn Store.write_constant(edit self, id: TileId, area: Area, value: T) -> Bool {
   true
 }
 
-fn Store.mark_readers(edit self, id: TileId) {
+fn Store.reflag_readers(edit self, id: TileId) {
   proved require @is_laid_out(), @lists(@to_refresh), @layout.has_tile(id)
-  claim @has_patches_of(old self), @is_laid_out(), @lists(@to_refresh)
+  claim @differs_only_in_flags(old self), @is_laid_out(), @lists(@to_refresh)
   claim every piece: Piece {
     if @plan.has(piece) {
-      @is_marked(piece)
-        == if piece.owner() == id { @is_stale(piece) } else { (old self).is_marked(piece) }
+      @is_flagged(piece)
+        == if piece.owner() == id { @is_stale(piece) } else { (old self).is_flagged(piece) }
     }
   }
 
   pieces = @plan.pieces_from(id)
   for at, piece in pieces {
-    invariant @has_patches_of(old self) and @is_laid_out() and @lists(@to_refresh)
+    invariant @differs_only_in_flags(old self) and @is_laid_out() and @lists(@to_refresh)
     invariant every other: Piece {
       if @plan.has(other) {
-        @is_marked(other)
+        @is_flagged(other)
           == if pieces[..at].has(other) {
             (old self).is_stale(other)
           } else {
-            (old self).is_marked(other)
+            (old self).is_flagged(other)
           }
       }
     }
 
     proof piece_follows_layout(@plan, piece)
     is_stale = not @patch(piece.to).is_fresh(piece, @patch(id))
-    @mark(piece, is_stale)
+    @set_flag(piece, is_stale)
   }
 }
 
-fn Store.mark(edit self, piece: Piece, is_stale: Bool) {
+fn Store.set_flag(edit self, piece: Piece, is_stale: Bool) {
   proved require @is_laid_out(), @lists(@to_refresh), @plan.has(piece)
-  claim @has_patches_of(old self), @is_laid_out(), @lists(@to_refresh)
-  claim @has_marks_of(old self, piece, is_stale)
+  claim @differs_only_in_flags(old self), @is_laid_out(), @lists(@to_refresh)
+  claim @has_same_flags_except(old self, piece, is_stale)
 
   proof a_piece_has_its_own_flag(@plan, piece)
   edit reader = @slots[@layout.number(piece.to)]
@@ -298,7 +302,7 @@ internal fn Store.stale_tile(self) -> TileId? {
   proof right_means_none_is_stale(self)
   for at, id in @to_refresh {
     invariant every piece: Piece {
-      not (@plan.has(piece) and @is_marked(piece) and @to_refresh[..at].has(piece.to))
+      not (@plan.has(piece) and @is_flagged(piece) and @to_refresh[..at].has(piece.to))
     }
 
     slot = @slots[@layout.number(id)]
@@ -311,13 +315,13 @@ internal fn Store.stale_tile(self) -> TileId? {
 // Copies every stale piece, and lists the copies by the tile that received them, row by row.
 internal fn Store.refresh(edit self) -> List<HaloCopy> {
   proved require @is_sound()
-  claim @is_sound() and @has_right_halos() and @has_cells_of(old self)
+  claim @is_sound() and @has_right_halos() and @differs_only_in_halos(old self)
   claim (old self).is_mended_by(result)
   claim Store.copy_piece.calls.size == result.size
 
   var ids = @to_refresh.take(), copies = List<HaloCopy>(), values = List<T>()
   ids.sort_by_int(id => @layout.number(id))
-  prove @has_patches_of(old self)
+  prove @differs_only_in_flags(old self)
   prove every id: TileId { ids.count_of(id) == (old @to_refresh).count_of(id) } by {
     permutation_count_of(ids, old @to_refresh, id)
   }
@@ -349,7 +353,7 @@ fn Store.refresh_tile(
   }
 
   claim every piece: Piece {
-    if @plan.has(piece) and @is_marked(piece) { piece.to != id and (old self).is_marked(piece) }
+    if @plan.has(piece) and @is_flagged(piece) { piece.to != id and (old self).is_flagged(piece) }
   }
 
   claim Store.copy_piece.calls.size == copies.size - old copies.size
@@ -357,10 +361,10 @@ fn Store.refresh_tile(
   number = @layout.number(id)
   pieces = @plan.pieces_of(id)
   for at, piece in pieces {
-    invariant @has_come_from(start, copies) and @has_list_of(old self)
+    invariant @has_come_from(start, copies) and @has_same_list(old self)
     invariant every other: Piece {
-      if @plan.has(other) and @is_marked(other) {
-        (old self).is_marked(other) and not pieces[..at].has(other)
+      if @plan.has(other) and @is_flagged(other) {
+        (old self).is_flagged(other) and not pieces[..at].has(other)
       }
     }
 
@@ -375,15 +379,15 @@ fn Store.refresh_tile(
 
   spec copied = self
   @slots[number].is_listed = false
-  prove @has_patches_of(copied)
-  prove every piece: Piece { @is_marked(piece) == copied.is_marked(piece) }
+  prove @differs_only_in_flags(copied)
+  prove every piece: Piece { @is_flagged(piece) == copied.is_flagged(piece) }
 }
 
 // The values go through a buffer, because the source may be this same tile.
 fn Store.copy_piece(edit self, piece: Piece, edit values: List<T>) -> HaloCopy {
   proved require @is_consistent(), @plan.has(piece)
-  claim @is_consistent() and @has_cells_of(old self) and @has_list_of(old self)
-  claim @has_marks_of(old self, piece, false) and result.describes(piece)
+  claim @is_consistent() and @differs_only_in_halos(old self) and @has_same_list(old self)
+  claim @has_same_flags_except(old self, piece, false) and result.describes(piece)
 
   proof piece_follows_layout(@plan, piece)
   proof a_piece_has_its_own_flag(@plan, piece)
@@ -391,7 +395,7 @@ fn Store.copy_piece(edit self, piece: Piece, edit values: List<T>) -> HaloCopy {
   edit slot = @slots[@layout.number(piece.to)]
   slot.patch.edit_value(patch => patch.unpack(piece.target, values))
   slot.stale[piece.number] = false
-  prove @is_laid_out() and @differs_only_in(old self, piece.to)
+  prove @is_laid_out() and @differs_only_in_tile(old self, piece.to)
   prove @patch_of(piece.to).matches(piece, (old self).patch_of(piece.owner()))
   proof a_copy_mends_one_piece(old self, self, piece)
   HaloCopy { from: piece.from(), source: piece.source(), to: piece.to, target: piece.target }

@@ -8,7 +8,7 @@ internal proof fn copies_change_just_their_tiles<T: Cell>(
   copies: [HaloCopy],
 ) {
   require before.is_sound(), after.is_sound()
-  require after.has_cells_of(before), after.has_right_halos(), before.is_mended_by(copies)
+  require after.differs_only_in_halos(before), after.has_right_halos(), before.is_mended_by(copies)
   claim every id: TileId {
     after.differs_at(before, id) == any made in copies { made.to == id }
   } by {
@@ -22,7 +22,7 @@ internal proof fn copies_change_just_their_tiles<T: Cell>(
 }
 
 proof fn a_needed_copy_is_a_change<T: Cell>(before: Store<T>, after: Store<T>, made: HaloCopy) {
-  require after.has_cells_of(before), after.has_right_halos(), before.needs(made)
+  require after.differs_only_in_halos(before), after.has_right_halos(), before.needs(made)
   claim after.differs_at(before, made.to)
 
   prove after.is_right_in(made.to, made.target)
@@ -32,7 +32,7 @@ proof fn a_right_halo_stays<T: Cell>(before: Store<T>, after: Store<T>, id: Tile
   spec area = before.layout.padded_area(id)
 
   require before.is_laid_out(), after.is_laid_out(), before.layout.has_tile(id)
-  require after.has_cells_of(before), after.has_right_halos()
+  require after.differs_only_in_halos(before), after.has_right_halos()
   require every y in area.top..area.bottom {
     every x in area.left..area.right {
       not before.layout.is_in_halo(id, x, y) or before.is_right_at(id, x, y)
@@ -57,8 +57,8 @@ proof fn a_right_halo_stays<T: Cell>(before: Store<T>, after: Store<T>, id: Tile
 
 // A step changes cells and then halos, so its second half can't undo its first.
 internal proof fn changes_add_up<T: Cell>(before: Store<T>, between: Store<T>, after: Store<T>) {
-  require between.is_sound(), between.is_like(before)
-  require between.has_halos_of(before), after.has_cells_of(between)
+  require between.is_sound(), between.has_same_layout_and_constants(before)
+  require between.has_same_halos(before), after.differs_only_in_halos(between)
   claim every id: TileId {
     after.differs_at(before, id)
       == (between.differs_at(before, id) or after.differs_at(between, id))

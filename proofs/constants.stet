@@ -2,10 +2,6 @@
 
 part of store
 
-spec fn Store.has_flags_of(self, other: Store<T>) -> Bool {
-  @has_list_of(other) and every piece: Piece { @is_marked(piece) == other.is_marked(piece) }
-}
-
 proof fn a_new_constant_changes_nothing_else<T: Cell>(
   before: Store<T>,
   after: Store<T>,
@@ -14,7 +10,7 @@ proof fn a_new_constant_changes_nothing_else<T: Cell>(
   value: T,
 ) {
   require before.is_sound(), before.layout.is_area_of(side, area)
-  require after.is_divided_like(before), after.is_laid_out(), after.has_flags_of(before)
+  require after.has_same_layout(before), after.is_laid_out(), after.has_same_flags_and_list(before)
   require before.edges.on(side) is :constant(_)
   require identical(after.edges, before.edges.with_constant(side, value))
   require every id: TileId {
@@ -68,8 +64,8 @@ proof fn filling_shows_the_constant<T: Cell>(
 
 // Cells, and the targets and sources of pieces, are all where no constant is.
 proof fn new_constants_leave_the_rest<T: Cell>(before: Store<T>, after: Store<T>) {
-  require before.is_sound(), after.is_divided_like(before), after.is_laid_out()
-  require after.has_flags_of(before), after.has_just_new_constants(before)
+  require before.is_sound(), after.has_same_layout(before), after.is_laid_out()
+  require after.has_same_flags_and_list(before), after.has_just_new_constants(before)
   claim after.is_sound() and after.has_same_cells(before) and after.is_as_fresh_as(before)
 
   prove after.has_same_cells(before)

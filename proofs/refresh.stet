@@ -13,15 +13,15 @@ spec fn HaloCopy.describes(self, piece: Piece) -> Bool {
 // have lost their flags.
 spec fn Store.has_come_from(self, start: Store<T>, copies: [HaloCopy]) -> Bool {
   @is_consistent()
-    and @has_cells_of(start)
+    and @differs_only_in_halos(start)
     and (every made in copies { start.needs(made) })
     and copy_no_cell_twice(copies)
     and every piece: Piece {
       if @plan.has(piece) {
-        if @is_marked(piece) {
-          start.is_marked(piece) and miss(copies, piece)
+        if @is_flagged(piece) {
+          start.is_flagged(piece) and miss(copies, piece)
         } else {
-          not start.is_marked(piece) or include(copies, piece)
+          not start.is_flagged(piece) or include(copies, piece)
         }
       }
     }
@@ -56,10 +56,11 @@ proof fn a_copy_mends_one_piece<T: Cell>(before: Store<T>, after: Store<T>, piec
   spec own = before.layout.own_area(piece.to)
 
   require before.is_consistent(), before.plan.has(piece)
-  require after.differs_only_in(before, piece.to), after.has_marks_of(before, piece, false)
+  require after.differs_only_in_tile(before, piece.to),
+    after.has_same_flags_except(before, piece, false)
   require now.agrees_outside(was, piece.target), now.matches(piece, before.patch_of(piece.owner()))
 
-  claim after.has_constants() and after.has_right_marks() and after.has_cells_of(before)
+  claim after.has_constants() and after.has_right_flags() and after.differs_only_in_halos(before)
 
   piece_follows_layout(before.plan, piece)
   constants_stay(was, now, piece.target, before.layout, before.edges)
@@ -97,15 +98,15 @@ proof fn the_copy_is_noted<T: Cell>(
   made: HaloCopy,
 ) {
   require start.is_sound(), before.has_come_from(start, copies)
-  require before.plan.has(piece), before.is_marked(piece), made.describes(piece)
+  require before.plan.has(piece), before.is_flagged(piece), made.describes(piece)
   require after.is_consistent(),
-    after.has_cells_of(before),
-    after.has_marks_of(before, piece, false)
+    after.differs_only_in_halos(before),
+    after.has_same_flags_except(before, piece, false)
   claim after.has_come_from(start, copies + [made])
 
   a_stale_piece_is_needed(start, piece, made)
   prove every other: Piece {
-    if after.plan.has(other) and after.is_marked(other) { miss(copies + [made], other) }
+    if after.plan.has(other) and after.is_flagged(other) { miss(copies + [made], other) }
   } by {
     pieces_are_apart(after.plan, piece, other)
   }

@@ -8,7 +8,7 @@ internal spec fn Store.is_sound(self) -> Bool {
 }
 
 spec fn Store.is_consistent(self) -> Bool {
-  @is_laid_out() and @has_constants() and @has_right_marks()
+  @is_laid_out() and @has_constants() and @has_right_flags()
 }
 
 // Each tile has a patch of the right area, and a flag for each piece.
@@ -47,13 +47,13 @@ spec fn holds_constants<T: Cell>(patch: Patch<T>, layout: Layout, edges: Edges<T
 }
 
 // A piece is flagged exactly if it's stale.
-spec fn Store.has_right_marks(self) -> Bool {
+spec fn Store.has_right_flags(self) -> Bool {
   every piece: Piece {
-    if @plan.has(piece) { @is_marked(piece) == @is_stale(piece) }
+    if @plan.has(piece) { @is_flagged(piece) == @is_stale(piece) }
   }
 }
 
-spec fn Store.is_marked(self, piece: Piece) -> Bool {
+spec fn Store.is_flagged(self, piece: Piece) -> Bool {
   @slot_of(piece.to) is some(slot) and slot.stale.get(piece.number) == true
 }
 
@@ -74,25 +74,31 @@ spec fn Store.lists(self, ids: [TileId]) -> Bool {
     ids.count_of(id) == if @is_listed(id) { 1 } else { 0 }
   })
     and every piece: Piece {
-      if @plan.has(piece) and @is_marked(piece) { @is_listed(piece.to) }
+      if @plan.has(piece) and @is_flagged(piece) { @is_listed(piece.to) }
     }
 }
 
-spec fn Store.has_patches_of(self, other: Store<T>) -> Bool {
-  @is_like(other) and every id: TileId { identical(@patch_of(id), other.patch_of(id)) }
+// The list of tiles to refresh goes with the flags, so that may differ too.
+spec fn Store.differs_only_in_flags(self, other: Store<T>) -> Bool {
+  @has_same_layout_and_constants(other)
+    and every id: TileId { identical(@patch_of(id), other.patch_of(id)) }
 }
 
 // The two have the same flags, except that this store has `flag` for one piece.
-spec fn Store.has_marks_of(self, other: Store<T>, piece: Piece, flag: Bool) -> Bool {
+spec fn Store.has_same_flags_except(self, other: Store<T>, piece: Piece, flag: Bool) -> Bool {
   every each: Piece {
     if @plan.has(each) {
-      @is_marked(each) == if each == piece { flag } else { other.is_marked(each) }
+      @is_flagged(each) == if each == piece { flag } else { other.is_flagged(each) }
     }
   }
 }
 
-spec fn Store.has_list_of(self, other: Store<T>) -> Bool {
+spec fn Store.has_same_list(self, other: Store<T>) -> Bool {
   @to_refresh == other.to_refresh and every id: TileId { @is_listed(id) == other.is_listed(id) }
+}
+
+spec fn Store.has_same_flags_and_list(self, other: Store<T>) -> Bool {
+  @has_same_list(other) and every piece: Piece { @is_flagged(piece) == other.is_flagged(piece) }
 }
 
 proof fn a_piece_has_its_own_flag(plan: Plan, piece: Piece) {
@@ -107,7 +113,7 @@ proof fn a_piece_has_its_own_flag(plan: Plan, piece: Piece) {
 
 // A change to a tile's own cells can only affect the pieces that copy from it.
 proof fn only_readers_notice<T: Cell>(before: Store<T>, after: Store<T>, id: TileId, piece: Piece) {
-  require before.is_laid_out(), after.differs_only_in(before, id)
+  require before.is_laid_out(), after.differs_only_in_tile(before, id)
   require after.patch_of(id).agrees_outside(before.patch_of(id), before.layout.own_area(id))
   claim if before.plan.has(piece) and piece.owner() != id {
     after.is_stale(piece) == before.is_stale(piece)
@@ -242,7 +248,7 @@ spec fn Slot.is_new(self, plan: Plan, id: TileId, edges: Edges<T>) -> Bool {
 internal proof fn same_cells_by_tile<T: Cell>(a: Store<T>, b: Store<T>, id: TileId) {
   spec own = a.layout.own_area(id)
 
-  require a.has_cells_of(b)
+  require a.differs_only_in_halos(b)
 
   claim a.patch_of(id).agrees_inside(b.patch_of(id), own)
 }
