@@ -1,5 +1,8 @@
 // The geometry of one direction of a grid. The two directions are independent, so each piece of a
 // halo is a span across, crossed with a span down.
+//
+// `spec_f` is the twin of `f` that claims use. Each keeps its own body, so that a claim can't share
+// a slip with the code.
 
 part proofs/axis
 
@@ -19,23 +22,12 @@ internal data Source { band: Int, first: Int, direction: Direction }
 internal type Direction = Int where -1 <= it <= 1
 
 internal fn Axis.band_count(self) -> Int {
-  claim result == @bands()
+  claim result == @spec_band_count()
 
   @size.ceil_div(@tile_size)
 }
 
-internal fn Axis.band_at(self, position: Int) -> Int { position / @tile_size }
-
-internal fn Axis.band_start(self, band: Int) -> Int { band * @tile_size }
-
-// The last band is narrower if the tile size doesn't divide the line.
-internal fn Axis.band_end(self, band: Int) -> Int { min((band + 1) * @tile_size, @size) }
-
-// The same for claims, which mustn't share a slip with the code. A band exists if it starts inside
-// the line.
-internal spec fn Axis.has_band(self, band: Int) -> Bool { 0 <= band and @start_of(band) < @size }
-
-internal spec fn Axis.bands(self) -> Int {
+internal spec fn Axis.spec_band_count(self) -> Int {
   opaque
 
   claim 1 <= result <= @size
@@ -44,16 +36,30 @@ internal spec fn Axis.bands(self) -> Int {
   (@size - 1) / @tile_size + 1
 }
 
-internal spec fn Axis.start_of(self, band: Int) -> Int { band * @tile_size }
+// A band exists if it starts inside the line.
+internal spec fn Axis.has_band(self, band: Int) -> Bool {
+  0 <= band and @spec_band_start(band) < @size
+}
 
-internal spec fn Axis.end_of(self, band: Int) -> Int { min(@start_of(band) + @tile_size, @size) }
+internal fn Axis.band_at(self, position: Int) -> Int { position / @tile_size }
+
+internal fn Axis.band_start(self, band: Int) -> Int { band * @tile_size }
+
+internal spec fn Axis.spec_band_start(self, band: Int) -> Int { band * @tile_size }
+
+// The last band is narrower if the tile size doesn't divide the line.
+internal fn Axis.band_end(self, band: Int) -> Int { min((band + 1) * @tile_size, @size) }
+
+internal spec fn Axis.spec_band_end(self, band: Int) -> Int {
+  min(@spec_band_start(band) + @tile_size, @size)
+}
 
 // Returns a range of bands that has each one with a cell in `start..end`, which may run off the
 // line.
 internal fn Axis.bands_near(self, start: Int, end: Int) -> (Int, Int) {
-  claim 0 <= result.0 and result.1 <= @bands()
+  claim 0 <= result.0 and result.1 <= @spec_band_count()
   claim every band: Int {
-    if @has_band(band) and start < @end_of(band) and @start_of(band) < end {
+    if @has_band(band) and start < @spec_band_end(band) and @spec_band_start(band) < end {
       result.0 <= band < result.1
     }
   }
@@ -67,13 +73,13 @@ fn Axis.rule_at(self, position: Int) -> Rule {
 
 // Returns the cell whose value appears at a position, or none if a constant does.
 internal fn Axis.source(self, position: Int) -> Int? {
-  claim result == @cell_for(position)
+  claim result == @spec_source(position)
 
   @rule_at(position).source(position, @size)
 }
 
-// The same for claims: the one cell that the edge's rule allows.
-internal spec fn Axis.cell_for(self, position: Int) -> Int? {
+// It's the one cell that the edge's rule allows.
+internal spec fn Axis.spec_source(self, position: Int) -> Int? {
   opaque
   spec rule = if position < 0 { @before } else { @after }
 
@@ -94,17 +100,17 @@ internal spec fn Axis.cell_for(self, position: Int) -> Int? {
 internal fn Axis.spans(self, band: Int) -> List<Span> {
   require 0 <= band < @band_count()
 
-  claim are_laid_end_to_end(result, @start_of(band) - @halo, @end_of(band) + @halo)
+  claim are_laid_end_to_end(result, @spec_band_start(band) - @halo, @spec_band_end(band) + @halo)
   claim every span in result { @follows_rules(span) }
   claim any span in result {
-    span.start == @start_of(band) and span.start + span.size == @end_of(band)
+    span.start == @spec_band_start(band) and span.start + span.size == @spec_band_end(band)
   }
 
   end = @band_end(band) + @halo
   var spans = List<Span>(), position = @band_start(band) - @halo
   while position < end {
-    invariant position <= @start_of(band) or any span in spans {
-      span.start == @start_of(band) and span.start + span.size == @end_of(band)
+    invariant position <= @spec_band_start(band) or any span in spans {
+      span.start == @spec_band_start(band) and span.start + span.size == @spec_band_end(band)
     }
 
     decreases end - position
@@ -124,7 +130,7 @@ fn Axis.span_from(self, start: Int, limit: Int) -> Span {
   claim result.start == start and 0 < result.size <= limit - start
   claim @follows_rules(result)
   claim if 0 <= start < @size {
-    start + result.size == min(limit, @end_of(start / @tile_size))
+    start + result.size == min(limit, @spec_band_end(start / @tile_size))
   }
 
   first = @source(start) else return Span { start, size: limit - start, source: none }

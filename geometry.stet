@@ -1,5 +1,8 @@
 // Sizes and places. A position is always in the whole grid's coordinates, with (0, 0) at the top
 // left, so a halo beyond the left or top edge has negative ones.
+//
+// `spec_f` is the twin of `f` that claims use. Each keeps its own body, so that a claim can't share
+// a slip with the code.
 
 // The size of a grid, of its tiles and of their halos, in cells. The last column and row of tiles
 // are smaller if the tile size doesn't divide the grid's.
@@ -20,12 +23,12 @@ pub fn Area.width(self) -> Int { @right - @left }
 pub fn Area.height(self) -> Int { @bottom - @top }
 
 pub fn Area.has(self, x: Int, y: Int) -> Bool {
-  claim result == @contains(x, y)
+  claim result == @spec_has(x, y)
 
   @left <= x < @right and @top <= y < @bottom
 }
 
-internal spec fn Area.contains(self, x: Int, y: Int) -> Bool {
+internal spec fn Area.spec_has(self, x: Int, y: Int) -> Bool {
   @left <= x < @right and @top <= y < @bottom
 }
 
@@ -45,11 +48,11 @@ internal fn Area.is_before(self, x: Int, y: Int) -> Bool {
   @bottom <= y or (@top <= y and @right <= x)
 }
 
-internal spec fn Area.encloses(self, inner: Area) -> Bool {
+internal fn Area.covers(self, inner: Area) -> Bool {
   @left <= inner.left and inner.right <= @right and @top <= inner.top and inner.bottom <= @bottom
 }
 
-internal fn Area.covers(self, inner: Area) -> Bool {
+internal spec fn Area.spec_covers(self, inner: Area) -> Bool {
   @left <= inner.left and inner.right <= @right and @top <= inner.top and inner.bottom <= @bottom
 }
 

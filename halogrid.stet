@@ -171,7 +171,7 @@ pub fn Grid.cells(self) -> List<T> {
 
     spec above = cells
     for column in 0..@store.layout.across.band_count() {
-      spec done = min(@store.layout.across.start_of(column), @shape.width)
+      spec done = min(@store.layout.across.spec_band_start(column), @shape.width)
 
       invariant cells.size == above.size + done and identical(cells[..above.size], above)
       invariant every x in 0..done { identical(cells.get(above.size + x), @store.cell(x, y)) }

@@ -14,7 +14,7 @@ pub proof fn a_tile_keeps_its_halo<T: Cell>(grid: Grid<T>, before: Tile<T>, afte
 pub proof fn no_read_is_old<T: Cell>(grid: Grid<T>, tile: Tile<T>, x: Int, y: Int) {
   spec is_old = not identical(tile.patch.value(x, y), grid.store.undivided_with(tile, x, y))
 
-  require grid.store.is_shown_by(tile), tile.patch.area.contains(x, y)
+  require grid.store.is_shown_by(tile), tile.patch.area.spec_has(x, y)
 
   // It's refused if the value is old, or if its piece had an old one when the tile was taken.
   claim tile.refuses(x, y) == (is_old or grid.store.is_stale_at(tile.id, x, y))
@@ -34,7 +34,7 @@ pub proof fn an_exchange_shows_the_undivided_grid<T: Cell>(
   y: Int,
 ) {
   require grid.store.has_right_halos(), grid.has_just_lent(tile)
-  require grid.store.layout.padded_area(tile.id).contains(x, y)
+  require grid.store.layout.padded_area(tile.id).spec_has(x, y)
   claim tile.has_nothing_stale() and not tile.is_updated and not tile.refuses(x, y)
   claim identical(tile.patch.value(x, y), grid.store.undivided(x, y))
 
@@ -48,7 +48,7 @@ pub proof fn a_constant_is_never_stale<T: Cell>(grid: Grid<T>, tile: Tile<T>, x:
   require grid.store.is_shown_by(tile)
 
   claim layout.has_edges(grid.store.edges)
-  claim if tile.patch.area.contains(x, y) and layout.constant_side(x, y) is not none {
+  claim if tile.patch.area.spec_has(x, y) and layout.constant_side(x, y) is not none {
     not tile.refuses(x, y)
       and identical(tile.patch.value(x, y), constant_at(layout, grid.store.edges, x, y))
   }

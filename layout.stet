@@ -155,7 +155,7 @@ internal fn Layout.constant_area(self, side: Side) -> Area {
 internal spec fn Layout.is_area_of(self, side: Side, area: Area) -> Bool {
   every y in -@down.halo..@down.size + @down.halo {
     every x in -@across.halo..@across.size + @across.halo {
-      area.contains(x, y) == (@constant_side(x, y) == side)
+      area.spec_has(x, y) == (@constant_side(x, y) == side)
     }
   }
 }
@@ -205,7 +205,7 @@ internal spec fn Layout.has_tile(self, id: TileId) -> Bool {
 
 internal spec fn Layout.tile_count(self) -> Int {
   opaque
-  @across.bands() * @down.bands()
+  @across.spec_band_count() * @down.spec_band_count()
 }
 
 internal spec fn Layout.number_of(self, id: TileId) -> Int {
@@ -213,7 +213,7 @@ internal spec fn Layout.number_of(self, id: TileId) -> Int {
 
   claim if @has_tile(id) { 0 <= result < @tile_count() }
 
-  id.row * @across.bands() + id.column
+  id.row * @across.spec_band_count() + id.column
 }
 
 // The cells that a tile owns. A tile that the grid doesn't have owns none.
@@ -226,16 +226,16 @@ internal spec fn Layout.own_area(self, id: TileId) -> Area {
 
   if not @has_tile(id) { return Area { left: 0, top: 0, right: 0, bottom: 0 } }
   Area {
-    left: @across.start_of(id.column),
-    top: @down.start_of(id.row),
-    right: @across.end_of(id.column),
-    bottom: @down.end_of(id.row),
+    left: @across.spec_band_start(id.column),
+    top: @down.spec_band_start(id.row),
+    right: @across.spec_band_end(id.column),
+    bottom: @down.spec_band_end(id.row),
   }
 }
 
 internal spec fn Layout.owner_of(self, x: Int, y: Int) -> TileId? {
   claim (result is not none) == (0 <= x < @across.size and 0 <= y < @down.size)
-  claim if result is some(id) { @has_tile(id) and @own_area(id).contains(x, y) }
+  claim if result is some(id) { @has_tile(id) and @own_area(id).spec_has(x, y) }
 
   if not (0 <= x < @across.size and 0 <= y < @down.size) { return none }
   TileId { column: x / @across.tile_size, row: y / @down.tile_size }
@@ -253,7 +253,7 @@ internal spec fn Layout.padded_area(self, id: TileId) -> Area {
 }
 
 internal spec fn Layout.is_in_halo(self, id: TileId, x: Int, y: Int) -> Bool {
-  @has_tile(id) and @padded_area(id).contains(x, y) and not @own_area(id).contains(x, y)
+  @has_tile(id) and @padded_area(id).spec_has(x, y) and not @own_area(id).spec_has(x, y)
 }
 
 internal proof fn numbers_differ(layout: Layout, a: TileId, b: TileId) {
@@ -264,5 +264,5 @@ internal proof fn numbers_differ(layout: Layout, a: TileId, b: TileId) {
 }
 
 internal proof fn a_cell_has_one_owner(layout: Layout, id: TileId, x: Int, y: Int) {
-  claim if layout.own_area(id).contains(x, y) { layout.owner_of(x, y) == id }
+  claim if layout.own_area(id).spec_has(x, y) { layout.owner_of(x, y) == id }
 }

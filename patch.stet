@@ -19,7 +19,7 @@ internal spec fn Patch.empty() -> Patch<T> {
 internal spec fn Patch.value(self, x: Int, y: Int) -> T? { value_in(@area, @cells, x, y) }
 
 internal spec fn value_in<T: Cell>(area: Area, cells: [T], x: Int, y: Int) -> T? {
-  if area.contains(x, y) { cells.get(index_in(area, x, y)) } else { none }
+  if area.spec_has(x, y) { cells.get(index_in(area, x, y)) } else { none }
 }
 
 internal spec fn index_in(area: Area, x: Int, y: Int) -> Int {
@@ -30,7 +30,7 @@ internal spec fn index_in(area: Area, x: Int, y: Int) -> Int {
 internal spec fn Patch.agrees_outside(self, other: Patch<T>, part: Area) -> Bool {
   @area == other.area and every y in @area.top..@area.bottom {
     every x in @area.left..@area.right {
-      part.contains(x, y) or identical(@value(x, y), other.value(x, y))
+      part.spec_has(x, y) or identical(@value(x, y), other.value(x, y))
     }
   }
 }
@@ -45,7 +45,7 @@ internal spec fn Patch.agrees_inside(self, other: Patch<T>, part: Area) -> Bool 
 internal spec fn Patch.is_filled_from(self, was: Patch<T>, part: Area, value: T) -> Bool {
   @area == was.area and every y in @area.top..@area.bottom {
     every x in @area.left..@area.right {
-      identical(@value(x, y), if part.contains(x, y) { some(value) } else { was.value(x, y) })
+      identical(@value(x, y), if part.spec_has(x, y) { some(value) } else { was.value(x, y) })
     }
   }
 }
@@ -60,7 +60,7 @@ internal spec fn Patch.holds_above(self, part: Area, end: Int, value: T) -> Bool
 internal spec fn Patch.matches(self, piece: Piece, source: Patch<T>) -> Bool {
   every y in piece.target.top..piece.target.bottom {
     every x in piece.target.left..piece.target.right {
-      identical(@value(x, y), source.value(piece.column_for(x), piece.row_for(y)))
+      identical(@value(x, y), source.value(piece.spec_source_x(x), piece.spec_source_y(y)))
     }
   }
 }
@@ -106,7 +106,7 @@ internal fn Patch.row(self, part: Area, y: Int) -> edit [T] {
 
 // Whether a piece of this patch's halo holds what its source does now.
 internal fn Patch.is_fresh(self, piece: Piece, source: Patch<T>) -> Bool {
-  proved require @area.encloses(piece.target), piece.copies_from(source.area)
+  proved require @area.spec_covers(piece.target), piece.copies_from(source.area)
   claim result == @matches(piece, source)
 
   for y in piece.target.top..piece.target.bottom {
@@ -156,7 +156,7 @@ internal fn Patch.pack(self, piece: Piece, edit values: List<T>) {
 }
 
 internal fn Patch.unpack(edit self, target: Area, values: [T]) {
-  proved require target.has_cells(), @area.encloses(target)
+  proved require target.has_cells(), @area.spec_covers(target)
   claim @agrees_outside(old self, target)
   claim every y in target.top..target.bottom {
     every x in target.left..target.right { identical(@value(x, y), value_in(target, values, x, y)) }
@@ -177,7 +177,7 @@ internal fn Patch.unpack(edit self, target: Area, values: [T]) {
 }
 
 internal fn Patch.is_filled_with(self, part: Area, value: T) -> Bool {
-  proved require part.has_cells(), @area.encloses(part)
+  proved require part.has_cells(), @area.spec_covers(part)
   claim result == @holds_above(part, part.bottom, value)
 
   for y in part.top..part.bottom {
@@ -197,7 +197,7 @@ internal fn Patch.is_filled_with(self, part: Area, value: T) -> Bool {
 }
 
 internal fn Patch.fill(edit self, part: Area, value: T) {
-  proved require part.has_cells(), @area.encloses(part)
+  proved require part.has_cells(), @area.spec_covers(part)
   claim @agrees_outside(old self, part) and @holds_above(part, part.bottom, value)
 
   for y in part.top..part.bottom {
@@ -210,7 +210,7 @@ internal fn Patch.fill(edit self, part: Area, value: T) {
 
 // Returns a patch that has this one's halo, and the other's cells in `own`.
 internal fn Patch.with_cells_of(self, other: Patch<T>, own: Area) -> Patch<T> {
-  proved require other.area == @area, own.has_cells(), @area.encloses(own)
+  proved require other.area == @area, own.has_cells(), @area.spec_covers(own)
   claim result.agrees_outside(self, own) and result.agrees_inside(other, own)
 
   var joined = copy self
@@ -236,7 +236,7 @@ internal fn Patch.is_same(self, other: Patch<T>) -> Bool {
 // Whether two patches of one area agree everywhere outside `own`.
 internal fn Patch.has_same_halo(self, other: Patch<T>, own: Area) -> Bool {
   require other.area == @area
-  proved require own.has_cells(), @area.encloses(own)
+  proved require own.has_cells(), @area.spec_covers(own)
   claim result == @agrees_outside(other, own)
 
   // The halo is whatever lies before, between and after the rows of `own`.
@@ -246,7 +246,7 @@ internal fn Patch.has_same_halo(self, other: Patch<T>, own: Area) -> Bool {
     invariant start == if y == own.top { 0 } else { index_in(@area, own.right, y - 1) }
     invariant every row in @area.top..@area.bottom {
       every x in @area.left..@area.right {
-        own.contains(x, row)
+        own.spec_has(x, row)
           or index_in(@area, x, row) >= start
           or identical(@value(x, row), other.value(x, row))
       }

@@ -1,5 +1,8 @@
 // The pieces that halos are made of. A piece is a rectangle that copies from a single tile, and it
 // goes stale and is refreshed as a whole.
+//
+// `spec_f` is the twin of `f` that claims use. Each keeps its own body, so that a claim can't share
+// a slip with the code.
 
 part proofs/pieces
 
@@ -13,14 +16,21 @@ import ./layout { Layout }
 internal data Piece { to: TileId, number: Int, target: Area, across: Source, down: Source }
 
 internal fn Piece.from(self) -> TileId {
-  claim result == @owner()
+  claim result == @spec_from()
 
   TileId { column: @across.band, row: @down.band }
 }
 
-internal spec fn Piece.owner(self) -> TileId { TileId { column: @across.band, row: @down.band } }
+internal spec fn Piece.spec_from(self) -> TileId {
+  TileId { column: @across.band, row: @down.band }
+}
 
+// Returns the column of the cell that the piece shows at a position.
 internal fn Piece.source_x(self, x: Int) -> Int {
+  @across.first + (x - @target.left) * @across.direction
+}
+
+internal spec fn Piece.spec_source_x(self, x: Int) -> Int {
   @across.first + (x - @target.left) * @across.direction
 }
 
@@ -28,25 +38,20 @@ internal fn Piece.source_y(self, y: Int) -> Int {
   @down.first + (y - @target.top) * @down.direction
 }
 
-// The column and the row of the cell that the piece shows at a position.
-internal spec fn Piece.column_for(self, x: Int) -> Int {
-  @across.first + (x - @target.left) * @across.direction
-}
-
-internal spec fn Piece.row_for(self, y: Int) -> Int {
+internal spec fn Piece.spec_source_y(self, y: Int) -> Int {
   @down.first + (y - @target.top) * @down.direction
 }
 
 // Every cell that the piece shows is in this area.
 internal spec fn Piece.copies_from(self, area: Area) -> Bool {
-  (every x in @target.left..@target.right { area.left <= @column_for(x) < area.right })
-    and every y in @target.top..@target.bottom { area.top <= @row_for(y) < area.bottom }
+  (every x in @target.left..@target.right { area.left <= @spec_source_x(x) < area.right })
+    and every y in @target.top..@target.bottom { area.top <= @spec_source_y(y) < area.bottom }
 }
 
 // And no smaller area has them all.
 internal spec fn Piece.copies_just(self, area: Area) -> Bool {
-  (first_x, last_x) = (@column_for(@target.left), @column_for(@target.right - 1))
-  (first_y, last_y) = (@row_for(@target.top), @row_for(@target.bottom - 1))
+  (first_x, last_x) = (@spec_source_x(@target.left), @spec_source_x(@target.right - 1))
+  (first_y, last_y) = (@spec_source_y(@target.top), @spec_source_y(@target.bottom - 1))
   @copies_from(area)
     and area.left == min(first_x, last_x)
     and area.right - 1 == max(first_x, last_x)
@@ -58,13 +63,15 @@ internal spec fn Piece.copies_just(self, area: Area) -> Bool {
 // the own cells of the tile that it names.
 internal spec fn Piece.follows_layout(self, layout: Layout) -> Bool {
   layout.has_tile(@to)
-    and layout.has_tile(@owner())
+    and layout.has_tile(@spec_from())
     and @target.has_cells()
-    and layout.padded_area(@to).encloses(@target)
+    and layout.padded_area(@to).spec_covers(@target)
     and layout.own_area(@to).is_apart_from(@target)
-    and @copies_from(layout.own_area(@owner()))
-    and (every x in @target.left..@target.right { layout.across.cell_for(x) == @column_for(x) })
-    and (every y in @target.top..@target.bottom { layout.down.cell_for(y) == @row_for(y) })
+    and @copies_from(layout.own_area(@spec_from()))
+    and (every x in @target.left..@target.right {
+      layout.across.spec_source(x) == @spec_source_x(x)
+    })
+    and (every y in @target.top..@target.bottom { layout.down.spec_source(y) == @spec_source_y(y) })
 }
 
 // Returns the cells that the piece copies. At a repeating edge, they're fewer than it has.
@@ -131,12 +138,13 @@ fn Band.new(axis: Axis, band: Int) -> Band {
   own = spans.find_where(span => span.start == axis.band_start(band))
     else panic("a span starts where its band does")
   proof if spans.find_where(
-    span => span.start == axis.start_of(band) and span.start + span.size == axis.end_of(band)
+    span => span.start == axis.spec_band_start(band)
+      and span.start + span.size == axis.spec_band_end(band)
   ) is some(whole) {
     spans_are_in_order(
       spans,
-      axis.start_of(band) - axis.halo,
-      axis.end_of(band) + axis.halo,
+      axis.spec_band_start(band) - axis.halo,
+      axis.spec_band_end(band) + axis.halo,
       own,
       whole,
     )
@@ -155,18 +163,18 @@ internal spec fn Plan.has(self, piece: Piece) -> Bool {
   }
 }
 
-internal spec fn Plan.crossing_count(self, to: TileId) -> Int {
+// The pieces of a tile's halo have numbers below this one.
+internal fn Plan.number_limit(self, to: TileId) -> Int {
+  claim result == @spec_number_limit(to)
+
+  @columns[to.column].spans.size * @rows[to.row].spans.size
+}
+
+internal spec fn Plan.spec_number_limit(self, to: TileId) -> Int {
   opaque
   column = @columns.get(to.column) else return 0
   row = @rows.get(to.row) else return 0
   column.spans.size * row.spans.size
-}
-
-// The pieces of a tile's halo have numbers below this one.
-internal fn Plan.number_limit(self, to: TileId) -> Int {
-  claim result == @crossing_count(to)
-
-  @columns[to.column].spans.size * @rows[to.row].spans.size
 }
 
 // Lists the pieces of a tile's halo, row by row.
@@ -200,9 +208,9 @@ internal spec fn are_in_order(pieces: [Piece]) -> Bool {
 
 // Lists the pieces that copy from a tile, in any halo, including its own.
 internal fn Plan.pieces_from(self, from: TileId) -> List<Piece> {
-  claim every piece in result { @has(piece) and piece.owner() == from }
+  claim every piece in result { @has(piece) and piece.spec_from() == from }
   claim every piece: Piece {
-    if @has(piece) and piece.owner() == from { result.has(piece) }
+    if @has(piece) and piece.spec_from() == from { result.has(piece) }
   }
 
   columns = @columns[from.column].readers
@@ -210,11 +218,11 @@ internal fn Plan.pieces_from(self, from: TileId) -> List<Piece> {
   var pieces = List<Piece>()
   pieces.reserve_exact(columns.size * rows.size)
   for row, down in rows {
-    invariant every piece in pieces { @has(piece) and piece.owner() == from }
+    invariant every piece in pieces { @has(piece) and piece.spec_from() == from }
     invariant every done in rows[..row] { @lists_crossings(pieces, columns, done) }
 
     for across in columns {
-      invariant every piece in pieces { @has(piece) and piece.owner() == from }
+      invariant every piece in pieces { @has(piece) and piece.spec_from() == from }
       invariant every done in rows[..row] { @lists_crossings(pieces, columns, done) }
 
       to = TileId { column: across.band, row: down.band }

@@ -15,7 +15,7 @@ internal spec fn Store.cell(self, x: Int, y: Int) -> T? {
 
 // What the undivided grid gives at any position, under the boundary rules.
 internal spec fn Store.undivided(self, x: Int, y: Int) -> T? {
-  if @layout.across.cell_for(x) is some(column) and @layout.down.cell_for(y) is some(row) {
+  if @layout.across.spec_source(x) is some(column) and @layout.down.spec_source(y) is some(row) {
     @cell(column, row)
   } else {
     constant_at(@layout, @edges, x, y)
@@ -34,9 +34,9 @@ internal spec fn constant_at<T: Cell>(layout: Layout, edges: Edges<T>, x: Int, y
 // What the undivided grid would give if the tile's own cells were stored.
 internal spec fn Store.undivided_with(self, tile: Tile<T>, x: Int, y: Int) -> T? {
   opaque
-  if @layout.across.cell_for(x) is some(column)
-      and @layout.down.cell_for(y) is some(row)
-      and tile.area.contains(column, row) {
+  if @layout.across.spec_source(x) is some(column)
+      and @layout.down.spec_source(y) is some(row)
+      and tile.area.spec_has(column, row) {
     tile.patch.value(column, row)
   } else {
     @undivided(x, y)
@@ -73,7 +73,7 @@ internal spec fn Store.is_stale_at(self, id: TileId, x: Int, y: Int) -> Bool {
   any piece: Piece {
     @plan.has(piece)
       and piece.to == id
-      and piece.target.contains(x, y)
+      and piece.target.spec_has(x, y)
       and not @is_right_in(id, piece.target)
   }
 }
@@ -127,7 +127,7 @@ spec fn Store.shows_new_constants(self, earlier: Store<T>, id: TileId) -> Bool {
   (now, was) = (@patch_of(id), earlier.patch_of(id))
   now.area == was.area and every y in now.area.top..now.area.bottom {
     every x in now.area.left..now.area.right {
-      is_constant = @layout.across.cell_for(x) is none or @layout.down.cell_for(y) is none
+      is_constant = @layout.across.spec_source(x) is none or @layout.down.spec_source(y) is none
       identical(now.value(x, y), if is_constant { @undivided(x, y) } else { was.value(x, y) })
     }
   }
@@ -165,7 +165,7 @@ internal spec fn Store.is_shown_by(self, tile: Tile<T>) -> Bool {
     })
     and every piece: Piece {
       tile.own_pieces.has(piece)
-        == (@plan.has(piece) and piece.to == tile.id and piece.owner() == tile.id)
+        == (@plan.has(piece) and piece.to == tile.id and piece.spec_from() == tile.id)
     }
 }
 
@@ -186,13 +186,13 @@ internal spec fn Store.is_mended_by(self, copies: [HaloCopy]) -> Bool {
 spec fn Store.needs(self, made: HaloCopy) -> Bool {
   opaque
   not @is_right_in(made.to, made.target)
-    and @layout.own_area(made.from).encloses(made.source)
+    and @layout.own_area(made.from).spec_covers(made.source)
     and every y in made.target.top..made.target.bottom {
       every x in made.target.left..made.target.right {
         @layout.is_in_halo(made.to, x, y)
-          and @layout.across.cell_for(x) is some(column)
-          and @layout.down.cell_for(y) is some(row)
-          and made.source.contains(column, row)
+          and @layout.across.spec_source(x) is some(column)
+          and @layout.down.spec_source(y) is some(row)
+          and made.source.spec_has(column, row)
       }
     }
 }
@@ -202,7 +202,7 @@ spec fn Store.has_wrong_cells_in(self, copies: [HaloCopy], id: TileId) -> Bool {
   every y in area.top..area.bottom {
     every x in area.left..area.right {
       if @layout.is_in_halo(id, x, y) and not @is_right_at(id, x, y) {
-        any made in copies { made.to == id and made.target.contains(x, y) }
+        any made in copies { made.to == id and made.target.spec_has(x, y) }
       }
     }
   }

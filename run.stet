@@ -186,7 +186,7 @@ fn are_changes_close<T: Cell>(
   own: Area,
   is_close: fn(T, T) -> Bool,
 ) -> Bool {
-  proved require own.has_cells(), was.area.encloses(own), now.area == was.area
+  proved require own.has_cells(), was.area.spec_covers(own), now.area == was.area
   claim result == stays_close(was, now, own, own.bottom, is_close)
 
   for y in own.top..own.bottom {

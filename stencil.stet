@@ -31,7 +31,7 @@ internal spec fn window_on<T: Cell>(patch: Patch<T>, own: Area, x: Int, y: Int) 
   area = patch.area
   center = index_in(area, x, y)
   (stride, halo) = (area.right - area.left, own.left - area.left)
-  if not (own.contains(x, y) and 0 <= center < patch.cells.size) { return none }
+  if not (own.spec_has(x, y) and 0 <= center < patch.cells.size) { return none }
   if not (0 <= stride <= max_cells and 0 <= halo <= max_cells) { return none }
   Window { x, y, cells: patch.cells, center, stride, halo }
 }
@@ -78,7 +78,7 @@ internal proof fn window_shows_patch<T: Cell>(
 ) {
   spec halo = own.left - patch.area.left
 
-  require patch.area.contains(x + dx, y + dy), -halo <= dx <= halo, -halo <= dy <= halo
+  require patch.area.spec_has(x + dx, y + dy), -halo <= dx <= halo, -halo <= dy <= halo
 
   claim if window_on(patch, own, x, y) is some(window) {
     window.x == x
@@ -93,7 +93,7 @@ internal fn apply<T: Cell, E>(
   own: Area,
   stencil: fn(Window<T>) -> T fails E,
 ) -> Patch<T> fails E {
-  proved require own.has_cells(), patch.area.encloses(own)
+  proved require own.has_cells(), patch.area.spec_covers(own)
   claim succeeds == fails_nowhere(patch, own, own.bottom, stencil)
   claim if succeeds { result.agrees_outside(patch, own) }
   claim if succeeds { has_answers(result, patch, own, own.bottom, stencil) }
@@ -154,7 +154,7 @@ simd fn apply_to_row<T: Cell, E>(
 internal data Stencil<T: Cell> { answer: fn(Window<T>) -> T }
 
 internal fn Stencil.compute(self, patch: Patch<T>, own: Area) -> Patch<T> {
-  proved require own.has_cells(), patch.area.encloses(own)
+  proved require own.has_cells(), patch.area.spec_covers(own)
   claim result.agrees_outside(patch, own)
 
   apply(patch, own, window => @ask(window))
@@ -166,7 +166,7 @@ inline fn Stencil.ask(self, window: Window<T>) -> T { @answer(window) }
 // In `own`, `next` has what the stencil computes from `patch`. This doesn't use `has_answers`,
 // since the prover would then have to show that the user's stored function can't panic.
 internal spec fn Stencil.gives(self, patch: Patch<T>, own: Area, next: Patch<T>) -> Bool {
-  if own.has_cells() and patch.area.encloses(own) and @compute(patch, own) returns computed {
+  if own.has_cells() and patch.area.spec_covers(own) and @compute(patch, own) returns computed {
     next.agrees_inside(computed, own)
   }
 }

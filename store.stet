@@ -78,19 +78,19 @@ fn Store.recheck_halos(edit self) {
   for at, id in @layout.tile_ids() {
     invariant @differs_only_in_flags(old self) and @is_laid_out() and @lists(@to_refresh)
     invariant every piece: Piece {
-      if @plan.has(piece) and @layout.number_of(piece.owner()) < at {
+      if @plan.has(piece) and @layout.number_of(piece.spec_from()) < at {
         @is_flagged(piece) == @is_stale(piece)
       }
     }
 
-    prove every piece: Piece { not @plan.has(piece) or @layout.has_tile(piece.owner()) } by {
+    prove every piece: Piece { not @plan.has(piece) or @layout.has_tile(piece.spec_from()) } by {
       piece_follows_layout(@plan, piece)
     }
 
     @reflag_readers(id)
   }
 
-  prove every piece: Piece { not @plan.has(piece) or @layout.has_tile(piece.owner()) } by {
+  prove every piece: Piece { not @plan.has(piece) or @layout.has_tile(piece.spec_from()) } by {
     piece_follows_layout(@plan, piece)
   }
 
@@ -132,7 +132,7 @@ fn first_value<T: Cell>(
   }
 
   claim if layout.has_edges(edges)
-      and (layout.across.cell_for(x) is none or layout.down.cell_for(y) is none) {
+      and (layout.across.spec_source(x) is none or layout.down.spec_source(y) is none) {
     identical(some(result), constant_at(layout, edges, x, y))
   }
 
@@ -192,7 +192,7 @@ internal fn Store.put(edit self, id: TileId, patch: Frozen<Patch<T>>) {
   @slots[@layout.number(id)].patch = patch
   prove @differs_only_in_tile(old self, id)
   prove every piece: Piece {
-    if @plan.has(piece) and piece.owner() != id { @is_flagged(piece) == @is_stale(piece) }
+    if @plan.has(piece) and piece.spec_from() != id { @is_flagged(piece) == @is_stale(piece) }
   } by {
     only_readers_notice(old self, self, id, piece)
   }
@@ -256,7 +256,7 @@ fn Store.reflag_readers(edit self, id: TileId) {
   claim every piece: Piece {
     if @plan.has(piece) {
       @is_flagged(piece)
-        == if piece.owner() == id { @is_stale(piece) } else { (old self).is_flagged(piece) }
+        == if piece.spec_from() == id { @is_stale(piece) } else { (old self).is_flagged(piece) }
     }
   }
 
@@ -396,7 +396,7 @@ fn Store.copy_piece(edit self, piece: Piece, edit values: List<T>) -> HaloCopy {
   slot.patch.edit_value(patch => patch.unpack(piece.target, values))
   slot.stale[piece.number] = false
   prove @is_laid_out() and @differs_only_in_tile(old self, piece.to)
-  prove @patch_of(piece.to).matches(piece, (old self).patch_of(piece.owner()))
+  prove @patch_of(piece.to).matches(piece, (old self).patch_of(piece.spec_from()))
   proof a_copy_mends_one_piece(old self, self, piece)
   HaloCopy { from: piece.from(), source: piece.source(), to: piece.to, target: piece.target }
 }

@@ -26,7 +26,7 @@ pub unique type Tile<T: Cell> {
 } where patch.area.covers(area)
   claim @area.has_cells()
   claim every piece in @own_pieces {
-    @patch.area.encloses(piece.target) and piece.copies_from(@area)
+    @patch.area.spec_covers(piece.target) and piece.copies_from(@area)
   }
   claim are_in_reading_order(@stale), are_in_reading_order(@own_pieces.map(piece => piece.target))
   // Nobody can write to a halo, or clear its record of what's stale.
@@ -49,18 +49,21 @@ internal spec fn Tile.has_halo_of(self, other: Tile<T>) -> Bool {
 }
 
 internal spec fn Tile.refuses(self, x: Int, y: Int) -> Bool {
-  not @area.contains(x, y) and (@was_stale_at(x, y) or @went_stale_at(x, y))
+  not @area.spec_has(x, y) and (@was_stale_at(x, y) or @went_stale_at(x, y))
 }
 
 internal spec fn Tile.was_stale_at(self, x: Int, y: Int) -> Bool {
-  any target in @stale { target.contains(x, y) }
+  any target in @stale { target.spec_has(x, y) }
 }
 
 // The position copies one of the tile's own cells, and that now holds something else.
 internal spec fn Tile.went_stale_at(self, x: Int, y: Int) -> Bool {
   any piece in @own_pieces {
-    piece.target.contains(x, y)
-      and not identical(@patch.value(x, y), @patch.value(piece.column_for(x), piece.row_for(y)))
+    piece.target.spec_has(x, y)
+      and not identical(
+        @patch.value(x, y),
+        @patch.value(piece.spec_source_x(x), piece.spec_source_y(y)),
+      )
   }
 }
 
@@ -76,7 +79,7 @@ internal fn Tile.new(
   proved require are_in_reading_order(stale),
     are_in_reading_order(own_pieces.map(piece => piece.target))
   proved require every piece in own_pieces {
-    patch.area.encloses(piece.target) and piece.copies_from(area)
+    patch.area.spec_covers(piece.target) and piece.copies_from(area)
   }
 
   claim result.id == id and result.area == area and result.loan == loan and not result.is_updated
@@ -89,7 +92,7 @@ internal fn Tile.new(
 // cell whose piece was stale when the tile was taken out, or that copies one of the tile's own
 // cells that has changed since.
 pub fn Tile.get(self, x: Int, y: Int) -> T fails Problem {
-  claim if not @patch.area.contains(x, y) {
+  claim if not @patch.area.spec_has(x, y) {
     fails :beyond_halo(_, _)
   } else if @refuses(x, y) {
     fails :stale_halo(_)
@@ -106,7 +109,7 @@ pub fn Tile.get(self, x: Int, y: Int) -> T fails Problem {
 }
 
 fn Tile.is_stale_at(self, x: Int, y: Int) -> Bool {
-  proved require @patch.area.contains(x, y)
+  proved require @patch.area.spec_has(x, y)
   claim result == (@was_stale_at(x, y) or @went_stale_at(x, y))
 
   stale_at = @stale.partition_point(target => target.is_before(x, y))
@@ -119,7 +122,7 @@ fn Tile.is_stale_at(self, x: Int, y: Int) -> Bool {
 
 // Changes one of the tile's own cells.
 pub fn Tile.set(edit self, x: Int, y: Int, value: T) fails Problem {
-  claim succeeds == @area.contains(x, y)
+  claim succeeds == @area.spec_has(x, y)
   claim if succeeds {
     identical(@patch.value(x, y), some(value))
   } else {

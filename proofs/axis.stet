@@ -5,15 +5,15 @@ part of axis
 // What a span shows is what `cell_for` says, and is among its band's own cells.
 internal proof fn span_shows_source(axis: Axis, span: Span, position: Int) {
   require axis.follows_rules(span), span.start <= position < span.start + span.size
-  claim (axis.cell_for(position) is none) == (span.source is none)
+  claim (axis.spec_source(position) is none) == (span.source is none)
   claim if span.source is some(source) {
     cell = source.first + (position - span.start) * source.direction
-    axis.cell_for(position) == cell
+    axis.spec_source(position) == cell
       and axis.has_band(source.band)
-      and axis.start_of(source.band) <= cell < axis.end_of(source.band)
+      and axis.spec_band_start(source.band) <= cell < axis.spec_band_end(source.band)
   }
 
-  if span.source is some(source) and axis.cell_for(position) is some(cell) {
+  if span.source is some(source) and axis.spec_source(position) is some(cell) {
     rule = if position < 0 { axis.before } else { axis.after }
     one_cell_is_allowed(
       rule,

@@ -50,8 +50,8 @@ proof fn filling_shows_the_constant<T: Cell>(
 
   prove every y in padded.top..padded.bottom {
     every x in padded.left..padded.right {
-      if area.contains(x, y) {
-        (layout.across.cell_for(x) is none or layout.down.cell_for(y) is none)
+      if area.spec_has(x, y) {
+        (layout.across.spec_source(x) is none or layout.down.spec_source(y) is none)
           and identical(constant_at(layout, after.edges, x, y), some(value))
       } else {
         identical(constant_at(layout, after.edges, x, y), constant_at(layout, before.edges, x, y))

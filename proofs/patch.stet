@@ -4,7 +4,7 @@ part of patch
 
 // `cells`, which are laid out as `area` is, hold what the piece copies from this patch to (x, y).
 spec fn Patch.is_copied(self, piece: Piece, area: Area, cells: [T], x: Int, y: Int) -> Bool {
-  identical(value_in(area, cells, x, y), @value(piece.column_for(x), piece.row_for(y)))
+  identical(value_in(area, cells, x, y), @value(piece.spec_source_x(x), piece.spec_source_y(y)))
 }
 
 internal spec fn Patch.is_copied_above(
@@ -35,7 +35,7 @@ proof fn gap_is_halo<T: Cell>(a: Patch<T>, b: Patch<T>, own: Area, y: Int, start
   spec area = a.area
   spec width = area.right - area.left
 
-  require own.has_cells(), area.encloses(own), own.top <= y <= own.bottom
+  require own.has_cells(), area.spec_covers(own), own.top <= y <= own.bottom
   require start == if y == own.top { 0 } else { index_in(area, own.right, y - 1) }
   require end == if y == own.bottom { a.cells.size } else { index_in(area, own.left, y) }
 
@@ -50,8 +50,8 @@ proof fn gap_is_halo<T: Cell>(a: Patch<T>, b: Patch<T>, own: Area, y: Int, start
 
       // Each index belongs to a position, and that lies outside `own`.
       prove index_in(area, column, row) == at
-      prove area.contains(column, row)
-      prove not own.contains(column, row)
+      prove area.spec_has(column, row)
+      prove not own.spec_has(column, row)
     }
   }
 }

@@ -4,7 +4,7 @@ part of pieces
 
 spec fn are_bands_of(bands: [Band], axis: Axis) -> Bool {
   opaque
-  bands.size == axis.bands()
+  bands.size == axis.spec_band_count()
     and (every at, band in bands { band.is_cut_right(axis, at) })
     and has_only_readers(bands)
     and has_readers_before(bands, bands.size)
@@ -12,11 +12,15 @@ spec fn are_bands_of(bands: [Band], axis: Axis) -> Bool {
 
 spec fn Band.is_cut_right(self, axis: Axis, band: Int) -> Bool {
   opaque
-  are_laid_end_to_end(@spans, axis.start_of(band) - axis.halo, axis.end_of(band) + axis.halo)
+  are_laid_end_to_end(
+    @spans,
+    axis.spec_band_start(band) - axis.halo,
+    axis.spec_band_end(band) + axis.halo,
+  )
     and (every span in @spans { axis.follows_rules(span) })
     and @spans.get(@own) is some(own)
-    and own.start == axis.start_of(band)
-    and own.start + own.size == axis.end_of(band)
+    and own.start == axis.spec_band_start(band)
+    and own.start + own.size == axis.spec_band_end(band)
 }
 
 // The band that a span copies from, if there's such a span and it isn't a constant.
@@ -81,7 +85,7 @@ spec fn Plan.lists_crossings(self, pieces: [Piece], columns: [Reader], down: Rea
 internal proof fn piece_follows_layout(plan: Plan, piece: Piece) {
   require plan.has(piece)
   claim piece.follows_layout(plan.layout)
-  claim 0 <= piece.number < plan.crossing_count(piece.to)
+  claim 0 <= piece.number < plan.spec_number_limit(piece.to)
 
   (layout, to) = (plan.layout, piece.to)
   (across, down) = plan.spans_of(piece)
@@ -90,16 +94,17 @@ internal proof fn piece_follows_layout(plan: Plan, piece: Piece) {
   span_is_placed(row, layout.down, to.row, down)
   span_shows_source(layout.across, column.spans[across], piece.target.left)
   span_shows_source(layout.down, row.spans[down], piece.target.top)
-  from = layout.own_area(piece.owner())
+  from = layout.own_area(piece.spec_from())
   prove every x in piece.target.left..piece.target.right {
-    layout.across.cell_for(x) == piece.column_for(x)
-      and from.left <= piece.column_for(x) < from.right
+    layout.across.spec_source(x) == piece.spec_source_x(x)
+      and from.left <= piece.spec_source_x(x) < from.right
   } by {
     span_shows_source(layout.across, column.spans[across], x)
   }
 
   prove every y in piece.target.top..piece.target.bottom {
-    layout.down.cell_for(y) == piece.row_for(y) and from.top <= piece.row_for(y) < from.bottom
+    layout.down.spec_source(y) == piece.spec_source_y(y)
+      and from.top <= piece.spec_source_y(y) < from.bottom
   } by {
     span_shows_source(layout.down, row.spans[down], y)
   }
@@ -115,16 +120,16 @@ spec fn Plan.spans_of(self, piece: Piece) -> (Int, Int) {
 
 // A span lies within the halo's reach, and only the band's own span has any of the band's cells.
 proof fn span_is_placed(band: Band, axis: Axis, at: Int, span: Int) {
-  spec start = axis.start_of(at) - axis.halo
-  spec end = axis.end_of(at) + axis.halo
+  spec start = axis.spec_band_start(at) - axis.halo
+  spec end = axis.spec_band_end(at) + axis.halo
 
   require band.is_cut_right(axis, at), 0 <= span < band.spans.size
 
   claim axis.follows_rules(band.spans[span]), band.spans[span].size > 0
   claim start <= band.spans[span].start, band.spans[span].start + band.spans[span].size <= end
   claim span == band.own
-    or band.spans[span].start + band.spans[span].size <= axis.start_of(at)
-    or axis.end_of(at) <= band.spans[span].start
+    or band.spans[span].start + band.spans[span].size <= axis.spec_band_start(at)
+    or axis.spec_band_end(at) <= band.spans[span].start
 }
 
 proof fn spans_are_apart(band: Band, axis: Axis, at: Int, a: Int, b: Int) {
@@ -188,29 +193,31 @@ spec fn fitted(n: Int) -> Int? {
 internal proof fn halo_is_covered(plan: Plan, to: TileId, x: Int, y: Int) {
   spec layout = plan.layout
 
-  require layout.is_in_halo(to, x, y), plan.crossing_count(to) <= Int.max_value()
-  require layout.across.cell_for(x) is not none, layout.down.cell_for(y) is not none
+  require layout.is_in_halo(to, x, y), plan.spec_number_limit(to) <= Int.max_value()
+  require layout.across.spec_source(x) is not none, layout.down.spec_source(y) is not none
 
   claim plan.piece_at(to, x, y) is some(piece)
     and plan.has(piece)
     and piece.to == to
-    and piece.target.contains(x, y)
+    and piece.target.spec_has(x, y)
 
   (column, row) = (plan.columns[to.column], plan.rows[to.row])
   span_is_found(column, layout.across, to.column, x)
   span_is_found(row, layout.down, to.row, y)
   (across, down) = (span_at(column.spans, x), span_at(row.spans, y))
-  prove 0 <= down * column.spans.size + across < plan.crossing_count(to)
+  prove 0 <= down * column.spans.size + across < plan.spec_number_limit(to)
 }
 
 proof fn span_is_found(band: Band, axis: Axis, at: Int, position: Int) {
   spec found = span_at(band.spans, position)
 
   require band.is_cut_right(axis, at)
-  require axis.start_of(at) - axis.halo <= position < axis.end_of(at) + axis.halo
+  require axis.spec_band_start(at) - axis.halo <= position < axis.spec_band_end(at) + axis.halo
 
   claim band.spans.get(found) is some(span)
-    and span.start <= position < span.start + span.size <= axis.end_of(at) + axis.halo
-    and (span.source is none) == (axis.cell_for(position) is none)
-  claim if found == band.own { axis.start_of(at) <= position < axis.end_of(at) }
+    and span.start <= position < span.start + span.size <= axis.spec_band_end(at) + axis.halo
+    and (span.source is none) == (axis.spec_source(position) is none)
+  claim if found == band.own {
+    axis.spec_band_start(at) <= position < axis.spec_band_end(at)
+  }
 }

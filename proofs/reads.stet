@@ -4,21 +4,21 @@ part of store
 
 // Wherever the tile is out of date, it knows.
 internal proof fn wrong_cells_are_stale<T: Cell>(store: Store<T>, tile: Tile<T>, x: Int, y: Int) {
-  require store.is_sound(), store.is_shown_by(tile), tile.patch.area.contains(x, y)
+  require store.is_sound(), store.is_shown_by(tile), tile.patch.area.spec_has(x, y)
   claim identical(tile.patch.value(x, y), store.undivided_with(tile, x, y)) or tile.refuses(x, y)
 
   prove store.has_place_and_halo_of(tile)
 
-  if tile.area.contains(x, y) { return }
+  if tile.area.spec_has(x, y) { return }
   only_stale_pieces_are_wrong(store, tile.id, x, y)
-  if store.layout.across.cell_for(x) is some(column)
-      and store.layout.down.cell_for(y) is some(row)
-      and tile.area.contains(column, row) {
+  if store.layout.across.spec_source(x) is some(column)
+      and store.layout.down.spec_source(y) is some(row)
+      and tile.area.spec_has(column, row) {
     halo_is_covered(store.plan, tile.id, x, y)
     if store.plan.piece_at(tile.id, x, y) is some(piece) {
       piece_follows_layout(store.plan, piece)
       a_cell_has_one_owner(store.layout, tile.id, column, row)
-      a_cell_has_one_owner(store.layout, piece.owner(), column, row)
+      a_cell_has_one_owner(store.layout, piece.spec_from(), column, row)
       prove tile.own_pieces.has(piece)
     }
   }
@@ -33,7 +33,7 @@ internal proof fn stale_cells_have_a_cause<T: Cell>(
 ) {
   require store.is_sound(), store.is_shown_by(tile)
   claim tile.was_stale_at(x, y) == store.is_stale_at(tile.id, x, y)
-  claim if tile.area.contains(x, y) {
+  claim if tile.area.spec_has(x, y) {
     not tile.was_stale_at(x, y)
       and identical(tile.patch.value(x, y), store.undivided_with(tile, x, y))
   }
@@ -58,8 +58,8 @@ internal proof fn right_halos_are_fresh<T: Cell>(store: Store<T>, tile: Tile<T>,
   require store.is_sound(),
     store.is_shown_by(tile),
     identical(tile.patch.value, store.patch_of(tile.id))
-  require store.has_right_halos(), store.layout.padded_area(tile.id).contains(x, y)
-  claim tile.has_nothing_stale() and not tile.refuses(x, y) and tile.patch.area.contains(x, y)
+  require store.has_right_halos(), store.layout.padded_area(tile.id).spec_has(x, y)
+  claim tile.has_nothing_stale() and not tile.refuses(x, y) and tile.patch.area.spec_has(x, y)
   claim identical(tile.patch.value(x, y), store.undivided(x, y))
 
   right_means_none_is_stale(store)
@@ -73,15 +73,15 @@ internal proof fn right_halos_are_fresh<T: Cell>(store: Store<T>, tile: Tile<T>,
 internal proof fn constants_are_fresh<T: Cell>(store: Store<T>, tile: Tile<T>, x: Int, y: Int) {
   require store.is_sound(), store.is_shown_by(tile)
   claim store.layout.has_edges(store.edges)
-  claim if tile.patch.area.contains(x, y) and store.layout.constant_side(x, y) is not none {
+  claim if tile.patch.area.spec_has(x, y) and store.layout.constant_side(x, y) is not none {
     not tile.refuses(x, y)
       and identical(tile.patch.value(x, y), constant_at(store.layout, store.edges, x, y))
   }
 
-  if not tile.patch.area.contains(x, y) or store.layout.constant_side(x, y) is none { return }
+  if not tile.patch.area.spec_has(x, y) or store.layout.constant_side(x, y) is none { return }
   prove store.has_place_and_halo_of(tile)
-  prove store.layout.across.cell_for(x) is none or store.layout.down.cell_for(y) is none
-  prove every piece: Piece { not (store.plan.has(piece) and piece.target.contains(x, y)) } by {
+  prove store.layout.across.spec_source(x) is none or store.layout.down.spec_source(y) is none
+  prove every piece: Piece { not (store.plan.has(piece) and piece.target.spec_has(x, y)) } by {
     if store.plan.has(piece) { piece_follows_layout(store.plan, piece) }
   }
 }

@@ -3,7 +3,7 @@
 part of store
 
 spec fn HaloCopy.describes(self, piece: Piece) -> Bool {
-  @from == piece.owner()
+  @from == piece.spec_from()
     and @to == piece.to
     and @target == piece.target
     and piece.copies_just(@source)
@@ -58,7 +58,8 @@ proof fn a_copy_mends_one_piece<T: Cell>(before: Store<T>, after: Store<T>, piec
   require before.is_consistent(), before.plan.has(piece)
   require after.differs_only_in_tile(before, piece.to),
     after.has_same_flags_except(before, piece, false)
-  require now.agrees_outside(was, piece.target), now.matches(piece, before.patch_of(piece.owner()))
+  require now.agrees_outside(was, piece.target),
+    now.matches(piece, before.patch_of(piece.spec_from()))
 
   claim after.has_constants() and after.has_right_flags() and after.differs_only_in_halos(before)
 
@@ -71,12 +72,12 @@ proof fn a_copy_mends_one_piece<T: Cell>(before: Store<T>, after: Store<T>, piec
   } by {
     piece_follows_layout(before.plan, other)
     pieces_are_apart(before.plan, piece, other)
-    if other.owner() == piece.to {
+    if other.spec_from() == piece.to {
       same_source(after.patch_of(other.to), other, was, now, own, piece.target)
     }
 
     if other.to == piece.to and other != piece {
-      same_target(was, now, piece.target, other, before.patch_of(other.owner()))
+      same_target(was, now, piece.target, other, before.patch_of(other.spec_from()))
     }
   }
 }
@@ -125,7 +126,7 @@ proof fn nothing_is_left<T: Cell>(start: Store<T>, end: Store<T>, copies: [HaloC
     prove every y in area.top..area.bottom {
       every x in area.left..area.right {
         if start.layout.is_in_halo(id, x, y) and not start.is_right_at(id, x, y) {
-          any made in copies { made.to == id and made.target.contains(x, y) }
+          any made in copies { made.to == id and made.target.spec_has(x, y) }
         }
       }
     } by {

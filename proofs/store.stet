@@ -23,7 +23,7 @@ spec fn Store.is_laid_out(self) -> Bool {
 }
 
 spec fn Slot.is_sized_for(self, plan: Plan, id: TileId) -> Bool {
-  @patch.area == plan.layout.padded_area(id) and @stale.size == plan.crossing_count(id)
+  @patch.area == plan.layout.padded_area(id) and @stale.size == plan.spec_number_limit(id)
 }
 
 spec fn Store.slot_of(self, id: TileId) -> Slot<T>? {
@@ -40,7 +40,7 @@ spec fn holds_constants<T: Cell>(patch: Patch<T>, layout: Layout, edges: Edges<T
   opaque
   every y in patch.area.top..patch.area.bottom {
     every x in patch.area.left..patch.area.right {
-      (layout.across.cell_for(x) is not none and layout.down.cell_for(y) is not none)
+      (layout.across.spec_source(x) is not none and layout.down.spec_source(y) is not none)
         or identical(patch.value(x, y), constant_at(layout, edges, x, y))
     }
   }
@@ -58,7 +58,7 @@ spec fn Store.is_flagged(self, piece: Piece) -> Bool {
 }
 
 spec fn Store.is_stale(self, piece: Piece) -> Bool {
-  differs(@patch_of(piece.to), piece, @patch_of(piece.owner()))
+  differs(@patch_of(piece.to), piece, @patch_of(piece.spec_from()))
 }
 
 spec fn differs<T: Cell>(patch: Patch<T>, piece: Piece, source: Patch<T>) -> Bool {
@@ -115,18 +115,18 @@ proof fn a_piece_has_its_own_flag(plan: Plan, piece: Piece) {
 proof fn only_readers_notice<T: Cell>(before: Store<T>, after: Store<T>, id: TileId, piece: Piece) {
   require before.is_laid_out(), after.differs_only_in_tile(before, id)
   require after.patch_of(id).agrees_outside(before.patch_of(id), before.layout.own_area(id))
-  claim if before.plan.has(piece) and piece.owner() != id {
+  claim if before.plan.has(piece) and piece.spec_from() != id {
     after.is_stale(piece) == before.is_stale(piece)
   }
 
-  if before.plan.has(piece) and piece.owner() != id and piece.to == id {
+  if before.plan.has(piece) and piece.spec_from() != id and piece.to == id {
     piece_follows_layout(before.plan, piece)
     same_target(
       before.patch_of(id),
       after.patch_of(id),
       before.layout.own_area(id),
       piece,
-      before.patch_of(piece.owner()),
+      before.patch_of(piece.spec_from()),
     )
   }
 }
@@ -151,8 +151,8 @@ proof fn constants_stay<T: Cell>(
   edges: Edges<T>,
 ) {
   require holds_constants(a, layout, edges), b.agrees_outside(a, changed)
-  require every x in changed.left..changed.right { layout.across.cell_for(x) is not none }
-  require every y in changed.top..changed.bottom { layout.down.cell_for(y) is not none }
+  require every x in changed.left..changed.right { layout.across.spec_source(x) is not none }
+  require every y in changed.top..changed.bottom { layout.down.spec_source(y) is not none }
   claim holds_constants(b, layout, edges)
 }
 
@@ -162,15 +162,21 @@ spec fn Store.has_no_stale_piece(self) -> Bool {
 
 // A piece's source holds what the undivided grid gives there.
 proof fn source_is_undivided<T: Cell>(store: Store<T>, piece: Piece, x: Int, y: Int) {
-  spec source = store.patch_of(piece.owner()).value(piece.column_for(x), piece.row_for(y))
+  spec source =
+    store.patch_of(piece.spec_from()).value(piece.spec_source_x(x), piece.spec_source_y(y))
 
-  require store.is_laid_out(), store.plan.has(piece), piece.target.contains(x, y)
+  require store.is_laid_out(), store.plan.has(piece), piece.target.spec_has(x, y)
 
   claim store.layout.is_in_halo(piece.to, x, y)
   claim identical(store.undivided(x, y), source)
 
   piece_follows_layout(store.plan, piece)
-  a_cell_has_one_owner(store.layout, piece.owner(), piece.column_for(x), piece.row_for(y))
+  a_cell_has_one_owner(
+    store.layout,
+    piece.spec_from(),
+    piece.spec_source_x(x),
+    piece.spec_source_y(y),
+  )
 }
 
 proof fn stale_means_wrong<T: Cell>(store: Store<T>, piece: Piece) {
@@ -184,7 +190,7 @@ proof fn stale_means_wrong<T: Cell>(store: Store<T>, piece: Piece) {
     every x in target.left..target.right {
       store.is_right_at(piece.to, x, y) == identical(
         store.patch_of(piece.to).value(x, y),
-        store.patch_of(piece.owner()).value(piece.column_for(x), piece.row_for(y)),
+        store.patch_of(piece.spec_from()).value(piece.spec_source_x(x), piece.spec_source_y(y)),
       )
     }
   } by {
@@ -199,12 +205,12 @@ proof fn only_stale_pieces_are_wrong<T: Cell>(store: Store<T>, id: TileId, x: In
 
   claim if layout.is_in_halo(id, x, y) and not store.is_right_at(id, x, y) {
     store.plan.piece_at(id, x, y) is some(piece)
-      and (store.plan.has(piece) and piece.to == id and piece.target.contains(x, y))
+      and (store.plan.has(piece) and piece.to == id and piece.target.spec_has(x, y))
       and store.is_stale(piece)
   }
 
   if not layout.is_in_halo(id, x, y) { return }
-  if layout.across.cell_for(x) is not none and layout.down.cell_for(y) is not none {
+  if layout.across.spec_source(x) is not none and layout.down.spec_source(y) is not none {
     halo_is_covered(store.plan, id, x, y)
     if store.plan.piece_at(id, x, y) is some(piece) { stale_means_wrong(store, piece) }
   }
