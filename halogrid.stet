@@ -40,7 +40,7 @@ pub type Grid<T: Cell> {
 }
   claim @store.is_sound(), @store.layout.has_shape(@shape)
   claim every id, lent in @out {
-    @store.layout.has_tile(id) and lent.loan.number <= @loans_made
+    @store.layout.spec_has_tile(id) and lent.loan.number <= @loans_made
   }
   claim every id, lent in @out { lent.is_record_of(@store.patch_of(id)) }
   // A call that is refused leaves the grid as it was, and none changes its shape or an edge's rule.
@@ -110,7 +110,7 @@ internal spec fn Grid.has_run_of(self, earlier: Grid<T>) -> Bool {
 spec fn Grid.awaits(self, tile: Tile<T>) -> Bool {
   @out.get(tile.id) is some(lent)
     and lent.loan == tile.loan
-    and tile.area == @store.layout.own_area(tile.id)
+    and tile.area == @store.layout.spec_own_area(tile.id)
     and tile.patch.agrees_outside(lent.patch, tile.area)
 }
 
@@ -177,7 +177,7 @@ pub fn Grid.cells(self) -> List<T> {
       invariant every x in 0..done { identical(cells.get(above.size + x), @store.cell(x, y)) }
 
       id = TileId { column, row: @store.layout.down.band_at(y) }
-      own = @store.layout.area(id)
+      own = @store.layout.own_area(id)
       row = @store.patch(id).row(own, y)
       prove every x in own.left..own.right {
         identical(row.get(x - own.left), @store.cell(x, y))
@@ -203,7 +203,7 @@ spec fn Grid.is_listed_above(self, cells: [T], end: Int) -> Bool {
 // Lends a tile, with its halo, until it's handed back. Its halo shows the other tiles as they are
 // now, whatever is handed back in the meantime.
 pub fn Grid.take_out(edit self, id: TileId) -> Tile<T> fails Problem uses Random {
-  claim fails == (not @store.layout.has_tile(id) or (old @out).has(id))
+  claim fails == (not @store.layout.spec_has_tile(id) or (old @out).has(id))
   claim if succeeds { result.id == id and @has_just_lent(result) }
   claim every other: TileId {
     other == id or identical(@out.get(other), (old @out).get(other))
@@ -211,7 +211,7 @@ pub fn Grid.take_out(edit self, id: TileId) -> Tile<T> fails Problem uses Random
 
   claim identical(@store, old @store)
 
-  if not @store.layout.has(id) { fail :no_such_tile(id) }
+  if not @store.layout.has_tile(id) { fail :no_such_tile(id) }
   if @out.has(id) { fail :tile_is_out(id) }
   @loans_made += 1
   tile = @store.tile(id, Loan.new(@loans_made))
@@ -226,7 +226,7 @@ pub fn Grid.take_all(edit self) -> List<Tile<T>> fails Problem uses Random {
   claim if succeeds { result.size == @store.layout.tile_count() }
   claim if succeeds {
     every number, tile in result {
-      @store.layout.number_of(tile.id) == number and @has_just_lent(tile)
+      @store.layout.spec_number(tile.id) == number and @has_just_lent(tile)
     }
   }
 
@@ -237,11 +237,11 @@ pub fn Grid.take_all(edit self) -> List<Tile<T>> fails Problem uses Random {
   for at, id in @tile_ids() {
     invariant identical(@store, old @store) and @loans_made >= old @loans_made and lent.size == at
     invariant every other, kept in @out {
-      @store.layout.number_of(other) < at and kept.loan.number > old @loans_made
+      @store.layout.spec_number(other) < at and kept.loan.number > old @loans_made
     }
 
     invariant every number, tile in lent {
-      @store.layout.number_of(tile.id) == number and @has_just_lent(tile)
+      @store.layout.spec_number(tile.id) == number and @has_just_lent(tile)
     }
 
     lent.push(@take_out(id))
@@ -275,8 +275,8 @@ pub fn Grid.hand_back(edit self, take tile: Tile<T>) fails Problem {
 
 // Stores a tile's new cells, and tells the run.
 fn Grid.put(edit self, id: TileId, patch: Frozen<Patch<T>>) {
-  proved require @store.layout.has_tile(id), not @out.has(id)
-  proved require patch.agrees_outside(@store.patch_of(id), @store.layout.own_area(id))
+  proved require @store.layout.spec_has_tile(id), not @out.has(id)
+  proved require patch.agrees_outside(@store.patch_of(id), @store.layout.spec_own_area(id))
   claim identical(@store.patch_of(id), patch.value) and @store.differs_only_in_tile(old @store, id)
   claim @has_run_of(old self)
 
@@ -309,7 +309,7 @@ fn Grid.has_lent(self, tile: Tile<T>) -> Bool {
 
   lent = @out.get(tile.id) else return false
   lent.loan == tile.loan
-    and tile.area == @store.layout.area(tile.id)
+    and tile.area == @store.layout.own_area(tile.id)
     and tile.patch.area == lent.patch.area
     and tile.patch.has_same_halo(lent.patch, tile.area)
 }
@@ -386,7 +386,7 @@ pub fn Grid.step(edit self, stencil: fn(Window<T>) -> T) -> ignorable List<HaloC
 
   claim if succeeds {
     every id: TileId {
-      own = @store.layout.own_area(id)
+      own = @store.layout.spec_own_area(id)
       stencils.has_answers(@store.patch_of(id), (old @store).patch_of(id), own, own.bottom, stencil)
     }
   }
@@ -402,8 +402,8 @@ pub fn Grid.step(edit self, stencil: fn(Window<T>) -> T) -> ignorable List<HaloC
       and @store.has_same_halos(old @store)
     invariant @has_run_of(old self)
     invariant every other: TileId {
-      own = @store.layout.own_area(other)
-      if @store.layout.has_tile(other) and @store.layout.number_of(other) < at {
+      own = @store.layout.spec_own_area(other)
+      if @store.layout.spec_has_tile(other) and @store.layout.spec_number(other) < at {
         stencils.has_answers(
           @store.patch_of(other),
           (old @store).patch_of(other),
@@ -416,14 +416,14 @@ pub fn Grid.step(edit self, stencil: fn(Window<T>) -> T) -> ignorable List<HaloC
       }
     }
 
-    @put(id, Frozen.of(stencils.apply(@store.patch(id), @store.layout.area(id), stencil)))
+    @put(id, Frozen.of(stencils.apply(@store.patch(id), @store.layout.own_area(id), stencil)))
   }
 
   spec updated = @store
   copies = @exchange()
   proof changes_add_up(old @store, updated, @store)
   prove every id: TileId {
-    @store.patch_of(id).agrees_inside(updated.patch_of(id), @store.layout.own_area(id))
+    @store.patch_of(id).agrees_inside(updated.patch_of(id), @store.layout.spec_own_area(id))
   } by {
     same_cells_by_tile(@store, updated, id)
   }
@@ -439,7 +439,7 @@ pub fn Grid.start_run(edit self, take stencil: fn(Window<T>) -> T) fails Problem
   claim if succeeds {
     @run is some(run)
       and identical(run.stencil.answer, old stencil)
-      and every id: TileId { run.due.has(id) == @store.layout.has_tile(id) }
+      and every id: TileId { run.due.has(id) == @store.layout.spec_has_tile(id) }
   }
 
   claim if succeeds { @skips_only_still_tiles() }
@@ -447,7 +447,7 @@ pub fn Grid.start_run(edit self, take stencil: fn(Window<T>) -> T) fails Problem
   if @run is not none { fail :already_running }
   ids = @tile_ids()
   prove every id: TileId {
-    if @store.layout.has_tile(id) { ids[@store.layout.number_of(id)] == id }
+    if @store.layout.spec_has_tile(id) { ids[@store.layout.spec_number(id)] == id }
   }
 
   @run = Run.new(stencils.Stencil { answer: stencil }, ids)

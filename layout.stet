@@ -1,4 +1,7 @@
 // How a grid is divided into tiles.
+//
+// `spec_f` is the twin of `f` that claims use. Each keeps its own body, so that a claim can't share
+// a slip with the code.
 
 import ./axis { Axis, HaloWidth }
 import ./edges { Edge, Edges, Extent, Rule, Side, max_cells }
@@ -84,7 +87,7 @@ fn padded_size(axis: Axis) -> i128 {
 // Lists the tiles row by row. A tile's number is its place in this list.
 internal fn Layout.tile_ids(self) -> List<TileId> {
   claim result.size == @tile_count()
-  claim every number, id in result { @has_tile(id) and @number_of(id) == number }
+  claim every number, id in result { @spec_has_tile(id) and @spec_number(id) == number }
 
   columns = @across.band_count()
   List.filled_by(columns * @down.band_count(), number => TileId {
@@ -93,34 +96,71 @@ internal fn Layout.tile_ids(self) -> List<TileId> {
   })
 }
 
-internal fn Layout.has(self, id: TileId) -> Bool {
-  claim result == @has_tile(id)
+internal fn Layout.has_tile(self, id: TileId) -> Bool {
+  claim result == @spec_has_tile(id)
 
   0 <= id.column < @across.band_count() and 0 <= id.row < @down.band_count()
 }
 
+internal spec fn Layout.spec_has_tile(self, id: TileId) -> Bool {
+  @across.has_band(id.column) and @down.has_band(id.row)
+}
+
 internal fn Layout.number(self, id: TileId) -> Int {
-  claim result == @number_of(id)
+  claim result == @spec_number(id)
 
   id.row * @across.band_count() + id.column
 }
 
+internal spec fn Layout.spec_number(self, id: TileId) -> Int {
+  opaque
+
+  claim if @spec_has_tile(id) { 0 <= result < @tile_count() }
+
+  id.row * @across.spec_band_count() + id.column
+}
+
 internal fn Layout.tile_at(self, x: Int, y: Int) -> TileId? {
-  claim result == @owner_of(x, y)
+  claim result == @spec_tile_at(x, y)
 
   if not (0 <= x < @across.size and 0 <= y < @down.size) { return none }
   TileId { column: @across.band_at(x), row: @down.band_at(y) }
 }
 
+internal spec fn Layout.spec_tile_at(self, x: Int, y: Int) -> TileId? {
+  claim (result is not none) == (0 <= x < @across.size and 0 <= y < @down.size)
+  claim if result is some(id) { @spec_has_tile(id) and @spec_own_area(id).spec_has(x, y) }
+
+  if not (0 <= x < @across.size and 0 <= y < @down.size) { return none }
+  TileId { column: x / @across.tile_size, row: y / @down.tile_size }
+}
+
 // Returns the cells that a tile owns.
-internal fn Layout.area(self, id: TileId) -> Area {
-  claim if @has_tile(id) { result == @own_area(id) }
+internal fn Layout.own_area(self, id: TileId) -> Area {
+  claim if @spec_has_tile(id) { result == @spec_own_area(id) }
 
   Area {
     left: @across.band_start(id.column),
     top: @down.band_start(id.row),
     right: @across.band_end(id.column),
     bottom: @down.band_end(id.row),
+  }
+}
+
+// A tile that the grid doesn't have owns none.
+internal spec fn Layout.spec_own_area(self, id: TileId) -> Area {
+  opaque
+
+  claim result.has_cells() == @spec_has_tile(id)
+  claim 0 <= result.left <= result.right <= @across.size,
+    0 <= result.top <= result.bottom <= @down.size
+
+  if not @spec_has_tile(id) { return Area { left: 0, top: 0, right: 0, bottom: 0 } }
+  Area {
+    left: @across.spec_band_start(id.column),
+    top: @down.spec_band_start(id.row),
+    right: @across.spec_band_end(id.column),
+    bottom: @down.spec_band_end(id.row),
   }
 }
 
@@ -171,9 +211,9 @@ internal spec fn Layout.constant_side(self, x: Int, y: Int) -> Side? {
 // Lists the tiles that are within a halo's width of an area, without visiting the others.
 internal fn Layout.tiles_near(self, area: Area) -> List<TileId> {
   proved require @across.halo == @down.halo
-  claim every id in result { @has_tile(id) }
+  claim every id in result { @spec_has_tile(id) }
   claim every id: TileId {
-    not @has_tile(id) or @padded_area(id).is_apart_from(area) or result.has(id)
+    not @spec_has_tile(id) or @padded_area(id).is_apart_from(area) or result.has(id)
   }
 
   reach = area.grown(@across.halo)
@@ -199,51 +239,14 @@ internal fn Layout.tiles_near(self, area: Area) -> List<TileId> {
   ids
 }
 
-internal spec fn Layout.has_tile(self, id: TileId) -> Bool {
-  @across.has_band(id.column) and @down.has_band(id.row)
-}
-
 internal spec fn Layout.tile_count(self) -> Int {
   opaque
   @across.spec_band_count() * @down.spec_band_count()
 }
 
-internal spec fn Layout.number_of(self, id: TileId) -> Int {
-  opaque
-
-  claim if @has_tile(id) { 0 <= result < @tile_count() }
-
-  id.row * @across.spec_band_count() + id.column
-}
-
-// The cells that a tile owns. A tile that the grid doesn't have owns none.
-internal spec fn Layout.own_area(self, id: TileId) -> Area {
-  opaque
-
-  claim result.has_cells() == @has_tile(id)
-  claim 0 <= result.left <= result.right <= @across.size,
-    0 <= result.top <= result.bottom <= @down.size
-
-  if not @has_tile(id) { return Area { left: 0, top: 0, right: 0, bottom: 0 } }
-  Area {
-    left: @across.spec_band_start(id.column),
-    top: @down.spec_band_start(id.row),
-    right: @across.spec_band_end(id.column),
-    bottom: @down.spec_band_end(id.row),
-  }
-}
-
-internal spec fn Layout.owner_of(self, x: Int, y: Int) -> TileId? {
-  claim (result is not none) == (0 <= x < @across.size and 0 <= y < @down.size)
-  claim if result is some(id) { @has_tile(id) and @own_area(id).spec_has(x, y) }
-
-  if not (0 <= x < @across.size and 0 <= y < @down.size) { return none }
-  TileId { column: x / @across.tile_size, row: y / @down.tile_size }
-}
-
-// Those cells, and the tile's halo.
+// A tile's own cells, and its halo.
 internal spec fn Layout.padded_area(self, id: TileId) -> Area {
-  own = @own_area(id)
+  own = @spec_own_area(id)
   Area {
     left: own.left - @across.halo,
     top: own.top - @down.halo,
@@ -253,16 +256,16 @@ internal spec fn Layout.padded_area(self, id: TileId) -> Area {
 }
 
 internal spec fn Layout.is_in_halo(self, id: TileId, x: Int, y: Int) -> Bool {
-  @has_tile(id) and @padded_area(id).spec_has(x, y) and not @own_area(id).spec_has(x, y)
+  @spec_has_tile(id) and @padded_area(id).spec_has(x, y) and not @spec_own_area(id).spec_has(x, y)
 }
 
 internal proof fn numbers_differ(layout: Layout, a: TileId, b: TileId) {
-  about layout.number_of(a), layout.number_of(b)
-  claim if layout.has_tile(a) and layout.has_tile(b) and a != b {
-    layout.number_of(a) != layout.number_of(b)
+  about layout.spec_number(a), layout.spec_number(b)
+  claim if layout.spec_has_tile(a) and layout.spec_has_tile(b) and a != b {
+    layout.spec_number(a) != layout.spec_number(b)
   }
 }
 
 internal proof fn a_cell_has_one_owner(layout: Layout, id: TileId, x: Int, y: Int) {
-  claim if layout.own_area(id).spec_has(x, y) { layout.owner_of(x, y) == id }
+  claim if layout.spec_own_area(id).spec_has(x, y) { layout.spec_tile_at(x, y) == id }
 }

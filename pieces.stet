@@ -62,12 +62,12 @@ internal spec fn Piece.copies_just(self, area: Area) -> Bool {
 // The piece lies in its tile's halo, and shows just what the boundary rules put there, from among
 // the own cells of the tile that it names.
 internal spec fn Piece.follows_layout(self, layout: Layout) -> Bool {
-  layout.has_tile(@to)
-    and layout.has_tile(@spec_from())
+  layout.spec_has_tile(@to)
+    and layout.spec_has_tile(@spec_from())
     and @target.has_cells()
     and layout.padded_area(@to).spec_covers(@target)
-    and layout.own_area(@to).is_apart_from(@target)
-    and @copies_from(layout.own_area(@spec_from()))
+    and layout.spec_own_area(@to).is_apart_from(@target)
+    and @copies_from(layout.spec_own_area(@spec_from()))
     and (every x in @target.left..@target.right {
       layout.across.spec_source(x) == @spec_source_x(x)
     })

@@ -10,7 +10,7 @@ internal spec fn Store.patch_of(self, id: TileId) -> Patch<T> {
 
 // What the tile that owns a cell holds there. There's none outside the grid.
 internal spec fn Store.cell(self, x: Int, y: Int) -> T? {
-  @slot_of(try @layout.owner_of(x, y))?.patch.value(x, y)
+  @slot_of(try @layout.spec_tile_at(x, y))?.patch.value(x, y)
 }
 
 // What the undivided grid gives at any position, under the boundary rules.
@@ -98,7 +98,7 @@ internal spec fn Store.has_same_cells(self, other: Store<T>) -> Bool {
 
 internal spec fn Store.has_same_halos(self, other: Store<T>) -> Bool {
   every id: TileId {
-    @patch_of(id).agrees_outside(other.patch_of(id), @layout.own_area(id))
+    @patch_of(id).agrees_outside(other.patch_of(id), @layout.spec_own_area(id))
   }
 }
 
@@ -147,8 +147,8 @@ internal spec fn Store.is_as_fresh_as(self, other: Store<T>) -> Bool {
 
 // The tile has the place and the halo that are kept for it.
 internal spec fn Store.has_place_and_halo_of(self, tile: Tile<T>) -> Bool {
-  @layout.has_tile(tile.id)
-    and tile.area == @layout.own_area(tile.id)
+  @layout.spec_has_tile(tile.id)
+    and tile.area == @layout.spec_own_area(tile.id)
     and tile.patch.agrees_outside(@patch_of(tile.id), tile.area)
 }
 
@@ -186,7 +186,7 @@ internal spec fn Store.is_mended_by(self, copies: [HaloCopy]) -> Bool {
 spec fn Store.needs(self, made: HaloCopy) -> Bool {
   opaque
   not @is_right_in(made.to, made.target)
-    and @layout.own_area(made.from).spec_covers(made.source)
+    and @layout.spec_own_area(made.from).spec_covers(made.source)
     and every y in made.target.top..made.target.bottom {
       every x in made.target.left..made.target.right {
         @layout.is_in_halo(made.to, x, y)

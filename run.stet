@@ -148,7 +148,7 @@ fn Run.step(edit self, edit store: Store<T>, is_close: fn(T, T) -> Bool) -> Outc
     invariant is_settled == settles(old store, store, is_close)
 
     prove not ids[..at].has(id)
-    own = store.layout.area(id)
+    own = store.layout.own_area(id)
     next = @stencil.compute(store.patch(id), own)
     if next.is_same(store.patch(id)) { continue }
     is_settled = is_settled and are_changes_close(store.patch(id), next, own, is_close)
@@ -166,7 +166,7 @@ fn Run.step(edit self, edit store: Store<T>, is_close: fn(T, T) -> Bool) -> Outc
   proof copies_change_just_their_tiles(computed, store, copies)
   proof changes_add_up(old store, computed, store)
   prove every id: TileId {
-    own = store.layout.own_area(id)
+    own = store.layout.spec_own_area(id)
     was = (old store).patch_of(id)
     @gives(old store, store, id) == @gives(old store, computed, id)
       and stays_close(was, store.patch_of(id), own, own.bottom, is_close)

@@ -4,7 +4,7 @@ part of run
 
 // The tile's cells in `after` are the stencil's answers for it in `before`.
 internal spec fn Run.gives(self, before: Store<T>, after: Store<T>, id: TileId) -> Bool {
-  @stencil.gives(before.patch_of(id), before.layout.own_area(id), after.patch_of(id))
+  @stencil.gives(before.patch_of(id), before.layout.spec_own_area(id), after.patch_of(id))
 }
 
 // The stencil would leave each tile that isn't due as it is.
@@ -13,7 +13,7 @@ internal spec fn Run.skips_only_still_tiles(self, store: Store<T>) -> Bool {
 }
 
 internal spec fn Run.due_tiles_exist_in(self, store: Store<T>) -> Bool {
-  every id: TileId { not @due.has(id) or store.layout.has_tile(id) }
+  every id: TileId { not @due.has(id) or store.layout.spec_has_tile(id) }
 }
 
 // `after` has the cells and the halos that an ordinary step from `before` gives.
@@ -72,7 +72,7 @@ spec fn Run.is_judged_step(
 
 spec fn settles<T: Cell>(before: Store<T>, after: Store<T>, is_close: fn(T, T) -> Bool) -> Bool {
   every id: TileId {
-    own = before.layout.own_area(id)
+    own = before.layout.spec_own_area(id)
     stays_close(before.patch_of(id), after.patch_of(id), own, own.bottom, is_close)
   }
 }

@@ -48,7 +48,7 @@ internal fn Store.new(layout: Layout, edges: Edges<T>, fill: pure fn(Int, Int) -
     // Each slot so far has its constants, and nothing flagged as stale.
     invariant every done in 0..at { slots[done].is_new(plan, ids[done], edges) }
     invariant every done in 0..at {
-      own = layout.own_area(ids[done])
+      own = layout.spec_own_area(ids[done])
       every y in own.top..own.bottom {
         every x in own.left..own.right {
           identical(slots[done].patch.value(x, y), some(fill(x, y)))
@@ -61,7 +61,7 @@ internal fn Store.new(layout: Layout, edges: Edges<T>, fill: pure fn(Int, Int) -
 
   var store = Store { layout, edges: proof_only(edges), plan, slots }
   prove every id: TileId {
-    if layout.has_tile(id) { ids[layout.number_of(id)] == id }
+    if layout.spec_has_tile(id) { ids[layout.spec_number(id)] == id }
   }
 
   store.recheck_halos()
@@ -78,19 +78,23 @@ fn Store.recheck_halos(edit self) {
   for at, id in @layout.tile_ids() {
     invariant @differs_only_in_flags(old self) and @is_laid_out() and @lists(@to_refresh)
     invariant every piece: Piece {
-      if @plan.has(piece) and @layout.number_of(piece.spec_from()) < at {
+      if @plan.has(piece) and @layout.spec_number(piece.spec_from()) < at {
         @is_flagged(piece) == @is_stale(piece)
       }
     }
 
-    prove every piece: Piece { not @plan.has(piece) or @layout.has_tile(piece.spec_from()) } by {
+    prove every piece: Piece {
+      not @plan.has(piece) or @layout.spec_has_tile(piece.spec_from())
+    } by {
       piece_follows_layout(@plan, piece)
     }
 
     @reflag_readers(id)
   }
 
-  prove every piece: Piece { not @plan.has(piece) or @layout.has_tile(piece.spec_from()) } by {
+  prove every piece: Piece {
+    not @plan.has(piece) or @layout.spec_has_tile(piece.spec_from())
+  } by {
     piece_follows_layout(@plan, piece)
   }
 
@@ -105,16 +109,16 @@ fn Slot.new(
   edges: Edges<T>,
   fill: pure fn(Int, Int) -> T,
 ) -> Slot<T> {
-  spec own = layout.own_area(id)
+  spec own = layout.spec_own_area(id)
 
-  proved require plan.layout == layout, layout.has_tile(id)
+  proved require plan.layout == layout, layout.spec_has_tile(id)
   proved require layout.has_edges(edges), layout.across.halo == layout.down.halo
   claim result.is_new(plan, id, edges)
   claim every y in own.top..own.bottom {
     every x in own.left..own.right { identical(result.patch.value(x, y), some(fill(x, y))) }
   }
 
-  padded = layout.area(id).grown(layout.across.halo)
+  padded = layout.own_area(id).grown(layout.across.halo)
   patch = Patch.new(padded, (x, y) => first_value(layout, edges, x, y, fill))
   Slot { patch: Frozen.of(patch), stale: List.filled(plan.number_limit(id), false) }
 }
@@ -151,14 +155,14 @@ fn constant_of<T: Cell>(edge: Edge<T>) -> T {
 }
 
 internal fn Store.patch(self, id: TileId) -> read Patch<T> {
-  claim if @layout.has_tile(id) { identical(result, @patch_of(id)) }
+  claim if @layout.spec_has_tile(id) { identical(result, @patch_of(id)) }
 
   @slots[@layout.number(id)].patch
 }
 
 // Makes a tile that shows the store as it is now.
 internal fn Store.tile(self, id: TileId, loan: Loan) -> Tile<T> {
-  proved require @is_sound(), @layout.has_tile(id)
+  proved require @is_sound(), @layout.spec_has_tile(id)
   claim result.id == id and result.loan == loan and identical(result.patch.value, @patch_of(id))
   claim @is_shown_by(result) and @has_place_and_halo_of(result) and not result.is_updated
 
@@ -178,17 +182,17 @@ internal fn Store.tile(self, id: TileId, loan: Loan) -> Tile<T> {
     numbers_follow_reading_order(@plan, pieces[i], pieces[j])
   }
 
-  Tile.new(id, @layout.area(id), loan, slot.patch, stale, own_pieces)
+  Tile.new(id, @layout.own_area(id), loan, slot.patch, stale, own_pieces)
 }
 
 // Stores a tile's new cells, and works out again which of the pieces that copy them are stale.
 internal fn Store.put(edit self, id: TileId, patch: Frozen<Patch<T>>) {
-  proved require @is_sound(), @layout.has_tile(id)
-  proved require patch.agrees_outside(@patch_of(id), @layout.own_area(id))
+  proved require @is_sound(), @layout.spec_has_tile(id)
+  proved require patch.agrees_outside(@patch_of(id), @layout.spec_own_area(id))
   claim @is_sound()
   claim identical(@patch_of(id), patch.value) and @differs_only_in_tile(old self, id)
 
-  proof constants_stay(@patch_of(id), patch, @layout.own_area(id), @layout, @edges)
+  proof constants_stay(@patch_of(id), patch, @layout.spec_own_area(id), @layout, @edges)
   @slots[@layout.number(id)].patch = patch
   prove @differs_only_in_tile(old self, id)
   prove every piece: Piece {
@@ -235,7 +239,7 @@ internal fn Store.set_constant(edit self, side: Side, value: T) -> List<TileId> 
 
 // Fills as much of an area as a tile's patch has, and returns whether that changed it.
 fn Store.write_constant(edit self, id: TileId, area: Area, value: T) -> Bool {
-  proved require @is_laid_out(), @layout.has_tile(id)
+  proved require @is_laid_out(), @layout.spec_has_tile(id)
   claim @is_laid_out()
     and @differs_only_in_tile(old self, id)
     and @has_same_flags_and_list(old self)
@@ -251,7 +255,7 @@ fn Store.write_constant(edit self, id: TileId, area: Area, value: T) -> Bool {
 }
 
 fn Store.reflag_readers(edit self, id: TileId) {
-  proved require @is_laid_out(), @lists(@to_refresh), @layout.has_tile(id)
+  proved require @is_laid_out(), @lists(@to_refresh), @layout.spec_has_tile(id)
   claim @differs_only_in_flags(old self), @is_laid_out(), @lists(@to_refresh)
   claim every piece: Piece {
     if @plan.has(piece) {
@@ -331,7 +335,7 @@ internal fn Store.refresh(edit self) -> List<HaloCopy> {
     invariant Store.copy_piece.calls.size == copies.size
 
     prove ids[at..].count_of(id) > 0
-    prove @layout.has_tile(id)
+    prove @layout.spec_has_tile(id)
     @refresh_tile(id, edit copies, edit values, proof_only(old self))
   }
 
@@ -346,7 +350,7 @@ fn Store.refresh_tile(
   edit values: List<T>,
   start: ProofOnly<Store<T>>,
 ) {
-  proved require start.is_sound(), @has_come_from(start, copies), @layout.has_tile(id)
+  proved require start.is_sound(), @has_come_from(start, copies), @layout.spec_has_tile(id)
   claim @has_come_from(start, copies) and @to_refresh == old @to_refresh
   claim every other: TileId {
     @is_listed(other) == (other != id and (old self).is_listed(other))

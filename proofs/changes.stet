@@ -14,7 +14,7 @@ internal proof fn copies_change_just_their_tiles<T: Cell>(
   } by {
     if copies.first_where(made => made.to == id) is some(made) {
       a_needed_copy_is_a_change(before, after, made)
-    } else if before.layout.has_tile(id) {
+    } else if before.layout.spec_has_tile(id) {
       prove before.has_wrong_cells_in(copies, id)
       a_right_halo_stays(before, after, id)
     }
@@ -31,7 +31,7 @@ proof fn a_needed_copy_is_a_change<T: Cell>(before: Store<T>, after: Store<T>, m
 proof fn a_right_halo_stays<T: Cell>(before: Store<T>, after: Store<T>, id: TileId) {
   spec area = before.layout.padded_area(id)
 
-  require before.is_laid_out(), after.is_laid_out(), before.layout.has_tile(id)
+  require before.is_laid_out(), after.is_laid_out(), before.layout.spec_has_tile(id)
   require after.differs_only_in_halos(before), after.has_right_halos()
   require every y in area.top..area.bottom {
     every x in area.left..area.right {
@@ -52,7 +52,7 @@ proof fn a_right_halo_stays<T: Cell>(before: Store<T>, after: Store<T>, id: Tile
     prove before.is_right_at(id, x, y) and after.is_right_at(id, x, y)
   }
 
-  values_make_the_patch(after.patch_of(id), before.patch_of(id), before.layout.own_area(id))
+  values_make_the_patch(after.patch_of(id), before.patch_of(id), before.layout.spec_own_area(id))
 }
 
 // A step changes cells and then halos, so its second half can't undo its first.
@@ -63,9 +63,13 @@ internal proof fn changes_add_up<T: Cell>(before: Store<T>, between: Store<T>, a
     after.differs_at(before, id)
       == (between.differs_at(before, id) or after.differs_at(between, id))
   } by {
-    if between.layout.has_tile(id) and not after.differs_at(before, id) {
+    if between.layout.spec_has_tile(id) and not after.differs_at(before, id) {
       same_cells_by_tile(after, between, id)
-      values_make_the_patch(between.patch_of(id), before.patch_of(id), between.layout.own_area(id))
+      values_make_the_patch(
+        between.patch_of(id),
+        before.patch_of(id),
+        between.layout.spec_own_area(id),
+      )
     }
   }
 }

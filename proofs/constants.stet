@@ -21,7 +21,7 @@ proof fn a_new_constant_changes_nothing_else<T: Cell>(
   claim after.has_just_new_constants(before) and after.is_as_fresh_as(before)
 
   prove every id: TileId { after.shows_new_constants(before, id) } by {
-    if before.layout.has_tile(id) {
+    if before.layout.spec_has_tile(id) {
       filling_shows_the_constant(before, after, id, side, area, value)
     }
   }

@@ -94,7 +94,7 @@ internal proof fn piece_follows_layout(plan: Plan, piece: Piece) {
   span_is_placed(row, layout.down, to.row, down)
   span_shows_source(layout.across, column.spans[across], piece.target.left)
   span_shows_source(layout.down, row.spans[down], piece.target.top)
-  from = layout.own_area(piece.spec_from())
+  from = layout.spec_own_area(piece.spec_from())
   prove every x in piece.target.left..piece.target.right {
     layout.across.spec_source(x) == piece.spec_source_x(x)
       and from.left <= piece.spec_source_x(x) < from.right

@@ -53,7 +53,7 @@ proof fn same_source<T: Cell>(
 proof fn a_copy_mends_one_piece<T: Cell>(before: Store<T>, after: Store<T>, piece: Piece) {
   spec was = before.patch_of(piece.to)
   spec now = after.patch_of(piece.to)
-  spec own = before.layout.own_area(piece.to)
+  spec own = before.layout.spec_own_area(piece.to)
 
   require before.is_consistent(), before.plan.has(piece)
   require after.differs_only_in_tile(before, piece.to),

@@ -18,7 +18,7 @@ spec fn Store.is_laid_out(self) -> Bool {
     and @layout.across.halo == @layout.down.halo
     and @slots.size == @layout.tile_count()
     and every id: TileId {
-      if @layout.has_tile(id) { @slot_of(id) is some(slot) and slot.is_sized_for(@plan, id) }
+      if @layout.spec_has_tile(id) { @slot_of(id) is some(slot) and slot.is_sized_for(@plan, id) }
     }
 }
 
@@ -27,12 +27,12 @@ spec fn Slot.is_sized_for(self, plan: Plan, id: TileId) -> Bool {
 }
 
 spec fn Store.slot_of(self, id: TileId) -> Slot<T>? {
-  if @layout.has_tile(id) { @slots.get(@layout.number_of(id)) } else { none }
+  if @layout.spec_has_tile(id) { @slots.get(@layout.spec_number(id)) } else { none }
 }
 
 spec fn Store.has_constants(self) -> Bool {
   every id: TileId {
-    not @layout.has_tile(id) or holds_constants(@patch_of(id), @layout, @edges)
+    not @layout.spec_has_tile(id) or holds_constants(@patch_of(id), @layout, @edges)
   }
 }
 
@@ -114,7 +114,7 @@ proof fn a_piece_has_its_own_flag(plan: Plan, piece: Piece) {
 // A change to a tile's own cells can only affect the pieces that copy from it.
 proof fn only_readers_notice<T: Cell>(before: Store<T>, after: Store<T>, id: TileId, piece: Piece) {
   require before.is_laid_out(), after.differs_only_in_tile(before, id)
-  require after.patch_of(id).agrees_outside(before.patch_of(id), before.layout.own_area(id))
+  require after.patch_of(id).agrees_outside(before.patch_of(id), before.layout.spec_own_area(id))
   claim if before.plan.has(piece) and piece.spec_from() != id {
     after.is_stale(piece) == before.is_stale(piece)
   }
@@ -124,7 +124,7 @@ proof fn only_readers_notice<T: Cell>(before: Store<T>, after: Store<T>, id: Til
     same_target(
       before.patch_of(id),
       after.patch_of(id),
-      before.layout.own_area(id),
+      before.layout.spec_own_area(id),
       piece,
       before.patch_of(piece.spec_from()),
     )
@@ -252,7 +252,7 @@ spec fn Slot.is_new(self, plan: Plan, id: TileId, edges: Edges<T>) -> Bool {
 }
 
 internal proof fn same_cells_by_tile<T: Cell>(a: Store<T>, b: Store<T>, id: TileId) {
-  spec own = a.layout.own_area(id)
+  spec own = a.layout.spec_own_area(id)
 
   require a.differs_only_in_halos(b)
 
