@@ -42,7 +42,7 @@ pub type Grid<T: Cell> {
   claim every id, lent in @out {
     @store.layout.spec_has_tile(id) and lent.loan.number <= @loans_made
   }
-  claim every id, lent in @out { lent.is_record_of(@store.patch_of(id)) }
+  claim every id, lent in @out { lent.is_record_of(@store.spec_patch(id)) }
   // A call that is refused leaves the grid as it was, and none changes its shape or an edge's rule.
   claim every pub method {
     (succeeds or identical(self, old self))
@@ -106,19 +106,11 @@ internal spec fn Grid.has_run_of(self, earlier: Grid<T>) -> Bool {
   }
 }
 
-// The tile is under the loan that's open for it, and has the place and the halo that it left with.
-spec fn Grid.awaits(self, tile: Tile<T>) -> Bool {
-  @out.get(tile.id) is some(lent)
-    and lent.loan == tile.loan
-    and tile.area == @store.layout.spec_own_area(tile.id)
-    and tile.patch.agrees_outside(lent.patch, tile.area)
-}
-
 // The tile has just been taken out.
 spec fn Grid.has_just_lent(self, tile: Tile<T>) -> Bool {
-  @awaits(tile)
+  @spec_awaits(tile)
     and @store.is_shown_by(tile)
-    and identical(tile.patch.value, @store.patch_of(tile.id))
+    and identical(tile.patch.value, @store.spec_patch(tile.id))
     and not tile.is_updated
 }
 
@@ -255,9 +247,9 @@ pub fn Grid.take_all(edit self) -> List<Tile<T>> fails Problem uses Random {
 pub fn Grid.hand_back(edit self, take tile: Tile<T>) fails Problem {
   spec id = old tile.id
 
-  claim succeeds == (old self).awaits(old tile)
+  claim succeeds == (old self).spec_awaits(old tile)
   claim if succeeds {
-    not @out.has(id) and @store.patch_of(id).agrees_inside(old tile.patch.value, old tile.area)
+    not @out.has(id) and @store.spec_patch(id).agrees_inside(old tile.patch.value, old tile.area)
   }
 
   claim @store.differs_only_in_tile(old @store, id)
@@ -265,7 +257,7 @@ pub fn Grid.hand_back(edit self, take tile: Tile<T>) fails Problem {
     other == id or identical(@out.get(other), (old @out).get(other))
   }
 
-  if not @has_lent(tile) { fail :not_on_loan(tile.id) }
+  if not @awaits(tile) { fail :not_on_loan(tile.id) }
   if @out.swap_remove(tile.id) is some(lent) and lent.has_old_constant {
     @put(tile.id, Frozen.of(@store.patch(tile.id).with_cells_of(tile.patch, tile.area)))
   } else {
@@ -276,8 +268,9 @@ pub fn Grid.hand_back(edit self, take tile: Tile<T>) fails Problem {
 // Stores a tile's new cells, and tells the run.
 fn Grid.put(edit self, id: TileId, patch: Frozen<Patch<T>>) {
   proved require @store.layout.spec_has_tile(id), not @out.has(id)
-  proved require patch.agrees_outside(@store.patch_of(id), @store.layout.spec_own_area(id))
-  claim identical(@store.patch_of(id), patch.value) and @store.differs_only_in_tile(old @store, id)
+  proved require patch.agrees_outside(@store.spec_patch(id), @store.layout.spec_own_area(id))
+  claim identical(@store.spec_patch(id), patch.value)
+    and @store.differs_only_in_tile(old @store, id)
   claim @has_run_of(old self)
 
   if edit @run is some(run) { run.notice_cells(id, @store.patch(id), patch) }
@@ -304,14 +297,23 @@ pub fn Grid.tiles_out(self) -> List<TileId> {
 
 // A tile is known by its loan. Two grids could draw the same tag, so its place and its halo are
 // compared too: accepting another grid's halo would leave wrong values that nothing flags as stale.
-fn Grid.has_lent(self, tile: Tile<T>) -> Bool {
-  claim result == @awaits(tile)
+fn Grid.awaits(self, tile: Tile<T>) -> Bool {
+  claim result == @spec_awaits(tile)
 
   lent = @out.get(tile.id) else return false
   lent.loan == tile.loan
     and tile.area == @store.layout.own_area(tile.id)
     and tile.patch.area == lent.patch.area
     and tile.patch.has_same_halo(lent.patch, tile.area)
+}
+
+// The tile is under the loan that's open for it, and has the place and the halo that it left with.
+// This is the twin of `awaits` for claims. It keeps its own body, so that they can't share a slip.
+spec fn Grid.spec_awaits(self, tile: Tile<T>) -> Bool {
+  @out.get(tile.id) is some(lent)
+    and lent.loan == tile.loan
+    and tile.area == @store.layout.spec_own_area(tile.id)
+    and tile.patch.agrees_outside(lent.patch, tile.area)
 }
 
 // Refreshes every stale piece, and no other. It lists the copies by the tile that received them,
@@ -387,7 +389,13 @@ pub fn Grid.step(edit self, stencil: fn(Window<T>) -> T) -> ignorable List<HaloC
   claim if succeeds {
     every id: TileId {
       own = @store.layout.spec_own_area(id)
-      stencils.has_answers(@store.patch_of(id), (old @store).patch_of(id), own, own.bottom, stencil)
+      stencils.has_answers(
+        @store.spec_patch(id),
+        (old @store).spec_patch(id),
+        own,
+        own.bottom,
+        stencil,
+      )
     }
   }
 
@@ -405,14 +413,14 @@ pub fn Grid.step(edit self, stencil: fn(Window<T>) -> T) -> ignorable List<HaloC
       own = @store.layout.spec_own_area(other)
       if @store.layout.spec_has_tile(other) and @store.layout.spec_number(other) < at {
         stencils.has_answers(
-          @store.patch_of(other),
-          (old @store).patch_of(other),
+          @store.spec_patch(other),
+          (old @store).spec_patch(other),
           own,
           own.bottom,
           stencil,
         )
       } else {
-        identical(@store.patch_of(other), (old @store).patch_of(other))
+        identical(@store.spec_patch(other), (old @store).spec_patch(other))
       }
     }
 
@@ -423,7 +431,7 @@ pub fn Grid.step(edit self, stencil: fn(Window<T>) -> T) -> ignorable List<HaloC
   copies = @exchange()
   proof changes_add_up(old @store, updated, @store)
   prove every id: TileId {
-    @store.patch_of(id).agrees_inside(updated.patch_of(id), @store.layout.spec_own_area(id))
+    @store.spec_patch(id).agrees_inside(updated.spec_patch(id), @store.layout.spec_own_area(id))
   } by {
     same_cells_by_tile(@store, updated, id)
   }

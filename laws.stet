@@ -5,14 +5,14 @@ part of halogrid
 // What `take_out` says of a tile's loan and halo is still true after any of the tile's own methods.
 pub proof fn a_tile_keeps_its_halo<T: Cell>(grid: Grid<T>, before: Tile<T>, after: Tile<T>) {
   require after.has_halo_of(before)
-  claim if grid.awaits(before) { grid.awaits(after) }
+  claim if grid.spec_awaits(before) { grid.spec_awaits(after) }
   claim if grid.store.is_shown_by(before) { grid.store.is_shown_by(after) }
 }
 
-// `tile.get` gives `tile.patch.value` unless `tile.refuses`. So a read gives what the undivided
+// `tile.get` gives `tile.patch.spec_at` unless `tile.refuses`. So a read gives what the undivided
 // grid would, with the tile's own changes, or else an error.
 pub proof fn no_read_is_old<T: Cell>(grid: Grid<T>, tile: Tile<T>, x: Int, y: Int) {
-  spec is_old = not identical(tile.patch.value(x, y), grid.store.undivided_with(tile, x, y))
+  spec is_old = not identical(tile.patch.spec_at(x, y), grid.store.undivided_with(tile, x, y))
 
   require grid.store.is_shown_by(tile), tile.patch.area.spec_has(x, y)
 
@@ -20,7 +20,7 @@ pub proof fn no_read_is_old<T: Cell>(grid: Grid<T>, tile: Tile<T>, x: Int, y: In
   claim tile.refuses(x, y) == (is_old or grid.store.is_stale_at(tile.id, x, y))
 
   // A tile that lets a stencil run has no old value at all.
-  claim not (tile.has_nothing_stale() and is_old)
+  claim not (tile.spec_is_fresh() and is_old)
 
   wrong_cells_are_stale(grid.store, tile, x, y)
   stale_cells_have_a_cause(grid.store, tile, x, y)
@@ -35,8 +35,8 @@ pub proof fn an_exchange_shows_the_undivided_grid<T: Cell>(
 ) {
   require grid.store.has_right_halos(), grid.has_just_lent(tile)
   require grid.store.layout.padded_area(tile.id).spec_has(x, y)
-  claim tile.has_nothing_stale() and not tile.is_updated and not tile.refuses(x, y)
-  claim identical(tile.patch.value(x, y), grid.store.undivided(x, y))
+  claim tile.spec_is_fresh() and not tile.is_updated and not tile.refuses(x, y)
+  claim identical(tile.patch.spec_at(x, y), grid.store.undivided(x, y))
 
   right_halos_are_fresh(grid.store, tile, x, y)
 }
@@ -50,7 +50,7 @@ pub proof fn a_constant_is_never_stale<T: Cell>(grid: Grid<T>, tile: Tile<T>, x:
   claim layout.has_edges(grid.store.edges)
   claim if tile.patch.area.spec_has(x, y) and layout.constant_side(x, y) is not none {
     not tile.refuses(x, y)
-      and identical(tile.patch.value(x, y), constant_at(layout, grid.store.edges, x, y))
+      and identical(tile.patch.spec_at(x, y), constant_at(layout, grid.store.edges, x, y))
   }
 
   constants_are_fresh(grid.store, tile, x, y)

@@ -1,5 +1,8 @@
 // The storage of a tile. Its cells and its halo are in one list, so that a stencil reads both
 // alike.
+//
+// `spec_f` is the twin of `f` that claims use. Each keeps its own body, so that a claim can't share
+// a slip with the code.
 
 part proofs/patch
 
@@ -15,29 +18,18 @@ internal spec fn Patch.empty() -> Patch<T> {
   Patch { area: Area { left: 0, top: 0, right: 0, bottom: 0 }, cells: [] }
 }
 
-// The value at a position. Claims read a patch only through this, and not by its indexes.
-internal spec fn Patch.value(self, x: Int, y: Int) -> T? { value_in(@area, @cells, x, y) }
-
-internal spec fn value_in<T: Cell>(area: Area, cells: [T], x: Int, y: Int) -> T? {
-  if area.spec_has(x, y) { cells.get(index_in(area, x, y)) } else { none }
-}
-
-internal spec fn index_in(area: Area, x: Int, y: Int) -> Int {
-  (y - area.top) * (area.right - area.left) + (x - area.left)
-}
-
 // The two have the same area, and the same values everywhere but in `part`.
 internal spec fn Patch.agrees_outside(self, other: Patch<T>, part: Area) -> Bool {
   @area == other.area and every y in @area.top..@area.bottom {
     every x in @area.left..@area.right {
-      part.spec_has(x, y) or identical(@value(x, y), other.value(x, y))
+      part.spec_has(x, y) or identical(@spec_at(x, y), other.spec_at(x, y))
     }
   }
 }
 
 internal spec fn Patch.agrees_inside(self, other: Patch<T>, part: Area) -> Bool {
   every y in part.top..part.bottom {
-    every x in part.left..part.right { identical(@value(x, y), other.value(x, y)) }
+    every x in part.left..part.right { identical(@spec_at(x, y), other.spec_at(x, y)) }
   }
 }
 
@@ -45,23 +37,14 @@ internal spec fn Patch.agrees_inside(self, other: Patch<T>, part: Area) -> Bool 
 internal spec fn Patch.is_filled_from(self, was: Patch<T>, part: Area, value: T) -> Bool {
   @area == was.area and every y in @area.top..@area.bottom {
     every x in @area.left..@area.right {
-      identical(@value(x, y), if part.spec_has(x, y) { some(value) } else { was.value(x, y) })
+      identical(@spec_at(x, y), if part.spec_has(x, y) { some(value) } else { was.spec_at(x, y) })
     }
   }
 }
 
 internal spec fn Patch.holds_above(self, part: Area, end: Int, value: T) -> Bool {
   every y in part.top..end {
-    every x in part.left..part.right { identical(@value(x, y), some(value)) }
-  }
-}
-
-// Each cell of a piece of this patch's halo is what its source holds.
-internal spec fn Patch.matches(self, piece: Piece, source: Patch<T>) -> Bool {
-  every y in piece.target.top..piece.target.bottom {
-    every x in piece.target.left..piece.target.right {
-      identical(@value(x, y), source.value(piece.spec_source_x(x), piece.spec_source_y(y)))
-    }
+    every x in part.left..part.right { identical(@spec_at(x, y), some(value)) }
   }
 }
 
@@ -69,14 +52,14 @@ internal fn Patch.new(area: Area, value_at: fn(Int, Int) -> T) -> Patch<T> {
   proved require area.has_cells()
   claim result.area == area
   claim every y in area.top..area.bottom {
-    every x in area.left..area.right { identical(result.value(x, y), some(value_at(x, y))) }
+    every x in area.left..area.right { identical(result.spec_at(x, y), some(value_at(x, y))) }
   }
 
   var cells = List<T>()
   cells.reserve_exact(area.width() * area.height())
   for y in area.top..area.bottom {
     for x in area.left..area.right {
-      invariant cells.size == index_in(area, x, y)
+      invariant cells.size == spec_index(area, x, y)
 
       // The rows above hold their values.
       invariant every row in area.top..y {
@@ -96,7 +79,18 @@ internal fn Patch.index(self, x: Int, y: Int) -> Int {
   (y - @area.top) * @area.width() + (x - @area.left)
 }
 
+internal spec fn spec_index(area: Area, x: Int, y: Int) -> Int {
+  (y - area.top) * (area.right - area.left) + (x - area.left)
+}
+
 internal fn Patch.at(self, x: Int, y: Int) -> edit T { @cells[@index(x, y)] }
+
+// The value at a position. Claims read a patch only through this, and not by its indexes.
+internal spec fn Patch.spec_at(self, x: Int, y: Int) -> T? { value_in(@area, @cells, x, y) }
+
+internal spec fn value_in<T: Cell>(area: Area, cells: [T], x: Int, y: Int) -> T? {
+  if area.spec_has(x, y) { cells.get(spec_index(area, x, y)) } else { none }
+}
 
 // Returns the part of row y that lies between an area's left and right sides.
 internal fn Patch.row(self, part: Area, y: Int) -> edit [T] {
@@ -107,7 +101,7 @@ internal fn Patch.row(self, part: Area, y: Int) -> edit [T] {
 // Whether a piece of this patch's halo holds what its source does now.
 internal fn Patch.is_fresh(self, piece: Piece, source: Patch<T>) -> Bool {
   proved require @area.spec_covers(piece.target), piece.copies_from(source.area)
-  claim result == @matches(piece, source)
+  claim result == @spec_is_fresh(piece, source)
 
   for y in piece.target.top..piece.target.bottom {
     invariant source.is_copied_above(piece, @area, @cells, y)
@@ -121,12 +115,21 @@ internal fn Patch.is_fresh(self, piece: Piece, source: Patch<T>) -> Bool {
       }
 
       at = first + offset * piece.across.direction
-      prove identical(@value(x, y), some(value))
+      prove identical(@spec_at(x, y), some(value))
       if not value.is_same(source.cells[at]) { return false }
     }
   }
 
   true
+}
+
+// Each cell of a piece of this patch's halo is what its source holds.
+internal spec fn Patch.spec_is_fresh(self, piece: Piece, source: Patch<T>) -> Bool {
+  every y in piece.target.top..piece.target.bottom {
+    every x in piece.target.left..piece.target.right {
+      identical(@spec_at(x, y), source.spec_at(piece.spec_source_x(x), piece.spec_source_y(y)))
+    }
+  }
 }
 
 // Replaces `values` with what a piece that copies from this patch should hold, row by row.
@@ -138,14 +141,14 @@ internal fn Patch.pack(self, piece: Piece, edit values: List<T>) {
 
   values.clear()
   for y in piece.target.top..piece.target.bottom {
-    invariant values.size == index_in(target, target.left, y)
+    invariant values.size == spec_index(target, target.left, y)
 
     proof rows_are_in_order(target, y)
     first = @index(piece.across.first, piece.source_y(y))
     for offset in 0..piece.target.width() {
       spec x = target.left + offset
 
-      invariant values.size == index_in(target, x, y)
+      invariant values.size == spec_index(target, x, y)
       invariant @is_copied_above(piece, target, values, y)
       invariant every done in target.left..x { @is_copied(piece, target, values, done, y) }
 
@@ -159,7 +162,9 @@ internal fn Patch.unpack(edit self, target: Area, values: [T]) {
   proved require target.has_cells(), @area.spec_covers(target)
   claim @agrees_outside(old self, target)
   claim every y in target.top..target.bottom {
-    every x in target.left..target.right { identical(@value(x, y), value_in(target, values, x, y)) }
+    every x in target.left..target.right {
+      identical(@spec_at(x, y), value_in(target, values, x, y))
+    }
   }
 
   for row in 0..target.height() {
@@ -167,7 +172,7 @@ internal fn Patch.unpack(edit self, target: Area, values: [T]) {
     invariant @agrees_outside(old self, target)
     invariant every y in target.top..target.top + row {
       every x in target.left..target.right {
-        identical(@value(x, y), value_in(target, values, x, y))
+        identical(@spec_at(x, y), value_in(target, values, x, y))
       }
     }
 
@@ -186,9 +191,9 @@ internal fn Patch.is_filled_with(self, part: Area, value: T) -> Bool {
     for offset, cell in @row(part, y) {
       spec x = part.left + offset
 
-      invariant every done in part.left..x { identical(@value(done, y), some(value)) }
+      invariant every done in part.left..x { identical(@spec_at(done, y), some(value)) }
 
-      prove identical(@value(x, y), some(cell))
+      prove identical(@spec_at(x, y), some(cell))
       if not cell.is_same(value) { return false }
     }
   }
@@ -243,12 +248,12 @@ internal fn Patch.has_same_halo(self, other: Patch<T>, own: Area) -> Bool {
   var start = 0
   for y in own.top..own.bottom {
     // A gap starts where the row above ended, and all of the halo before it agrees.
-    invariant start == if y == own.top { 0 } else { index_in(@area, own.right, y - 1) }
+    invariant start == if y == own.top { 0 } else { spec_index(@area, own.right, y - 1) }
     invariant every row in @area.top..@area.bottom {
       every x in @area.left..@area.right {
         own.spec_has(x, row)
-          or index_in(@area, x, row) >= start
-          or identical(@value(x, row), other.value(x, row))
+          or spec_index(@area, x, row) >= start
+          or identical(@spec_at(x, row), other.spec_at(x, row))
       }
     }
 

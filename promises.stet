@@ -2,15 +2,9 @@
 
 part of store
 
-// A tile's cells and halo. A tile that the grid doesn't have has none.
-internal spec fn Store.patch_of(self, id: TileId) -> Patch<T> {
-  slot = @slot_of(id) else return Patch<T>.empty()
-  slot.patch
-}
-
 // What the tile that owns a cell holds there. There's none outside the grid.
 internal spec fn Store.cell(self, x: Int, y: Int) -> T? {
-  @slot_of(try @layout.spec_tile_at(x, y))?.patch.value(x, y)
+  @slot_of(try @layout.spec_tile_at(x, y))?.patch.spec_at(x, y)
 }
 
 // What the undivided grid gives at any position, under the boundary rules.
@@ -37,7 +31,7 @@ internal spec fn Store.undivided_with(self, tile: Tile<T>, x: Int, y: Int) -> T?
   if @layout.across.spec_source(x) is some(column)
       and @layout.down.spec_source(y) is some(row)
       and tile.area.spec_has(column, row) {
-    tile.patch.value(column, row)
+    tile.patch.spec_at(column, row)
   } else {
     @undivided(x, y)
   }
@@ -45,7 +39,7 @@ internal spec fn Store.undivided_with(self, tile: Tile<T>, x: Int, y: Int) -> T?
 
 internal spec fn Store.is_right_at(self, id: TileId, x: Int, y: Int) -> Bool {
   opaque
-  identical(@patch_of(id).value(x, y), @undivided(x, y))
+  identical(@spec_patch(id).spec_at(x, y), @undivided(x, y))
 }
 
 spec fn Store.is_right_in(self, id: TileId, area: Area) -> Bool {
@@ -98,13 +92,13 @@ internal spec fn Store.has_same_cells(self, other: Store<T>) -> Bool {
 
 internal spec fn Store.has_same_halos(self, other: Store<T>) -> Bool {
   every id: TileId {
-    @patch_of(id).agrees_outside(other.patch_of(id), @layout.spec_own_area(id))
+    @spec_patch(id).agrees_outside(other.spec_patch(id), @layout.spec_own_area(id))
   }
 }
 
 internal spec fn Store.differs_only_in_tile(self, other: Store<T>, id: TileId) -> Bool {
   @has_same_layout_and_constants(other) and every each: TileId {
-    each == id or identical(@patch_of(each), other.patch_of(each))
+    each == id or identical(@spec_patch(each), other.spec_patch(each))
   }
 }
 
@@ -114,7 +108,7 @@ internal spec fn Store.differs_only_in_halos(self, other: Store<T>) -> Bool {
 
 // One of the tile's cells or halo cells differs between the two.
 internal spec fn Store.differs_at(self, other: Store<T>, id: TileId) -> Bool {
-  not identical(@patch_of(id), other.patch_of(id))
+  not identical(@spec_patch(id), other.spec_patch(id))
 }
 
 internal spec fn Store.has_just_new_constants(self, earlier: Store<T>) -> Bool {
@@ -124,11 +118,11 @@ internal spec fn Store.has_just_new_constants(self, earlier: Store<T>) -> Bool {
 // Each cell of the tile's halo that shows a constant is what the undivided grid gives, and all the
 // rest of the tile and its halo is as it was.
 spec fn Store.shows_new_constants(self, earlier: Store<T>, id: TileId) -> Bool {
-  (now, was) = (@patch_of(id), earlier.patch_of(id))
+  (now, was) = (@spec_patch(id), earlier.spec_patch(id))
   now.area == was.area and every y in now.area.top..now.area.bottom {
     every x in now.area.left..now.area.right {
       is_constant = @layout.across.spec_source(x) is none or @layout.down.spec_source(y) is none
-      identical(now.value(x, y), if is_constant { @undivided(x, y) } else { was.value(x, y) })
+      identical(now.spec_at(x, y), if is_constant { @undivided(x, y) } else { was.spec_at(x, y) })
     }
   }
 }
@@ -149,7 +143,7 @@ internal spec fn Store.is_as_fresh_as(self, other: Store<T>) -> Bool {
 internal spec fn Store.has_place_and_halo_of(self, tile: Tile<T>) -> Bool {
   @layout.spec_has_tile(tile.id)
     and tile.area == @layout.spec_own_area(tile.id)
-    and tile.patch.agrees_outside(@patch_of(tile.id), tile.area)
+    and tile.patch.agrees_outside(@spec_patch(tile.id), tile.area)
 }
 
 // The tile's halo is the one that's kept for it, and its lists have just the pieces that are stale

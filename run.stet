@@ -167,10 +167,10 @@ fn Run.step(edit self, edit store: Store<T>, is_close: fn(T, T) -> Bool) -> Outc
   proof changes_add_up(old store, computed, store)
   prove every id: TileId {
     own = store.layout.spec_own_area(id)
-    was = (old store).patch_of(id)
+    was = (old store).spec_patch(id)
     @gives(old store, store, id) == @gives(old store, computed, id)
-      and stays_close(was, store.patch_of(id), own, own.bottom, is_close)
-        == stays_close(was, computed.patch_of(id), own, own.bottom, is_close)
+      and stays_close(was, store.spec_patch(id), own, own.bottom, is_close)
+        == stays_close(was, computed.spec_patch(id), own, own.bottom, is_close)
   } by {
     same_cells_by_tile(store, computed, id)
   }
@@ -194,7 +194,8 @@ fn are_changes_close<T: Cell>(
     for at, value in before {
       spec x = own.left + at
 
-      prove identical(was.value(x, y), some(value)) and identical(now.value(x, y), some(after[at]))
+      prove identical(was.spec_at(x, y), some(value))
+        and identical(now.spec_at(x, y), some(after[at]))
       if not (value.is_same(after[at]) or is_close(value, after[at])) { return false }
     }
   }

@@ -4,7 +4,7 @@ part of run
 
 // The tile's cells in `after` are the stencil's answers for it in `before`.
 internal spec fn Run.gives(self, before: Store<T>, after: Store<T>, id: TileId) -> Bool {
-  @stencil.gives(before.patch_of(id), before.layout.spec_own_area(id), after.patch_of(id))
+  @stencil.gives(before.spec_patch(id), before.layout.spec_own_area(id), after.spec_patch(id))
 }
 
 // The stencil would leave each tile that isn't due as it is.
@@ -73,7 +73,7 @@ spec fn Run.is_judged_step(
 spec fn settles<T: Cell>(before: Store<T>, after: Store<T>, is_close: fn(T, T) -> Bool) -> Bool {
   every id: TileId {
     own = before.layout.spec_own_area(id)
-    stays_close(before.patch_of(id), after.patch_of(id), own, own.bottom, is_close)
+    stays_close(before.spec_patch(id), after.spec_patch(id), own, own.bottom, is_close)
   }
 }
 
@@ -86,7 +86,7 @@ spec fn stays_close<T: Cell>(
   is_close: fn(T, T) -> Bool,
 ) -> Bool {
   every y in own.top..end {
-    every x in own.left..own.right { passes(was.value(x, y), now.value(x, y), is_close) }
+    every x in own.left..own.right { passes(was.spec_at(x, y), now.spec_at(x, y), is_close) }
   }
 }
 

@@ -3,7 +3,7 @@
 import ./cell { Cell }
 import ./edges { max_cells }
 import ./geometry { Area }
-import ./patch { Patch, index_in }
+import ./patch { Patch, spec_index }
 
 // The range lets the compiler drop the overflow guards from the inner loop, and so vectorize it.
 type Offset = Int where 0 <= it <= max_cells
@@ -29,7 +29,7 @@ pub inline fn Window.at(self, dx: Int, dy: Int) -> T {
 // The window that a stencil is given for one of a tile's own cells.
 internal spec fn window_on<T: Cell>(patch: Patch<T>, own: Area, x: Int, y: Int) -> Window<T>? {
   area = patch.area
-  center = index_in(area, x, y)
+  center = spec_index(area, x, y)
   (stride, halo) = (area.right - area.left, own.left - area.left)
   if not (own.spec_has(x, y) and 0 <= center < patch.cells.size) { return none }
   if not (0 <= stride <= max_cells and 0 <= halo <= max_cells) { return none }
@@ -47,7 +47,7 @@ internal spec fn has_answers<T: Cell, E>(
   every y in own.top..end {
     every x in own.left..own.right {
       window_on(patch, own, x, y) is some(window)
-        and if stencil(window) returns answer { identical(next.value(x, y), some(answer)) }
+        and if stencil(window) returns answer { identical(next.spec_at(x, y), some(answer)) }
     }
   }
 }
@@ -83,7 +83,7 @@ internal proof fn window_shows_patch<T: Cell>(
   claim if window_on(patch, own, x, y) is some(window) {
     window.x == x
       and window.y == y
-      and identical(some(window.at(dx, dy)), patch.value(x + dx, y + dy))
+      and identical(some(window.at(dx, dy)), patch.spec_at(x + dx, y + dy))
   }
 }
 
@@ -112,8 +112,8 @@ internal fn apply<T: Cell, E>(
 
     // Each cell of the row is in the patch, so a failure there is a failure for its window.
     prove every x in own.left..own.right {
-      start + x - own.left == index_in(patch.area, x, y)
-        and 0 <= index_in(patch.area, x, y) < patch.cells.size
+      start + x - own.left == spec_index(patch.area, x, y)
+        and 0 <= spec_index(patch.area, x, y) < patch.cells.size
     }
 
     apply_to_row(patch.cells, start, stride, halo, own.left, y, edit next.row(own, y), stencil)

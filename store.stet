@@ -1,5 +1,8 @@
 // The cells and halos that a grid keeps, and which pieces of those halos are stale. While a tile is
 // out, its patch here stays as it was when it was taken, except for its constants.
+//
+// `spec_f` is the twin of `f` that claims use. Each keeps its own body, so that a claim can't share
+// a slip with the code.
 
 part promises, proofs/store, proofs/refresh, proofs/reads, proofs/changes, proofs/constants
 
@@ -51,7 +54,7 @@ internal fn Store.new(layout: Layout, edges: Edges<T>, fill: pure fn(Int, Int) -
       own = layout.spec_own_area(ids[done])
       every y in own.top..own.bottom {
         every x in own.left..own.right {
-          identical(slots[done].patch.value(x, y), some(fill(x, y)))
+          identical(slots[done].patch.spec_at(x, y), some(fill(x, y)))
         }
       }
     }
@@ -115,7 +118,7 @@ fn Slot.new(
   proved require layout.has_edges(edges), layout.across.halo == layout.down.halo
   claim result.is_new(plan, id, edges)
   claim every y in own.top..own.bottom {
-    every x in own.left..own.right { identical(result.patch.value(x, y), some(fill(x, y))) }
+    every x in own.left..own.right { identical(result.patch.spec_at(x, y), some(fill(x, y))) }
   }
 
   padded = layout.own_area(id).grown(layout.across.halo)
@@ -155,15 +158,21 @@ fn constant_of<T: Cell>(edge: Edge<T>) -> T {
 }
 
 internal fn Store.patch(self, id: TileId) -> read Patch<T> {
-  claim if @layout.spec_has_tile(id) { identical(result, @patch_of(id)) }
+  claim if @layout.spec_has_tile(id) { identical(result, @spec_patch(id)) }
 
   @slots[@layout.number(id)].patch
+}
+
+// A tile's cells and halo. A tile that the grid doesn't have has none.
+internal spec fn Store.spec_patch(self, id: TileId) -> Patch<T> {
+  slot = @slot_of(id) else return Patch<T>.empty()
+  slot.patch
 }
 
 // Makes a tile that shows the store as it is now.
 internal fn Store.tile(self, id: TileId, loan: Loan) -> Tile<T> {
   proved require @is_sound(), @layout.spec_has_tile(id)
-  claim result.id == id and result.loan == loan and identical(result.patch.value, @patch_of(id))
+  claim result.id == id and result.loan == loan and identical(result.patch.value, @spec_patch(id))
   claim @is_shown_by(result) and @has_place_and_halo_of(result) and not result.is_updated
 
   slot = @slots[@layout.number(id)]
@@ -188,11 +197,11 @@ internal fn Store.tile(self, id: TileId, loan: Loan) -> Tile<T> {
 // Stores a tile's new cells, and works out again which of the pieces that copy them are stale.
 internal fn Store.put(edit self, id: TileId, patch: Frozen<Patch<T>>) {
   proved require @is_sound(), @layout.spec_has_tile(id)
-  proved require patch.agrees_outside(@patch_of(id), @layout.spec_own_area(id))
+  proved require patch.agrees_outside(@spec_patch(id), @layout.spec_own_area(id))
   claim @is_sound()
-  claim identical(@patch_of(id), patch.value) and @differs_only_in_tile(old self, id)
+  claim identical(@spec_patch(id), patch.value) and @differs_only_in_tile(old self, id)
 
-  proof constants_stay(@patch_of(id), patch, @layout.spec_own_area(id), @layout, @edges)
+  proof constants_stay(@spec_patch(id), patch, @layout.spec_own_area(id), @layout, @edges)
   @slots[@layout.number(id)].patch = patch
   prove @differs_only_in_tile(old self, id)
   prove every piece: Piece {
@@ -223,7 +232,7 @@ internal fn Store.set_constant(edit self, side: Side, value: T) -> List<TileId> 
     invariant every other: TileId { changed.has(other) == @differs_at(old self, other) }
     invariant every other: TileId {
       if ids[..at].has(other) {
-        @patch_of(other).is_filled_from((old self).patch_of(other), area, value)
+        @spec_patch(other).is_filled_from((old self).spec_patch(other), area, value)
       } else {
         not @differs_at(old self, other)
       }
@@ -243,9 +252,10 @@ fn Store.write_constant(edit self, id: TileId, area: Area, value: T) -> Bool {
   claim @is_laid_out()
     and @differs_only_in_tile(old self, id)
     and @has_same_flags_and_list(old self)
-  claim @patch_of(id).is_filled_from((old self).patch_of(id), area, value)
+  claim @spec_patch(id).is_filled_from((old self).spec_patch(id), area, value)
   claim result == @differs_at(old self, id)
-  claim result == not (old self).patch_of(id).is_filled_from((old self).patch_of(id), area, value)
+  claim result
+    == not (old self).spec_patch(id).is_filled_from((old self).spec_patch(id), area, value)
 
   edit slot = @slots[@layout.number(id)]
   part = slot.patch.area.overlap(area) else return false
@@ -400,7 +410,7 @@ fn Store.copy_piece(edit self, piece: Piece, edit values: List<T>) -> HaloCopy {
   slot.patch.edit_value(patch => patch.unpack(piece.target, values))
   slot.stale[piece.number] = false
   prove @is_laid_out() and @differs_only_in_tile(old self, piece.to)
-  prove @patch_of(piece.to).matches(piece, (old self).patch_of(piece.spec_from()))
+  prove @spec_patch(piece.to).spec_is_fresh(piece, (old self).spec_patch(piece.spec_from()))
   proof a_copy_mends_one_piece(old self, self, piece)
   HaloCopy { from: piece.from(), source: piece.source(), to: piece.to, target: piece.target }
 }

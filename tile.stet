@@ -1,4 +1,7 @@
 // A tile that has been taken out of its grid.
+//
+// `spec_f` is the twin of `f` that claims use. Each keeps its own body, so that a claim can't share
+// a slip with the code.
 
 import ./cell { Cell }
 import ./geometry { Area, TileId }
@@ -61,8 +64,8 @@ internal spec fn Tile.went_stale_at(self, x: Int, y: Int) -> Bool {
   any piece in @own_pieces {
     piece.target.spec_has(x, y)
       and not identical(
-        @patch.value(x, y),
-        @patch.value(piece.spec_source_x(x), piece.spec_source_y(y)),
+        @patch.spec_at(x, y),
+        @patch.spec_at(piece.spec_source_x(x), piece.spec_source_y(y)),
       )
   }
 }
@@ -97,7 +100,7 @@ pub fn Tile.get(self, x: Int, y: Int) -> T fails Problem {
   } else if @refuses(x, y) {
     fails :stale_halo(_)
   } else {
-    succeeds and identical(some(result), @patch.value(x, y))
+    succeeds and identical(some(result), @patch.spec_at(x, y))
   }
 
   if not @area.has(x, y) {
@@ -124,7 +127,7 @@ fn Tile.is_stale_at(self, x: Int, y: Int) -> Bool {
 pub fn Tile.set(edit self, x: Int, y: Int, value: T) fails Problem {
   claim succeeds == @area.spec_has(x, y)
   claim if succeeds {
-    identical(@patch.value(x, y), some(value))
+    identical(@patch.spec_at(x, y), some(value))
   } else {
     identical(self, old self)
   }
@@ -133,7 +136,7 @@ pub fn Tile.set(edit self, x: Int, y: Int, value: T) fails Problem {
   claim every column in @patch.area.left..@patch.area.right {
     every row in @patch.area.top..@patch.area.bottom {
       (column == x and row == y)
-        or identical(@patch.value(column, row), (old self).patch.value(column, row))
+        or identical(@patch.spec_at(column, row), (old self).patch.spec_at(column, row))
     }
   }
 
@@ -143,13 +146,13 @@ pub fn Tile.set(edit self, x: Int, y: Int, value: T) fails Problem {
 
 // Whether every cell of the halo can be read.
 pub fn Tile.is_fresh(self) -> Bool {
-  claim result == @has_nothing_stale()
+  claim result == @spec_is_fresh()
 
   @stale.is_empty() and @own_pieces.all(piece => @patch.is_fresh(piece, @patch))
 }
 
-internal spec fn Tile.has_nothing_stale(self) -> Bool {
-  @stale.is_empty() and every piece in @own_pieces { @patch.matches(piece, @patch) }
+internal spec fn Tile.spec_is_fresh(self) -> Bool {
+  @stale.is_empty() and every piece in @own_pieces { @patch.spec_is_fresh(piece, @patch) }
 }
 
 // Replaces each of the tile's own cells with the stencil's answer for it. The stencil sees only the
@@ -163,7 +166,7 @@ pub fn Tile.update<T: Cell, E>(edit self, stencil: fn(Window<T>) -> T fails E | 
     fails Problem | E {
   claim if old @is_updated {
     fails Problem.already_updated(id) and id == @id
-  } else if not (old self).has_nothing_stale() {
+  } else if not (old self).spec_is_fresh() {
     fails Problem.stale_halo(id) and id == @id
   } else {
     succeeds == fails_nowhere(old @patch, @area, @area.bottom, stencil)

@@ -2,7 +2,7 @@
 
 part of axis
 
-// What a span shows is what `cell_for` says, and is among its band's own cells.
+// What a span shows is what `spec_source` says, and is among its band's own cells.
 internal proof fn span_shows_source(axis: Axis, span: Span, position: Int) {
   require axis.follows_rules(span), span.start <= position < span.start + span.size
   claim (axis.spec_source(position) is none) == (span.source is none)

@@ -45,14 +45,18 @@ proof fn a_right_halo_stays<T: Cell>(before: Store<T>, after: Store<T>, id: Tile
   prove every y in area.top..area.bottom {
     every x in area.left..area.right {
       if before.layout.is_in_halo(id, x, y) {
-        identical(after.patch_of(id).value(x, y), before.patch_of(id).value(x, y))
+        identical(after.spec_patch(id).spec_at(x, y), before.spec_patch(id).spec_at(x, y))
       }
     }
   } by {
     prove before.is_right_at(id, x, y) and after.is_right_at(id, x, y)
   }
 
-  values_make_the_patch(after.patch_of(id), before.patch_of(id), before.layout.spec_own_area(id))
+  values_make_the_patch(
+    after.spec_patch(id),
+    before.spec_patch(id),
+    before.layout.spec_own_area(id),
+  )
 }
 
 // A step changes cells and then halos, so its second half can't undo its first.
@@ -66,8 +70,8 @@ internal proof fn changes_add_up<T: Cell>(before: Store<T>, between: Store<T>, a
     if between.layout.spec_has_tile(id) and not after.differs_at(before, id) {
       same_cells_by_tile(after, between, id)
       values_make_the_patch(
-        between.patch_of(id),
-        before.patch_of(id),
+        between.spec_patch(id),
+        before.spec_patch(id),
         between.layout.spec_own_area(id),
       )
     }

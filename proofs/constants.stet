@@ -14,7 +14,7 @@ proof fn a_new_constant_changes_nothing_else<T: Cell>(
   require before.edges.on(side) is :constant(_)
   require identical(after.edges, before.edges.with_constant(side, value))
   require every id: TileId {
-    after.patch_of(id).is_filled_from(before.patch_of(id), area, value)
+    after.spec_patch(id).is_filled_from(before.spec_patch(id), area, value)
   }
 
   claim after.is_sound() and after.has_same_cells(before)
@@ -40,11 +40,14 @@ proof fn filling_shows_the_constant<T: Cell>(
   spec layout = before.layout
   spec padded = layout.padded_area(id)
 
-  require before.patch_of(id).area == padded, layout.is_area_of(side, area), after.layout == layout
-  require layout.has_edges(before.edges), holds_constants(before.patch_of(id), layout, before.edges)
+  require before.spec_patch(id).area == padded,
+    layout.is_area_of(side, area),
+    after.layout == layout
+  require layout.has_edges(before.edges),
+    holds_constants(before.spec_patch(id), layout, before.edges)
   require before.edges.on(side) is :constant(_)
   require identical(after.edges, before.edges.with_constant(side, value))
-  require after.patch_of(id).is_filled_from(before.patch_of(id), area, value)
+  require after.spec_patch(id).is_filled_from(before.spec_patch(id), area, value)
 
   claim after.shows_new_constants(before, id)
 

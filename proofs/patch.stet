@@ -4,7 +4,7 @@ part of patch
 
 // `cells`, which are laid out as `area` is, hold what the piece copies from this patch to (x, y).
 spec fn Patch.is_copied(self, piece: Piece, area: Area, cells: [T], x: Int, y: Int) -> Bool {
-  identical(value_in(area, cells, x, y), @value(piece.spec_source_x(x), piece.spec_source_y(y)))
+  identical(value_in(area, cells, x, y), @spec_at(piece.spec_source_x(x), piece.spec_source_y(y)))
 }
 
 internal spec fn Patch.is_copied_above(
@@ -23,9 +23,9 @@ internal spec fn Patch.is_copied_above(
 proof fn rows_are_in_order(area: Area, y: Int) {
   claim every row in area.top..area.bottom {
     every x in area.left..area.right {
-      0 <= index_in(area, x, row)
-        and (row >= y or index_in(area, x, row) < index_in(area, area.left, y))
-        and (row <= y or index_in(area, x, row) >= index_in(area, area.right, y))
+      0 <= spec_index(area, x, row)
+        and (row >= y or spec_index(area, x, row) < spec_index(area, area.left, y))
+        and (row <= y or spec_index(area, x, row) >= spec_index(area, area.right, y))
     }
   }
 }
@@ -36,8 +36,8 @@ proof fn gap_is_halo<T: Cell>(a: Patch<T>, b: Patch<T>, own: Area, y: Int, start
   spec width = area.right - area.left
 
   require own.has_cells(), area.spec_covers(own), own.top <= y <= own.bottom
-  require start == if y == own.top { 0 } else { index_in(area, own.right, y - 1) }
-  require end == if y == own.bottom { a.cells.size } else { index_in(area, own.left, y) }
+  require start == if y == own.top { 0 } else { spec_index(area, own.right, y - 1) }
+  require end == if y == own.bottom { a.cells.size } else { spec_index(area, own.left, y) }
 
   claim if a.agrees_outside(b, own) {
     every at in start..end { identical(a.cells.get(at), b.cells.get(at)) }
@@ -49,7 +49,7 @@ proof fn gap_is_halo<T: Cell>(a: Patch<T>, b: Patch<T>, own: Area, y: Int, start
       row = area.top + at / width
 
       // Each index belongs to a position, and that lies outside `own`.
-      prove index_in(area, column, row) == at
+      prove spec_index(area, column, row) == at
       prove area.spec_has(column, row)
       prove not own.spec_has(column, row)
     }
@@ -68,6 +68,6 @@ internal proof fn values_make_the_patch<T: Cell>(a: Patch<T>, b: Patch<T>, own: 
   prove every at in 0..a.cells.size { identical(a.cells.get(at), b.cells.get(at)) } by {
     column = area.left + at % width
     row = area.top + at / width
-    prove index_in(area, column, row) == at
+    prove spec_index(area, column, row) == at
   }
 }

@@ -5,7 +5,7 @@ part of store
 // Wherever the tile is out of date, it knows.
 internal proof fn wrong_cells_are_stale<T: Cell>(store: Store<T>, tile: Tile<T>, x: Int, y: Int) {
   require store.is_sound(), store.is_shown_by(tile), tile.patch.area.spec_has(x, y)
-  claim identical(tile.patch.value(x, y), store.undivided_with(tile, x, y)) or tile.refuses(x, y)
+  claim identical(tile.patch.spec_at(x, y), store.undivided_with(tile, x, y)) or tile.refuses(x, y)
 
   prove store.has_place_and_halo_of(tile)
 
@@ -35,11 +35,11 @@ internal proof fn stale_cells_have_a_cause<T: Cell>(
   claim tile.was_stale_at(x, y) == store.is_stale_at(tile.id, x, y)
   claim if tile.area.spec_has(x, y) {
     not tile.was_stale_at(x, y)
-      and identical(tile.patch.value(x, y), store.undivided_with(tile, x, y))
+      and identical(tile.patch.spec_at(x, y), store.undivided_with(tile, x, y))
   }
 
   claim if tile.went_stale_at(x, y) {
-    not identical(tile.patch.value(x, y), store.undivided_with(tile, x, y))
+    not identical(tile.patch.spec_at(x, y), store.undivided_with(tile, x, y))
   }
 
   prove every piece: Piece {
@@ -57,13 +57,13 @@ internal proof fn stale_cells_have_a_cause<T: Cell>(
 internal proof fn right_halos_are_fresh<T: Cell>(store: Store<T>, tile: Tile<T>, x: Int, y: Int) {
   require store.is_sound(),
     store.is_shown_by(tile),
-    identical(tile.patch.value, store.patch_of(tile.id))
+    identical(tile.patch.value, store.spec_patch(tile.id))
   require store.has_right_halos(), store.layout.padded_area(tile.id).spec_has(x, y)
-  claim tile.has_nothing_stale() and not tile.refuses(x, y) and tile.patch.area.spec_has(x, y)
-  claim identical(tile.patch.value(x, y), store.undivided(x, y))
+  claim tile.spec_is_fresh() and not tile.refuses(x, y) and tile.patch.area.spec_has(x, y)
+  claim identical(tile.patch.spec_at(x, y), store.undivided(x, y))
 
   right_means_none_is_stale(store)
-  prove every piece in tile.own_pieces { tile.patch.matches(piece, tile.patch) }
+  prove every piece in tile.own_pieces { tile.patch.spec_is_fresh(piece, tile.patch) }
 
   a_cell_has_one_owner(store.layout, tile.id, x, y)
   only_stale_pieces_are_wrong(store, tile.id, x, y)
@@ -75,7 +75,7 @@ internal proof fn constants_are_fresh<T: Cell>(store: Store<T>, tile: Tile<T>, x
   claim store.layout.has_edges(store.edges)
   claim if tile.patch.area.spec_has(x, y) and store.layout.constant_side(x, y) is not none {
     not tile.refuses(x, y)
-      and identical(tile.patch.value(x, y), constant_at(store.layout, store.edges, x, y))
+      and identical(tile.patch.spec_at(x, y), constant_at(store.layout, store.edges, x, y))
   }
 
   if not tile.patch.area.spec_has(x, y) or store.layout.constant_side(x, y) is none { return }

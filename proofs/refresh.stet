@@ -51,15 +51,15 @@ proof fn same_source<T: Cell>(
 
 // A piece's target is in no other piece, and is no piece's source.
 proof fn a_copy_mends_one_piece<T: Cell>(before: Store<T>, after: Store<T>, piece: Piece) {
-  spec was = before.patch_of(piece.to)
-  spec now = after.patch_of(piece.to)
+  spec was = before.spec_patch(piece.to)
+  spec now = after.spec_patch(piece.to)
   spec own = before.layout.spec_own_area(piece.to)
 
   require before.is_consistent(), before.plan.has(piece)
   require after.differs_only_in_tile(before, piece.to),
     after.has_same_flags_except(before, piece, false)
   require now.agrees_outside(was, piece.target),
-    now.matches(piece, before.patch_of(piece.spec_from()))
+    now.spec_is_fresh(piece, before.spec_patch(piece.spec_from()))
 
   claim after.has_constants() and after.has_right_flags() and after.differs_only_in_halos(before)
 
@@ -73,11 +73,11 @@ proof fn a_copy_mends_one_piece<T: Cell>(before: Store<T>, after: Store<T>, piec
     piece_follows_layout(before.plan, other)
     pieces_are_apart(before.plan, piece, other)
     if other.spec_from() == piece.to {
-      same_source(after.patch_of(other.to), other, was, now, own, piece.target)
+      same_source(after.spec_patch(other.to), other, was, now, own, piece.target)
     }
 
     if other.to == piece.to and other != piece {
-      same_target(was, now, piece.target, other, before.patch_of(other.spec_from()))
+      same_target(was, now, piece.target, other, before.spec_patch(other.spec_from()))
     }
   }
 }

@@ -32,7 +32,7 @@ spec fn Store.slot_of(self, id: TileId) -> Slot<T>? {
 
 spec fn Store.has_constants(self) -> Bool {
   every id: TileId {
-    not @layout.spec_has_tile(id) or holds_constants(@patch_of(id), @layout, @edges)
+    not @layout.spec_has_tile(id) or holds_constants(@spec_patch(id), @layout, @edges)
   }
 }
 
@@ -41,7 +41,7 @@ spec fn holds_constants<T: Cell>(patch: Patch<T>, layout: Layout, edges: Edges<T
   every y in patch.area.top..patch.area.bottom {
     every x in patch.area.left..patch.area.right {
       (layout.across.spec_source(x) is not none and layout.down.spec_source(y) is not none)
-        or identical(patch.value(x, y), constant_at(layout, edges, x, y))
+        or identical(patch.spec_at(x, y), constant_at(layout, edges, x, y))
     }
   }
 }
@@ -58,12 +58,12 @@ spec fn Store.is_flagged(self, piece: Piece) -> Bool {
 }
 
 spec fn Store.is_stale(self, piece: Piece) -> Bool {
-  differs(@patch_of(piece.to), piece, @patch_of(piece.spec_from()))
+  differs(@spec_patch(piece.to), piece, @spec_patch(piece.spec_from()))
 }
 
 spec fn differs<T: Cell>(patch: Patch<T>, piece: Piece, source: Patch<T>) -> Bool {
   opaque
-  not patch.matches(piece, source)
+  not patch.spec_is_fresh(piece, source)
 }
 
 spec fn Store.is_listed(self, id: TileId) -> Bool { @slot_of(id) is some(slot) and slot.is_listed }
@@ -81,7 +81,7 @@ spec fn Store.lists(self, ids: [TileId]) -> Bool {
 // The list of tiles to refresh goes with the flags, so that may differ too.
 spec fn Store.differs_only_in_flags(self, other: Store<T>) -> Bool {
   @has_same_layout_and_constants(other)
-    and every id: TileId { identical(@patch_of(id), other.patch_of(id)) }
+    and every id: TileId { identical(@spec_patch(id), other.spec_patch(id)) }
 }
 
 // The two have the same flags, except that this store has `flag` for one piece.
@@ -114,7 +114,8 @@ proof fn a_piece_has_its_own_flag(plan: Plan, piece: Piece) {
 // A change to a tile's own cells can only affect the pieces that copy from it.
 proof fn only_readers_notice<T: Cell>(before: Store<T>, after: Store<T>, id: TileId, piece: Piece) {
   require before.is_laid_out(), after.differs_only_in_tile(before, id)
-  require after.patch_of(id).agrees_outside(before.patch_of(id), before.layout.spec_own_area(id))
+  require after.spec_patch(id)
+    .agrees_outside(before.spec_patch(id), before.layout.spec_own_area(id))
   claim if before.plan.has(piece) and piece.spec_from() != id {
     after.is_stale(piece) == before.is_stale(piece)
   }
@@ -122,11 +123,11 @@ proof fn only_readers_notice<T: Cell>(before: Store<T>, after: Store<T>, id: Til
   if before.plan.has(piece) and piece.spec_from() != id and piece.to == id {
     piece_follows_layout(before.plan, piece)
     same_target(
-      before.patch_of(id),
-      after.patch_of(id),
+      before.spec_patch(id),
+      after.spec_patch(id),
       before.layout.spec_own_area(id),
       piece,
-      before.patch_of(piece.spec_from()),
+      before.spec_patch(piece.spec_from()),
     )
   }
 }
@@ -163,7 +164,7 @@ spec fn Store.has_no_stale_piece(self) -> Bool {
 // A piece's source holds what the undivided grid gives there.
 proof fn source_is_undivided<T: Cell>(store: Store<T>, piece: Piece, x: Int, y: Int) {
   spec source =
-    store.patch_of(piece.spec_from()).value(piece.spec_source_x(x), piece.spec_source_y(y))
+    store.spec_patch(piece.spec_from()).spec_at(piece.spec_source_x(x), piece.spec_source_y(y))
 
   require store.is_laid_out(), store.plan.has(piece), piece.target.spec_has(x, y)
 
@@ -189,8 +190,8 @@ proof fn stale_means_wrong<T: Cell>(store: Store<T>, piece: Piece) {
   prove every y in target.top..target.bottom {
     every x in target.left..target.right {
       store.is_right_at(piece.to, x, y) == identical(
-        store.patch_of(piece.to).value(x, y),
-        store.patch_of(piece.spec_from()).value(piece.spec_source_x(x), piece.spec_source_y(y)),
+        store.spec_patch(piece.to).spec_at(x, y),
+        store.spec_patch(piece.spec_from()).spec_at(piece.spec_source_x(x), piece.spec_source_y(y)),
       )
     }
   } by {
@@ -256,5 +257,5 @@ internal proof fn same_cells_by_tile<T: Cell>(a: Store<T>, b: Store<T>, id: Tile
 
   require a.differs_only_in_halos(b)
 
-  claim a.patch_of(id).agrees_inside(b.patch_of(id), own)
+  claim a.spec_patch(id).agrees_inside(b.spec_patch(id), own)
 }
