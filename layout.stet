@@ -173,6 +173,11 @@ internal fn Layout.rule(self, side: Side) -> Rule {
   }
 }
 
+// The position is beyond an edge that holds a constant, so it copies no cell.
+internal spec fn Layout.shows_constant(self, x: Int, y: Int) -> Bool {
+  @across.spec_source(x) is none or @down.spec_source(y) is none
+}
+
 // Returns the positions that show an edge's constant, as far as the halos reach. A corner between
 // two constants belongs to the top or the bottom.
 internal fn Layout.constant_area(self, side: Side) -> Area {

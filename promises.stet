@@ -121,7 +121,7 @@ spec fn Store.shows_new_constants(self, earlier: Store<T>, id: TileId) -> Bool {
   (now, was) = (@spec_patch(id), earlier.spec_patch(id))
   now.area == was.area and every y in now.area.top..now.area.bottom {
     every x in now.area.left..now.area.right {
-      is_constant = @layout.across.spec_source(x) is none or @layout.down.spec_source(y) is none
+      is_constant = @layout.shows_constant(x, y)
       identical(now.spec_at(x, y), if is_constant { @undivided(x, y) } else { was.spec_at(x, y) })
     }
   }

@@ -1,6 +1,38 @@
-// Why filling an edge's area changes its constant, and nothing else.
+// Why the halos keep their constants, and filling an edge's area changes just that edge's.
 
 part of store
+
+spec fn Store.has_constants(self) -> Bool {
+  every id: TileId {
+    not @layout.spec_has_tile(id) or holds_constants(@spec_patch(id), @layout, @edges)
+  }
+}
+
+spec fn holds_constants<T: Cell>(patch: Patch<T>, layout: Layout, edges: Edges<T>) -> Bool {
+  opaque
+  every y in patch.area.top..patch.area.bottom {
+    every x in patch.area.left..patch.area.right {
+      not layout.shows_constant(x, y)
+        or identical(patch.spec_at(x, y), constant_at(layout, edges, x, y))
+    }
+  }
+}
+
+// The constants are all beyond the grid, where no tile has cells and no piece lies.
+proof fn constants_stay<T: Cell>(
+  a: Patch<T>,
+  b: Patch<T>,
+  changed: Area,
+  layout: Layout,
+  edges: Edges<T>,
+) {
+  require holds_constants(a, layout, edges), b.agrees_outside(a, changed)
+  require every y in changed.top..changed.bottom {
+    every x in changed.left..changed.right { not layout.shows_constant(x, y) }
+  }
+
+  claim holds_constants(b, layout, edges)
+}
 
 proof fn a_new_constant_changes_nothing_else<T: Cell>(
   before: Store<T>,
@@ -54,7 +86,7 @@ proof fn filling_shows_the_constant<T: Cell>(
   prove every y in padded.top..padded.bottom {
     every x in padded.left..padded.right {
       if area.spec_has(x, y) {
-        (layout.across.spec_source(x) is none or layout.down.spec_source(y) is none)
+        layout.shows_constant(x, y)
           and identical(constant_at(layout, after.edges, x, y), some(value))
       } else {
         identical(constant_at(layout, after.edges, x, y), constant_at(layout, before.edges, x, y))

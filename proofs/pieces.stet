@@ -194,7 +194,7 @@ internal proof fn halo_is_covered(plan: Plan, to: TileId, x: Int, y: Int) {
   spec layout = plan.layout
 
   require layout.is_in_halo(to, x, y), plan.spec_number_limit(to) <= Int.max_value()
-  require layout.across.spec_source(x) is not none, layout.down.spec_source(y) is not none
+  require not layout.shows_constant(x, y)
 
   claim plan.piece_at(to, x, y) is some(piece)
     and plan.has(piece)

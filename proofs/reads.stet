@@ -80,7 +80,7 @@ internal proof fn constants_are_fresh<T: Cell>(store: Store<T>, tile: Tile<T>, x
 
   if not tile.patch.area.spec_has(x, y) or store.layout.constant_side(x, y) is none { return }
   prove store.has_place_and_halo_of(tile)
-  prove store.layout.across.spec_source(x) is none or store.layout.down.spec_source(y) is none
+  prove store.layout.shows_constant(x, y)
   prove every piece: Piece { not (store.plan.has(piece) and piece.target.spec_has(x, y)) } by {
     if store.plan.has(piece) { piece_follows_layout(store.plan, piece) }
   }

@@ -30,22 +30,6 @@ spec fn Store.slot_of(self, id: TileId) -> Slot<T>? {
   if @layout.spec_has_tile(id) { @slots.get(@layout.spec_number(id)) } else { none }
 }
 
-spec fn Store.has_constants(self) -> Bool {
-  every id: TileId {
-    not @layout.spec_has_tile(id) or holds_constants(@spec_patch(id), @layout, @edges)
-  }
-}
-
-spec fn holds_constants<T: Cell>(patch: Patch<T>, layout: Layout, edges: Edges<T>) -> Bool {
-  opaque
-  every y in patch.area.top..patch.area.bottom {
-    every x in patch.area.left..patch.area.right {
-      (layout.across.spec_source(x) is not none and layout.down.spec_source(y) is not none)
-        or identical(patch.spec_at(x, y), constant_at(layout, edges, x, y))
-    }
-  }
-}
-
 // A piece is flagged exactly if it's stale.
 spec fn Store.has_right_flags(self) -> Bool {
   every piece: Piece {
@@ -143,20 +127,6 @@ proof fn same_target<T: Cell>(
   claim differs(a, piece, source) == differs(b, piece, source)
 }
 
-// The constants are all beyond the grid, where no tile has cells and no piece lies.
-proof fn constants_stay<T: Cell>(
-  a: Patch<T>,
-  b: Patch<T>,
-  changed: Area,
-  layout: Layout,
-  edges: Edges<T>,
-) {
-  require holds_constants(a, layout, edges), b.agrees_outside(a, changed)
-  require every x in changed.left..changed.right { layout.across.spec_source(x) is not none }
-  require every y in changed.top..changed.bottom { layout.down.spec_source(y) is not none }
-  claim holds_constants(b, layout, edges)
-}
-
 spec fn Store.has_no_stale_piece(self) -> Bool {
   every piece: Piece { not @plan.has(piece) or not @is_stale(piece) }
 }
@@ -211,7 +181,7 @@ proof fn only_stale_pieces_are_wrong<T: Cell>(store: Store<T>, id: TileId, x: In
   }
 
   if not layout.is_in_halo(id, x, y) { return }
-  if layout.across.spec_source(x) is not none and layout.down.spec_source(y) is not none {
+  if not layout.shows_constant(x, y) {
     halo_is_covered(store.plan, id, x, y)
     if store.plan.piece_at(id, x, y) is some(piece) { stale_means_wrong(store, piece) }
   }

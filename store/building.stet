@@ -106,8 +106,7 @@ fn first_value<T: Cell>(
     identical(result, fill(x, y))
   }
 
-  claim if layout.has_edges(edges)
-      and (layout.across.spec_source(x) is none or layout.down.spec_source(y) is none) {
+  claim if layout.has_edges(edges) and layout.shows_constant(x, y) {
     identical(some(result), constant_at(layout, edges, x, y))
   }
 
