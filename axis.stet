@@ -11,7 +11,7 @@ import ./edges { Extent, Rule, max_cells, one_cell_is_allowed }
 internal type HaloWidth = Int where 0 <= it <= max_cells
 
 // A line of cells, cut into bands. A band is a column of tiles, or a row of them.
-internal data Axis { size: Extent, tile_size: Extent, halo: HaloWidth, before: Rule, after: Rule }
+internal data Axis { size: Extent, tile_size: Extent, before: Rule, after: Rule }
 
 // Consecutive positions that all get their values from one band, or all hold a constant.
 internal data Span { start: Int, size: Int, source: Source? }
@@ -97,17 +97,17 @@ internal spec fn Axis.spec_source(self, position: Int) -> Int? {
 }
 
 // Cuts a band and its halo into spans, in order. The band's own cells are one of them.
-internal fn Axis.spans(self, band: Int) -> List<Span> {
+internal fn Axis.spans(self, band: Int, halo: HaloWidth) -> List<Span> {
   require 0 <= band < @band_count()
 
-  claim are_laid_end_to_end(result, @spec_band_start(band) - @halo, @spec_band_end(band) + @halo)
+  claim are_laid_end_to_end(result, @spec_band_start(band) - halo, @spec_band_end(band) + halo)
   claim every span in result { @follows_rules(span) }
   claim any span in result {
     span.start == @spec_band_start(band) and span.start + span.size == @spec_band_end(band)
   }
 
-  end = @band_end(band) + @halo
-  var spans = List<Span>(), position = @band_start(band) - @halo
+  end = @band_end(band) + halo
+  var spans = List<Span>(), position = @band_start(band) - halo
   while position < end {
     invariant position <= @spec_band_start(band) or any span in spans {
       span.start == @spec_band_start(band) and span.start + span.size == @spec_band_end(band)

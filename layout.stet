@@ -8,7 +8,7 @@ import ./edges { Edge, Edges, Extent, Rule, Side, max_cells }
 import ./geometry { Area, Shape, TileId }
 import ./problem { Problem }
 
-internal data Layout { across: Axis, down: Axis }
+internal data Layout { across: Axis, down: Axis, halo: HaloWidth }
 
 internal fn Layout.new<T: Plain>(shape: Shape, edges: Edges<T>) -> Layout fails Problem {
   claim succeeds == is_allowed(shape)
@@ -16,8 +16,9 @@ internal fn Layout.new<T: Plain>(shape: Shape, edges: Edges<T>) -> Layout fails 
 
   across = checked_axis(shape.width, shape.tile_width, shape.halo, edges.left, edges.right)
   down = checked_axis(shape.height, shape.tile_height, shape.halo, edges.top, edges.bottom)
-  if padded_size(across) * padded_size(down) > max_cells { fail :too_large }
-  Layout { across, down }
+  halo = HaloWidth(shape.halo)
+  if padded_size(across, halo) * padded_size(down, halo) > max_cells { fail :too_large }
+  Layout { across, down, halo }
 }
 
 // A grid needs a cell, and with its halos has to fit in a list.
@@ -42,8 +43,7 @@ internal spec fn Layout.has_shape(self, shape: Shape) -> Bool {
     and @down.size == shape.height
     and @across.tile_size == min(shape.tile_width, shape.width)
     and @down.tile_size == min(shape.tile_height, shape.height)
-    and @across.halo == shape.halo
-    and @down.halo == shape.halo
+    and @halo == shape.halo
 }
 
 internal spec fn Layout.has_edges<T: Plain>(self, edges: Edges<T>) -> Bool {
@@ -63,25 +63,26 @@ fn checked_axis<T: Plain>(
   spec length = padded_length(size, tile_size, halo)
 
   claim succeeds == (length is some(cells) and cells <= max_cells)
-  claim if succeeds { length == padded_size(result) }
+  claim if succeeds {
+    0 <= halo <= max_cells and length == padded_size(result, halo)
+  }
 
   if size < 1 or tile_size < 1 or halo < 0 { fail :bad_shape }
   axis = Axis {
     size: Extent.of(size) else fail Problem.too_large,
     tile_size: Extent.of(min(tile_size, size)) else fail Problem.too_large,
-    halo: HaloWidth.of(halo) else fail Problem.too_large,
     before: before.rule(),
     after: after.rule(),
   }
 
   // This also keeps the product of two padded sizes from overflowing.
-  if padded_size(axis) > max_cells { fail :too_large }
+  if halo > max_cells or padded_size(axis, halo) > max_cells { fail :too_large }
   axis
 }
 
 // Returns the length of all the bands and their halos, laid end to end.
-fn padded_size(axis: Axis) -> i128 {
-  i128(axis.size) + 2 * i128(axis.halo) * i128(axis.band_count())
+fn padded_size(axis: Axis, halo: HaloWidth) -> i128 {
+  i128(axis.size) + 2 * i128(halo) * i128(axis.band_count())
 }
 
 // Lists the tiles row by row. A tile's number is its place in this list.
@@ -181,11 +182,11 @@ internal spec fn Layout.shows_constant(self, x: Int, y: Int) -> Bool {
 // Returns the positions that show an edge's constant, as far as the halos reach. A corner between
 // two constants belongs to the top or the bottom.
 internal fn Layout.constant_area(self, side: Side) -> Area {
-  proved require @across.halo == @down.halo, @rule(side) is :constant
+  proved require @rule(side) is :constant
   claim @is_area_of(side, result)
 
   (width, height) = (@across.size, @down.size)
-  all = Area { left: 0, top: 0, right: width, bottom: height }.grown(@across.halo)
+  all = Area { left: 0, top: 0, right: width, bottom: height }.grown(@halo)
   top = if @down.before is :constant { 0 } else { all.top }
   bottom = if @down.after is :constant { height } else { all.bottom }
   match side {
@@ -198,8 +199,8 @@ internal fn Layout.constant_area(self, side: Side) -> Area {
 
 // Within the halos' reach, the area has just the positions that show that edge's constant.
 internal spec fn Layout.is_area_of(self, side: Side, area: Area) -> Bool {
-  every y in -@down.halo..@down.size + @down.halo {
-    every x in -@across.halo..@across.size + @across.halo {
+  every y in -@halo..@down.size + @halo {
+    every x in -@halo..@across.size + @halo {
       area.spec_has(x, y) == (@constant_side(x, y) == side)
     }
   }
@@ -215,13 +216,12 @@ internal spec fn Layout.constant_side(self, x: Int, y: Int) -> Side? {
 
 // Lists the tiles that are within a halo's width of an area, without visiting the others.
 internal fn Layout.tiles_near(self, area: Area) -> List<TileId> {
-  proved require @across.halo == @down.halo
   claim every id in result { @spec_has_tile(id) }
   claim every id: TileId {
     not @spec_has_tile(id) or @padded_area(id).is_apart_from(area) or result.has(id)
   }
 
-  reach = area.grown(@across.halo)
+  reach = area.grown(@halo)
   (left, right) = @across.bands_near(reach.left, reach.right)
   (top, bottom) = @down.bands_near(reach.top, reach.bottom)
   var ids = List<TileId>()
@@ -253,10 +253,10 @@ internal spec fn Layout.tile_count(self) -> Int {
 internal spec fn Layout.padded_area(self, id: TileId) -> Area {
   own = @spec_own_area(id)
   Area {
-    left: own.left - @across.halo,
-    top: own.top - @down.halo,
-    right: own.right + @across.halo,
-    bottom: own.bottom + @down.halo,
+    left: own.left - @halo,
+    top: own.top - @halo,
+    right: own.right + @halo,
+    bottom: own.bottom + @halo,
   }
 }
 

@@ -7,7 +7,8 @@
 part proofs/pieces
 
 import ./axis {
-  Axis, Source, Span, are_laid_end_to_end, span_at, span_shows_source, spans_are_in_order,
+  Axis, HaloWidth, Source, Span, are_laid_end_to_end, span_at, span_shows_source,
+  spans_are_in_order,
 }
 import ./geometry { Area, TileId }
 import ./layout { Layout }
@@ -95,7 +96,8 @@ internal type Plan {
   columns: List<Band>,
   rows: List<Band>,
 }
-  claim are_bands_of(@columns, @layout.across), are_bands_of(@rows, @layout.down)
+  claim are_bands_of(@columns, @layout.across, @layout.halo),
+    are_bands_of(@rows, @layout.down, @layout.halo)
 
 // `own` is the span of the band's own cells, and `readers` are all the spans that show them.
 type Band { spans: List<Span>, own: Int, readers: List<Reader> = [] }
@@ -104,13 +106,17 @@ type Reader { band: Int, span: Int }
 internal fn Plan.new(layout: Layout) -> Plan {
   claim result.layout == layout
 
-  Plan { layout: proof_only(layout), columns: bands_of(layout.across), rows: bands_of(layout.down) }
+  Plan {
+    layout: proof_only(layout),
+    columns: bands_of(layout.across, layout.halo),
+    rows: bands_of(layout.down, layout.halo),
+  }
 }
 
-fn bands_of(axis: Axis) -> List<Band> {
-  claim are_bands_of(result, axis)
+fn bands_of(axis: Axis, halo: HaloWidth) -> List<Band> {
+  claim are_bands_of(result, axis, halo)
 
-  var bands = List.filled_by(axis.band_count(), band => Band.new(axis, band))
+  var bands = List.filled_by(axis.band_count(), band => Band.new(axis, halo, band))
   spec cut = bands
   for band in 0..bands.size {
     invariant have_same_spans(bands, cut), has_only_readers(bands), has_readers_before(bands, band)
@@ -129,12 +135,12 @@ fn bands_of(axis: Axis) -> List<Band> {
   bands
 }
 
-fn Band.new(axis: Axis, band: Int) -> Band {
+fn Band.new(axis: Axis, halo: HaloWidth, band: Int) -> Band {
   require 0 <= band < axis.band_count()
 
-  claim result.is_cut_right(axis, band) and result.readers.is_empty()
+  claim result.is_cut_right(axis, halo, band) and result.readers.is_empty()
 
-  spans = axis.spans(band)
+  spans = axis.spans(band, halo)
   own = spans.find_where(span => span.start == axis.band_start(band))
     else panic("a span starts where its band does")
   proof if spans.find_where(
@@ -143,8 +149,8 @@ fn Band.new(axis: Axis, band: Int) -> Band {
   ) is some(whole) {
     spans_are_in_order(
       spans,
-      axis.spec_band_start(band) - axis.halo,
-      axis.spec_band_end(band) + axis.halo,
+      axis.spec_band_start(band) - halo,
+      axis.spec_band_end(band) + halo,
       own,
       whole,
     )

@@ -2,21 +2,17 @@
 
 part of pieces
 
-spec fn are_bands_of(bands: [Band], axis: Axis) -> Bool {
+spec fn are_bands_of(bands: [Band], axis: Axis, halo: HaloWidth) -> Bool {
   opaque
   bands.size == axis.spec_band_count()
-    and (every at, band in bands { band.is_cut_right(axis, at) })
+    and (every at, band in bands { band.is_cut_right(axis, halo, at) })
     and has_only_readers(bands)
     and has_readers_before(bands, bands.size)
 }
 
-spec fn Band.is_cut_right(self, axis: Axis, band: Int) -> Bool {
+spec fn Band.is_cut_right(self, axis: Axis, halo: HaloWidth, band: Int) -> Bool {
   opaque
-  are_laid_end_to_end(
-    @spans,
-    axis.spec_band_start(band) - axis.halo,
-    axis.spec_band_end(band) + axis.halo,
-  )
+  are_laid_end_to_end(@spans, axis.spec_band_start(band) - halo, axis.spec_band_end(band) + halo)
     and (every span in @spans { axis.follows_rules(span) })
     and @spans.get(@own) is some(own)
     and own.start == axis.spec_band_start(band)
@@ -90,8 +86,8 @@ internal proof fn piece_follows_layout(plan: Plan, piece: Piece) {
   (layout, to) = (plan.layout, piece.to)
   (across, down) = plan.spans_of(piece)
   (column, row) = (plan.columns[to.column], plan.rows[to.row])
-  span_is_placed(column, layout.across, to.column, across)
-  span_is_placed(row, layout.down, to.row, down)
+  span_is_placed(column, layout.across, layout.halo, to.column, across)
+  span_is_placed(row, layout.down, layout.halo, to.row, down)
   span_shows_source(layout.across, column.spans[across], piece.target.left)
   span_shows_source(layout.down, row.spans[down], piece.target.top)
   from = layout.spec_own_area(piece.spec_from())
@@ -119,11 +115,11 @@ spec fn Plan.spans_of(self, piece: Piece) -> (Int, Int) {
 }
 
 // A span lies within the halo's reach, and only the band's own span has any of the band's cells.
-proof fn span_is_placed(band: Band, axis: Axis, at: Int, span: Int) {
-  spec start = axis.spec_band_start(at) - axis.halo
-  spec end = axis.spec_band_end(at) + axis.halo
+proof fn span_is_placed(band: Band, axis: Axis, halo: HaloWidth, at: Int, span: Int) {
+  spec start = axis.spec_band_start(at) - halo
+  spec end = axis.spec_band_end(at) + halo
 
-  require band.is_cut_right(axis, at), 0 <= span < band.spans.size
+  require band.is_cut_right(axis, halo, at), 0 <= span < band.spans.size
 
   claim axis.follows_rules(band.spans[span]), band.spans[span].size > 0
   claim start <= band.spans[span].start, band.spans[span].start + band.spans[span].size <= end
@@ -132,8 +128,8 @@ proof fn span_is_placed(band: Band, axis: Axis, at: Int, span: Int) {
     or axis.spec_band_end(at) <= band.spans[span].start
 }
 
-proof fn spans_are_apart(band: Band, axis: Axis, at: Int, a: Int, b: Int) {
-  require band.is_cut_right(axis, at), 0 <= a < band.spans.size, 0 <= b < band.spans.size
+proof fn spans_are_apart(band: Band, axis: Axis, halo: HaloWidth, at: Int, a: Int, b: Int) {
+  require band.is_cut_right(axis, halo, at), 0 <= a < band.spans.size, 0 <= b < band.spans.size
   claim if a < b {
     band.spans[a].start + band.spans[a].size <= band.spans[b].start
   }
@@ -150,9 +146,16 @@ internal proof fn pieces_are_apart(plan: Plan, a: Piece, b: Piece) {
   }
 
   if plan.has(a) and plan.has(b) and a.to == b.to {
-    (of_a, of_b) = (plan.spans_of(a), plan.spans_of(b))
-    spans_are_apart(plan.columns[a.to.column], plan.layout.across, a.to.column, of_a.0, of_b.0)
-    spans_are_apart(plan.rows[a.to.row], plan.layout.down, a.to.row, of_a.1, of_b.1)
+    (layout, of_a, of_b) = (plan.layout, plan.spans_of(a), plan.spans_of(b))
+    spans_are_apart(
+      plan.columns[a.to.column],
+      layout.across,
+      layout.halo,
+      a.to.column,
+      of_a.0,
+      of_b.0,
+    )
+    spans_are_apart(plan.rows[a.to.row], layout.down, layout.halo, a.to.row, of_a.1, of_b.1)
   }
 }
 
@@ -160,9 +163,16 @@ internal proof fn numbers_follow_reading_order(plan: Plan, a: Piece, b: Piece) {
   require plan.has(a), plan.has(b), a.to == b.to, a.number < b.number
   claim a.target.precedes(b.target)
 
-  (of_a, of_b) = (plan.spans_of(a), plan.spans_of(b))
-  spans_are_apart(plan.columns[a.to.column], plan.layout.across, a.to.column, of_a.0, of_b.0)
-  spans_are_apart(plan.rows[a.to.row], plan.layout.down, a.to.row, of_a.1, of_b.1)
+  (layout, of_a, of_b) = (plan.layout, plan.spans_of(a), plan.spans_of(b))
+  spans_are_apart(
+    plan.columns[a.to.column],
+    layout.across,
+    layout.halo,
+    a.to.column,
+    of_a.0,
+    of_b.0,
+  )
+  spans_are_apart(plan.rows[a.to.row], layout.down, layout.halo, a.to.row, of_a.1, of_b.1)
 }
 
 // The piece that has a position. Every cell of a halo is in one, unless it's a constant.
@@ -202,20 +212,20 @@ internal proof fn halo_is_covered(plan: Plan, to: TileId, x: Int, y: Int) {
     and piece.target.spec_has(x, y)
 
   (column, row) = (plan.columns[to.column], plan.rows[to.row])
-  span_is_found(column, layout.across, to.column, x)
-  span_is_found(row, layout.down, to.row, y)
+  span_is_found(column, layout.across, layout.halo, to.column, x)
+  span_is_found(row, layout.down, layout.halo, to.row, y)
   (across, down) = (span_at(column.spans, x), span_at(row.spans, y))
   prove 0 <= down * column.spans.size + across < plan.spec_number_limit(to)
 }
 
-proof fn span_is_found(band: Band, axis: Axis, at: Int, position: Int) {
+proof fn span_is_found(band: Band, axis: Axis, halo: HaloWidth, at: Int, position: Int) {
   spec found = span_at(band.spans, position)
 
-  require band.is_cut_right(axis, at)
-  require axis.spec_band_start(at) - axis.halo <= position < axis.spec_band_end(at) + axis.halo
+  require band.is_cut_right(axis, halo, at)
+  require axis.spec_band_start(at) - halo <= position < axis.spec_band_end(at) + halo
 
   claim band.spans.get(found) is some(span)
-    and span.start <= position < span.start + span.size <= axis.spec_band_end(at) + axis.halo
+    and span.start <= position < span.start + span.size <= axis.spec_band_end(at) + halo
     and (span.source is none) == (axis.spec_source(position) is none)
   claim if found == band.own {
     axis.spec_band_start(at) <= position < axis.spec_band_end(at)

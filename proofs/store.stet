@@ -15,7 +15,6 @@ spec fn Store.is_consistent(self) -> Bool {
 spec fn Store.is_laid_out(self) -> Bool {
   @plan.layout == @layout
     and @layout.has_edges(@edges)
-    and @layout.across.halo == @layout.down.halo
     and @slots.size == @layout.tile_count()
     and every id: TileId {
       if @layout.spec_has_tile(id) { @slot_of(id) is some(slot) and slot.is_sized_for(@plan, id) }

@@ -3,7 +3,7 @@
 part of store
 
 internal fn Store.new(layout: Layout, edges: Edges<T>, fill: pure fn(Int, Int) -> T) -> Store<T> {
-  proved require layout.has_edges(edges), layout.across.halo == layout.down.halo
+  proved require layout.has_edges(edges)
   claim result.layout == layout and identical(result.edges, edges)
   claim result.is_sound() and result.has_right_halos()
   claim every y in 0..layout.down.size {
@@ -83,13 +83,13 @@ fn Slot.new(
   spec own = layout.spec_own_area(id)
 
   proved require plan.layout == layout, layout.spec_has_tile(id)
-  proved require layout.has_edges(edges), layout.across.halo == layout.down.halo
+  proved require layout.has_edges(edges)
   claim result.is_new(plan, id, edges)
   claim every y in own.top..own.bottom {
     every x in own.left..own.right { identical(result.patch.spec_at(x, y), some(fill(x, y))) }
   }
 
-  padded = layout.own_area(id).grown(layout.across.halo)
+  padded = layout.own_area(id).grown(layout.halo)
   patch = Patch.new(padded, (x, y) => first_value(layout, edges, x, y, fill))
   Slot { patch: Frozen.of(patch), stale: List.filled(plan.number_limit(id), false) }
 }
