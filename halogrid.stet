@@ -258,6 +258,10 @@ pub fn Grid.hand_back(edit self, take tile: Tile<T>) fails Problem {
   }
 
   if not @awaits(tile) { fail :not_on_loan(tile.id) }
+
+  // The tile's whole patch is normally stored, which copies nothing. But if a constant changed
+  // while it was out, that would bring the old value back, so then just its own cells are copied
+  // in.
   if @out.swap_remove(tile.id) is some(lent) and lent.has_old_constant {
     @put(tile.id, Frozen.of(@store.patch(tile.id).with_cells_of(tile.patch, tile.area)))
   } else {
@@ -492,7 +496,8 @@ pub fn Grid.advance(
   run.advance(edit @store, limit, is_close)
 }
 
-// The test that `advance` uses if it is given none.
+// The test that `advance` uses if it is given none. It has to be public, since a call that leaves
+// out an argument passes the default, and so has to be able to name it.
 pub fn never_close<T: Cell>(_was: T, _now: T) -> Bool {
   claim not result
 
