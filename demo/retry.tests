@@ -1,5 +1,5 @@
 import system { FakeLog, FakeStdout }
-import ../tests/helpers { across, change, numbered, rod, square }
+import ../tests/helpers { HaloWidth, Length, across, change, keep, numbered, rod, shape_of, square }
 
 data Broke {}
 
@@ -29,15 +29,10 @@ test "wherever a round fails on the rod, and however often, the retry makes one 
   expect grid.cells() == [54, 31, 30, 20, 10, 0]
 }
 
-type Length = Int where 1 <= it <= 6
-type HaloWidth = Int where 0 <= it <= 3
-
 // It changes every cell, so a tile that gets a second update always shows.
 fn grow(cell: Window<Int>, reach: Int) -> Int {
   1 + cell.at(0, 0) + cell.at(reach, -reach).floor_mod(7) + cell.at(-reach, reach).floor_mod(5)
 }
-
-fn keep(cell: Window<Int>) -> Int { cell.at(0, 0) }
 
 // The advance is refused if a halo is stale, and computes any tile that has changed.
 test "on any grid, recovering undoes a failed round, and the retry makes one step" (
@@ -47,14 +42,7 @@ test "on any grid, recovering undoes a failed round, and the retry makes one ste
   edges: Edges<Int>,
   failures: List<(u8, u8)>,
 ) {
-  shape = Shape {
-    width: size.0,
-    height: size.1,
-    tile_width: tile_size.0,
-    tile_height: tile_size.1,
-    halo,
-  }
-
+  shape = shape_of(size, tile_size, halo)
   var grid = numbered(shape, edges), untouched = numbered(shape, edges)
   grid.start_run(keep)
   grid.advance(1)

@@ -1,7 +1,5 @@
-import halogrid { Edges, Grid, Problem, Shape, Side, Window }
-import ./helpers { change, id, numbered, padded_rows, rod, square }
-
-fn spread(cell: Window<Int>) -> Int { (cell.at(-1, 0) + cell.at(0, 0) + cell.at(1, 0)) / 3 }
+import halogrid { Edges, Grid, Problem, Shape, Side }
+import ./helpers { across, change, id, keep, numbered, padded_rows, rod, square }
 
 // Three tiles of one cell, of which only the left edge is a constant.
 fn three_cells(halo: Int) -> Grid<Int> {
@@ -12,22 +10,22 @@ fn three_cells(halo: Int) -> Grid<Int> {
 
 test "a heater that is turned off changes no cell, and causes no copy" {
   var grid = rod()
-  for _ in 0..3 { grid.step(spread) }
+  for _ in 0..3 { grid.step(across) }
   expect grid.cells() == [51, 18, 3, 0, 0, 0]
   grid.set_constant(:left, 0)
   expect grid.cells() == [51, 18, 3, 0, 0, 0] and grid.exchange().is_empty()
-  expect grid.step(spread).size == 3 and grid.cells() == [23, 24, 7, 1, 0, 0]
-  expect grid.step(spread).size == 3 and grid.cells() == [15, 18, 10, 2, 0, 0]
+  expect grid.step(across).size == 3 and grid.cells() == [23, 24, 7, 1, 0, 0]
+  expect grid.step(across).size == 3 and grid.cells() == [15, 18, 10, 2, 0, 0]
 }
 
 test "the next step computes from a new constant, with no exchange" {
   var grid = rod()
   grid.set_constant(:left, 30)
-  expect grid.step(spread).size == 0 and grid.cells() == [10, 0, 0, 0, 0, 0]
+  expect grid.step(across).size == 0 and grid.cells() == [10, 0, 0, 0, 0, 0]
   grid.set_constant(:left, 60)
-  expect grid.step(spread).size == 1 and grid.cells() == [23, 3, 0, 0, 0, 0]
+  expect grid.step(across).size == 1 and grid.cells() == [23, 3, 0, 0, 0, 0]
   grid.set_constant(:left, 90)
-  expect grid.step(spread).size == 2 and grid.cells() == [38, 8, 1, 0, 0, 0]
+  expect grid.step(across).size == 2 and grid.cells() == [38, 8, 1, 0, 0, 0]
 }
 
 test "corners follow their rule, and the other edges keep their constants" {
@@ -90,7 +88,7 @@ test "a tile that is out keeps the old constant, and neither its work nor the ne
   grid.set_constant(:left, 7)
   grid.set_constant(:top, 8)
   expect tile.get(-1, 0) == 100
-  tile.update(spread)
+  tile.update(across)
   grid.hand_back(tile)
   expect padded_rows(grid.take_out(id(0, 0))) == [[8, 8, 8, 8], [7, 33, 0, 0], [0, 0, 0, 0]]
 }
@@ -99,11 +97,11 @@ test "a round that is under way finishes with the old constant, and the next has
   var grid = rod()
   var tiles = grid.take_all()
   expect grid.set_constant(:left, 0) succeeds
-  for edit tile in tiles { tile.update(spread) }
+  for edit tile in tiles { tile.update(across) }
   for tile in take tiles { grid.hand_back(tile) }
   expect grid.cells() == [33, 0, 0, 0, 0, 0]
   grid.exchange()
-  grid.step(spread)
+  grid.step(across)
   expect grid.cells() == [11, 11, 0, 0, 0, 0]
 }
 
@@ -129,7 +127,7 @@ test "a copy of a grid has constants of its own, and either takes back a tile th
 test "a new constant wakes just the tiles of a settled run that show it, and the same one none" {
   var grid = rod()
   grid.set_constant(:left, 0)
-  grid.start_run(spread)
+  grid.start_run(across)
   expect grid.advance(100).is_settled
   grid.set_constant(:left, 0)
   expect grid.advance(1).tiles_computed == 0
@@ -146,5 +144,3 @@ test "a constant of NaN that stays isn't a change, and a zero that changes its s
   expect grid.advance(1).tiles_computed == due
   expect grid.take_out(id(1, 0)).get(4, 0).bits() == now.bits()
 }
-
-fn keep(cell: Window<F64>) -> F64 { cell.at(0, 0) }

@@ -6,6 +6,14 @@ pub fn square(size: Int, tile_size: Int, halo: Int = 1) -> Shape {
   Shape { width: size, height: size, tile_width: tile_size, tile_height: tile_size, halo }
 }
 
+// A test with generated inputs takes these, and makes a small shape of them.
+pub type Length = Int where 1 <= it <= 6
+pub type HaloWidth = Int where 0 <= it <= 3
+
+pub fn shape_of(size: (Length, Length), tile_size: (Length, Length), halo: HaloWidth) -> Shape {
+  Shape { width: size.0, height: size.1, tile_width: tile_size.0, tile_height: tile_size.1, halo }
+}
+
 // A cell's digits are its row and its column, counted from 1, so the top left holds 11.
 pub fn numbered(shape: Shape, edges: Edges<Int> = Edges.all(:wrap)) -> Grid<Int> {
   Grid.new(shape, edges, (x, y) => 10 * (y + 1) + x + 1)
@@ -35,6 +43,8 @@ pub fn rod(cells: [Int; 6] = [0; 6]) -> Grid<Int> {
 }
 
 pub fn across(cell: Window<Int>) -> Int { (cell.at(-1, 0) + cell.at(0, 0) + cell.at(1, 0)) / 3 }
+
+pub fn keep<T: Cell>(cell: Window<T>) -> T { cell.at(0, 0) }
 
 // The rod, with a run of `across` that has settled at 80 62 46 32 20 9.
 pub fn settled_rod() -> Grid<Int> {

@@ -1,6 +1,6 @@
 import clock { FakeRandom }
 import halogrid { Edges, Grid }
-import ./helpers { across, id, numbered, rod, square }
+import ./helpers { Length, across, id, numbered, rod, square }
 
 test "a tile is out to one holder at a time" {
   var grid = numbered(square(4, 2))
@@ -84,8 +84,6 @@ test "a mix-up goes unnoticed exactly when the tag, the loan's number, the area 
     grid.hand_back(own)
   }
 }
-
-type Length = Int where 1 <= it <= 6
 
 test "grids that are alike in every way refuse each other's tiles, whatever is generated" (
   size: Length,

@@ -2,6 +2,7 @@
 
 import halogrid { Edge, Edges, Grid, HaloCopy, Problem, Report, Shape, Side, Tile, TileId, Window }
 import random
+import ./helpers { HaloWidth, Length, shape_of }
 import ./undivided { Undivided }
 
 // There are few values, so that a write often changes nothing, or undoes an earlier one.
@@ -344,13 +345,7 @@ fn expect_honest_reads(held: Held) {
   }
 }
 
-type Length = Int where 1 <= it <= 6
-type HaloWidth = Int where 0 <= it <= 3
 type PassCount = Int where 1 <= it <= 3
-
-fn shape_of(size: (Length, Length), tile_size: (Length, Length), halo: HaloWidth) -> Shape {
-  Shape { width: size.0, height: size.1, tile_width: tile_size.0, tile_height: tile_size.1, halo }
-}
 
 test "it behaves like the undivided grid" (
   size: (Length, Length),

@@ -1,14 +1,12 @@
 // A blur in two passes, across and then down, needs a loan for each.
 
 import halogrid { Edges, Grid, Problem, Shape, Tile, Window }
-import ./helpers { id, padded_rows, square }
+import ./helpers { across, id, padded_rows, square }
 
 // Returns a grid that holds 90 at (1, 1), and 0 elsewhere.
 fn spot(shape: Shape = square(4, 2), edges: Edges<Int> = Edges.all(:constant(0))) -> Grid<Int> {
   Grid.new(shape, edges, (x, y) => if x == 1 and y == 1 { 90 } else { 0 })
 }
-
-fn across(cell: Window<Int>) -> Int { (cell.at(-1, 0) + cell.at(0, 0) + cell.at(1, 0)) / 3 }
 
 fn down(cell: Window<Int>) -> Int { (cell.at(0, -1) + cell.at(0, 0) + cell.at(0, 1)) / 3 }
 
