@@ -3,10 +3,7 @@
 # here would refuse a program that is right. This tests and proves README.md's examples, as they're
 # printed, in a user's project. Run it from the project's top. It takes a few minutes.
 set -e
-package=$PWD
-work=$(mktemp -d)
-trap 'rm -rf "$work"' EXIT
-cd "$work"
+. test/support/user_project.sh
 awk '/^```$/ { file = "" } file { print > file } /^```stet$/ { file = "example" ++count }' \
   "$package/README.md"
 
@@ -25,19 +22,15 @@ END
 
 for example in example*; do
   echo "$example"
-  stet new "$example.user" tool empty > /dev/null
-  (
-    cd "$example.user"
-    stet add "$package" local/halogrid > /dev/null
-    echo "  may use Random" >> package.stet
-    if grep -q '^test ' "../$example"; then
-      cp "../$example" src/main.tests
-      stet test --thorough
-    else
-      cp "../$example" src/main.stet
-      grep -q '^fn main' src/main.stet || echo 'fn main() {}' >> src/main.stet
-      stet run
-      stet prove --thorough
-    fi
-  )
+  enter_new_project "user_of_$example" tool
+  grant_random
+  if grep -q '^test ' "../$example"; then
+    cp "../$example" src/main.tests
+    stet test --thorough
+  else
+    cp "../$example" src/main.stet
+    grep -q '^fn main' src/main.stet || echo 'fn main() {}' >> src/main.stet
+    stet run
+    stet prove --thorough
+  fi
 done

@@ -3,13 +3,9 @@
 # again, under stricter rules than here: a `proved require` then mustn't lead to ordinary code.
 # Run it from the project's top. It takes a minute or two.
 set -e
-package=$PWD
-user=$(mktemp -d)
-trap 'rm -rf "$user"' EXIT
-cd "$user"
-stet new . tool empty > /dev/null
-stet add "$package" local/halogrid
-echo "  may use Random" >> package.stet
+. test/support/user_project.sh
+enter_new_project peaks tool
+grant_random
 cat > src/main.stet <<'END'
 import local/halogrid { Cell, Edges, Grid, Shape, TileId, Window }
 
