@@ -1,7 +1,8 @@
 // What a grid needs of its cells, which is a way to tell that one has changed.
 //
 // `==` won't do for floats. It says that 0.0 is -0.0, so that change would never reach a halo. It
-// also says that a NaN isn't itself, so a halo that held one would never be fresh.
+// also says that a NaN isn't itself, so a halo that held one would never be fresh. They're compared
+// by `bits()`, which gives one pattern for every NaN, so all NaNs count as one value.
 
 import type_parts { Array }
 

@@ -50,7 +50,7 @@ fn main() {
     Console.print("Copied {describe(made.target)} from {made.from} to {made.to}")
   }
 
-  // A step takes every tile out, updates it, hands it back, and then exchanges.
+  // A step updates every tile where it is, with no loan, and then exchanges.
   for generation in 1..=12 {
     copies = board.step(is_alive_next)
     Console.print("Generation {generation} copied {copies.size} of the 48 halo pieces")

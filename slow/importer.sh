@@ -1,6 +1,7 @@
 #!/bin/sh
-# Runs and proves a user's program. One that writes its own `is_same` has this package's proofs run
-# again, under stricter rules than here: a `proved require` then mustn't lead to ordinary code.
+# Runs and proves a user's program that makes most of the calls. Every program that makes a grid has
+# some of this package's proofs run again, whatever its cells are, and under stricter rules than
+# here: a `proved require` then mustn't lead to ordinary code.
 # Run it from the project's top. It takes a minute or two.
 set -e
 . test/support/user_project.sh

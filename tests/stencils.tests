@@ -34,7 +34,7 @@ test "tiles can be updated at the same time" {
   expect grid.cells() == in_order.cells()
 }
 
-test "a tile at a mirror can't be updated twice without an exchange" {
+test "a loan's second update is refused as its second, though the first left a mirror stale" {
   var grid = numbered(square(2, 2), Edges.all(:mirror))
   var tile = grid.take_out(id(0, 0))
   tile.update(cell => cell.at(0, 0) + 1)
@@ -42,7 +42,7 @@ test "a tile at a mirror can't be updated twice without an exchange" {
   expect tile.get(0, 0) == 12
 }
 
-test "a step over a stale halo is refused before any tile is taken or changed" {
+test "a step over a stale halo is refused before any tile is changed" {
   var grid = numbered(square(9, 3))
   change(edit grid, 5, 7, 0)
   before = grid.cells()
