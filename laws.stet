@@ -1,4 +1,9 @@
-// The rules that span several calls. In each, `grid` is as it was when `tile` was taken out.
+// The laws, which say what's true of a tile for as long as it's out. In each, `grid` is as it was
+// when `tile` was taken out.
+//
+// A law makes no call. It joins up what the calls claim, and reads the grid's private fields to do
+// so. As a part of halogrid, it's proved with each of this project's programs. A rule about a
+// sequence of calls goes in proved.stet.
 
 part of halogrid
 

@@ -1,4 +1,6 @@
-// Claims about calls that only a user makes.
+// The rules about a sequence of calls. Each function makes the real calls, as a user would, and
+// claims what comes of them. No program imports this file, so it's proved by itself. A rule that
+// needs the grid's private fields goes in laws.stet.
 
 import ./halogrid { Cell, Grid, Side, Tile, TileId, Window, a_constant_is_never_stale }
 
@@ -102,6 +104,9 @@ pub fn a_loan_allows_one_update<T: Cell>(
 
 // A run skips only tiles that its stencil would leave as they are. `start_run` and `advance` claim
 // that, and every other call ends the run or meets this `require`.
+//
+// It makes no call, but it can't be among the laws. It speaks of the run's stored stencil, so its
+// proof would fail there with a program that starts no run, such as bench/main.stet.
 pub proof fn a_run_misses_no_change<T: Cell>(before: Grid<T>, after: Grid<T>) {
   require after.has_run_of(before)
   claim if before.skips_only_still_tiles() { after.skips_only_still_tiles() }
