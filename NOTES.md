@@ -33,10 +33,6 @@
   back, even if a later loan undoes it. It also counts a new constant, for each tile whose halo shows
   it, even if the old one is then put back.
 - A constant in a halo is never stale, and never listed as a copy.
-- A corner follows both of its edges' rules. If one is a constant, it holds that. If both are, it
-  holds the top's or the bottom's.
-- A halo that is wider than the grid keeps following the rule of the edge that it lies beyond: it
-  wraps again, or reflects again.
 - When a tile that is out changes a cell that its own halo copies, as at a mirror, that halo cell is
   stale at once.
 - An exchange lists its copies by the receiving tile, row by row, and in the same order within a halo.

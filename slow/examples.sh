@@ -3,9 +3,7 @@
 # here would refuse a program that is right. This tests and proves README.md's examples, as they're
 # printed, in a user's project. Run it from the project's top. It takes a few minutes.
 set -e
-. test/support/user_project.sh
-awk '/^```$/ { file = "" } file { print > file } /^```stet$/ { file = "example" ++count }' \
-  "$package/README.md"
+. test/support/examples.sh
 
 # One more, whose cell is a variant with hundreds of cases.
 cat > example0 <<END
@@ -29,7 +27,6 @@ for example in example*; do
     stet test --thorough
   else
     cp "../$example" src/main.stet
-    grep -q '^fn main' src/main.stet || echo 'fn main() {}' >> src/main.stet
     stet run
     stet prove --thorough
   fi

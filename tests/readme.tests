@@ -17,6 +17,12 @@ test "the round for a stencil that can fail is the one that's tested" { expect i
 
 test "the test of two grids is the one that's run" { expect is_printed(two_grids) }
 
+// test/readme.sh checks that the programs print what's shown.
+test "the three plates are shown with their answers" {
+  answer = each("54.9 degrees", "settled after 2420 steps", "heated to 91.1\ncooled to 2.6")
+  expect readme.contains("```text\n{answer}\n")
+}
+
 fn indent(line: Str) -> Int { line.size - line.trim_start().size }
 
 // Returns each `for` loop that README.md shows, with its body.
