@@ -108,9 +108,38 @@ proof fn new_constants_leave_the_rest<T: Cell>(before: Store<T>, after: Store<T>
   prove every piece: Piece {
     if before.plan.has(piece) { after.is_stale(piece) == before.is_stale(piece) }
   } by {
-    piece_follows_layout(before.plan, piece)
+    new_constants_leave_a_piece(before, after, piece)
   }
 
   right_means_none_is_stale(before)
   right_means_none_is_stale(after)
+}
+
+// The prover can find these steps by itself here, but not for every user's type of cell.
+proof fn new_constants_leave_a_piece<T: Cell>(before: Store<T>, after: Store<T>, piece: Piece) {
+  require before.is_laid_out(), before.plan.has(piece)
+  require after.has_same_layout(before), after.has_just_new_constants(before)
+  claim after.is_stale(piece) == before.is_stale(piece)
+
+  (to, from) = (piece.to, piece.spec_from())
+  own = before.layout.spec_own_area(from)
+  piece_follows_layout(before.plan, piece)
+
+  // The piece's target is as it was.
+  prove after.spec_patch(to).agrees_inside(before.spec_patch(to), piece.target)
+
+  // So are the cells that it copies.
+  prove after.spec_patch(from).agrees_inside(before.spec_patch(from), own)
+
+  // Nothing else decides whether it's stale.
+  same_target_and_source(before, after, piece, own)
+}
+
+proof fn same_target_and_source<T: Cell>(a: Store<T>, b: Store<T>, piece: Piece, own: Area) {
+  spec from = piece.spec_from()
+
+  require b.spec_patch(piece.to).agrees_inside(a.spec_patch(piece.to), piece.target)
+  require b.spec_patch(from).agrees_inside(a.spec_patch(from), own), piece.copies_from(own)
+
+  claim b.is_stale(piece) == a.is_stale(piece)
 }
