@@ -93,6 +93,7 @@ proof fn filling_shows_the_constant<T: Cell>(
       }
     }
   } by {
+    // Each edge has its own area, and its own share of the corners.
     cases side
   }
 }
