@@ -260,8 +260,7 @@ pub fn Grid.hand_back(edit self, take tile: Tile<T>) fails Problem {
   if not @awaits(tile) { fail :not_on_loan(tile.id) }
 
   // The tile's whole patch is normally stored, which copies nothing. But if a constant changed
-  // while it was out, that would bring the old value back, so then just its own cells are copied
-  // in.
+  // while it was out, that would bring the old value back, so just its own cells are copied in.
   if @out.swap_remove(tile.id) is some(lent) and lent.has_old_constant {
     @put(tile.id, Frozen.of(@store.patch(tile.id).with_cells_of(tile.patch, tile.area)))
   } else {
